@@ -5,3 +5,14 @@ import ./spelling { Spelling }
 pub const arabic_table: [u8] = embed "../example/arabic.json"
 
 pub fn arabic() -> Spelling { Spelling(json.decode<spelling.Table>(arabic_table)) }
+
+// Two agency reports that have nothing to do with each other.
+pub const metro = "أعلنت هيئة الطرق والمواصلات في دبي اليوم افتتاح خط جديد للمترو يربط المطار بوسط المدينة ويضم 14 محطة على امتداد ثلاثين كيلومترا"
+pub const rain = "توقع المركز الوطني للأرصاد هطول أمطار غزيرة على المناطق الشرقية غدا مع رياح قوية مثيرة للغبار وانخفاض ملحوظ في درجات الحرارة"
+
+// The first report again, with other letter variants and with marks.
+pub const metro_respelled = "اعلنَت هييه الطُّرق والمواصـــلات فى دُبَيّ اليوم إفتتاح خطٍّ جديد للمترو يربط المطار بوسط المدينه ويضمّ ١٤ محطه علي إمتداد ث\u{fefb}ثين كيلومتراً"
+
+pub fn first_words(text: Str, count: Size) -> Text {
+  text.words().list().first_items(count).join(" ")
+}

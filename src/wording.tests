@@ -1,0 +1,77 @@
+import ./samples { first_words, metro, metro_respelled, rain }
+
+fn wording(body: Str, headline: Str = "") -> Wording {
+  Wording.of_article(headline, body, samples.arabic(), 3)
+}
+
+fn are_similar(first: Str, second: Str) -> Bool { wording(first).is_similar(wording(second), 50) }
+
+test "marks and variants don't change a wording" {
+  expect wording(metro_respelled) == wording(metro)
+  expect wording(metro).word_count == 22 and wording(metro).runs.size == 20
+}
+
+test "a mark never splits a word or makes one" (at: u8) {
+  var marked = ""
+  for i, c in metro.char_list() {
+    if i == at {
+      marked.add(each("\u{64e}", "\u{640}", "\u{200f}", "\u{651}\u{200b}"))
+    }
+
+    marked.push_char(c)
+  }
+
+  expect wording(marked) == wording(metro)
+}
+
+test "punctuation and spacing only separate words" {
+  expect wording("«قال»،  الوزير:\n\u{a0}نعم؟") == wording("قال الوزير نعم")
+  expect wording("قال الوزير نعم") != wording("قا لالوزير نعم")
+}
+
+test "an edited or shortened copy is similar, and another report isn't" {
+  expect are_similar(metro, "دبي (وام) {metro.replace("اليوم", "الخميس")}")
+  expect are_similar(metro, first_words(metro, 13))
+  expect not are_similar(metro, first_words(metro, 12))  // It has exactly half of the runs.
+  expect not are_similar(metro, rain)
+}
+
+test "the same words in another order aren't similar" {
+  expect not are_similar(metro, metro.words().list().reversed().join(" "))
+}
+
+test "a roundup doesn't match both of its reports" {
+  roundup = "{metro} {rain}"
+  expect not (are_similar(roundup, metro) and are_similar(roundup, rain))
+}
+
+test "a text that's shorter than a run only matches itself" {
+  expect are_similar("خبر عاجل", "خَبَر عاجل")
+  expect not are_similar("خبر عاجل", "خبر")
+}
+
+test "an article with no words in its body is compared by its headline" {
+  expect wording(each("", " … ", "\u{64e}"), headline: metro) == wording(metro)
+  expect wording(rain, headline: metro) == wording(rain)
+  expect wording("").word_count == 0
+}
+
+type Word = a | b | c
+
+fn plain_runs(words: [Word]) -> Set<List<Word>> {
+  if words.size < 2 { return Set.of([copy words]) }
+  Set.of(List.filled_by(words.size - 1, i => copy words[i..i + 2]))
+}
+
+fn wording_of(words: [Word]) -> Wording { Wording.of_words(words.map(word => "{word.name}"), 2) }
+
+test "similarity matches a count by sets" (
+  first: List<Word>,
+  second: List<Word>,
+  threshold: Percent,
+) {
+  in_both = plain_runs(first).intersection(plain_runs(second)).size
+  in_either = plain_runs(first).union(plain_runs(second)).size
+  expect wording_of(first).is_similar(wording_of(second), threshold)
+    == (in_both * 100 > in_either * threshold)
+}
