@@ -1,6 +1,7 @@
 // Data that the tests of several modules share.
 import json
 import ./spelling { Spelling }
+import ./wording { Wording }
 
 pub const arabic_table: [u8] = embed "../example/arabic.json"
 
@@ -16,3 +17,5 @@ pub const metro_respelled = "اعلنَت هييه الطُّرق والمواص
 pub fn first_words(text: Str, count: Size) -> Text {
   text.words().list().first_items(count).join(" ")
 }
+
+pub fn wording_of(body: Str) -> Wording { Wording.of_article("", body, arabic(), 3) }
