@@ -1,6 +1,7 @@
 // Data that the tests of several modules share.
 import json
 import ./spelling { Spelling }
+import ./stories { Article, ArticleKey, Rank }
 import ./wording { Wording }
 
 pub const arabic_table: [u8] = embed "../example/arabic.json"
@@ -19,3 +20,9 @@ pub fn first_words(text: Str, count: Size) -> Text {
 }
 
 pub fn wording_of(body: Str) -> Wording { Wording.of_article("", body, arabic(), 3) }
+
+pub fn key(id: Str) -> ArticleKey { ArticleKey { outlet: "wam", id } }
+
+pub fn article(id: Str, rank: Rank = 1) -> Article {
+  Article { key: key(id), url: "https://wam.example/{id}", headline: "عُنوان {id}", rank }
+}

@@ -1,0 +1,99 @@
+// The articles that have been fetched, what has been said about them since, and each story's lead.
+import ./clusters { Clusters, Placement, StoryId, WordingId }
+import ./wording { Percent, Wording }
+
+// An id is its outlet's own, so two outlets may use the same one.
+pub data ArticleKey { outlet: Text, id: Text }
+
+// 1 is the best.
+pub type Rank = Int where it >= 1
+
+pub data Article { key: ArticleKey, url: Text, headline: Text, rank: Rank }
+
+// What the front page shows of a story: its lead, and how many articles it has.
+pub data Card { lead: ArticleKey, url: Text, headline: Text, article_count: Size }
+
+pub data Member { article: Article, wording: WordingId, word_count: Size }
+
+// Retractions and corrections are kept by key, beside the articles, so that they work the same way
+// whether they come before, during or after an article's fetch.
+pub type Stories {
+  pub readonly clusters: Clusters,
+  pub readonly members: List<Member> = [],
+  pub readonly retracted: Set<ArticleKey> = Set(),
+  pub readonly corrected: Map<ArticleKey, Text> = Map(),
+}
+  claim every member in @members { member.wording < @clusters.size() }
+
+pub fn Stories.new(threshold: Percent) -> Stories { Stories { clusters: Clusters(threshold) } }
+
+pub fn Stories.add(edit self, take article: Article, take wording: Wording) -> Placement {
+  // The article is kept as it came, under its own wording, and no other article changes.
+  claim @members
+    == old @members + [
+      Member {
+        article: old article,
+        wording: result.wording,
+        word_count: (old wording).word_count,
+      },
+    ]
+  claim @clusters.wording(result.wording) == old wording
+  claim every member in old @members {
+    @clusters.wording(member.wording) == (old @clusters).wording(member.wording)
+  }
+
+  word_count = wording.word_count
+  placement = @clusters.add(wording)
+  @members.push(Member { article, wording: placement.wording, word_count })
+  placement
+}
+
+pub fn Stories.retract(edit self, key: ArticleKey) { @retracted.add(key) }
+
+pub fn Stories.correct(edit self, key: ArticleKey, headline: Str) { @corrected[key] = headline }
+
+// Returns none if the article hasn't been added.
+pub fn Stories.story_of(self, key: ArticleKey) -> StoryId? {
+  member = try @members.first_where(member => member.article.key == key)
+  @clusters.story(member.wording)
+}
+
+fn Stories.stands_in(self, member: Member, story: StoryId) -> Bool {
+  @clusters.story(member.wording) == story and not @retracted.has(member.article.key)
+}
+
+// Returns none if the story has been absorbed, or all of its articles are retracted. In a tie the
+// earlier article leads, so that one more copy doesn't change the headline.
+pub fn Stories.card(self, story: StoryId) -> Card? {
+  claim (result is none) == every member in @members { not @stands_in(member, story) }
+  claim if result is some(card) { not @retracted.has(card.lead) }
+  claim if result is some(card) {
+    any lead in @members { @is_best(lead, story) and @shows(card, lead.article) }
+  }
+
+  standing = @members.filter(member => @stands_in(member, story))
+  lead = (try standing.min_by(member => (member.article.rank, -member.word_count))).article
+  Card {
+    lead: lead.key,
+    url: lead.url,
+    headline: @corrected.get(lead.key) else lead.headline,
+    article_count: standing.size,
+  }
+}
+
+spec fn Stories.is_best(self, lead: Member, story: StoryId) -> Bool {
+  @stands_in(lead, story) and every other in @members {
+    if @stands_in(other, story) {
+      lead.article.rank < other.article.rank
+        or (lead.article.rank == other.article.rank and lead.word_count >= other.word_count)
+    }
+  }
+}
+
+// Whether the card has the article's address, and exactly the latest headline that was sent for it.
+pub spec fn Stories.shows(self, card: Card, article: Article) -> Bool {
+  card.lead == article.key
+    and card.url == article.url
+    and card.headline
+      == if @corrected.has(article.key) { @corrected[article.key] } else { article.headline }
+}
