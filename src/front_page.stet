@@ -1,0 +1,152 @@
+// What the front page shows, and the updates that it's waiting for. The queues hold stories, and an
+// update is only made as it leaves, so it can't have gone stale while it waited.
+import ./clusters { StoryId }
+import ./stories { Article, ArticleKey, Card, Stories }
+import ./wording { Percent, Wording }
+
+// A card of none removes the story from the page.
+pub data Update { story: StoryId, card: Card?, is_urgent: Bool }
+
+pub type FrontPage {
+  pub readonly stories: Stories,
+  shown: Map<StoryId, Card> = Map(),
+  urgent: List<StoryId> = [],
+  waiting: StoryQueue = StoryQueue {},
+  pace: Duration,
+  next_turn: MonotonicTime,
+}
+  claim every story, card in @shown {
+    if is_outdated(card, @stories) { @urgent.has(story) }
+  }
+  // A retraction is final, and an article is never changed or dropped.
+  claim every method {
+    every key in old @stories.retracted { @stories.retracted.has(key) }
+  }
+  claim every method { (old @stories.members).is_prefix_of(@stories.members) }
+
+pub fn FrontPage.new(threshold: Percent, pace: Duration, now: MonotonicTime) -> FrontPage {
+  FrontPage { stories: Stories(threshold), pace, next_turn: now }
+}
+
+pub fn FrontPage.add(edit self, take article: Article, take wording: Wording) {
+  placement = @stories.add(article, wording)
+  for story in placement.absorbed { @waiting.add(story) }
+  @waiting.add(placement.story)
+}
+
+pub fn FrontPage.retract(edit self, key: ArticleKey) {
+  claim @stories.retracted.has(key)
+
+  hurry_cards_led_by(key, @shown, edit @urgent)
+  @stories.retract(key)
+
+  // Even if it isn't the lead, its story now has one article fewer.
+  if @stories.story_of(key) is some(story) { @waiting.add(story) }
+}
+
+pub fn FrontPage.correct(edit self, key: ArticleKey, headline: Str) {
+  claim @stories.corrected.get(key) == headline
+
+  hurry_cards_led_by(key, @shown, edit @urgent)
+  @stories.correct(key, headline)
+}
+
+// This looks at the cards, and not at the article's story, because a story that has been absorbed
+// stays on the page until its turn comes.
+fn hurry_cards_led_by(key: ArticleKey, shown: Map<StoryId, Card>, edit urgent: List<StoryId>) {
+  claim every story in old urgent { urgent.has(story) }
+  claim every story, card in shown {
+    if card.lead == key { urgent.has(story) }
+  }
+
+  for story, card in shown {
+    if card.lead == key { urgent.push(story) }
+  }
+}
+
+// Returns the update to send now, if there is one, and from then on takes it to be on the page.
+pub fn FrontPage.next_update(edit self, now: MonotonicTime) -> Update? {
+  // What's published is the story as it stands at that moment.
+  claim if result is some(update) { update.card == @stories.card(update.story) }
+  claim if result is some(update) and update.card is some(card) {
+    not @stories.retracted.has(card.lead)
+  }
+
+  // While a retracted lead or an old headline is on the page, every update mends one, at any time.
+  claim (result is some(update) and update.is_urgent)
+    == (old @shown).any((_, card) => is_outdated(card, @stories))
+  claim if result is some(update) and update.is_urgent {
+    (old @shown).get(update.story) is some(card) and is_outdated(card, @stories)
+  }
+
+  // The record of what's shown changes by just the update.
+  claim every story: StoryId {
+    @shown.get(story)
+      == if result is some(update) and update.story == story {
+        update.card
+      } else {
+        (old @shown).get(story)
+      }
+  }
+
+  // Any other update waits for its turn, and puts off the next one by the pace.
+  claim if result is some(update) and not update.is_urgent {
+    now >= old @next_turn and @next_turn == now + @pace
+  } else {
+    @next_turn == old @next_turn
+  }
+
+  while @urgent.pop() is some(story) {
+    if @shown.get(story) is some(card) and is_outdated(card, @stories) {
+      return show(edit @shown, Update { story, card: @stories.card(story), is_urgent: true })
+    }
+  }
+
+  if now < @next_turn { return none }
+  while @waiting.take_first() is some(story) {
+    card = @stories.card(story)
+    if card != @shown.get(story) {
+      @next_turn = now + @pace
+      return show(edit @shown, Update { story, card, is_urgent: false })
+    }
+  }
+
+  none
+}
+
+// When `next_update` may next have something to send, or none if no story is waiting.
+pub fn FrontPage.waiting_until(self) -> MonotonicTime? {
+  if @waiting.is_empty() { none } else { @next_turn }
+}
+
+fn show(edit shown: Map<StoryId, Card>, take update: Update) -> Update {
+  if update.card is some(card) {
+    shown[update.story] = card
+  } else {
+    shown.swap_remove(update.story)
+  }
+
+  update
+}
+
+// Whether the card's lead has been retracted, or its headline corrected, since it was made.
+fn is_outdated(card: Card, stories: Stories) -> Bool {
+  stories.retracted.has(card.lead)
+    or (stories.corrected.get(card.lead) is some(headline) and headline != card.headline)
+}
+
+// First in, first out. A story that's added again keeps its place, so a busy one can neither crowd
+// out the others nor be put off itself.
+type StoryQueue { order: Deque<StoryId> = Deque(), members: Set<StoryId> = Set() }
+
+fn StoryQueue.is_empty(self) -> Bool { @order.is_empty() }
+
+fn StoryQueue.add(edit self, story: StoryId) {
+  if @members.add(story) { @order.push_back(story) }
+}
+
+fn StoryQueue.take_first(edit self) -> StoryId? {
+  story = try @order.pop_front()
+  @members.swap_remove(story)
+  story
+}

@@ -1,0 +1,162 @@
+import ./samples { article, first_words, key, metro, metro_respelled, rain, wording_of }
+
+// A page whose pace is 10 s, with its own clock.
+type Trial { page: FrontPage, now: MonotonicTime }
+
+fn Trial.new() -> Trial {
+  now = Clock.monotonic()
+  Trial { page: FrontPage(50, 10s, now), now }
+}
+
+fn Trial.add(edit self, id: Str, body: Str, rank: stories.Rank = 1) {
+  @page.add(article(id, rank), wording_of(body))
+}
+
+// Lets the time pass, and describes all the updates that are then due.
+fn Trial.after(edit self, time: Duration) -> Text {
+  @now += time
+  var sent = List<Text>()
+  while @page.next_update(@now) is some(update) {
+    change = if update.card is some(card) {
+      "{card.headline} x{card.article_count}"
+    } else {
+      "removed"
+    }
+
+    sent.push("{update.story}: {change}{if update.is_urgent { "!" } else { "" }}")
+  }
+
+  sent.join(", ")
+}
+
+test "updates leave one at a time, and a burst of copies makes only one" {
+  var trial = Trial()
+  trial.add("a", metro, rank: 2)
+  expect trial.after(0s) == "1: عُنوان a x1"
+
+  trial.add("b", metro, rank: 3)
+  trial.add("rain", rain)
+  trial.add("c", metro_respelled, rank: 1)
+  expect trial.after(9999ms) == ""
+  expect trial.after(1ms) == "1: عُنوان c x3"
+
+  trial.add("d", metro)
+  expect trial.after(1h) == "2: عُنوان rain x1"  // A quiet hour doesn't earn extra turns.
+  expect trial.after(10s) == "1: عُنوان c x4"
+  expect trial.page.waiting_until() is none
+}
+
+test "retracting a lead jumps the queue, and uses no turn" {
+  var trial = Trial()
+  trial.add("a", metro, rank: 1)
+  trial.add("b", metro, rank: 2)
+  expect trial.after(0s) == "1: عُنوان a x2"
+
+  trial.add("rain", rain)
+  trial.page.retract(key("a"))
+  expect trial.after(1s) == "1: عُنوان b x1!"
+  trial.page.retract(key("b"))
+  expect trial.after(1s) == "1: removed!"
+  expect trial.after(8s) == "2: عُنوان rain x1"
+  expect trial.after(10s) == ""
+}
+
+test "retracting any other article waits its turn" {
+  var trial = Trial()
+  trial.add("a", metro)
+  trial.add("b", metro)
+  expect trial.after(0s) == "1: عُنوان a x2"
+  trial.page.retract(key("b"))
+  expect trial.after(1s) == ""
+  expect trial.after(9s) == "1: عُنوان a x1"
+}
+
+test "a story that's retracted before its turn is never mentioned" {
+  var trial = Trial()
+  trial.add("a", metro)
+  trial.page.retract(key("a"))
+  expect trial.after(1h) == ""
+}
+
+test "correcting a lead's headline jumps the queue, unless nothing changes" {
+  var trial = Trial()
+  trial.add("a", metro)
+  trial.add("rain", rain)
+  expect trial.after(0s) == "1: عُنوان a x1"
+  trial.page.correct(key("a"), "عنوان a")
+  expect trial.after(1s) == "1: عنوان a x1!"
+  trial.page.correct(key("a"), "عنوان a")
+  trial.page.correct(key("rain"), "أمطار")
+  expect trial.after(1s) == ""
+  expect trial.after(8s) == "2: أمطار x1"
+}
+
+test "an absorbed story is removed in its turn, or at once if its lead is retracted" {
+  var trial = Trial()
+  trial.add("short", first_words(metro, 10))
+  trial.add("full", metro)
+  expect trial.after(0s) == "1: عُنوان short x1" and trial.after(10s) == "2: عُنوان full x1"
+
+  trial.add("middle", first_words(metro, 15))
+  if each(true, false) {
+    expect trial.after(10s) == "2: removed" and trial.after(10s) == "1: عُنوان full x3"
+  } else {
+    trial.page.retract(key("full"))
+    expect trial.after(0s) == "2: removed!" and trial.after(10s) == "1: عُنوان middle x2"
+  }
+}
+
+// ## Any sequence of events
+
+// `middle` is similar to both `short` and `full`, which aren't similar to each other.
+table Source | rank: stories.Rank | body: Str {
+  short      | 1                  | "a b c d e"
+  middle     | 2                  | "a b c d e f g"
+  full       | 2                  | "a b c d e f g h i j"
+  full_again | 1                  | "a b c d e f g h i j"
+  other      | 3                  | "x y z"
+}
+
+type Event = fetched(Source) | retracted(Source) | corrected(Source, Bool) | seconds(u8)
+
+test "a reader never sees a retracted lead, and ends up with every story" (events: List<Event>) {
+  var trial = Trial(), seen = Map<StoryId, Card>(), last_paced: MonotonicTime? = none
+  var fetched = Set<Source>(), retracted = Set<Text>(), corrected = Map<Text, Text>()
+  for event in events + List.filled(5, Event.seconds(10)) {
+    match event {
+      :fetched(source) => if fetched.add(source) {
+        trial.add(source.name, source.body, source.rank)
+      }
+      :retracted(source) => {
+        retracted.add(source.name)
+        trial.page.retract(key(source.name))
+      }
+      :corrected(source, version) => {
+        corrected[source.name] = "{version}"
+        trial.page.correct(key(source.name), "{version}")
+      }
+      :seconds(count) => trial.now += 1s * count
+    }
+
+    while trial.page.next_update(trial.now) is some(update) {
+      if update.card is some(card) {
+        seen[update.story] = card
+      } else {
+        expect seen.swap_remove(update.story) is not none
+      }
+
+      if update.is_urgent { continue }
+      if last_paced is some(last) { expect trial.now - last >= 10s }
+      last_paced = trial.now
+    }
+
+    for _, card in seen {
+      expect not retracted.has(card.lead.id)
+      expect card.headline == (corrected.get(card.lead.id) else "عُنوان {card.lead.id}")
+    }
+  }
+
+  for story in 1..=Source.all.size { expect seen.get(story) == trial.page.stories.card(story) }
+  expect seen.values().sum(card => card.article_count)
+    == fetched.count(source => not retracted.has(source.name))
+}
