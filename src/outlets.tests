@@ -1,0 +1,44 @@
+fn wam() -> Outlet { Outlet("https://wam.example/ar", 1, 2, 10s) }
+
+with Http = web.FakeHttp {}
+
+test "a body is fetched, even from an address in Arabic" {
+  Http.by_url["https://wam.example/ar/%D8%AF%D8%A8%D9%8A?v=2"] =
+    web.reply(200, "خبر", [("content-type", "Text/Plain; charset=utf-8")])
+  expect wam().fetch_body("https://wam.example/ar/{each("دبي", "%D8%AF%D8%A8%D9%8A")}?v=2#top")
+    == "خبر"
+}
+
+test "a feed can't send a fetch outside its outlet" {
+  url = each(
+    "https://other.example/ar/1",
+    "https://wam.example/admin",
+    "https://wam.example/ar/../admin",
+    "https://wam.example@other.example/ar/1",
+    "file:///ar/1",
+    "",
+  )
+  expect wam().fetch_body(url) fails error.Error { .. }
+  expect Http.sent.is_empty()
+}
+
+test "an outlet that's in trouble gets three tries" {
+  Http.replies = [web.reply(500), web.reply(429), web.reply(200, "خبر")]
+  expect wam().fetch_body("https://wam.example/ar/1") == "خبر"
+
+  Http.replies = List.filled(4, web.reply(503))
+  expect wam().fetch_body("https://wam.example/ar/1") fails error.Error { .. }
+  expect Http.sent.size == 6
+}
+
+test "an error page, a web page or another encoding isn't taken for a body" {
+  Http.replies = [
+    each(
+      web.reply(404, "غير موجود"),
+      web.reply(200, "<p>خبر</p>", [("content-type", "text/html")]),
+      :response(web.Response { status: 200, body: [0xce, 0xc8, 0xd1] }),
+    ),
+  ]
+  expect wam().fetch_body("https://wam.example/ar/1") fails error.Error { .. }
+  expect Http.sent.size == 1
+}
