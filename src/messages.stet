@@ -2,6 +2,7 @@
 import json { Json }
 import ./clusters { StoryId }
 import ./front_page { Update }
+import ./stories { ArticleKey }
 
 pub type Notice = article(Announcement) | retraction(Retraction) | correction(Correction)
 
@@ -14,6 +15,15 @@ pub Notice is Json { tag = :member("type") }
 // The lenient reader would change a headline that has half of a surrogate pair.
 pub fn parse_notice(line: [u8]) -> Notice {
   json.decode_strict<Notice>(line, ignores_unknown_names: true)
+}
+
+// The article that the notice is about.
+pub fn Notice.key(self) -> ArticleKey {
+  match self {
+    :article(about) => ArticleKey { outlet: about.outlet, id: about.id }
+    :retraction(about) => ArticleKey { outlet: about.outlet, id: about.id }
+    :correction(about) => ArticleKey { outlet: about.outlet, id: about.id }
+  }
 }
 
 pub type Published = story(Story) | removed(Removed)

@@ -1,0 +1,176 @@
+// Reads notices, fetches articles and publishes updates, all at once. The tasks share one Desk,
+// whose methods can't wait, so an article is compared and placed in a single step.
+import cores
+import error
+import io
+import tasks
+import ./fetch_queue { FetchQueue }
+import ./front_page { FrontPage, Update }
+import ./messages { Notice }
+import ./outlets { Outlet }
+import ./spelling { Spelling }
+import ./stories { Article, ArticleKey, Rank }
+import ./wording { Percent, RunLength, Wording }
+
+pub data Setup {
+  outlets: Map<Text, Outlet>,
+  spelling: Spelling,
+  run_length: RunLength,
+  similarity: Percent,
+  pace: Duration,
+}
+
+// Returns once the input has ended and every update has left, with the number of things that had to
+// be skipped. Fails if an update can't be written.
+pub fn run(setup: Setup) -> Int {
+  limits = Map.of_pairs(setup.outlets.map((name, outlet) => (copy name, outlet.max_fetches)))
+  page = FrontPage(setup.similarity, setup.pace, Clock.monotonic())
+  with Desk = DeskState { page, fetches: FetchQueue(limits) } {
+    _ = tasks.all(
+      publish_updates,
+      () => fetch_articles(setup),
+      () => {
+        read_feed(setup.outlets)
+        Desk.end_input()
+      },
+    )
+    Desk.skip_count()
+  }
+}
+
+// ## The shared state
+
+const desk_changed = tasks.Notify.new()
+
+shared port Desk = DeskState {
+  accept,
+  end_input,
+  next_fetch,
+  finish_fetch,
+  next_update,
+  waiting_until,
+  is_all_fetched,
+  count_skip,
+  skip_count,
+}
+
+type DeskState {
+  page: FrontPage,
+  fetches: FetchQueue,
+  has_input_ended: Bool = false,
+  skipped: Int = 0,
+}
+
+// `rank` is that of the notice's outlet.
+fn DeskState.accept(edit self, notice: Notice, rank: Rank) {
+  key = notice.key()
+  match notice {
+    :article(announced) =>
+      @fetches.add(Article { key, url: announced.url, headline: announced.headline, rank })
+    :retraction(_) => @page.retract(key)
+    :correction(correction) => @page.correct(key, correction.headline)
+  }
+
+  desk_changed.wake_all()
+}
+
+fn DeskState.end_input(edit self) {
+  @has_input_ended = true
+  desk_changed.wake_all()
+}
+
+fn DeskState.next_fetch(edit self) -> Article? {
+  while @fetches.start_next() is some(article) {
+    if not @page.stories.retracted.has(article.key) { return article }
+    @finish_fetch(article, none)
+  }
+
+  none
+}
+
+fn DeskState.finish_fetch(edit self, take article: Article, take wording: Wording?) {
+  @fetches.finish(article.key, was_fetched: wording is not none)
+  if take wording is some(fetched) { @page.add(article, fetched) }
+  desk_changed.wake_all()
+}
+
+fn DeskState.next_update(edit self, now: MonotonicTime) -> Update? { @page.next_update(now) }
+
+fn DeskState.waiting_until(self) -> MonotonicTime? { @page.waiting_until() }
+
+fn DeskState.is_all_fetched(self) -> Bool { @has_input_ended and @fetches.is_idle() }
+
+fn DeskState.count_skip(edit self) { @skipped += 1 }
+
+fn DeskState.skip_count(self) -> Int { @skipped }
+
+// ## The tasks
+
+// This never waits for a fetch, or a retraction could be stuck behind a backlog of articles.
+fn read_feed(outlets: Map<Text, Outlet>) {
+  var line_number = 0
+  io.stdin().each_line(line => {
+    line_number += 1
+    accept_line(line, outlets) catch e { skip("line {line_number}: {e}") }
+  }) catch e {
+    skip("the rest of the input: {e}")
+  }
+}
+
+fn accept_line(line: [u8], outlets: Map<Text, Outlet>) {
+  if line.trim().is_empty() { return }
+  notice = messages.parse_notice(line)
+  name = notice.key().outlet
+  outlet = outlets.get(name) else fail error.other("{name} isn't a listed outlet")
+  Desk.accept(notice, outlet.rank)
+}
+
+fn fetch_articles(setup: Setup) {
+  tasks.workers(max_tasks: tasks.unlimited, next: wait_for_fetch, work: article => {
+    // The fetch has to be finished even after a panic, or its outlet would lose a slot for good.
+    wording = tasks.isolated(() => fetch_wording(article, setup)) catch e {
+      skip("article {article.key.id} of {article.key.outlet}: {e}")
+      none
+    }
+
+    Desk.finish_fetch(article, wording)
+  })
+}
+
+fn wait_for_fetch() -> tasks.Next<Article> {
+  while not tasks.is_canceled() {
+    if Desk.next_fetch() is some(article) { return :ok(article) }
+    if Desk.is_all_fetched() { break }
+    _ = desk_changed.wait()
+  }
+
+  :done
+}
+
+// Returns none if the task is canceled. The text is worked on by another thread, so that a long
+// body doesn't delay a retraction.
+fn fetch_wording(article: Article, setup: Setup) -> Wording? {
+  body = setup.outlets[article.key.outlet].fetch_body(article.url)
+  cores.compute(() => Wording.of_article(article.headline, body, setup.spelling, setup.run_length))
+}
+
+fn publish_updates() {
+  while not tasks.is_canceled() {
+    if Desk.next_update(Clock.monotonic()) is some(update) {
+      io.write_stdout("{messages.encode_update(update)}\n")
+    } else if Desk.waiting_until() is some(turn) {
+      _ = desk_changed.wait(turn - Clock.monotonic())
+    } else if Desk.is_all_fetched() {
+      return
+    } else {
+      _ = desk_changed.wait()
+    }
+  }
+}
+
+// A task is only canceled when the whole run has failed, and that's reported by itself.
+fn skip(what: LogLine) {
+  if tasks.is_canceled() { return }
+  Log.line("storyfold: skipped {what}")
+  Desk.count_skip()
+}
