@@ -119,6 +119,11 @@ pub fn FrontPage.waiting_until(self) -> MonotonicTime? {
   if @waiting.is_empty() { none } else { @next_turn }
 }
 
+// A story in the queue may have nothing new by now, as when an urgent update has overtaken it.
+pub fn FrontPage.is_up_to_date(self) -> Bool {
+  @urgent.is_empty() and @waiting.order.all(story => @stories.card(story) == @shown.get(story))
+}
+
 fn show(edit shown: Map<StoryId, Card>, take update: Update) -> Update {
   if update.card is some(card) {
     shown[update.story] = card

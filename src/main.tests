@@ -1,8 +1,9 @@
 // These tests run the real main against fake outlets, on a simulated network and clock.
 import json
+import sim
 import server/scenarios {
   CommandResult, FakeResponse, HostProcess, PeerRequest, Peers, peer_address, run_command,
-  start_command, wait, write_file,
+  start_command, wait, write_file, becomes_true, consistently, set_peer,
 }
 import ./messages { Published }
 import ./samples { metro, metro_respelled, rain }
@@ -31,6 +32,11 @@ Outlets is Peers {
     @fetches.push(Fetch { outlet: request.peer, id, start: request.at, end })
     FakeResponse { headers: [("content-type", "text/plain")], body: report.body, delay_ms }
   }
+}
+
+fn Outlets.most_at_once(self, outlet: Str) -> Int? {
+  own = @fetches.filter(fetch => fetch.outlet == outlet)
+  own.map(fetch => own.count(other => other.start <= fetch.start < other.end)).max()
 }
 
 with Peers = Outlets {}
@@ -65,6 +71,10 @@ fn announce(
 
 fn retract(outlet: Str, id: Str) -> Text { notice("retraction", outlet, id).finish() + "\n" }
 
+fn correct(outlet: Str, id: Str, headline: Str) -> Text {
+  notice("correction", outlet, id).put("headline", headline).finish() + "\n"
+}
+
 fn updates(output: Str) -> List<Published> {
   output.lines().map(line => json.decode<Published>(line))
 }
@@ -75,6 +85,10 @@ fn summary(output: Str) -> List<Text> {
     :story(it) => "{it.story}: {it.id} x{it.articles}{if it.urgent { "!" } else { "" }}"
     :removed(it) => "{it.story}: removed{if it.urgent { "!" } else { "" }}"
   })
+}
+
+fn prints_within(process: HostProcess, time: Duration, expected: List<Text>) -> Bool {
+  becomes_true(time, () => summary(process.stdout()) == expected)
 }
 
 // ## Tests
@@ -107,4 +121,141 @@ test "an article that's retracted while it's being fetched never leads" {
 
 test "no input means no updates" {
   with_outlets(() => { expect run_command(command) == CommandResult {} })
+}
+
+test "an article that's retracted before its fetch begins isn't fetched" {
+  with_outlets(() => {
+    input = retract("wam", "early")
+      + ["a", "b", "queued", "early"].map(id => announce("wam", id, "metro", 5s)).join("")
+      + retract("wam", "queued")
+    expect run_command(command, input: input).exit_code == 0
+    expect Peers.fetches.map(fetch => fetch.id).sorted() == ["a", "b"]
+  })
+}
+
+test "retractions and corrections leave at once, while other updates keep to the pace" {
+  with_outlets(() => {
+    process = start_command("{command} --pace 1m")
+    process.type_text(announce("wam", "w1", "metro"))
+    expect prints_within(process, 1s, ["1: w1 x1"])
+
+    process.type_text(announce("gulf", "g1", "rain") + announce("gulf", "g2", "metro", 1s))
+    expect consistently(20s, () => process.stdout().lines().size == 1)
+    process.type_text(retract("wam", "w1"))
+    expect prints_within(process, 100ms, ["1: w1 x1", "1: g2 x1!"])
+    process.type_text(correct("gulf", "g2", "تصحيح"))
+    expect prints_within(process, 100ms, ["1: w1 x1", "1: g2 x1!", "1: g2 x1!"])
+    expect updates(process.stdout())[2] is :story(last) and last.headline == "تصحيح"
+    process.type_text(retract("gulf", "g2"))
+    expect prints_within(process, 100ms, ["1: w1 x1", "1: g2 x1!", "1: g2 x1!", "1: removed!"])
+
+    // The end of the input doesn't hurry what's waiting.
+    process.close_input()
+    expect consistently(38s, () => process.stdout().lines().size == 4)
+    expect process.wait_for_exit(3s) == 0
+    expect summary(process.stdout())[4..] == ["2: g1 x1"]
+  })
+}
+
+test "each outlet is kept to its limit, and a backlog holds up nothing else" {
+  with_outlets(() => {
+    process = start_command("{command} --pace 0s")
+    for i in 0..10 { process.type_text(announce("wam", "w{i}", "metro", 8s)) }
+    for i in 0..7 { process.type_text(announce("gulf", "g{i}", "rain", 1s)) }
+    wait(4s)
+    some(:story(last)) = updates(process.stdout()).last() else panic("no story was published")
+    expect last.articles == 7
+
+    process.type_text(retract("gulf", last.id))
+    expect becomes_true(100ms, () => process.stdout().contains(`"urgent":true`))
+    process.close_input()
+    expect process.wait_for_exit(1m) == 0
+    expect Peers.fetches.size == 17
+    expect Peers.most_at_once("wam") == 2 and Peers.most_at_once("gulf") == 3
+  })
+}
+
+test "copies that arrive at the same moment make one story, in any order of tasks" {
+  with_outlets(() => {
+    input = announce("wam", "w1", "metro", 1s)
+      + announce("wam", "w2", "respelled", 1s)
+      + announce("gulf", "g1", "respelled", 1s)
+      + announce("gulf", "g2", "metro", 1s)
+    run = simulate(only: [], () => run_command("{command} --pace 0s", input: input))
+    expect run.exit_code == 0
+    expect summary(run.stdout).all(line => line.starts_with("1: "))
+    expect updates(run.stdout).last() is some(:story(last))
+      and last.articles == 4
+      and last.outlet == "wam"
+  })
+}
+
+test "however outlets fail, a retracted article never leads, and every other is placed or reported" {
+  with_outlets(() => {
+    set_peer("wam", :flaky(40), optional: true)
+    set_peer("gulf", :flaky(40), optional: true)
+    run = simulate(only: [], () => {
+      process = start_command(command)
+      process.type_text(announce("wam", "w1", "metro", 3s))
+      for i in 0..4 {
+        process.type_text(announce("gulf", "g{i}", "respelled", 1s * i))
+      }
+
+      wait(1s)
+      process.type_text(retract("wam", "w1"))
+      process.close_input()
+      exit_code = process.wait_for_exit(10m) else panic("the worker is stuck")
+      CommandResult { exit_code, stdout: process.stdout(), stderr: process.stderr() }
+    })
+
+    expect summary(run.stdout).all(line => line.starts_with("1: g"))
+    placed = if updates(run.stdout).last() is some(:story(last)) { last.articles } else { 0 }
+    expect placed + run.stderr.count("skipped article g") == 4
+    expect run.exit_code == if run.stderr.contains("skipped") { 1 } else { 0 }
+  })
+}
+
+test "a bad line or a failed fetch is reported, and the rest goes on" {
+  with_outlets(() => {
+    input = "\n\{\"type\":\n"
+      + retract("nobody", "1")
+      + announce("wam", "gone", "missing")
+      + announce("gulf", "g1", "metro")
+    run = run_command(command, input: input)
+    expect run.exit_code == 1 and summary(run.stdout) == ["1: g1 x1"]
+    expect run.stderr.lines() == [
+      "storyfold: skipped line 2: must be JSON, but ends too soon",
+      "storyfold: skipped line 3: \"nobody\" isn't a listed outlet",
+      "storyfold: skipped article gone of wam: the peer refused it: 404",
+    ]
+  })
+}
+
+test "a mistake in the operator's files stops the worker from starting" {
+  with_outlets(() => {
+    write_file("arabic.json", `{"variants": {"a": "b"}, "marks": "b"}`)
+    expect run_command(command) == CommandResult {
+      exit_code: 2,
+      stderr: "storyfold: the spelling table lists U+0062 twice\n",
+    }
+
+    write_file(
+      "outlets.json",
+      `{"wam": {"url": "https://wam.example", "rank": 1, "max_fetches": 0}}`,
+    )
+    expect run_command(command) == CommandResult {
+      exit_code: 2,
+      stderr: "storyfold: \"outlets.json\":1: max_fetches must be at least 1\n",
+    }
+  })
+}
+
+test "the worker stops if nobody is reading its updates" {
+  with_outlets(() => {
+    process = start_command(command)
+    process.close_output()
+    process.type_text(announce("wam", "w1", "metro") + announce("wam", "w2", "rain", 9s))
+    expect process.wait_for_exit(5s) == 3
+    expect process.stderr() == "storyfold: an update was lost: \"standard output\": it's closed\n"
+  })
 }

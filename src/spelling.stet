@@ -8,16 +8,16 @@ pub data Table is Json { variants: Map<Text, Text>, marks: Text }
 pub type BadTable = listed_twice(Char) | not_standard(Char)
 
 pub BadTable is Shown {
-  fn text(self) -> Text {
+  fn text(self) -> LogLine {
     match self {
-      :listed_twice(c) => "{code_point(c)} is listed twice"
-      :not_standard(c) => "{code_point(c)} is in a standard spelling, but is a variant or a mark"
+      :listed_twice(c) => "the spelling table lists {code_point(c)} twice"
+      :not_standard(c) => "the spelling table has {code_point(c)} as standard, and also lists it"
     }
   }
 }
 
 // Most marks can't be seen on their own, so messages give a character's number.
-fn code_point(c: Char) -> Text { "U+{Int(c).hex(4).upper_ascii()}" }
+fn code_point(c: Char) -> LogLine { "U+{Int(c).hex(4).upper_ascii()}" }
 
 // What to write in place of each listed character, which for a mark is nothing.
 pub type Spelling { replacements: Map<Char, List<Char>> }

@@ -29,5 +29,5 @@ test "a table that contradicts itself is refused" {
   expect spelling_of([("ا", "أ")], "أ") fails BadTable.listed_twice('أ')
   expect spelling_of([("ا", "أ"), ("أ", "إ")], "") fails BadTable.not_standard('أ')
   expect spelling_of([("ا", "أ")], "ا") fails BadTable.not_standard('ا')
-  expect BadTable.listed_twice('\u{64e}').text() == "U+064E is listed twice"
+  expect BadTable.listed_twice('\u{64e}').text() == "the spelling table lists U+064E twice"
 }

@@ -50,6 +50,7 @@ shared port Desk = DeskState {
   next_update,
   waiting_until,
   is_all_fetched,
+  is_all_published,
   count_skip,
   skip_count,
 }
@@ -99,6 +100,8 @@ fn DeskState.next_update(edit self, now: MonotonicTime) -> Update? { @page.next_
 fn DeskState.waiting_until(self) -> MonotonicTime? { @page.waiting_until() }
 
 fn DeskState.is_all_fetched(self) -> Bool { @has_input_ended and @fetches.is_idle() }
+
+fn DeskState.is_all_published(self) -> Bool { @is_all_fetched() and @page.is_up_to_date() }
 
 fn DeskState.count_skip(edit self) { @skipped += 1 }
 
@@ -158,10 +161,10 @@ fn publish_updates() {
   while not tasks.is_canceled() {
     if Desk.next_update(Clock.monotonic()) is some(update) {
       io.write_stdout("{messages.encode_update(update)}\n")
+    } else if Desk.is_all_published() {
+      return
     } else if Desk.waiting_until() is some(turn) {
       _ = desk_changed.wait(turn - Clock.monotonic())
-    } else if Desk.is_all_fetched() {
-      return
     } else {
       _ = desk_changed.wait()
     }
