@@ -1,4 +1,4 @@
-// storyfold --outlets FILE --spelling FILE [OPTIONS]
+// storyfold --outlets FILE --spelling FILE [OPTIONS] [FEED...]
 //
 // Reads the command line and the operator's two files, and runs the worker.
 import cli
@@ -11,6 +11,7 @@ import ./worker
 
 // Folds near-identical articles into stories, and prints updates for a front page.
 data Options {
+  feeds: List<cli.File>,  // files or named pipes of notices, in place of standard input
   outlets: cli.File,  // each outlet's address, rank and limit on fetches
   spelling: cli.File,  // the table of letter variants and removable marks
   pace: Pace = 1s,  // the time between updates that aren't urgent
@@ -20,6 +21,7 @@ data Options {
 }
 
 Options is cli.Cli {
+  feeds as "FEED"
   outlets as "--outlets FILE"
   spelling as "--spelling FILE"
   similarity as "--similarity PERCENT"
@@ -34,6 +36,7 @@ fn load_setup(options: Options) -> worker.Setup {
   })
 
   worker.Setup {
+    feeds: options.feeds.map(feed => feed.path()),
     outlets: outlets.from_listings(listings, options.timeout),
     spelling: Spelling(settings.json_file<spelling.Table>(options.spelling.path())),
     run_length: options.run_length,

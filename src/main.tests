@@ -224,8 +224,8 @@ test "a bad line or a failed fetch is reported, and the rest goes on" {
     run = run_command(command, input: input)
     expect run.exit_code == 1 and summary(run.stdout) == ["1: g1 x1"]
     expect run.stderr.lines() == [
-      "storyfold: skipped line 2: must be JSON, but ends too soon",
-      "storyfold: skipped line 3: \"nobody\" isn't a listed outlet",
+      "storyfold: skipped line 2 of \"standard input\": must be JSON, but ends too soon",
+      "storyfold: skipped line 3 of \"standard input\": \"nobody\" isn't a listed outlet",
       "storyfold: skipped article gone of wam: the peer refused it: 404",
     ]
   })
@@ -257,5 +257,17 @@ test "the worker stops if nobody is reading its updates" {
     process.type_text(announce("wam", "w1", "metro") + announce("wam", "w2", "rain", 9s))
     expect process.wait_for_exit(5s) == 3
     expect process.stderr() == "storyfold: an update was lost: \"standard output\": it's closed\n"
+  })
+}
+
+test "several feeds are read together, and one that's missing doesn't stop the others" {
+  with_outlets(() => {
+    write_file("first", announce("wam", "w1", "metro", 1s) + announce("gulf", "g1", "metro"))
+    write_file("second", announce("gulf", "g1", "metro") + retract("wam", "w1"))
+    expect run_command("{command} first missing second").stderr
+      == "storyfold: skipped feed \"missing\": no such file or folder\n"
+
+    run = run_command("{command} {each("first second", "second first")}")
+    expect run.exit_code == 0 and summary(run.stdout) == ["1: g1 x1"]
   })
 }

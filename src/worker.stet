@@ -13,6 +13,7 @@ import ./stories { Article, ArticleKey, Rank }
 import ./wording { Percent, RunLength, Wording }
 
 pub data Setup {
+  feeds: List<Path>,  // If there are none, standard input is read.
   outlets: Map<Text, Outlet>,
   spelling: Spelling,
   run_length: RunLength,
@@ -20,8 +21,8 @@ pub data Setup {
   pace: Duration,
 }
 
-// Returns once the input has ended and every update has left, with the number of things that had to
-// be skipped. Fails if an update can't be written.
+// Returns once the feeds have ended and every update has left, with the number of things that had
+// to be skipped. Fails if an update can't be written.
 pub fn run(setup: Setup) -> Int {
   limits = Map.of_pairs(setup.outlets.map((name, outlet) => (copy name, outlet.max_fetches)))
   page = FrontPage(setup.similarity, setup.pace, Clock.monotonic())
@@ -30,7 +31,7 @@ pub fn run(setup: Setup) -> Int {
       publish_updates,
       () => fetch_articles(setup),
       () => {
-        read_feed(setup.outlets)
+        read_feeds(setup)
         Desk.end_input()
       },
     )
@@ -109,15 +110,20 @@ fn DeskState.skip_count(self) -> Int { @skipped }
 
 // ## The tasks
 
+fn read_feeds(setup: Setup) {
+  tasks.each_index(max(setup.feeds.size, 1), i => {
+    read_feed(io.reader_or_stdin(setup.feeds.get(i)), setup.outlets) catch e { skip("feed {e}") }
+  })
+}
+
 // This never waits for a fetch, or a retraction could be stuck behind a backlog of articles.
-fn read_feed(outlets: Map<Text, Outlet>) {
+fn read_feed(take feed: io.Reader, outlets: Map<Text, Outlet>) {
+  name = feed.name
   var line_number = 0
-  io.stdin().each_line(line => {
+  feed.each_line(line => {
     line_number += 1
-    accept_line(line, outlets) catch e { skip("line {line_number}: {e}") }
-  }) catch e {
-    skip("the rest of the input: {e}")
-  }
+    accept_line(line, outlets) catch e { skip("line {line_number} of {name}: {e}") }
+  })
 }
 
 fn accept_line(line: [u8], outlets: Map<Text, Outlet>) {
