@@ -79,6 +79,12 @@ pub fn FrontPage.next_update(edit self, now: MonotonicTime) -> Update? {
     (old @shown).get(update.story) is some(card) and is_outdated(card, @stories)
   }
 
+  // Unless there's an urgent update, nothing on the page misleads a reader.
+  claim (result is some(update) and update.is_urgent) or every _, card in @shown {
+    not @stories.retracted.has(card.lead)
+      and (@stories.corrected.get(card.lead) else card.headline) == card.headline
+  }
+
   // The record of what's shown changes by just the update.
   claim every story: StoryId {
     @shown.get(story)

@@ -58,10 +58,6 @@ pub fn Stories.story_of(self, key: ArticleKey) -> StoryId? {
   @clusters.story(member.wording)
 }
 
-fn Stories.stands_in(self, member: Member, story: StoryId) -> Bool {
-  @clusters.story(member.wording) == story and not @retracted.has(member.article.key)
-}
-
 // Returns none if the story has been absorbed, or all of its articles are retracted. In a tie the
 // earlier article leads, so that one more copy doesn't change the headline.
 pub fn Stories.card(self, story: StoryId) -> Card? {
@@ -71,7 +67,10 @@ pub fn Stories.card(self, story: StoryId) -> Card? {
     any lead in @members { @is_best(lead, story) and @shows(card, lead.article) }
   }
 
-  standing = @members.filter(member => @stands_in(member, story))
+  standing = @members.filter(member => {
+    @clusters.story(member.wording) == story and not @retracted.has(member.article.key)
+  })
+
   lead = (try standing.min_by(member => (member.article.rank, -member.word_count))).article
   Card {
     lead: lead.key,
@@ -79,6 +78,10 @@ pub fn Stories.card(self, story: StoryId) -> Card? {
     headline: @corrected.get(lead.key) else lead.headline,
     article_count: standing.size,
   }
+}
+
+spec fn Stories.stands_in(self, member: Member, story: StoryId) -> Bool {
+  @clusters.story(member.wording) == story and not @retracted.has(member.article.key)
 }
 
 spec fn Stories.is_best(self, lead: Member, story: StoryId) -> Bool {
@@ -91,7 +94,7 @@ spec fn Stories.is_best(self, lead: Member, story: StoryId) -> Bool {
 }
 
 // Whether the card has the article's address, and exactly the latest headline that was sent for it.
-pub spec fn Stories.shows(self, card: Card, article: Article) -> Bool {
+spec fn Stories.shows(self, card: Card, article: Article) -> Bool {
   card.lead == article.key
     and card.url == article.url
     and card.headline

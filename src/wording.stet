@@ -22,6 +22,22 @@ pub fn Wording.of_article(
   Wording.of_words(words, run_length)
 }
 
+// Nothing but the normalized text decides a wording.
+pub proof fn spelling_is_ignored(
+  headline: Str,
+  body: Str,
+  other_headline: Str,
+  other_body: Str,
+  spelling: Spelling,
+  run_length: RunLength,
+) {
+  require spelling.normalize(headline.char_list()) == spelling.normalize(other_headline.char_list())
+  require spelling.normalize(body.char_list()) == spelling.normalize(other_body.char_list())
+
+  claim Wording.of_article(headline, body, spelling, run_length)
+    == Wording.of_article(other_headline, other_body, spelling, run_length)
+}
+
 // A text that's shorter than a run counts as one run.
 pub fn Wording.of_words(words: [Text], run_length: RunLength) -> Wording {
   length = min(run_length, words.size)
