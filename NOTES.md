@@ -22,3 +22,27 @@
 5. All other updates leave no faster than the pace, and no story's update is lost.
 6. A story is led by its best-ranked source, and among equals by the most complete article.
 7. No outlet has more fetches open than its limit, and a slow outlet doesn't hold up the others.
+
+## Other rules
+- Bodies are compared, and not headlines. If a body has no words, the announced headline stands in.
+- Spaces, punctuation and symbols separate words. Only the table normalizes, so Latin case matters.
+- A table is refused if it lists a character twice, or uses a listed one in a standard spelling.
+- An article that's similar to several stories merges them into the oldest. Stories never split,
+  even if the article that linked them is retracted.
+- Completeness is the number of words after normalizing. In a tie, the article fetched first leads.
+- A story waits in the queue once, however often it changes, and leaves as it stands at its turn. A
+  change in its count of articles is an update too. Urgent updates use no turn.
+- An update that's already being written when a retraction is read can't be called back. The urgent
+  one follows it.
+- An article is known by its outlet and id. Announcing it again is ignored, even with another
+  headline, unless its fetch failed. That's what a correction is for.
+- A correction changes only the headline, and the last one read wins. For a new body, retract the
+  article and announce it under a new id. Nothing undoes a retraction.
+- An article that's retracted before its fetch begins isn't fetched. A fetch under way runs on.
+- A fetch gets three tries after a timeout, a lost connection, a 429, 500, 502, 503 or 504, and keeps
+  its slot between them. It follows five redirects within its outlet, and takes a body of up to
+  16 MiB, which is the HTTP library's own limit.
+- Blank lines and unknown fields in a feed are ignored. A notice that isn't valid Unicode is skipped,
+  and not repaired.
+- A named pipe's feed ends when its last writer closes it. A signal ends the worker at once, without
+  the updates that were waiting.
