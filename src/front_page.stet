@@ -23,12 +23,24 @@ pub type FrontPage {
     every key in old @stories.retracted { @stories.retracted.has(key) }
   }
   claim every method { (old @stories.members).is_prefix_of(@stories.members) }
+  claim every method { @pace == old @pace }
 
 pub fn FrontPage.new(threshold: Percent, pace: Duration, now: MonotonicTime) -> FrontPage {
   FrontPage { stories: Stories(threshold), pace, next_turn: now }
 }
 
+// Only `next_update` may change the record of what's shown, or move the next turn.
+spec fn FrontPage.has_sent_nothing_since(self, before: FrontPage) -> Bool {
+  identical(@shown, before.shown) and @next_turn == before.next_turn
+}
+
 pub fn FrontPage.add(edit self, take article: Article, take wording: Wording) {
+  claim @stories.members.last() is some(added)
+    and added.article == old article
+    and @stories.clusters.wording(added.wording) == old wording
+  claim identical(@stories.corrected, old @stories.corrected)
+  claim @has_sent_nothing_since(old self)
+
   placement = @stories.add(article, wording)
   for story in placement.absorbed { @waiting.add(story) }
   @waiting.add(placement.story)
@@ -36,6 +48,8 @@ pub fn FrontPage.add(edit self, take article: Article, take wording: Wording) {
 
 pub fn FrontPage.retract(edit self, key: ArticleKey) {
   claim @stories.retracted.has(key)
+  claim identical(@stories.corrected, old @stories.corrected)
+  claim @has_sent_nothing_since(old self)
 
   hurry_cards_led_by(key, @shown, edit @urgent)
   @stories.retract(key)
@@ -45,7 +59,15 @@ pub fn FrontPage.retract(edit self, key: ArticleKey) {
 }
 
 pub fn FrontPage.correct(edit self, key: ArticleKey, headline: Str) {
-  claim @stories.corrected.get(key) == headline
+  claim every other: ArticleKey {
+    if other == key {
+      @stories.corrected.get(key) == headline
+    } else {
+      @stories.corrected.get(other) == (old @stories.corrected).get(other)
+    }
+  }
+
+  claim @has_sent_nothing_since(old self)
 
   hurry_cards_led_by(key, @shown, edit @urgent)
   @stories.correct(key, headline)
@@ -67,6 +89,7 @@ fn hurry_cards_led_by(key: ArticleKey, shown: Map<StoryId, Card>, edit urgent: L
 // Returns the update to send now, if there is one, and from then on takes it to be on the page.
 pub fn FrontPage.next_update(edit self, now: MonotonicTime) -> Update? {
   // What's published is the story as it stands at that moment.
+  claim identical(@stories, old @stories)
   claim if result is some(update) { update.card == @stories.card(update.story) }
   claim if result is some(update) and update.card is some(card) {
     not @stories.retracted.has(card.lead)
