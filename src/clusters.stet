@@ -23,7 +23,11 @@ pub fn Clusters.size(self) -> Size { @stories.size }
 
 pub fn Clusters.wording(self, id: WordingId) -> read Wording { @stories.key_at(id) }
 
-pub fn Clusters.story(self, id: WordingId) -> StoryId { @stories.value_at(id) }
+pub fn Clusters.story(self, id: WordingId) -> StoryId {
+  require id < @size()
+
+  @stories.value_at(id)
+}
 
 pub fn Clusters.add(edit self, take wording: Wording) -> Placement {
   claim result.wording < @size() and @wording(result.wording) == old wording

@@ -50,9 +50,12 @@ pub fn encode_update(update: Update) -> Text {
       and read_back.headline == card.headline
       and (read_back.outlet, read_back.id, read_back.url)
         == (card.lead.outlet, card.lead.id, card.url)
+      and read_back.articles == card.article_count
+      and read_back.urgent == update.is_urgent
   } else {
     json.try_decode<Published>(result) is some(:removed(read_back))
       and read_back.story == update.story
+      and read_back.urgent == update.is_urgent
   }
 
   json.encode(published(update))

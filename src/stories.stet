@@ -64,7 +64,13 @@ pub fn Stories.card(self, story: StoryId) -> Card? {
   claim (result is none) == every member in @members { not @stands_in(member, story) }
   claim if result is some(card) { not @retracted.has(card.lead) }
   claim if result is some(card) {
-    any lead in @members { @is_best(lead, story) and @shows(card, lead.article) }
+    any at, lead in @members {
+      @is_best(lead, story) and @beats_all_before(at, story) and @shows(card, lead.article)
+    }
+  }
+
+  claim if result is some(card) {
+    card.article_count == @members.count(member => @stands_in(member, story))
   }
 
   standing = @members.filter(member => {
@@ -89,6 +95,16 @@ spec fn Stories.is_best(self, lead: Member, story: StoryId) -> Bool {
     if @stands_in(other, story) {
       lead.article.rank < other.article.rank
         or (lead.article.rank == other.article.rank and lead.word_count >= other.word_count)
+    }
+  }
+}
+
+// Whether no article that was added earlier is as good as the one at this position.
+spec fn Stories.beats_all_before(self, at: Int, story: StoryId) -> Bool {
+  @members.get(at) is some(lead) and every earlier in @members[..at] {
+    if @stands_in(earlier, story) {
+      lead.article.rank < earlier.article.rank
+        or (lead.article.rank == earlier.article.rank and lead.word_count > earlier.word_count)
     }
   }
 }
