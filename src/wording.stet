@@ -9,6 +9,13 @@ pub type Percent = Int where 0 <= it < 100
 // `runs` has the hash of each different run, in ascending order.
 pub type Wording { pub readonly runs: List<u64>, pub readonly word_count: Size }
   where not runs.is_empty()
+  claim is_ascending(@runs)
+
+spec fn is_ascending(runs: [u64]) -> Bool {
+  every later in 0..runs.size {
+    every earlier in 0..later { runs[earlier] < runs[later] }
+  }
+}
 
 // A news flash may have no body yet, and then it's compared by its headline.
 pub fn Wording.of_article(
@@ -40,6 +47,8 @@ pub proof fn spelling_is_ignored(
 
 // A text that's shorter than a run counts as one run.
 pub fn Wording.of_words(words: [Text], run_length: RunLength) -> Wording {
+  claim result.word_count == words.size
+
   length = min(run_length, words.size)
   var runs = List.filled_by(words.size - length + 1, start => hash(words[start..start + length]))
   runs.sort()
@@ -67,16 +76,65 @@ fn words_in(text: [Char]) -> List<Text> {
 // roundup of two unrelated reports can't be similar to both, and so can't tie their stories
 // together.
 pub fn Wording.is_similar(self, other: Wording, threshold: Percent) -> Bool {
+  claim result == are_similar(self, other, threshold)
+
   in_both = count_common(@runs, other.runs)
   in_either = @runs.size + other.runs.size - in_both
   in_both * 100 > in_either * threshold
 }
 
-// Both lists are in ascending order.
+pub spec fn are_similar(first: Wording, second: Wording, threshold: Percent) -> Bool {
+  in_both = shared_runs(first.runs, second.runs)
+  only_in_first = first.runs.size - in_both
+  only_in_second = second.runs.size - in_both
+  in_both * 100 > (in_both + only_in_first + only_in_second) * threshold
+}
+
+pub spec fn shared_runs(first: [u64], second: [u64]) -> Int { first.count(run => second.has(run)) }
+
+// It makes no difference which of two articles came first.
+pub proof fn similarity_is_mutual(first: Wording, second: Wording, threshold: Percent) {
+  claim are_similar(first, second, threshold) == are_similar(second, first, threshold)
+
+  pigeonhole(
+    first.runs.filter(run => second.runs.has(run)),
+    run => run,
+    second.runs.filter(run => first.runs.has(run)),
+  )
+  pigeonhole(
+    second.runs.filter(run => first.runs.has(run)),
+    run => run,
+    first.runs.filter(run => second.runs.has(run)),
+  )
+}
+
+pub proof fn a_copy_is_similar(wording: Wording, threshold: Percent) {
+  claim are_similar(wording, wording, threshold)
+}
+
+// Whatever the threshold, articles with no run of words in common aren't similar.
+pub proof fn similar_wordings_share_a_run(first: Wording, second: Wording, threshold: Percent) {
+  require are_similar(first, second, threshold)
+
+  claim any run in first.runs { second.runs.has(run) }
+}
+
 fn count_common(first: [u64], second: [u64]) -> Int {
+  proved require is_ascending(first) and is_ascending(second)
+  claim result == shared_runs(first, second)
+
   var common = 0, at = 0
-  for run in first {
-    while at < second.size and second[at] < run { at += 1 }
+  for done, run in first {
+    invariant common == shared_runs(first[..done], second)
+    invariant every i in 0..at { done > 0 and second[i] < first[done - 1] }
+
+    while at < second.size and second[at] < run {
+      invariant every i in 0..at { second[i] < run }
+
+      at += 1
+    }
+
+    prove second.has(run) == (at < second.size and second[at] == run)
     if at < second.size and second[at] == run { common += 1 }
   }
 
