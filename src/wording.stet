@@ -24,6 +24,11 @@ pub fn Wording.of_article(
   spelling: Spelling,
   run_length: RunLength,
 ) -> Wording {
+  // Completeness is the number of words in the body, or else in the headline.
+  spec in_body = count_words(spelling.normalize(body.char_list()))
+  spec in_headline = count_words(spelling.normalize(headline.char_list()))
+  claim result.word_count == if in_body > 0 { in_body } else { in_headline }
+
   var words = words_in(spelling.normalize(body.char_list()))
   if words.is_empty() { words = words_in(spelling.normalize(headline.char_list())) }
   Wording.of_words(words, run_length)
@@ -58,9 +63,25 @@ pub fn Wording.of_words(words: [Text], run_length: RunLength) -> Wording {
 
 fn hash(run: [Text]) -> u64 { xxh.xxh64(run.join(" ")) }
 
+spec fn count_words(text: [Char]) -> Int {
+  range_list(0, text.size).count(at => starts_word(text, at))
+}
+
+spec fn starts_word(text: [Char], at: Int) -> Bool {
+  text.get(at) is some(c) and not is_separator(c) and is_separator(text.get(at - 1) else ' ')
+}
+
+spec fn is_separator(c: Char) -> Bool { c.is_space() or unicode.is_punctuation_or_symbol(c) }
+
 fn words_in(text: [Char]) -> List<Text> {
+  claim result.size == count_words(text)
+
   var words = List<Text>(), word = ""
-  for c in text {
+  for at, c in text {
+    invariant word.is_empty() == (at == 0 or is_separator(text[at - 1]))
+    invariant words.size + Int(not word.is_empty())
+      == range_list(0, at).count(i => starts_word(text, i))
+
     if not (c.is_space() or unicode.is_punctuation_or_symbol(c)) {
       word.push_char(c)
     } else if not word.is_empty() {
