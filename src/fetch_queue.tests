@@ -16,9 +16,9 @@ test "each outlet is fetched in order, up to its own limit" {
   }
 
   expect queue.start_all() == "wam/1 wam/2 gulf/1"
-  queue.finish(ArticleKey { outlet: "gulf", id: "1" }, was_fetched: true)
+  _ = queue.finish(ArticleKey { outlet: "gulf", id: "1" }, was_fetched: true)
   expect queue.start_all() == "gulf/2"
-  queue.finish(key("2"), was_fetched: false)
+  expect queue.finish(key("2"), was_fetched: false) == article("2")
   expect queue.start_all() == "wam/3"
 }
 
@@ -31,7 +31,7 @@ test "an article that's announced again is only fetched again after a failure" {
   expect not queue.is_idle() and queue.start_all() == ""
 
   was_fetched = each(true, false)
-  queue.finish(key("1"), was_fetched)
+  expect queue.finish(key("1"), was_fetched) == article("1")
   expect queue.is_idle()
   queue.add(article("1"))
   expect queue.start_all() == if was_fetched { "" } else { "wam/1" }

@@ -84,14 +84,14 @@ fn DeskState.end_input(edit self) {
 fn DeskState.next_fetch(edit self) -> Article? {
   while @fetches.start_next() is some(article) {
     if not @page.stories.retracted.has(article.key) { return article }
-    @finish_fetch(article, none)
+    @finish_fetch(article.key, none)
   }
 
   none
 }
 
-fn DeskState.finish_fetch(edit self, take article: Article, take wording: Wording?) {
-  @fetches.finish(article.key, was_fetched: wording is not none)
+fn DeskState.finish_fetch(edit self, key: ArticleKey, take wording: Wording?) {
+  article = @fetches.finish(key, was_fetched: wording is not none)
   if take wording is some(fetched) { @page.add(article, fetched) }
   desk_changed.wake_all()
 }
@@ -142,7 +142,7 @@ fn fetch_articles(setup: Setup) {
       none
     }
 
-    Desk.finish_fetch(article, wording)
+    Desk.finish_fetch(article.key, wording)
   })
 }
 
