@@ -4,12 +4,13 @@ import cores
 import error
 import io
 import tasks
+import ./desk { Desk, DeskState, desk_changed }
 import ./fetch_queue { FetchQueue }
-import ./front_page { FrontPage, Update }
-import ./messages { Notice }
+import ./front_page { FrontPage }
+import ./messages
 import ./outlets { Outlet }
 import ./spelling { Spelling }
-import ./stories { Article, ArticleKey, Rank }
+import ./stories { Article }
 import ./wording { Percent, RunLength, Wording }
 
 pub data Setup {
@@ -26,7 +27,7 @@ pub data Setup {
 pub fn run(setup: Setup) -> Int {
   limits = Map.of_pairs(setup.outlets.map((name, outlet) => (copy name, outlet.max_fetches)))
   page = FrontPage(setup.similarity, setup.pace, Clock.monotonic())
-  with Desk = DeskState { page, fetches: FetchQueue(limits) } {
+  with Desk = DeskState(page, FetchQueue(limits)) {
     _ = tasks.all(
       publish_updates,
       () => fetch_articles(setup),
@@ -38,77 +39,6 @@ pub fn run(setup: Setup) -> Int {
     Desk.skip_count()
   }
 }
-
-// ## The shared state
-
-const desk_changed = tasks.Notify.new()
-
-shared port Desk = DeskState {
-  accept,
-  end_input,
-  next_fetch,
-  finish_fetch,
-  next_update,
-  waiting_until,
-  is_all_fetched,
-  is_all_published,
-  count_skip,
-  skip_count,
-}
-
-type DeskState {
-  page: FrontPage,
-  fetches: FetchQueue,
-  has_input_ended: Bool = false,
-  skipped: Int = 0,
-}
-
-// `rank` is that of the notice's outlet.
-fn DeskState.accept(edit self, notice: Notice, rank: Rank) {
-  key = notice.key()
-  match notice {
-    :article(announced) =>
-      @fetches.add(Article { key, url: announced.url, headline: announced.headline, rank })
-    :retraction(_) => @page.retract(key)
-    :correction(correction) => @page.correct(key, correction.headline)
-  }
-
-  desk_changed.wake_all()
-}
-
-fn DeskState.end_input(edit self) {
-  @has_input_ended = true
-  desk_changed.wake_all()
-}
-
-fn DeskState.next_fetch(edit self) -> Article? {
-  while @fetches.start_next() is some(article) {
-    if not @page.stories.retracted.has(article.key) { return article }
-    @finish_fetch(article.key, none)
-  }
-
-  none
-}
-
-fn DeskState.finish_fetch(edit self, key: ArticleKey, take wording: Wording?) {
-  article = @fetches.finish(key, was_fetched: wording is not none)
-  if take wording is some(fetched) { @page.add(article, fetched) }
-  desk_changed.wake_all()
-}
-
-fn DeskState.next_update(edit self, now: MonotonicTime) -> Update? { @page.next_update(now) }
-
-fn DeskState.waiting_until(self) -> MonotonicTime? { @page.waiting_until() }
-
-fn DeskState.is_all_fetched(self) -> Bool { @has_input_ended and @fetches.is_idle() }
-
-fn DeskState.is_all_published(self) -> Bool { @is_all_fetched() and @page.is_up_to_date() }
-
-fn DeskState.count_skip(edit self) { @skipped += 1 }
-
-fn DeskState.skip_count(self) -> Int { @skipped }
-
-// ## The tasks
 
 fn read_feeds(setup: Setup) {
   tasks.each_index(max(setup.feeds.size, 1), i => {
