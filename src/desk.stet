@@ -1,10 +1,12 @@
 // The state that the worker's tasks share. Its methods can't wait, so each is a single step.
 import tasks
-import ./fetch_queue { FetchQueue }
-import ./front_page { FrontPage, Update }
+import ./clusters { StoryId }
+import ./fetch_queue { FetchQueue, Stage }
+import ./front_page { FrontPage, Update, is_outdated }
 import ./messages { Notice }
+import ./outlets { FetchLimit }
 import ./stories { Article, ArticleKey, Rank }
-import ./wording { Wording }
+import ./wording { Percent, Wording }
 
 pub const desk_changed = tasks.Notify.new()
 
@@ -27,13 +29,79 @@ pub type DeskState {
   has_input_ended: Bool = false,
   skipped: Int = 0,
 }
+  // An article is in a story just if it has been fetched.
+  claim every member in @page.stories.members {
+    @fetches.stages.get(member.article.key) is some(:fetched)
+  }
+  claim every key, stage in @fetches.stages {
+    if stage is :fetched { @page.stories.has_article(key) }
+  }
+  // A retraction is final, and an article that's in a story is never changed or dropped.
+  claim every method {
+    every key in old @page.stories.retracted { @page.stories.retracted.has(key) }
+  }
+  claim every method {
+    (old @page.stories.members).is_prefix_of(@page.stories.members)
+  }
+  // The operator's settings last for the whole run.
+  claim every method {
+    @page.pace == old @page.pace
+      and @page.stories.clusters.threshold == old @page.stories.clusters.threshold
+      and @fetches.has_limits_of(old @fetches)
+  }
+  // Each part has its own methods, and any other leaves it alone.
+  claim every method except [accept] { @page.stories.has_notices_of(old @page.stories) }
+  claim every method except [finish_fetch] { @page.stories.has_articles_of(old @page.stories) }
+  claim every method except [accept, next_fetch, finish_fetch] { identical(@fetches, old @fetches) }
+  claim every method except [next_update] { @page.has_sent_nothing_since(old @page) }
+  claim every method except [end_input] { @has_input_ended == old @has_input_ended }
 
-pub fn DeskState.new(take page: FrontPage, take fetches: FetchQueue) -> DeskState {
-  DeskState { page, fetches }
+pub fn DeskState.new(
+  limits: Map<Text, FetchLimit>,
+  threshold: Percent,
+  pace: Duration,
+  now: MonotonicTime,
+) -> DeskState {
+  claim result.page.stories.is_blank() and result.page.shown.is_empty()
+  claim result.fetches.stages.is_empty() and not result.has_input_ended
+  claim result.page.stories.clusters.threshold == threshold and result.page.pace == pace
+  claim every outlet: Text {
+    result.fetches.lanes.get(outlet)?.limit == limits.get(outlet)
+  }
+
+  DeskState { page: FrontPage(threshold, pace, now), fetches: FetchQueue(limits) }
 }
 
 // `rank` is that of the notice's outlet.
 pub fn DeskState.accept(edit self, notice: Notice, rank: Rank) {
+  // A retraction takes effect at once, whatever stage its article is at, and on no other article.
+  claim every key: ArticleKey {
+    @page.stories.retracted.has(key)
+      == ((old @page.stories.retracted).has(key)
+        or (notice is :retraction(about) and (about.outlet, about.id) == (key.outlet, key.id)))
+  }
+
+  // So does a correction, with exactly its headline.
+  claim every key: ArticleKey {
+    if notice is :correction(about) and (about.outlet, about.id) == (key.outlet, key.id) {
+      @page.stories.corrected.get(key) == about.headline
+    } else {
+      @page.stories.corrected.get(key) == (old @page.stories.corrected).get(key)
+    }
+  }
+
+  // A new article waits to be fetched, with exactly what was announced.
+  claim every key: ArticleKey {
+    if notice is :article(about)
+        and (about.outlet, about.id) == (key.outlet, key.id)
+        and not (old @fetches.stages).has(key) {
+      @fetches.stages.get(key)
+        == Stage.waiting(Article { key, url: about.url, headline: about.headline, rank })
+    } else {
+      @fetches.stages.get(key) == (old @fetches.stages).get(key)
+    }
+  }
+
   key = notice.key()
   match notice {
     :article(announced) =>
@@ -46,11 +114,28 @@ pub fn DeskState.accept(edit self, notice: Notice, rank: Rank) {
 }
 
 pub fn DeskState.end_input(edit self) {
+  claim @has_input_ended
+
   @has_input_ended = true
   desk_changed.wake_all()
 }
 
 pub fn DeskState.next_fetch(edit self) -> Article? {
+  // What's fetched is an article that was waiting, and isn't retracted.
+  claim if result is some(article) {
+    (old @fetches.stages).get(article.key) == Stage.waiting(article)
+      and @fetches.stages.get(article.key) == Stage.open(article)
+      and not @page.stories.retracted.has(article.key)
+  }
+
+  // Any other article is left alone, unless it's dropped from the line because it's retracted.
+  claim every key: ArticleKey { result?.key == key or @has_kept_or_dropped(old self, key) }
+
+  // An article only has to wait for its own outlet.
+  claim if result is none {
+    every _, lane in @fetches.lanes { lane.waiting.is_empty() or lane.open.size == lane.limit }
+  }
+
   while @fetches.start_next() is some(article) {
     if not @page.stories.retracted.has(article.key) { return article }
     @finish_fetch(article.key, none)
@@ -59,17 +144,78 @@ pub fn DeskState.next_fetch(edit self) -> Article? {
   none
 }
 
+spec fn DeskState.has_kept_or_dropped(self, before: DeskState, key: ArticleKey) -> Bool {
+  @fetches.stages.get(key) == before.fetches.stages.get(key)
+    or (@page.stories.retracted.has(key)
+      and before.fetches.stages.get(key) is some(:waiting(_))
+      and not @fetches.stages.has(key))
+}
+
+// `wording` is none if the body couldn't be fetched.
 pub fn DeskState.finish_fetch(edit self, key: ArticleKey, take wording: Wording?) {
+  claim @fetches.has_only_changed(
+    old @fetches,
+    key,
+    if old wording is none { none } else { :fetched },
+  )
+
+  // The article joins a story as it was announced, and under the wording that was fetched.
+  claim if old wording is some(fetched) {
+    @page.stories.members.size == old @page.stories.members.size + 1
+      and @page.stories.members.last() is some(added)
+      and (old @fetches.stages).get(key) == Stage.open(added.article)
+      and @page.stories.clusters.wording(added.wording) == fetched
+      and added.word_count == fetched.word_count
+  } else {
+    identical(@page, old @page)
+  }
+
   article = @fetches.finish(key, was_fetched: wording is not none)
   if take wording is some(fetched) { @page.add(article, fetched) }
   desk_changed.wake_all()
 }
 
-pub fn DeskState.next_update(edit self, now: MonotonicTime) -> Update? { @page.next_update(now) }
+pub fn DeskState.next_update(edit self, now: MonotonicTime) -> Update? {
+  // What's published is the story as it stands, and is never led by a retracted article.
+  claim if result is some(update) { update.card == @page.stories.card(update.story) }
+  claim if result is some(update) and update.card is some(card) {
+    not @page.stories.retracted.has(card.lead)
+  }
+
+  // While a retracted lead or an old headline is on the page, every update mends one, at any time.
+  claim if result is some(update) and update.is_urgent {
+    (old @page.shown).get(update.story) is some(card) and is_outdated(card, @page.stories)
+  } else {
+    every _, card in old @page.shown { not is_outdated(card, @page.stories) }
+  }
+
+  // Any other update waits for its turn, and puts off the next one by the pace.
+  claim if result is some(update) and not update.is_urgent {
+    now >= old @page.next_turn and @page.next_turn == now + @page.pace
+  } else {
+    @page.next_turn == old @page.next_turn
+  }
+
+  // Nothing is taken to be on the page unless it has been handed out.
+  claim every story: StoryId {
+    @page.shown.get(story)
+      == if result is some(update) and update.story == story {
+        update.card
+      } else {
+        (old @page.shown).get(story)
+      }
+  }
+
+  @page.next_update(now)
+}
 
 pub fn DeskState.waiting_until(self) -> MonotonicTime? { @page.waiting_until() }
 
-pub fn DeskState.is_all_fetched(self) -> Bool { @has_input_ended and @fetches.is_idle() }
+pub fn DeskState.is_all_fetched(self) -> Bool {
+  claim result == (@has_input_ended and every _, stage in @fetches.stages { stage is :fetched })
+
+  @has_input_ended and @fetches.is_idle()
+}
 
 pub fn DeskState.is_all_published(self) -> Bool { @is_all_fetched() and @page.is_up_to_date() }
 

@@ -9,11 +9,11 @@ pub data Update { story: StoryId, card: Card?, is_urgent: Bool }
 
 pub type FrontPage {
   pub readonly stories: Stories,
-  shown: Map<StoryId, Card> = Map(),
+  pub readonly shown: Map<StoryId, Card> = Map(),
   urgent: List<StoryId> = [],
   waiting: StoryQueue = StoryQueue {},
-  pace: Duration,
-  next_turn: MonotonicTime,
+  pub readonly pace: Duration,
+  pub readonly next_turn: MonotonicTime,
 }
   claim every story, card in @shown {
     if is_outdated(card, @stories) { @urgent.has(story) }
@@ -24,13 +24,21 @@ pub type FrontPage {
   }
   claim every method { (old @stories.members).is_prefix_of(@stories.members) }
   claim every method { @pace == old @pace }
+  claim every method {
+    @stories.clusters.threshold == old @stories.clusters.threshold
+  }
 
 pub fn FrontPage.new(threshold: Percent, pace: Duration, now: MonotonicTime) -> FrontPage {
+  claim result.stories.is_blank() and result.shown.is_empty()
+  claim result.stories.clusters.threshold == threshold
+    and result.pace == pace
+    and result.next_turn == now
+
   FrontPage { stories: Stories(threshold), pace, next_turn: now }
 }
 
 // Only `next_update` may change the record of what's shown, or move the next turn.
-spec fn FrontPage.has_sent_nothing_since(self, before: FrontPage) -> Bool {
+pub spec fn FrontPage.has_sent_nothing_since(self, before: FrontPage) -> Bool {
   identical(@shown, before.shown) and @next_turn == before.next_turn
 }
 
@@ -38,7 +46,9 @@ pub fn FrontPage.add(edit self, take article: Article, take wording: Wording) {
   claim @stories.members.last() is some(added)
     and added.article == old article
     and @stories.clusters.wording(added.wording) == old wording
-  claim identical(@stories.corrected, old @stories.corrected)
+    and added.word_count == (old wording).word_count
+  claim @stories.members.size == old @stories.members.size + 1
+  claim @stories.has_notices_of(old @stories)
   claim @has_sent_nothing_since(old self)
 
   placement = @stories.add(article, wording)
@@ -47,8 +57,12 @@ pub fn FrontPage.add(edit self, take article: Article, take wording: Wording) {
 }
 
 pub fn FrontPage.retract(edit self, key: ArticleKey) {
-  claim @stories.retracted.has(key)
+  claim every other: ArticleKey {
+    @stories.retracted.has(other) == (other == key or (old @stories.retracted).has(other))
+  }
+
   claim identical(@stories.corrected, old @stories.corrected)
+  claim @stories.has_articles_of(old @stories)
   claim @has_sent_nothing_since(old self)
 
   hurry_cards_led_by(key, @shown, edit @urgent)
@@ -67,6 +81,8 @@ pub fn FrontPage.correct(edit self, key: ArticleKey, headline: Str) {
     }
   }
 
+  claim identical(@stories.retracted, old @stories.retracted)
+  claim @stories.has_articles_of(old @stories)
   claim @has_sent_nothing_since(old self)
 
   hurry_cards_led_by(key, @shown, edit @urgent)
@@ -164,7 +180,7 @@ fn show(edit shown: Map<StoryId, Card>, take update: Update) -> Update {
 }
 
 // Whether the card's lead has been retracted, or its headline corrected, since it was made.
-fn is_outdated(card: Card, stories: Stories) -> Bool {
+pub fn is_outdated(card: Card, stories: Stories) -> Bool {
   stories.retracted.has(card.lead)
     or (stories.corrected.get(card.lead) is some(headline) and headline != card.headline)
 }

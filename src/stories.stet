@@ -27,6 +27,24 @@ pub type Stories {
 
 pub fn Stories.new(threshold: Percent) -> Stories { Stories { clusters: Clusters(threshold) } }
 
+pub spec fn Stories.is_blank(self) -> Bool {
+  @members.is_empty() and @clusters.size() == 0 and @retracted.is_empty() and @corrected.is_empty()
+}
+
+pub spec fn Stories.has_article(self, key: ArticleKey) -> Bool {
+  any member in @members { member.article.key == key }
+}
+
+// Whether both have the same articles, in the same stories.
+pub spec fn Stories.has_articles_of(self, other: Stories) -> Bool {
+  identical(@members, other.members) and identical(@clusters, other.clusters)
+}
+
+// Whether both have the same retractions and corrections.
+pub spec fn Stories.has_notices_of(self, other: Stories) -> Bool {
+  identical(@retracted, other.retracted) and identical(@corrected, other.corrected)
+}
+
 pub fn Stories.add(edit self, take article: Article, take wording: Wording) -> Placement {
   // The article is kept as it came, under its own wording, and no other article changes.
   claim @members

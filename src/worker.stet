@@ -5,8 +5,6 @@ import error
 import io
 import tasks
 import ./desk { Desk, DeskState, desk_changed }
-import ./fetch_queue { FetchQueue }
-import ./front_page { FrontPage }
 import ./messages
 import ./outlets { Outlet }
 import ./spelling { Spelling }
@@ -26,8 +24,7 @@ pub data Setup {
 // to be skipped. Fails if an update can't be written.
 pub fn run(setup: Setup) -> Int {
   limits = Map.of_pairs(setup.outlets.map((name, outlet) => (copy name, outlet.max_fetches)))
-  page = FrontPage(setup.similarity, setup.pace, Clock.monotonic())
-  with Desk = DeskState(page, FetchQueue(limits)) {
+  with Desk = DeskState(limits, setup.similarity, setup.pace, Clock.monotonic()) {
     _ = tasks.all(
       publish_updates,
       () => fetch_articles(setup),
