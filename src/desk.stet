@@ -36,13 +36,11 @@ pub type DeskState {
   claim every key, stage in @fetches.stages {
     if stage is :fetched { @page.stories.has_article(key) }
   }
-  // A retraction is final, and an article that's in a story is never changed or dropped.
+  // A retraction is final, a fetched article is never changed or dropped, and no story is split.
   claim every method {
     every key in old @page.stories.retracted { @page.stories.retracted.has(key) }
   }
-  claim every method {
-    (old @page.stories.members).is_prefix_of(@page.stories.members)
-  }
+  claim every method { @page.stories.has_grown_from(old @page.stories) }
   // The operator's settings last for the whole run.
   claim every method {
     @page.pace == old @page.pace

@@ -18,11 +18,11 @@ pub type FrontPage {
   claim every story, card in @shown {
     if is_outdated(card, @stories) { @urgent.has(story) }
   }
-  // A retraction is final, and an article is never changed or dropped.
+  // A retraction is final, an article is never changed or dropped, and a story is never split.
   claim every method {
     every key in old @stories.retracted { @stories.retracted.has(key) }
   }
-  claim every method { (old @stories.members).is_prefix_of(@stories.members) }
+  claim every method { @stories.has_grown_from(old @stories) }
   claim every method { @pace == old @pace }
   claim every method {
     @stories.clusters.threshold == old @stories.clusters.threshold
@@ -43,6 +43,7 @@ pub spec fn FrontPage.has_sent_nothing_since(self, before: FrontPage) -> Bool {
 }
 
 pub fn FrontPage.add(edit self, take article: Article, take wording: Wording) {
+  proved require not @stories.has_article(article.key)
   claim @stories.members.last() is some(added)
     and added.article == old article
     and @stories.clusters.wording(added.wording) == old wording

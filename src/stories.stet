@@ -24,6 +24,12 @@ pub type Stories {
   pub readonly corrected: Map<ArticleKey, Text> = Map(),
 }
   claim every member in @members { member.wording < @clusters.size() }
+  // No article is counted twice.
+  claim @members.all_distinct(member => member.article.key)
+  // Only the wording of a real article can link two others.
+  claim every id in 0..@clusters.size() {
+    any member in @members { member.wording == id }
+  }
 
 pub fn Stories.new(threshold: Percent) -> Stories { Stories { clusters: Clusters(threshold) } }
 
@@ -45,7 +51,31 @@ pub spec fn Stories.has_notices_of(self, other: Stories) -> Bool {
   identical(@retracted, other.retracted) and identical(@corrected, other.corrected)
 }
 
+// Whether every earlier article is still here with its wording, and no story has been split.
+pub spec fn Stories.has_grown_from(self, before: Stories) -> Bool {
+  before.members.is_prefix_of(@members)
+    and before.clusters.size() <= @clusters.size()
+    and every first in 0..before.clusters.size() {
+      @clusters.wording(first) == before.clusters.wording(first)
+        and every second in 0..before.clusters.size() {
+          if before.clusters.story(first) == before.clusters.story(second) {
+            @clusters.story(first) == @clusters.story(second)
+          }
+        }
+    }
+}
+
+// Whether just the same articles stand in the story as before.
+pub spec fn Stories.has_same_story(self, before: Stories, story: StoryId) -> Bool {
+  before.members.is_prefix_of(@members) and every at, member in @members {
+    @stands_in(member, story)
+      == (at < before.members.size and before.stands_in(before.members[at], story))
+  }
+}
+
 pub fn Stories.add(edit self, take article: Article, take wording: Wording) -> Placement {
+  proved require not @has_article(article.key)
+
   // The article is kept as it came, under its own wording, and no other article changes.
   claim @members
     == old @members + [
@@ -60,13 +90,25 @@ pub fn Stories.add(edit self, take article: Article, take wording: Wording) -> P
     @clusters.wording(member.wording) == (old @clusters).wording(member.wording)
   }
 
+  claim @has_grown_from(old self)
+
+  // Every story that changes is named in the result.
+  claim every story: StoryId {
+    story == result.story or result.absorbed.has(story) or @has_same_story(old self, story)
+  }
+
   word_count = wording.word_count
   placement = @clusters.add(wording)
   @members.push(Member { article, wording: placement.wording, word_count })
   placement
 }
 
-pub fn Stories.retract(edit self, key: ArticleKey) { @retracted.add(key) }
+pub fn Stories.retract(edit self, key: ArticleKey) {
+  // No story changes but the article's own.
+  claim every story: StoryId { @story_of(key) == story or @has_same_story(old self, story) }
+
+  @retracted.add(key)
+}
 
 pub fn Stories.correct(edit self, key: ArticleKey, headline: Str) { @corrected[key] = headline }
 
