@@ -204,10 +204,18 @@ pub fn DeskState.next_update(edit self, now: MonotonicTime) -> Update? {
       }
   }
 
+  // Once its turn has come, there's an update unless the page is right.
+  claim if result is none and now >= @page.next_turn { @page.is_right() }
+  claim if result is none { @page.is_up_to_date() == @page.is_right() }
+
   @page.next_update(now)
 }
 
-pub fn DeskState.waiting_until(self) -> MonotonicTime? { @page.waiting_until() }
+pub fn DeskState.waiting_until(self) -> MonotonicTime? {
+  claim result == @page.waiting_until()
+
+  @page.waiting_until()
+}
 
 pub fn DeskState.is_all_fetched(self) -> Bool {
   claim result == (@has_input_ended and every _, stage in @fetches.stages { stage is :fetched })
@@ -215,7 +223,16 @@ pub fn DeskState.is_all_fetched(self) -> Bool {
   @has_input_ended and @fetches.is_idle()
 }
 
-pub fn DeskState.is_all_published(self) -> Bool { @is_all_fetched() and @page.is_up_to_date() }
+pub fn DeskState.is_all_published(self) -> Bool {
+  claim result == (@is_all_fetched() and @page.is_up_to_date())
+
+  // The worker never stops with an article still to fetch, or with anything wrong on the page.
+  claim if result {
+    @page.is_right() and every key, _ in @fetches.stages { @page.stories.has_article(key) }
+  }
+
+  @is_all_fetched() and @page.is_up_to_date()
+}
 
 pub fn DeskState.count_skip(edit self) { @skipped += 1 }
 

@@ -1,7 +1,7 @@
 // What the front page shows, and the updates that it's waiting for. The queues hold stories, and an
 // update is only made as it leaves, so it can't have gone stale while it waited.
 import ./clusters { StoryId }
-import ./stories { Article, ArticleKey, Card, Stories }
+import ./stories { Article, ArticleKey, Card, Stories, an_untouched_story_keeps_its_card }
 import ./wording { Percent, Wording }
 
 // A card of none removes the story from the page.
@@ -17,6 +17,11 @@ pub type FrontPage {
 }
   claim every story, card in @shown {
     if is_outdated(card, @stories) { @urgent.has(story) }
+  }
+  // No update is lost: a story that isn't waiting is shown as it stands, unless its headline has
+  // been corrected, and then it's urgent.
+  claim every story: StoryId {
+    @waiting.members.has(story) or @stories.is_card_but_for_corrections(@shown.get(story), story)
   }
   // A retraction is final, an article is never changed or dropped, and a story is never split.
   claim every method {
@@ -52,9 +57,23 @@ pub fn FrontPage.add(edit self, take article: Article, take wording: Wording) {
   claim @stories.has_notices_of(old @stories)
   claim @has_sent_nothing_since(old self)
 
+  spec before = self
   placement = @stories.add(article, wording)
-  for story in placement.absorbed { @waiting.add(story) }
+  for at, story in placement.absorbed {
+    invariant every done in placement.absorbed[..at] { @waiting.members.has(done) }
+    invariant every waiting in before.waiting.members { @waiting.members.has(waiting) }
+
+    @waiting.add(story)
+  }
+
   @waiting.add(placement.story)
+  prove every story: StoryId {
+    if not @waiting.members.has(story) {
+      @stories.is_card_but_for_corrections(@shown.get(story), story)
+    }
+  } by {
+    an_untouched_story_keeps_its_card(before.stories, @stories, story, @shown.get(story))
+  }
 }
 
 pub fn FrontPage.retract(edit self, key: ArticleKey) {
@@ -66,11 +85,19 @@ pub fn FrontPage.retract(edit self, key: ArticleKey) {
   claim @stories.has_articles_of(old @stories)
   claim @has_sent_nothing_since(old self)
 
+  spec before = self
   hurry_cards_led_by(key, @shown, edit @urgent)
   @stories.retract(key)
 
   // Even if it isn't the lead, its story now has one article fewer.
   if @stories.story_of(key) is some(story) { @waiting.add(story) }
+  prove every story: StoryId {
+    if not @waiting.members.has(story) {
+      @stories.is_card_but_for_corrections(@shown.get(story), story)
+    }
+  } by {
+    an_untouched_story_keeps_its_card(before.stories, @stories, story, @shown.get(story))
+  }
 }
 
 pub fn FrontPage.correct(edit self, key: ArticleKey, headline: Str) {
@@ -142,6 +169,10 @@ pub fn FrontPage.next_update(edit self, now: MonotonicTime) -> Update? {
     @next_turn == old @next_turn
   }
 
+  // Once its turn has come, there's an update unless the page is right.
+  claim if result is none and now >= @next_turn { @is_right() }
+  claim if result is none { @is_up_to_date() == @is_right() }
+
   while @urgent.pop() is some(story) {
     if @shown.get(story) is some(card) and is_outdated(card, @stories) {
       return show(edit @shown, Update { story, card: @stories.card(story), is_urgent: true })
@@ -162,12 +193,25 @@ pub fn FrontPage.next_update(edit self, now: MonotonicTime) -> Update? {
 
 // When `next_update` may next have something to send, or none if no story is waiting.
 pub fn FrontPage.waiting_until(self) -> MonotonicTime? {
+  claim if result is some(turn) {
+    turn == @next_turn
+  } else {
+    @is_right() or @shown.any((_, card) => is_outdated(card, @stories))
+  }
+
   if @waiting.is_empty() { none } else { @next_turn }
 }
 
 // A story in the queue may have nothing new by now, as when an urgent update has overtaken it.
 pub fn FrontPage.is_up_to_date(self) -> Bool {
+  claim result == (@is_right() and @urgent.is_empty())
+
   @urgent.is_empty() and @waiting.order.all(story => @stories.card(story) == @shown.get(story))
+}
+
+// Whether the page shows every story as it stands, and nothing else.
+pub spec fn FrontPage.is_right(self) -> Bool {
+  every story: StoryId { @shown.get(story) == @stories.card(story) }
 }
 
 fn show(edit shown: Map<StoryId, Card>, take update: Update) -> Update {
@@ -189,6 +233,8 @@ pub fn is_outdated(card: Card, stories: Stories) -> Bool {
 // First in, first out. A story that's added again keeps its place, so a busy one can neither crowd
 // out the others nor be put off itself.
 type StoryQueue { order: Deque<StoryId> = Deque(), members: Set<StoryId> = Set() }
+  claim every story: StoryId { @members.has(story) == @order.items().has(story) }
+  claim @order.items().all_distinct(story => story)
 
 fn StoryQueue.is_empty(self) -> Bool { @order.is_empty() }
 

@@ -133,6 +133,13 @@ pub fn Stories.card(self, story: StoryId) -> Card? {
     card.article_count == @members.count(member => @stands_in(member, story))
   }
 
+  // No other card would do.
+  claim every other: Card? {
+    (result == other)
+      == (@is_card_but_for_corrections(other, story)
+        and not (other is some(card) and @has_old_headline(card)))
+  }
+
   standing = @members.filter(member => {
     @clusters.story(member.wording) == story and not @retracted.has(member.article.key)
   })
@@ -144,6 +151,44 @@ pub fn Stories.card(self, story: StoryId) -> Card? {
     headline: @corrected.get(lead.key) else lead.headline,
     article_count: standing.size,
   }
+}
+
+// Whether this is the story's card, except that it may have missed a correction of its headline.
+pub spec fn Stories.is_card_but_for_corrections(self, shown: Card?, story: StoryId) -> Bool {
+  card = shown else return every member in @members { not @stands_in(member, story) }
+  card.article_count == @members.count(member => @stands_in(member, story))
+    and any at, lead in @members {
+      @is_best(lead, story)
+        and @beats_all_before(at, story)
+        and card.lead == lead.article.key
+        and card.url == lead.article.url
+        and (@corrected.has(card.lead) or card.headline == lead.article.headline)
+    }
+}
+
+pub spec fn Stories.has_old_headline(self, card: Card) -> Bool {
+  @corrected.get(card.lead) is some(headline) and headline != card.headline
+}
+
+pub proof fn an_untouched_story_keeps_its_card(
+  before: Stories,
+  after: Stories,
+  story: StoryId,
+  shown: Card?,
+) {
+  require after.has_same_story(before, story) and before.is_card_but_for_corrections(shown, story)
+  require every key, _ in before.corrected { after.corrected.has(key) }
+
+  claim after.is_card_but_for_corrections(shown, story)
+
+  spec size = before.members.size
+  count_join(after.members[..size], after.members[size..], member => after.stands_in(member, story))
+  prove after.members[size..].count(member => after.stands_in(member, story)) == 0
+  count_same(
+    before.members,
+    member => after.stands_in(member, story),
+    member => before.stands_in(member, story),
+  )
 }
 
 spec fn Stories.stands_in(self, member: Member, story: StoryId) -> Bool {
