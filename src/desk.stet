@@ -51,7 +51,9 @@ pub type DeskState {
   claim every method except [accept] { @page.stories.has_notices_of(old @page.stories) }
   claim every method except [finish_fetch] { @page.stories.has_articles_of(old @page.stories) }
   claim every method except [accept, next_fetch, finish_fetch] { identical(@fetches, old @fetches) }
-  claim every method except [next_update] { @page.has_sent_nothing_since(old @page) }
+  claim every method except [next_update] {
+    @page.has_sent_nothing_since(old @page) and @page.has_kept_places_of(old @page)
+  }
   claim every method except [end_input] { @has_input_ended == old @has_input_ended }
 
 pub fn DeskState.new(
@@ -208,11 +210,18 @@ pub fn DeskState.next_update(edit self, now: MonotonicTime) -> Update? {
   claim if result is none and now >= @page.next_turn { @page.is_right() }
   claim if result is none { @page.is_up_to_date() == @page.is_right() }
 
+  // Each paced update moves every waiting story up, so none can be put off for ever.
+  claim @page.has_moved_up_from(old @page, Int(result is some(update) and not update.is_urgent))
+
   @page.next_update(now)
 }
 
 pub fn DeskState.waiting_until(self) -> MonotonicTime? {
-  claim result == @page.waiting_until()
+  claim if result is some(turn) {
+    turn == @page.next_turn
+  } else {
+    @page.is_right() or @page.shown.any((_, card) => is_outdated(card, @page.stories))
+  }
 
   @page.waiting_until()
 }
@@ -224,11 +233,13 @@ pub fn DeskState.is_all_fetched(self) -> Bool {
 }
 
 pub fn DeskState.is_all_published(self) -> Bool {
-  claim result == (@is_all_fetched() and @page.is_up_to_date())
+  claim if @is_all_fetched() and @page.is_up_to_date() { result }
 
   // The worker never stops with an article still to fetch, or with anything wrong on the page.
   claim if result {
-    @page.is_right() and every key, _ in @fetches.stages { @page.stories.has_article(key) }
+    @has_input_ended
+      and @page.is_right()
+      and every key, _ in @fetches.stages { @page.stories.has_article(key) }
   }
 
   @is_all_fetched() and @page.is_up_to_date()

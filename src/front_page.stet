@@ -28,6 +28,7 @@ pub type FrontPage {
     every key in old @stories.retracted { @stories.retracted.has(key) }
   }
   claim every method { @stories.has_grown_from(old @stories) }
+  claim every method except [next_update] { @has_kept_places_of(old self) }
   claim every method { @pace == old @pace }
   claim every method {
     @stories.clusters.threshold == old @stories.clusters.threshold
@@ -45,6 +46,17 @@ pub fn FrontPage.new(threshold: Percent, pace: Duration, now: MonotonicTime) -> 
 // Only `next_update` may change the record of what's shown, or move the next turn.
 pub spec fn FrontPage.has_sent_nothing_since(self, before: FrontPage) -> Bool {
   identical(@shown, before.shown) and @next_turn == before.next_turn
+}
+
+// Whether every story that was waiting has the same place in the queue.
+pub spec fn FrontPage.has_kept_places_of(self, before: FrontPage) -> Bool {
+  before.waiting.order.items().is_prefix_of(@waiting.order.items())
+}
+
+// Whether at least this many stories have left the front of the queue, and nothing else changed it.
+pub spec fn FrontPage.has_moved_up_from(self, before: FrontPage, places: Int) -> Bool {
+  gone = before.waiting.order.size - @waiting.order.size
+  gone >= max(places, 0) and @waiting.order.items() == before.waiting.order.items()[gone..]
 }
 
 pub fn FrontPage.add(edit self, take article: Article, take wording: Wording) {
@@ -172,6 +184,9 @@ pub fn FrontPage.next_update(edit self, now: MonotonicTime) -> Update? {
   // Once its turn has come, there's an update unless the page is right.
   claim if result is none and now >= @next_turn { @is_right() }
   claim if result is none { @is_up_to_date() == @is_right() }
+
+  // Each paced update moves every waiting story up, so none can be put off for ever.
+  claim @has_moved_up_from(old self, Int(result is some(update) and not update.is_urgent))
 
   while @urgent.pop() is some(story) {
     if @shown.get(story) is some(card) and is_outdated(card, @stories) {
