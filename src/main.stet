@@ -8,6 +8,14 @@ import ./outlets
 import ./spelling { Spelling }
 import ./wording { Percent, RunLength }
 import ./worker
+import ./desk
+
+// The desk takes every update that it makes to be on the page, so one task has to write them all.
+claim never uses Stdout except [worker.publish_updates, cli.read, cli.report]
+claim never uses desk.Desk.next_update except [worker.publish_updates]
+
+// A fetch that held no slot wouldn't count against its outlet's limit.
+claim never uses network except [worker.fetch_article]
 
 // Folds near-identical articles into stories, and prints updates for a front page.
 data Options {

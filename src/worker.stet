@@ -23,6 +23,13 @@ pub data Setup {
 // Returns once the feeds have ended and every update has left, with the number of things that had
 // to be skipped. Fails if an update can't be written.
 pub fn run(setup: Setup) -> Int {
+  // The desk gets the operator's own settings.
+  claim before DeskState.new(limits, threshold, pace, _) {
+    threshold == setup.similarity
+      and pace == setup.pace
+      and every name: Text { limits.get(name) == setup.outlets.get(name)?.max_fetches }
+  }
+
   limits = Map.of_pairs(setup.outlets.map((name, outlet) => (copy name, outlet.max_fetches)))
   with Desk = DeskState(limits, setup.similarity, setup.pace, Clock.monotonic()) {
     _ = tasks.all(
@@ -54,6 +61,13 @@ fn read_feed(take feed: io.Reader, outlets: Map<Text, Outlet>) {
 }
 
 fn accept_line(line: [u8], outlets: Map<Text, Outlet>) {
+  // The desk gets the line's own notice, with its outlet's rank, unless the line is refused.
+  claim before Desk.accept(notice, rank) {
+    messages.parse_notice(line) returned notice and outlets.get(notice.key().outlet)?.rank == rank
+  }
+
+  claim if succeeds and not line.trim().is_empty() { Desk.accept called }
+
   if line.trim().is_empty() { return }
   notice = messages.parse_notice(line)
   name = notice.key().outlet
@@ -62,18 +76,38 @@ fn accept_line(line: [u8], outlets: Map<Text, Outlet>) {
 }
 
 fn fetch_articles(setup: Setup) {
-  tasks.workers(max_tasks: tasks.unlimited, next: wait_for_fetch, work: article => {
-    // The fetch has to be finished even after a panic, or its outlet would lose a slot for good.
-    wording = tasks.isolated(() => fetch_wording(article, setup)) catch e {
-      skip("article {article.key.id} of {article.key.outlet}: {e}")
-      none
-    }
+  tasks.workers(
+    max_tasks: tasks.unlimited,
+    next: wait_for_fetch,
+    work: article => fetch_article(article, setup),
+  )
+}
 
-    Desk.finish_fetch(article.key, wording)
-  })
+fn fetch_article(article: Article, setup: Setup) {
+  // The slot is freed once, however the fetch ends, and the desk gets the wording that was fetched.
+  claim Desk.finish_fetch.calls.size == 1
+  claim before Desk.finish_fetch(key, wording) {
+    key == article.key
+      and (fetch_wording(article, _) returned wording or (wording is none and skip called))
+  }
+
+  // The fetch has to be finished even after a panic, or its outlet would lose a slot for good.
+  wording = tasks.isolated(() => fetch_wording(article, setup)) catch e {
+    skip("article {article.key.id} of {article.key.outlet}: {e}")
+    none
+  }
+
+  Desk.finish_fetch(article.key, wording)
 }
 
 fn wait_for_fetch() -> tasks.Next<Article> {
+  // Whatever the desk hands out is passed on to be fetched.
+  claim every Desk.next_fetch() returned next {
+    if next is some(article) { result is :ok(passed) and passed == article }
+  }
+
+  claim if result is :ok(article) { last Desk.next_fetch returned some(next) and next == article }
+
   while not tasks.is_canceled() {
     if Desk.next_fetch() is some(article) { return :ok(article) }
     if Desk.is_all_fetched() { break }
@@ -86,11 +120,30 @@ fn wait_for_fetch() -> tasks.Next<Article> {
 // Returns none if the task is canceled. The text is worked on by another thread, so that a long
 // body doesn't delay a retraction.
 fn fetch_wording(article: Article, setup: Setup) -> Wording? {
+  claim before Outlet.fetch_body(_, url) { url == article.url }
+  claim Outlet.fetch_body.calls.size <= 1
+  claim before Wording.of_article(headline, body, spelling, run_length) {
+    Outlet.fetch_body returned body
+      and headline == article.headline
+      and identical(spelling, setup.spelling)
+      and run_length == setup.run_length
+  }
+
   body = setup.outlets[article.key.outlet].fetch_body(article.url)
   cores.compute(() => Wording.of_article(article.headline, body, setup.spelling, setup.run_length))
 }
 
 fn publish_updates() {
+  // Each line is the update that the desk has just made, and each of those is written.
+  claim before io.write_stdout(line) {
+    last Desk.next_update returned some(update)
+      and line == "{messages.encode_update(update)}\n".bytes
+      and io.write_stdout.calls.size == updates_made() - 1
+  }
+
+  claim io.write_stdout.calls.size == updates_made()
+  claim before Desk.next_update(now) { last Clock.monotonic returned time and time == now }
+
   while not tasks.is_canceled() {
     if Desk.next_update(Clock.monotonic()) is some(update) {
       io.write_stdout("{messages.encode_update(update)}\n")
@@ -102,6 +155,10 @@ fn publish_updates() {
       _ = desk_changed.wait()
     }
   }
+}
+
+spec fn updates_made() -> Int {
+  Desk.next_update.calls.count(call => call.result is some(some(_)))
 }
 
 // A task is only canceled when the whole run has failed, and that's reported by itself.
