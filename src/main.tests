@@ -6,7 +6,7 @@ import server/scenarios {
   start_command, wait, write_file, becomes_true, consistently, set_peer,
 }
 import ./messages { Published }
-import ./samples { metro, metro_respelled, rain }
+import ./samples { first_words, metro, metro_respelled, rain }
 
 with scenarios
 
@@ -16,15 +16,23 @@ table Report | body: Str {
   metro      | metro
   respelled  | metro_respelled
   rain       | rain
+  half       | first_words(metro, 12)  // exactly half of metro's runs of three words
+  over_half  | first_words(metro, 13)
 }
 
 data Fetch { outlet: Text, id: Text, start: Moment, end: Moment }
 
 // An article is at /ID/REPORT/DELAY, and takes that many milliseconds to come.
+// /ID/moved/COUNT leads to one by that many redirects.
 shared type Outlets { fetches: List<Fetch> = [] }
 
 Outlets is Peers {
   fn respond(edit self, request: PeerRequest) -> FakeResponse {
+    if request.route is ["GET", _, "moved", count] and count.to_int() is some(hops) {
+      location = if hops > 1 { "/a/moved/{hops - 1}" } else { "/a/metro/0" }
+      return FakeResponse { status: 302, headers: [("location", location)] }
+    }
+
     ["GET", id, name, delay] = request.route else return FakeResponse { status: 400 }
     report = Report.from_name(name) else return FakeResponse { status: 404 }
     delay_ms = delay.to_int() else return FakeResponse { status: 400 }
@@ -269,5 +277,83 @@ test "several feeds are read together, and one that's missing doesn't stop the o
 
     run = run_command("{command} {each("first second", "second first")}")
     expect run.exit_code == 0 and summary(run.stdout) == ["1: g1 x1"]
+  })
+}
+
+// ## The operator's settings
+
+// The last update, once the whole report and one other have been read.
+fn second_update(other: Str, options: Str) -> Text {
+  input = announce("wam", "w1", "metro") + announce("wam", "w2", other, 1s)
+  summary(run_command("{command} {options}", input: input).stdout)[1]
+}
+
+test "by default articles have to share over half of their runs of three words" {
+  with_outlets(() => {
+    expect second_update("over_half", "") == "1: w1 x2"
+    expect second_update("half", "") == "2: w2 x1"
+    expect second_update("half", "--similarity 49") == "1: w1 x2"
+    expect second_update("half", "--run-length 2") == "1: w1 x2"
+    expect second_update("over_half", "--run-length 4") == "1: w1 x2"
+    expect second_update("over_half", "--run-length 5") == "2: w2 x1"
+  })
+}
+
+test "waiting updates leave on the beat, which by default is a second" {
+  with_outlets(() => {
+    (option, pace) = each(("", 1s), ("--pace 7s", 7s))
+    process = start_command("{command} --similarity 99 {option}")
+    for report in ["metro", "rain", "half"] {
+      process.type_text(announce("gulf", report, report, 1s))
+    }
+
+    wait(1s + pace / 20)
+    for count in 1..=3 {
+      expect process.stdout().lines().size == count
+      wait(pace * 9 / 10)
+      expect process.stdout().lines().size == count
+      wait(pace / 10)
+    }
+  })
+}
+
+test "a try at a fetch has ten seconds, unless --timeout gives it more" {
+  with_outlets(() => {
+    input = announce("wam", "quick", "metro", 9900ms) + announce("wam", "slow", "rain", 10100ms)
+    run = run_command(command, input: input)
+    expect run.exit_code == 1 and summary(run.stdout) == ["1: quick x1"]
+    expect Peers.fetches.count(fetch => fetch.id == "slow") == 3
+    expect summary(run_command("{command} --timeout 11s", input: input).stdout)
+      == ["1: quick x1", "2: slow x1"]
+  })
+}
+
+test "a slow outlet with a high limit doesn't hold up one that has the default of two" {
+  with_outlets(() => {
+    write_file(
+      "outlets.json",
+      """
+        \{"wam": \{"url": "{peer_address("wam")}", "rank": 1, "max_fetches": 100\},
+         "gulf": \{"url": "{peer_address("gulf")}", "rank": 2\}\}
+        """,
+    )
+    process = start_command("{command} --pace 0s")
+    for i in 0..120 { process.type_text(announce("wam", "w{i}", "metro", 9s)) }
+    for i in 0..4 {
+      process.type_text(announce("gulf", "g{i}", "rain", 1s + 100ms * i))
+    }
+
+    wait(3s)
+    expect summary(process.stdout()).last() == "1: g0 x4"
+    expect Peers.most_at_once("wam") == 100 and Peers.most_at_once("gulf") == 2
+  })
+}
+
+test "a fetch follows five redirects, and no more" {
+  with_outlets(() => {
+    expect summary(run_command(command, input: announce("wam", "w1", "moved", 5ms)).stdout)
+      == ["1: w1 x1"]
+    run = run_command(command, input: announce("wam", "w1", "moved", 6ms))
+    expect run.exit_code == 1 and run.stdout == ""
   })
 }

@@ -31,6 +31,18 @@ test "an outlet that's in trouble gets three tries" {
   expect Http.sent.size == 6
 }
 
+test "each status of an outlet in trouble is tried again" {
+  Http.replies = [web.reply(each(429, 500, 502, 503, 504)), web.reply(200, "خبر")]
+  expect wam().fetch_body("https://wam.example/ar/1") == "خبر"
+}
+
+test "a redirect can't send a fetch outside its outlet" {
+  location = each("https://other.example/ar/1", "https://wam.example/admin", "../admin")
+  Http.replies = [web.reply(302, "", [("location", location)]), web.reply(200, "خبر")]
+  expect wam().fetch_body("https://wam.example/ar/1") fails error.Error { .. }
+  expect Http.sent.size == 1
+}
+
 test "an error page, a web page or another encoding isn't taken for a body" {
   Http.replies = [
     each(

@@ -2,7 +2,8 @@
 """Runs the built program, $PROGRAM, against real HTTP outlets and two named pipes.
 
 Every outlet runs its own copy of every report. A retraction is sent on the second pipe while the
-first one's backlog is being fetched. To measure a larger day, pass the number of reports.
+first is still open, and its backlog is being fetched. To measure a larger day, pass the number of
+reports.
 """
 import collections, http.server, json, os, random, resource, subprocess, sys, threading, time
 
@@ -67,6 +68,9 @@ def site(outlet):
     return f"http://127.0.0.1:{PORT}/{outlet}"
 
 
+retraction_left = threading.Event()
+
+
 def announce_all():
     with open("articles", "w") as feed:
         for report in range(REPORTS):
@@ -74,6 +78,10 @@ def announce_all():
                 notice = {"type": "article", "outlet": str(outlet), "id": str(report)}
                 notice.update(url=f"{site(outlet)}/{report}", headline=headline(outlet, report))
                 print(json.dumps(notice), file=feed)
+
+        # A feed that has gone quiet mustn't hold up another's retraction.
+        feed.flush()
+        retraction_left.wait(30)
 
 
 threading.Thread(target=Server(("127.0.0.1", PORT), Outlets).serve_forever, daemon=True).start()
@@ -102,6 +110,7 @@ try:
         page[update["story"]] = update
         if update["urgent"]:
             delay = time.monotonic() - retracted_at
+            retraction_left.set()
         if delay is not None:
             assert (update["outlet"], update["id"]) != retracted, update
 
