@@ -357,3 +357,93 @@ test "a fetch follows five redirects, and no more" {
     expect run.exit_code == 1 and run.stdout == ""
   })
 }
+
+// ## Any day's notices
+
+// The sources of the metro story are in order of preference. Two outlets use the same id.
+table Source | outlet: Str | id: Str | report: Str | is_metro: Bool {
+  best       | "wam"       | "a"     | "respelled" | true
+  shorter    | "wam"       | "b"     | "over_half" | true
+  low_rank   | "gulf"      | "a"     | "metro"     | true
+  weather    | "wam"       | "c"     | "rain"      | false
+}
+
+type Event = announced(Source, is_slow: Bool) | retracted(Source) | corrected(Source) | paused
+type Events = List<Event> where it.size <= 12
+
+// What the feed has said so far. An article's headline is the number of the notice that gave it.
+type Told {
+  announced: Map<Source, Text> = Map(),
+  corrected: Map<Source, Text> = Map(),
+  retracted: Set<Source> = Set(),
+}
+
+fn Told.headline(self, source: Source) -> Text? {
+  @corrected.get(source) else @announced.get(source)
+}
+
+// Each story's lead and its count of articles.
+fn Told.expected_page(self) -> List<(Text, Text, Int)> {
+  [true, false].filter_map(is_metro => {
+    standing = Source.all.filter(source => {
+      source.is_metro == is_metro and @announced.has(source) and not @retracted.has(source)
+    })
+
+    lead = try standing.first()
+    (copy lead.outlet, copy lead.id, Int(standing.size))
+  })
+}
+
+fn page_after(output: Str) -> List<messages.Story> {
+  var page = Map<Int, messages.Story>()
+  for update in updates(output) {
+    match update {
+      :story(it) => page[it.story] = it
+      :removed(it) => expect page.swap_remove(it.story) is not none
+    }
+  }
+
+  page.values()
+}
+
+test "a reader is never left with a retracted lead or an old headline, and ends with the right page" (
+  events: Events,
+) {
+  with_outlets(() => {
+    process = start_command(command)
+    var told = Told {}
+    for number, event in events {
+      match event {
+        :announced(source, is_slow) => {
+          _ = told.announced.get_or_insert(source, "{number}")
+          delay = if is_slow { 2s } else { 0s }
+          process.type_text(announce(source.outlet, source.id, source.report, delay, "{number}"))
+        }
+        :retracted(source) => {
+          told.retracted.add(source)
+          process.type_text(retract(source.outlet, source.id))
+        }
+        :corrected(source) => {
+          told.corrected[source] = "{number}"
+          process.type_text(correct(source.outlet, source.id, "{number}"))
+        }
+        :paused => wait(1500ms)
+      }
+
+      wait(50ms)
+      expect page_after(process.stdout()).all(card => {
+        Source.all.any(source => {
+          (source.outlet, source.id) == (card.outlet, card.id)
+            and not told.retracted.has(source)
+            and told.headline(source) == card.headline
+        })
+      })
+    }
+
+    process.close_input()
+    expect process.wait_for_exit(1m) == 0
+    page =
+      page_after(process.stdout()).map(card => (copy card.outlet, copy card.id, Int(card.articles)))
+    expect page.sorted() == told.expected_page().sorted()
+  })
+}
