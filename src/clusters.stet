@@ -86,12 +86,9 @@ pub fn Clusters.add(edit self, take wording: Wording) -> Placement {
   if @stories.position(wording) is some(id) { return Placement { wording: id, story: @story(id) } }
 
   var absorbed = @similar_stories(wording)
-  spec similar = absorbed
   spec before = self
   if absorbed.is_empty() { @newest_story += 1 }
   story = if absorbed.is_empty() { @newest_story } else { absorbed.remove(0) }
-  prove every found in similar { found == story or absorbed.has(found) }
-  prove every found in absorbed { similar.has(found) and story < found }
   if not absorbed.is_empty() { merge_stories(edit @stories, absorbed, story) }
 
   id = @stories.size

@@ -79,6 +79,8 @@ pub fn FrontPage.add(edit self, take article: Article, take wording: Wording) {
   }
 
   @waiting.add(placement.story)
+
+  // Every story that was touched is now waiting, and the others keep their cards.
   prove every story: StoryId {
     if not @waiting.members.has(story) {
       @stories.is_card_but_for_corrections(@shown.get(story), story)
@@ -103,6 +105,8 @@ pub fn FrontPage.retract(edit self, key: ArticleKey) {
 
   // Even if it isn't the lead, its story now has one article fewer.
   if @stories.story_of(key) is some(story) { @waiting.add(story) }
+
+  // Every story that was touched is now waiting, and the others keep their cards.
   prove every story: StoryId {
     if not @waiting.members.has(story) {
       @stories.is_card_but_for_corrections(@shown.get(story), story)

@@ -182,7 +182,6 @@ pub proof fn an_untouched_story_keeps_its_card(
   claim after.is_card_but_for_corrections(shown, story)
 
   spec size = before.members.size
-  count_join(after.members[..size], after.members[size..], member => after.stands_in(member, story))
   prove after.members[size..].count(member => after.stands_in(member, story)) == 0
   count_same(
     before.members,

@@ -145,17 +145,13 @@ fn count_common(first: [u64], second: [u64]) -> Int {
   claim result == shared_runs(first, second)
 
   var common = 0, at = 0
-  for done, run in first {
-    invariant common == shared_runs(first[..done], second)
-    invariant every i in 0..at { done > 0 and second[i] < first[done - 1] }
-
+  for run in first {
     while at < second.size and second[at] < run {
       invariant every i in 0..at { second[i] < run }
 
       at += 1
     }
 
-    prove second.has(run) == (at < second.size and second[at] == run)
     if at < second.size and second[at] == run { common += 1 }
   }
 

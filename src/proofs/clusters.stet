@@ -27,17 +27,10 @@ proof fn a_shared_run_is_searched(
   claim any rank in left_out..known.size { is_listed_at(index, known[rank], id) }
 
   shared_runs_are_known(index, runs, other_runs, id)
-  permutation_filter(
-    known,
-    runs.filter_map(run => index.position(run)),
-    at => is_listed_at(index, at, id),
-  )
+
+  // The runs that lead to it can't all be among those that are left out.
   prove known.count(at => is_listed_at(index, at, id)) > left_out
   count_join(known[..left_out], known[left_out..], at => is_listed_at(index, at, id))
-  prove known[left_out..].count(at => is_listed_at(index, at, id)) > 0
-  if known[left_out..].find_where(at => is_listed_at(index, at, id)) is some(found) {
-    prove is_listed_at(index, known[left_out + found], id)
-  }
 }
 
 proof fn shared_runs_are_known(index: RunIndex, runs: [u64], other_runs: [u64], id: WordingId) {
