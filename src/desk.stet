@@ -138,7 +138,8 @@ pub fn DeskState.next_fetch(edit self) -> Article? {
 
   while @fetches.start_next() is some(article) {
     if not @page.stories.retracted.has(article.key) { return article }
-    @finish_fetch(article.key, none)
+    _ = @fetches.finish(article.key, was_fetched: false)
+    desk_changed.wake_all()  // That may have been the last article that the publisher waited for.
   }
 
   none

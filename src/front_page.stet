@@ -245,6 +245,8 @@ fn show(edit shown: Map<StoryId, Card>, take update: Update) -> Update {
 
 // Whether the card's lead has been retracted, or its headline corrected, since it was made.
 pub fn is_outdated(card: Card, stories: Stories) -> Bool {
+  claim result == (stories.retracted.has(card.lead) or stories.has_old_headline(card))
+
   stories.retracted.has(card.lead)
     or (stories.corrected.get(card.lead) is some(headline) and headline != card.headline)
 }

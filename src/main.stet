@@ -4,11 +4,11 @@
 import cli
 import io
 import settings
+import ./desk
 import ./outlets
 import ./spelling { Spelling }
 import ./wording { Percent, RunLength }
 import ./worker
-import ./desk
 
 // The desk takes every update that it makes to be on the page, so one task has to write them all.
 claim never uses Stdout except [worker.publish_updates, cli.read, cli.report]
@@ -16,6 +16,11 @@ claim never uses desk.Desk.next_update except [worker.publish_updates]
 
 // A fetch that held no slot wouldn't count against its outlet's limit.
 claim never uses network except [worker.fetch_article]
+
+// Notices and fetches only pass through the functions whose claims cover them.
+claim never uses desk.Desk.accept except [worker.accept_line]
+claim never uses desk.Desk.next_fetch except [worker.wait_for_fetch]
+claim never uses desk.Desk.finish_fetch except [worker.fetch_article]
 
 // Folds near-identical articles into stories, and prints updates for a front page.
 data Options {
