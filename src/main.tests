@@ -141,6 +141,24 @@ test "an article that's retracted before its fetch begins isn't fetched" {
   })
 }
 
+test "the worker ends when the last article in line turns out to be retracted" {
+  with_outlets(() => {
+    write_file(
+      "outlets.json",
+      """
+        \{"wam": \{"url": "{peer_address("wam")}", "rank": 1, "max_fetches": 1\}\}
+        """,
+    )
+    simulate(only: [], () => {
+      process = start_command(command)
+      process.type_text(announce("wam", "gone", "missing") + announce("wam", "queued", "metro", 5s))
+      process.type_text(retract("wam", "queued"))
+      process.close_input()
+      expect process.wait_for_exit(1m) == 1 and process.stdout() == ""
+    })
+  })
+}
+
 test "retractions and corrections leave at once, while other updates keep to the pace" {
   with_outlets(() => {
     process = start_command("{command} --pace 1m")
