@@ -25,6 +25,7 @@
 
 ## Other rules
 - Bodies are compared, and not headlines. If a body has no words, the announced headline stands in.
+  Articles that have no words in either all share one story.
 - Spaces, punctuation and symbols separate words. Only the table normalizes, so Latin case matters.
 - A table is refused if it lists a character twice, or uses a listed one in a standard spelling.
 - An article that's similar to several stories merges them into the oldest. Stories never split,
@@ -32,6 +33,7 @@
 - Completeness is the number of words after normalizing. In a tie, the article fetched first leads.
 - A story waits in the queue once, however often it changes, and leaves as it stands at its turn. A
   change in its count of articles is an update too. Urgent updates use no turn.
+- The pace counts from when an update is made, so a reader that has stalled may get several at once.
 - An update that's already being written when a retraction is read can't be called back. The urgent
   one follows it.
 - An article is known by its outlet and id. Announcing it again is ignored, even with another
