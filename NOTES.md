@@ -33,7 +33,7 @@
 - Completeness is the number of words after normalizing. In a tie, the article fetched first leads.
 - A story waits in the queue once, however often it changes, and leaves as it stands at its turn. A
   change in its count of articles is an update too. Urgent updates use no turn.
-- The pace counts from when an update is made, so a reader that has stalled may get several at once.
+- The pace counts from when an update is made, so a stalled reader may get several at once.
 - An update that's already being written when a retraction is read can't be called back. The urgent
   one follows it.
 - An article is known by its outlet and id. Announcing it again is ignored, even with another
