@@ -91,6 +91,23 @@ test "correcting a lead's headline jumps the queue, unless nothing changes" {
   expect trial.after(8s) == "2: أمطار x1"
 }
 
+test "a retraction isn't overtaken by the corrections that come after it" {
+  var trial = Trial()
+  trial.add("a", metro)
+  trial.add("rain", rain)
+  expect trial.after(0s) == "1: عُنوان a x1" and trial.after(10s) == "2: عُنوان rain x1"
+
+  // The reader is slow, and only takes one update in the time that each correction takes to come.
+  trial.page.retract(key("a"))
+  var sent = List<StoryId?>()
+  for version in 0..4 {
+    trial.page.correct(key("rain"), "{version}")
+    sent.push(trial.page.next_update(trial.now)?.story)
+  }
+
+  expect sent == [1, 2, 2, 2]
+}
+
 test "an absorbed story is removed in its turn, or at once if its lead is retracted" {
   var trial = Trial()
   trial.add("short", first_words(metro, 10))
