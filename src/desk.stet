@@ -211,8 +211,8 @@ pub fn DeskState.next_update(edit self, now: MonotonicTime) -> Update? {
   claim if result is none and now >= @page.next_turn { @page.is_right() }
   claim if result is none { @page.is_up_to_date() == @page.is_right() }
 
-  // Each paced update moves every waiting story up, so none can be put off for ever.
-  claim @page.has_moved_up_from(old @page, Int(result is some(update) and not update.is_urgent))
+  // Each update moves every story in its queue up, so none is overtaken by one that came later.
+  claim @page.has_moved_up_from(old @page, result)
 
   @page.next_update(now)
 }

@@ -48,15 +48,25 @@ pub spec fn FrontPage.has_sent_nothing_since(self, before: FrontPage) -> Bool {
   identical(@shown, before.shown) and @next_turn == before.next_turn
 }
 
-// Whether every story that was waiting has the same place in the queue.
+// Whether every story that was in a queue has the same place there.
 pub spec fn FrontPage.has_kept_places_of(self, before: FrontPage) -> Bool {
-  before.waiting.order.items().is_prefix_of(@waiting.order.items())
+  before.urgent.is_prefix_of(@urgent)
+    and before.waiting.order.items().is_prefix_of(@waiting.order.items())
 }
 
-// Whether at least this many stories have left the front of the queue, and nothing else changed it.
-pub spec fn FrontPage.has_moved_up_from(self, before: FrontPage, places: Int) -> Bool {
-  gone = before.waiting.order.size - @waiting.order.size
-  gone >= max(places, 0) and @waiting.order.items() == before.waiting.order.items()[gone..]
+// Whether stories have only left the fronts of the queues, and the update's queue is shorter.
+pub spec fn FrontPage.has_moved_up_from(self, before: FrontPage, sent: Update?) -> Bool {
+  has_moved_up(@urgent, before.urgent, Int(sent is some(update) and update.is_urgent))
+    and has_moved_up(
+      @waiting.order.items(),
+      before.waiting.order.items(),
+      Int(sent is some(update) and not update.is_urgent),
+    )
+}
+
+spec fn has_moved_up(queue: [StoryId], before: [StoryId], places: Int) -> Bool {
+  gone = before.size - queue.size
+  gone >= max(places, 0) and queue == before[gone..]
 }
 
 pub fn FrontPage.add(edit self, take article: Article, take wording: Wording) {
@@ -189,8 +199,8 @@ pub fn FrontPage.next_update(edit self, now: MonotonicTime) -> Update? {
   claim if result is none and now >= @next_turn { @is_right() }
   claim if result is none { @is_up_to_date() == @is_right() }
 
-  // Each paced update moves every waiting story up, so none can be put off for ever.
-  claim @has_moved_up_from(old self, Int(result is some(update) and not update.is_urgent))
+  // Each update moves every story in its queue up, so none is overtaken by one that came later.
+  claim @has_moved_up_from(old self, result)
 
   while @urgent.pop() is some(story) {
     if @shown.get(story) is some(card) and is_outdated(card, @stories) {
