@@ -18,7 +18,7 @@
 3. Once an article is retracted it's never published as a lead, even if it was being fetched, or
    hadn't been announced yet.
 4. A lead on the front page that's retracted or corrected is replaced or removed at once, ahead of
-   every update that's waiting.
+   every paced update, and of urgent ones that came later.
 5. All other updates leave no faster than the pace, and no story's update is lost.
 6. A story is led by its best-ranked source, and among equals by the most complete article.
 7. No outlet has more fetches open than its limit, and a slow outlet doesn't hold up the others.

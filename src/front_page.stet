@@ -10,13 +10,13 @@ pub data Update { story: StoryId, card: Card?, is_urgent: Bool }
 pub type FrontPage {
   pub readonly stories: Stories,
   pub readonly shown: Map<StoryId, Card> = Map(),
-  urgent: List<StoryId> = [],
+  urgent: StoryQueue = StoryQueue {},
   waiting: StoryQueue = StoryQueue {},
   pub readonly pace: Duration,
   pub readonly next_turn: MonotonicTime,
 }
   claim every story, card in @shown {
-    if is_outdated(card, @stories) { @urgent.has(story) }
+    if is_outdated(card, @stories) { @urgent.members.has(story) }
   }
   // No update is lost: a story that isn't waiting is shown as it stands, unless its headline has
   // been corrected, and then it's urgent.
@@ -50,23 +50,17 @@ pub spec fn FrontPage.has_sent_nothing_since(self, before: FrontPage) -> Bool {
 
 // Whether every story that was in a queue has the same place there.
 pub spec fn FrontPage.has_kept_places_of(self, before: FrontPage) -> Bool {
-  before.urgent.is_prefix_of(@urgent)
+  before.urgent.order.items().is_prefix_of(@urgent.order.items())
     and before.waiting.order.items().is_prefix_of(@waiting.order.items())
 }
 
 // Whether stories have only left the fronts of the queues, and the update's queue is shorter.
 pub spec fn FrontPage.has_moved_up_from(self, before: FrontPage, sent: Update?) -> Bool {
-  has_moved_up(@urgent, before.urgent, Int(sent is some(update) and update.is_urgent))
-    and has_moved_up(
-      @waiting.order.items(),
-      before.waiting.order.items(),
+  @urgent.has_moved_up_from(before.urgent, Int(sent is some(update) and update.is_urgent))
+    and @waiting.has_moved_up_from(
+      before.waiting,
       Int(sent is some(update) and not update.is_urgent),
     )
-}
-
-spec fn has_moved_up(queue: [StoryId], before: [StoryId], places: Int) -> Bool {
-  gone = before.size - queue.size
-  gone >= max(places, 0) and queue == before[gone..]
 }
 
 pub fn FrontPage.add(edit self, take article: Article, take wording: Wording) {
@@ -145,14 +139,14 @@ pub fn FrontPage.correct(edit self, key: ArticleKey, headline: Str) {
 
 // This looks at the cards, and not at the article's story, because a story that has been absorbed
 // stays on the page until its turn comes.
-fn hurry_cards_led_by(key: ArticleKey, shown: Map<StoryId, Card>, edit urgent: List<StoryId>) {
-  claim every story in old urgent { urgent.has(story) }
+fn hurry_cards_led_by(key: ArticleKey, shown: Map<StoryId, Card>, edit urgent: StoryQueue) {
+  claim (old urgent).order.items().is_prefix_of(urgent.order.items())
   claim every story, card in shown {
-    if card.lead == key { urgent.has(story) }
+    if card.lead == key { urgent.members.has(story) }
   }
 
   for story, card in shown {
-    if card.lead == key { urgent.push(story) }
+    if card.lead == key { urgent.add(story) }
   }
 }
 
@@ -202,7 +196,7 @@ pub fn FrontPage.next_update(edit self, now: MonotonicTime) -> Update? {
   // Each update moves every story in its queue up, so none is overtaken by one that came later.
   claim @has_moved_up_from(old self, result)
 
-  while @urgent.pop() is some(story) {
+  while @urgent.take_first() is some(story) {
     if @shown.get(story) is some(card) and is_outdated(card, @stories) {
       return show(edit @shown, Update { story, card: @stories.card(story), is_urgent: true })
     }
@@ -266,6 +260,12 @@ pub fn is_outdated(card: Card, stories: Stories) -> Bool {
 type StoryQueue { order: Deque<StoryId> = Deque(), members: Set<StoryId> = Set() }
   claim every story: StoryId { @members.has(story) == @order.items().has(story) }
   claim @order.items().all_distinct(story => story)
+
+// Whether at least this many stories have left the front, and nothing else has changed.
+spec fn StoryQueue.has_moved_up_from(self, before: StoryQueue, places: Int) -> Bool {
+  gone = before.order.size - @order.size
+  gone >= max(places, 0) and @order.items() == before.order.items()[gone..]
+}
 
 fn StoryQueue.is_empty(self) -> Bool { @order.is_empty() }
 
