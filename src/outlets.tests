@@ -9,6 +9,12 @@ test "a body is fetched, even from an address in Arabic" {
     == "خبر"
 }
 
+test "a byte-order mark isn't part of a body" {
+  body = each("خبر عاجل", "")
+  Http.replies = [web.reply(200, "\u{feff}{body}")]
+  expect wam().fetch_body("https://wam.example/ar/1") == body
+}
+
 test "a feed can't send a fetch outside its outlet" {
   url = each(
     "https://other.example/ar/1",
