@@ -27,6 +27,7 @@
 - Bodies are compared, and not headlines. If a body has no words, the announced headline stands in.
   Articles that have no words in either all share one story.
 - Spaces, punctuation and symbols separate words. Only the table normalizes, so Latin case matters.
+  A byte-order mark at the start of a body is dropped, whatever the table says.
 - A table is refused if it lists a character twice, or uses a listed one in a standard spelling.
 - An article that's similar to several stories merges them into the oldest. Stories never split,
   even if the article that linked them is retracted.

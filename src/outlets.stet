@@ -18,6 +18,7 @@ pub type Outlet {
 }
 
 const max_redirects = 5
+const byte_order_mark = "\u{feff}"
 
 pub fn Outlet.new(url: Url, rank: Rank, max_fetches: FetchLimit, timeout: Duration) -> Outlet {
   retry = web.Retry { max_attempts: 3, statuses: [429, 500, 502, 503, 504] }
@@ -46,7 +47,7 @@ pub fn Outlet.fetch_body(self, url: Str) -> Text {
     fail error.other("its body is {content_type}, and not text/plain")
   }
 
-  response.text()
+  response.text().trim_prefix(byte_order_mark)
 }
 
 fn is_plain_text(content_type: Str) -> Bool {
