@@ -60,3 +60,14 @@ test "an error page, a web page or another encoding isn't taken for a body" {
   expect wam().fetch_body("https://wam.example/ar/1") fails error.Error { .. }
   expect Http.sent.size == 1
 }
+
+test "a note to come back later, or a body in UTF-16, isn't taken for the article" {
+  Http.replies = [
+    each(
+      web.reply(202, "جارٍ التحضير"),
+      // This is "خبر", and its bytes are valid as UTF-8 too.
+      web.reply(200, ".\u{6}(\u{6}1\u{6}", [("content-type", "text/plain; charset=UTF-16LE")]),
+    ),
+  ]
+  expect wam().fetch_body("https://wam.example/ar/1") fails error.Error { .. }
+}
