@@ -71,3 +71,29 @@ test "a note to come back later, or a body in UTF-16, isn't taken for the articl
   ]
   expect wam().fetch_body("https://wam.example/ar/1") fails error.Error { .. }
 }
+
+// ## Any response
+
+// The word "خبر", as an outlet may send it. Some outlets call all that they serve Latin-1.
+table Encoding | charset: Str | bytes: Str           | is_utf8: Bool {
+  utf8         | "utf-8"      | "خبر"                | true
+  mislabeled   | "ISO-8859-1" | "خبر"                | true
+  utf16        | "utf-16"     | "\u{6}.\u{6}(\u{6}1" | false
+  utf16_le     | `"UTF-16LE"` | ".\u{6}(\u{6}1\u{6}" | false
+  utf32_le     | "UTF-32LE"   | ".\u{6}\u{0}\u{0}(\u{6}\u{0}\u{0}1\u{6}\u{0}\u{0}" | false
+}
+
+test "whatever an outlet answers, a fetch gives the whole article as it was written, or fails" {
+  encoding = each(Encoding.all)
+  headers: [(Str, Str)] = [("content-type", "text/plain; charset={encoding.charset}")]
+  var accepted = List<Int>()
+  for status in 200..600 {
+    Http.replies = List.filled(3, web.reply(u16(status), encoding.bytes, headers))
+    body = wam().fetch_body("https://wam.example/ar/1") catch _ { continue }
+    expect body == if status == 204 { "" } else { "خبر" }
+    accepted.push(status)
+  }
+
+  // HTTP only promises the whole resource with these. A 204 says that it's empty.
+  expect accepted == if encoding.is_utf8 { [200, 203, 204] } else { [] }
+}
