@@ -45,6 +45,8 @@
 - A fetch gets three tries after a timeout, a lost connection, a 429, 500, 502, 503 or 504, and keeps
   its slot between them. It follows five redirects within its outlet, and takes a body of up to
   16 MiB, which is the HTTP library's own limit.
+- A body has to come with a 200, 203 or 204. One that's labeled UTF-16 or UTF-32 is refused, and any
+  other is read as UTF-8, whatever its label.
 - Blank lines and unknown fields in a feed are ignored. A notice that isn't valid Unicode is skipped,
   and not repaired.
 - A named pipe's feed ends when its last writer closes it. A signal ends the worker at once, without

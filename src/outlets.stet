@@ -42,15 +42,24 @@ pub fn Outlet.fetch_body(self, url: Str) -> Text {
   request = web.Request { headers: [("accept", "text/plain")], decompress: true, max_redirects }
   response = @client.request(path, request)
 
+  // Any other success, such as a 202, has a note or a part of the article for its body.
+  if response.status is not 200 | 203 | 204 {
+    fail error.other("its status is {response.status}, which doesn't give the whole article")
+  }
+
   // Pages from one site share so much markup that unrelated articles would join one story.
   if response.header("content-type") is some(content_type) and not is_plain_text(content_type) {
-    fail error.other("its body is {content_type}, and not text/plain")
+    fail error.other("its body is {content_type}, and not plain UTF-8 text")
   }
 
   response.text().trim_prefix(byte_order_mark)
 }
 
+// Arabic in UTF-16 or UTF-32 would pass for UTF-8. In any other encoding it fails as it's read, so
+// the charset isn't needed there, and is often wrong.
 fn is_plain_text(content_type: Str) -> Bool {
-  (media_type, _) = content_type.cut(';')
-  media_type.trim().equals_no_case_ascii("text/plain")
+  lowered = content_type.lower_ascii()
+  (media_type, _) = lowered.cut(';')
+  media_type.trim() == "text/plain"
+    and not (lowered.contains("utf-16") or lowered.contains("utf-32"))
 }
