@@ -23,14 +23,20 @@ table Report | body: Str {
 data Fetch { outlet: Text, id: Text, start: Moment, end: Moment }
 
 // An article is at /ID/REPORT/DELAY, and takes that many milliseconds to come.
-// /ID/moved/COUNT leads to one by that many redirects.
-shared type Outlets { fetches: List<Fetch> = [] }
+// /ID/moved/COUNT leads to one by that many redirects, and /ID/busy/0 gives one at the third try.
+shared type Outlets { fetches: List<Fetch> = [], busy_tries: Map<Text, Int> = Map() }
 
 Outlets is Peers {
   fn respond(edit self, request: PeerRequest) -> FakeResponse {
     if request.route is ["GET", _, "moved", count] and count.to_int() is some(hops) {
       location = if hops > 1 { "/a/moved/{hops - 1}" } else { "/a/metro/0" }
       return FakeResponse { status: 302, headers: [("location", location)] }
+    }
+
+    if request.route is ["GET", id, "busy", _] {
+      @busy_tries.increment(id)
+      if @busy_tries[id] < 3 { return FakeResponse { status: 503 } }
+      return FakeResponse { headers: [("content-type", "text/plain")], body: metro }
     }
 
     ["GET", id, name, delay] = request.route else return FakeResponse { status: 400 }
@@ -364,6 +370,20 @@ test "a slow outlet with a high limit doesn't hold up one that has the default o
     wait(3s)
     expect summary(process.stdout()).last() == "1: g0 x4"
     expect Peers.most_at_once("wam") == 100 and Peers.most_at_once("gulf") == 2
+  })
+}
+
+test "each article gets its three tries, however long its outlet has been in trouble" {
+  with_outlets(() => {
+    process = start_command(command)
+    for i in 0..120 {
+      process.type_text(announce("wam", "w{i}", "busy"))
+      wait(500ms)
+    }
+
+    process.close_input()
+    expect process.wait_for_exit(1m) == 0
+    expect summary(process.stdout()).last() == "1: w0 x120"
   })
 }
 
