@@ -43,8 +43,9 @@
   article and announce it under a new id. Nothing undoes a retraction.
 - An article that's retracted before its fetch begins isn't fetched. A fetch under way runs on.
 - A fetch gets three tries after a timeout, a lost connection, a 429, 500, 502, 503 or 504, and keeps
-  its slot between them. It follows five redirects within its outlet, and takes a body of up to
-  16 MiB, which is the HTTP library's own limit.
+  its slot between them. It waits for a Retry-After, but fails at once if those add up to more than
+  the HTTP library allows, which is 36 s with the default `--timeout`. It follows five redirects
+  within its outlet, and takes a body of up to 16 MiB, which is also the library's limit.
 - A body has to come with a 200, 203 or 204. One that's labeled UTF-16 or UTF-32 is refused, and any
   other is read as UTF-8, whatever its label.
 - Blank lines and unknown fields in a feed are ignored. A notice that isn't valid Unicode is skipped,

@@ -21,7 +21,8 @@ const max_redirects = 5
 const byte_order_mark = "\u{feff}"
 
 pub fn Outlet.new(url: Url, rank: Rank, max_fetches: FetchLimit, timeout: Duration) -> Outlet {
-  retry = web.Retry { max_attempts: 3, statuses: [429, 500, 502, 503, 504] }
+  // A fetch keeps its slot between tries, so `max_fetches` already limits the load of retrying.
+  retry = web.Retry { max_attempts: 3, statuses: [429, 500, 502, 503, 504], budget: false }
   Outlet { client: web.Client { site: web.site(url), timeout, retry }, rank, max_fetches }
 }
 

@@ -42,6 +42,17 @@ test "each status of an outlet in trouble is tried again" {
   expect wam().fetch_body("https://wam.example/ar/1") == "خبر"
 }
 
+test "a fetch waits as long as its outlet asks, or fails at once if that's too long" {
+  began = Clock.monotonic()
+  Http.replies = [web.reply(429, "", [("retry-after", "35")]), web.reply(200, "خبر")]
+  expect wam().fetch_body("https://wam.example/ar/1") == "خبر"
+  expect Clock.monotonic() - began >= 35s
+
+  Http.replies = [web.reply(429, "", [("retry-after", "37")]), web.reply(200, "خبر")]
+  expect wam().fetch_body("https://wam.example/ar/1") fails error.Error { .. }
+  expect Http.sent.size == 3
+}
+
 test "a redirect can't send a fetch outside its outlet" {
   location = each("https://other.example/ar/1", "https://wam.example/admin", "../admin")
   Http.replies = [web.reply(302, "", [("location", location)]), web.reply(200, "خبر")]
