@@ -31,7 +31,7 @@ def notice(kind, number, **fields):
 
 
 def cpu_for_each_article(count):
-    """Each article is a story of its own, which is published and then retracted."""
+    """Each article is a story of its own, which goes through every kind of notice."""
     options = ["--outlets", "outlets.json", "--spelling", SPELLING, "--pace", "0s"]
     worker = subprocess.Popen(
         [os.environ["PROGRAM"], *options],
@@ -51,8 +51,15 @@ def cpu_for_each_article(count):
 
     try:
         numbers = range(count)
-        updates = exchange(notice("article", n, url=f"{SITE}/{n}", headline="خبر") for n in numbers)
+        articles = [notice("article", n, url=f"{SITE}/{n}", headline="خبر") for n in numbers]
+        updates = exchange(articles)
         assert sorted(int(update["id"]) for update in updates) == list(numbers)
+
+        # Neither a repeat nor a notice about an unknown article makes an update.
+        worker.stdin.writelines(articles)
+        worker.stdin.writelines(notice("retraction", count + n) for n in numbers)
+        updates = exchange(notice("correction", n, headline="تصحيح") for n in numbers)
+        assert all(update["headline"] == "تصحيح" and update["urgent"] for update in updates)
 
         updates = exchange(notice("retraction", n) for n in numbers)
         assert all(update["type"] == "removed" and update["urgent"] for update in updates)
