@@ -7,9 +7,13 @@ import ./wording { Percent, Wording }
 // A card of none removes the story from the page.
 pub data Update { story: StoryId, card: Card?, is_urgent: Bool }
 
+// The stories whose cards an article leads, or once did.
+type LeadIndex = Map<ArticleKey, List<StoryId>>
+
 pub type FrontPage {
   pub readonly stories: Stories,
   pub readonly shown: Map<StoryId, Card> = Map(),
+  stories_by_lead: LeadIndex = Map(),
   urgent: StoryQueue = StoryQueue {},
   waiting: StoryQueue = StoryQueue {},
   pub readonly pace: Duration,
@@ -18,6 +22,7 @@ pub type FrontPage {
   claim every story, card in @shown {
     if is_outdated(card, @stories) { @urgent.members.has(story) }
   }
+  claim lists_every_lead(@stories_by_lead, @shown)
   // No update is lost: a story that isn't waiting is shown as it stands, unless its headline has
   // been corrected, and then it's urgent.
   claim every story: StoryId {
@@ -33,6 +38,10 @@ pub type FrontPage {
   claim every method {
     @stories.clusters.threshold == old @stories.clusters.threshold
   }
+
+spec fn lists_every_lead(index: LeadIndex, shown: Map<StoryId, Card>) -> Bool {
+  every story, card in shown { index.get(card.lead) is some(led) and led.has(story) }
+}
 
 pub fn FrontPage.new(threshold: Percent, pace: Duration, now: MonotonicTime) -> FrontPage {
   claim result.stories.is_blank() and result.shown.is_empty()
@@ -104,7 +113,7 @@ pub fn FrontPage.retract(edit self, key: ArticleKey) {
   claim @has_sent_nothing_since(old self)
 
   spec before = self
-  hurry_cards_led_by(key, @shown, edit @urgent)
+  hurry_cards_led_by(key, @shown, @stories_by_lead, edit @urgent)
   @stories.retract(key)
 
   // Even if it isn't the lead, its story now has one article fewer.
@@ -133,20 +142,31 @@ pub fn FrontPage.correct(edit self, key: ArticleKey, headline: Str) {
   claim @stories.has_articles_of(old @stories)
   claim @has_sent_nothing_since(old self)
 
-  hurry_cards_led_by(key, @shown, edit @urgent)
+  hurry_cards_led_by(key, @shown, @stories_by_lead, edit @urgent)
   @stories.correct(key, headline)
 }
 
 // This looks at the cards, and not at the article's story, because a story that has been absorbed
 // stays on the page until its turn comes.
-fn hurry_cards_led_by(key: ArticleKey, shown: Map<StoryId, Card>, edit urgent: StoryQueue) {
+fn hurry_cards_led_by(
+  key: ArticleKey,
+  shown: Map<StoryId, Card>,
+  index: LeadIndex,
+  edit urgent: StoryQueue,
+) {
+  proved require lists_every_lead(index, shown)
   claim (old urgent).order.items().is_prefix_of(urgent.order.items())
   claim every story, card in shown {
     if card.lead == key { urgent.members.has(story) }
   }
 
-  for story, card in shown {
-    if card.lead == key { urgent.add(story) }
+  led = index.get(key) else return
+  for at, story in led {
+    invariant every done in led[..at] {
+      if shown.get(done)?.lead == key { urgent.members.has(done) }
+    }
+
+    if shown.get(story)?.lead == key { urgent.add(story) }
   }
 }
 
@@ -198,7 +218,11 @@ pub fn FrontPage.next_update(edit self, now: MonotonicTime) -> Update? {
 
   while @urgent.take_first() is some(story) {
     if @shown.get(story) is some(card) and is_outdated(card, @stories) {
-      return show(edit @shown, Update { story, card: @stories.card(story), is_urgent: true })
+      return show(edit @shown, edit @stories_by_lead, Update {
+        story,
+        card: @stories.card(story),
+        is_urgent: true,
+      })
     }
   }
 
@@ -207,7 +231,7 @@ pub fn FrontPage.next_update(edit self, now: MonotonicTime) -> Update? {
     card = @stories.card(story)
     if card != @shown.get(story) {
       @next_turn = now + @pace
-      return show(edit @shown, Update { story, card, is_urgent: false })
+      return show(edit @shown, edit @stories_by_lead, Update { story, card, is_urgent: false })
     }
   }
 
@@ -237,9 +261,10 @@ pub spec fn FrontPage.is_right(self) -> Bool {
   every story: StoryId { @shown.get(story) == @stories.card(story) }
 }
 
-fn show(edit shown: Map<StoryId, Card>, take update: Update) -> Update {
+fn show(edit shown: Map<StoryId, Card>, edit index: LeadIndex, take update: Update) -> Update {
   if update.card is some(card) {
     shown[update.story] = card
+    index.get_or_insert(card.lead, []).push_unique(update.story)
   } else {
     shown.swap_remove(update.story)
   }

@@ -1,4 +1,6 @@
 // The articles that have been fetched, what has been said about them since, and each story's lead.
+part proofs/stories
+
 import ./clusters { Clusters, Placement, StoryId, WordingId }
 import ./wording { Percent, Wording }
 
@@ -15,6 +17,9 @@ pub data Card { lead: ArticleKey, url: Text, headline: Text, article_count: Size
 
 pub data Member { article: Article, wording: WordingId, word_count: Size }
 
+// The positions in `Stories.members` of each story's articles.
+type StoryIndex = Map<StoryId, Set<Size>>
+
 // Retractions and corrections are kept by key, beside the articles, so that they work the same way
 // whether they come before, during or after an article's fetch.
 pub type Stories {
@@ -22,6 +27,8 @@ pub type Stories {
   pub readonly members: List<Member> = [],
   pub readonly retracted: Set<ArticleKey> = Set(),
   pub readonly corrected: Map<ArticleKey, Text> = Map(),
+  positions: Map<ArticleKey, Size> = Map(),
+  positions_by_story: StoryIndex = Map(),
 }
   claim every member in @members { member.wording < @clusters.size() }
   // No article is counted twice.
@@ -30,6 +37,23 @@ pub type Stories {
   claim every id in 0..@clusters.size() {
     any member in @members { member.wording == id }
   }
+  // The indexes list each article under its own key and its own story, and list nothing else.
+  claim every at, member in @members { @positions.get(member.article.key) == at }
+  claim every key, at in @positions { at < @members.size and @members[at].article.key == key }
+  claim every at, member in @members {
+    is_listed(@positions_by_story, @clusters.story(member.wording), at)
+  }
+  claim every story: StoryId {
+    every at: Size {
+      if is_listed(@positions_by_story, story, at) {
+        at < @members.size and @clusters.story(@members[at].wording) == story
+      }
+    }
+  }
+
+spec fn is_listed(index: StoryIndex, story: StoryId, at: Size) -> Bool {
+  index.get(story) is some(positions) and positions.has(at)
+}
 
 pub fn Stories.new(threshold: Percent) -> Stories { Stories { clusters: Clusters(threshold) } }
 
@@ -99,8 +123,47 @@ pub fn Stories.add(edit self, take article: Article, take wording: Wording) -> P
 
   word_count = wording.word_count
   placement = @clusters.add(wording)
+  @positions[article.key] = @members.size
+  list_article(edit @positions_by_story, @members.size, placement)
   @members.push(Member { article, wording: placement.wording, word_count })
   placement
+}
+
+// Lists the new article under its story, along with those of the stories that it absorbed.
+fn list_article(edit index: StoryIndex, position: Size, placement: Placement) {
+  proved require not placement.absorbed.has(placement.story)
+  claim every story: StoryId {
+    every at: Size {
+      is_listed(index, story, at)
+        == if story == placement.story {
+          at == position
+            or is_listed(old index, story, at)
+            or any absorbed in placement.absorbed { is_listed(old index, absorbed, at) }
+        } else {
+          is_listed(old index, story, at) and not placement.absorbed.has(story)
+        }
+    }
+  }
+
+  var joining = Set.of([position])
+  for done, story in placement.absorbed {
+    invariant every other: StoryId {
+      every at: Size {
+        is_listed(index, other, at)
+          == (is_listed(old index, other, at) and not placement.absorbed[..done].has(other))
+      }
+    }
+
+    invariant every at: Size {
+      joining.has(at)
+        == (at == position
+          or any absorbed in placement.absorbed[..done] { is_listed(old index, absorbed, at) })
+    }
+
+    if index.swap_remove(story) is some(positions) { joining.add_all(positions) }
+  }
+
+  index.get_or_insert(placement.story, Set()).add_all(joining)
 }
 
 pub fn Stories.retract(edit self, key: ArticleKey) {
@@ -114,8 +177,17 @@ pub fn Stories.correct(edit self, key: ArticleKey, headline: Str) { @corrected[k
 
 // Returns none if the article hasn't been added.
 pub fn Stories.story_of(self, key: ArticleKey) -> StoryId? {
-  member = try @members.first_where(member => member.article.key == key)
-  @clusters.story(member.wording)
+  @clusters.story(@members[try @positions.get(key)].wording)
+}
+
+// The story's articles that aren't retracted, in the order that they were added.
+fn Stories.standing_in(self, story: StoryId) -> List<Member> {
+  claim result == @members.filter(member => @stands_in(member, story))
+
+  listed = @positions_by_story.get(story) else return []
+  positions = listed.keys().sorted()
+  proof picking_is_filtering(self, story, positions, @members.size)
+  positions.filter(at => not @retracted.has(@members[at].article.key)).map(at => @members[at])
 }
 
 // Returns none if the story has been absorbed, or all of its articles are retracted. In a tie the
@@ -140,10 +212,7 @@ pub fn Stories.card(self, story: StoryId) -> Card? {
         and not (other is some(card) and @has_old_headline(card)))
   }
 
-  standing = @members.filter(member => {
-    @clusters.story(member.wording) == story and not @retracted.has(member.article.key)
-  })
-
+  standing = @standing_in(story)
   lead = (try standing.min_by(member => (member.article.rank, -member.word_count))).article
   Card {
     lead: lead.key,
