@@ -37,6 +37,14 @@ pub fn Spelling.new(listed: Table) -> Spelling {
     }
   }
 
+  // Nothing is replaced or removed unless the table lists it.
+  claim if succeeds {
+    every c, _ in result.replacements {
+      listed.marks.char_list().has(c)
+        or any _, variants in listed.variants { variants.char_list().has(c) }
+    }
+  }
+
   var replacements = Map<Char, List<Char>>()
   add_replacements(edit replacements, listed.marks.char_list(), [])
   for standard, variants in listed.variants {
@@ -61,6 +69,7 @@ spec fn are_replaced(
 fn add_replacements(edit replacements: Map<Char, List<Char>>, listed: [Char], standard: [Char]) {
   claim if succeeds { are_replaced(replacements, listed, standard) }
   claim every c, kept in old replacements { replacements.has(c) and replacements[c] == kept }
+  claim every c, _ in replacements { (old replacements).has(c) or listed.has(c) }
 
   for c in listed {
     if replacements.has(c) { fail BadTable.listed_twice(c) }

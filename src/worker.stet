@@ -30,6 +30,12 @@ pub fn run(setup: Setup) -> Int {
       and every name: Text { limits.get(name) == setup.outlets.get(name)?.max_fetches }
   }
 
+  // Two publishers could write their updates out of order, and leave an older one on the page.
+  claim publish_updates.calls.size <= 1
+
+  // The worker could otherwise stop with a retraction still to come from another feed.
+  claim before Desk.end_input() { read_feeds returned _ }
+
   limits = Map.of_pairs(setup.outlets.map((name, outlet) => (copy name, outlet.max_fetches)))
   with Desk = DeskState(limits, setup.similarity, setup.pace, Clock.monotonic()) {
     _ = tasks.all(
