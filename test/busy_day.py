@@ -5,7 +5,7 @@ Every outlet runs its own copy of every report. A retraction is sent on the seco
 first is still open, and its backlog is being fetched. To measure a larger day, pass the number of
 reports.
 """
-import collections, http.server, json, os, random, resource, subprocess, sys, threading, time
+import collections, gzip, http.server, json, os, random, resource, subprocess, sys, threading, time
 
 REPORTS = int(sys.argv[1]) if len(sys.argv) > 1 else 100
 OUTLETS = 30
@@ -35,6 +35,7 @@ def headline(outlet, report):
 lock = threading.Lock()
 open_fetches = collections.Counter()
 most_open = collections.Counter()
+sent_gzip = threading.Event()
 
 
 class Outlets(http.server.BaseHTTPRequestHandler):
@@ -52,6 +53,10 @@ class Outlets(http.server.BaseHTTPRequestHandler):
             open_fetches[outlet] -= 1
         self.send_response(200)
         self.send_header("content-type", "text/plain; charset=utf-8")
+        if outlet % 3 == 0 and "gzip" in self.headers.get("accept-encoding", ""):
+            text = gzip.compress(text)
+            self.send_header("content-encoding", "gzip")
+            sent_gzip.set()
         self.send_header("content-length", str(len(text)))
         self.end_headers()
         self.wfile.write(text)
@@ -129,6 +134,7 @@ expected = [
 ]
 assert sorted((it["id"], it["outlet"], it["articles"]) for it in page.values()) == sorted(expected)
 assert max(most_open.values()) == MAX_FETCHES, most_open
+assert sent_gzip.is_set()
 assert delay is not None and delay < 5, delay
 
 usage = resource.getrusage(resource.RUSAGE_CHILDREN)
