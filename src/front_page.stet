@@ -125,6 +125,7 @@ pub fn FrontPage.retract(edit self, key: ArticleKey) {
       @stories.is_card_but_for_corrections(@shown.get(story), story)
     }
   } by {
+    // A retraction changes no story but its own article's.
     an_untouched_story_keeps_its_card(before.stories, @stories, story, @shown.get(story))
   }
 }
