@@ -7,9 +7,28 @@
 - **When is a story over?** SPEC.md gives no age, so a run forgets nothing, and its memory grows
   with the articles that it has read.
 - **What do outlets serve?** A body is taken to be plain UTF-8 text. A web page is refused, because
-  its menus and markup would make all of one outlet's articles look alike.
+  its menus and markup would make all of one outlet's articles look alike. That goes by its content
+  type, so a page that has none gets through. Refusing those would also refuse unlabeled text.
 - **Does an agency's retraction cover the copies that other outlets ran?** Here a retraction names
   one article of one outlet, so another outlet's copy can take over as the lead.
+- **Should headlines count when a body says next to nothing?** Unrelated flashes share a story, and
+  only one is shown, if each has the same stock body, such as "details to follow", or has no words
+  at all, as with a headline of one emoji. Comparing headlines too would part them, but would also
+  part short copies whose outlets wrote their own headlines.
+- **Should a retracted article still count in a merge?** One that's retracted during its fetch can
+  still tie two stories together. And a story can be merged into an older one that was wholly
+  retracted. It's then off the page from its removal until the older number's turn, and a correction
+  brings forward only the removal. Leaving retracted articles out would avoid both, but which
+  articles share a story would then depend on when each retraction came.
+- **How long may an outlet ask us to wait?** After a Retry-After of a minute, the article is skipped
+  and the next one is asked for at once, so that outlet's whole backlog can be skipped. Waiting
+  would save them, but lets an outlet keep the worker from ending for as long as it likes.
+- **Can the readers of the output stall?** If nobody reads standard output for a while, the updates
+  that piled up in the pipe arrive at once. Only a reply from the front page could prevent that. If
+  standard error fills up unread, the whole worker waits, retractions included. The alternative is
+  to drop messages.
+- **Will a feed's writer reconnect?** A named pipe is read until its last writer closes it, so a
+  retraction from a later writer is never read. Reopening it would mean that the worker never ends.
 
 ## Rules that must always hold
 1. Articles that differ only in removable marks or listed variants are in the same story, even when
@@ -24,8 +43,8 @@
 7. No outlet has more fetches open than its limit, and a slow outlet doesn't hold up the others.
 
 ## Other rules
-- Bodies are compared, and not headlines. If a body has no words, the announced headline stands in.
-  Articles that have no words in either all share one story.
+- Bodies are compared, and not headlines. If a body has no words, the announced headline stands in,
+  for its completeness too.
 - Spaces, punctuation and symbols separate words. Only the table normalizes, so Latin case matters.
   A byte-order mark at the start of a body is dropped, whatever the table says.
 - A table is refused if it lists a character twice, or uses a listed one in a standard spelling.
@@ -34,7 +53,7 @@
 - Completeness is the number of words after normalizing. In a tie, the article fetched first leads.
 - A story waits in the queue once, however often it changes, and leaves as it stands at its turn. A
   change in its count of articles is an update too. Urgent updates use no turn.
-- The pace counts from when an update is made, so a stalled reader may get several at once.
+- The pace counts from when an update is made, and not from when it's read.
 - An update that's already being written when a retraction is read can't be called back. The urgent
   one follows it.
 - An article is known by its outlet and id. Announcing it again is ignored, even with another
@@ -50,5 +69,6 @@
   other is read as UTF-8, whatever its label.
 - Blank lines and unknown fields in a feed are ignored. A notice that isn't valid Unicode is skipped,
   and not repaired.
-- A named pipe's feed ends when its last writer closes it. A signal ends the worker at once, without
-  the updates that were waiting.
+- An outlet's `url` has to be ASCII, so an Arabic path is percent-encoded there, in the same case as
+  in its feed. A feed that has the Arabic letters themselves matches upper case.
+- A signal ends the worker at once, without the updates that were waiting.
