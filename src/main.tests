@@ -18,6 +18,8 @@ table Report | body: Str {
   rain       | rain
   half       | first_words(metro, 12)  // exactly half of metro's runs of three words
   over_half  | first_words(metro, 13)
+  stock      | "التفاصيل لاحقاً"
+  empty      | ""
 }
 
 data Fetch { outlet: Text, id: Text, start: Moment, end: Moment }
@@ -130,6 +132,15 @@ test "an article that's retracted while it's being fetched never leads" {
     process.close_input()
     expect process.wait_for_exit(1m) == 0
     expect summary(process.stdout()) == ["1: g1 x1"]
+  })
+}
+
+test "unrelated flashes with the same stock body, or with no words at all, are two stories" {
+  with_outlets(() => {
+    (body, first, second) =
+      each(("stock", "زلزال يضرب جنوب إيران", "إغلاق مطار دبي بسبب الضباب"), ("empty", "🔴", "⚽"))
+    input = announce("wam", "w1", body, 0s, first) + announce("wam", "w2", body, 100ms, second)
+    expect summary(run_command(command, input: input).stdout) == ["1: w1 x1", "2: w2 x1"]
   })
 }
 
