@@ -50,6 +50,20 @@ pub proof fn spelling_is_ignored(
     == Wording.of_article(other_headline, other_body, spelling, run_length)
 }
 
+// A short body can't be what brings two flashes together, since it might as well be empty.
+pub proof fn a_short_body_is_ignored(
+  headline: Str,
+  body: Str,
+  spelling: Spelling,
+  run_length: RunLength,
+) {
+  require count_words(spelling.normalize(body.char_list())) < 10
+  require count_words(spelling.normalize(headline.char_list())) > 0
+
+  claim Wording.of_article(headline, body, spelling, run_length)
+    == Wording.of_article(headline, "", spelling, run_length)
+}
+
 // A text that's shorter than a run counts as one run.
 pub fn Wording.of_words(words: [Text], run_length: RunLength) -> Wording {
   claim result.word_count == words.size

@@ -56,6 +56,33 @@ test "an article with no words in its body is compared by its headline" {
   expect wording("").word_count == 0
 }
 
+// Texts that only differ in their spelling have the same number.
+table Short  | text: Str                | number: Int                      | has_words: Bool {
+  quake      | "زلزال يضرب جنوب إيران"  | 1                                | true
+  respelled  | "زلزالٌ يضـرب جنوب ايران" | 1                                | true
+  stock      | "التفاصيل لاحقاً"         | 2                                | true
+  nine_words | "هذا خبر عاجل وسنوافيكم بالمزيد من التفاصيل فور ورودها" | 3 | true
+  red        | "🔴"                     | 4                                | false
+  red_marked | "🔴\u{200f}"             | 4                                | false
+  red_spaced | "🔴 "                    | 5                                | false
+  space      | " "                      | 6                                | false
+  ball       | "⚽"                     | 7                                | false
+  empty      | ""                       | 8                                | false
+  mark       | "\u{640}"                | 8                                | false
+}
+
+test "flashes match by their headlines, and by their bodies too if the headlines have no words" {
+  (headline, body) = (each(Short.all), each(Short.all))
+  flash = wording(body.text, headline.text)
+  for other_headline in Short.all {
+    for other_body in Short.all {
+      expect flash.is_similar(wording(other_body.text, other_headline.text), 0)
+        == (headline.number == other_headline.number
+          and (headline.has_words or body.number == other_body.number))
+    }
+  }
+}
+
 type Word = a | b | c
 
 fn plain_runs(words: [Word]) -> Set<List<Word>> {
