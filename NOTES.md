@@ -11,10 +11,6 @@
   type, so a page that has none gets through. Refusing those would also refuse unlabeled text.
 - **Does an agency's retraction cover the copies that other outlets ran?** Here a retraction names
   one article of one outlet, so another outlet's copy can take over as the lead.
-- **Should headlines count when a body says next to nothing?** Unrelated flashes share a story, and
-  only one is shown, if each has the same stock body, such as "details to follow", or has no words
-  at all, as with a headline of one emoji. Comparing headlines too would part them, but would also
-  part short copies whose outlets wrote their own headlines.
 - **Should a retracted article still count in a merge?** One that's retracted during its fetch can
   still tie two stories together. And a story can be merged into an older one that was wholly
   retracted. It's then off the page from its removal until the older number's turn, and a correction
@@ -41,10 +37,13 @@
 5. All other updates leave no faster than the pace, and no story's update is lost.
 6. A story is led by its best-ranked source, and among equals by the most complete article.
 7. No outlet has more fetches open than its limit, and a slow outlet doesn't hold up the others.
+8. Unrelated flashes never share a story because of a short stock body.
 
 ## Other rules
-- Bodies are compared, and not headlines. If a body has no words, the announced headline stands in,
-  for its completeness too.
+- A headline that stands in for a short body gives the article's completeness too. It's the
+  announced headline, whatever corrections come.
+- Where a headline with no words has to be equal to another, spaces and punctuation count, in the
+  body too.
 - Spaces, punctuation and symbols separate words. Only the table normalizes, so Latin case matters.
   A byte-order mark at the start of a body is dropped, whatever the table says.
 - A table is refused if it lists a character twice, or uses a listed one in a standard spelling.

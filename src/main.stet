@@ -7,7 +7,7 @@ import settings
 import ./desk
 import ./outlets
 import ./spelling { Spelling }
-import ./wording { Percent, RunLength }
+import ./wording { MinWords, Percent, RunLength }
 import ./worker
 
 // The desk takes every update that it makes to be on the page, so one task has to write them all.
@@ -29,6 +29,7 @@ data Options {
   spelling: cli.File,  // the table of letter variants and removable marks
   pace: Pace = 1s,  // the time between updates that aren't urgent
   run_length: RunLength = 3,  // how many words are in a run
+  min_words: MinWords = 10,  // an article whose body has fewer words is compared by its headline
   similarity: Percent = 50,  // articles are similar if they share more than this much of their runs
   timeout: Timeout = 10s,  // the time limit for each try at a fetch
 }
@@ -53,6 +54,7 @@ fn load_setup(options: Options) -> worker.Setup {
     outlets: outlets.from_listings(listings, options.timeout),
     spelling: Spelling(settings.json_file<spelling.Table>(options.spelling.path())),
     run_length: options.run_length,
+    min_words: options.min_words,
     similarity: options.similarity,
     pace: options.pace,
   }

@@ -18,6 +18,8 @@ table Report | body: Str {
   rain       | rain
   half       | first_words(metro, 12)  // exactly half of metro's runs of three words
   over_half  | first_words(metro, 13)
+  nine       | first_words(rain, 9)
+  ten        | first_words(rain, 10)
   stock      | "التفاصيل لاحقاً"
   empty      | ""
 }
@@ -331,6 +333,26 @@ test "by default articles have to share over half of their runs of three words" 
     expect second_update("half", "--run-length 2") == "1: w1 x2"
     expect second_update("over_half", "--run-length 4") == "1: w1 x2"
     expect second_update("over_half", "--run-length 5") == "2: w2 x1"
+  })
+}
+
+test "by default a body needs ten words to be compared in place of its headline" {
+  with_outlets(() => {
+    (body, option, expected) = each(
+      ("nine", "", "2: w2 x1"),
+      ("ten", "", "1: w1 x2"),
+      ("nine", "--min-words 9", "1: w1 x2"),
+      ("ten", "--min-words 11", "2: w2 x1"),
+    )
+    input = announce("wam", "w1", body, 0s, "أمطار") + announce("wam", "w2", body, 1s, "طقس")
+    expect summary(run_command("{command} {option}", input: input).stdout)[1] == expected
+  })
+}
+
+test "--min-words is at least 1" {
+  with_outlets(() => {
+    run = run_command("{command} --min-words 0")
+    expect run.exit_code == 2 and run.stdout == "" and run.stderr.contains("--min-words")
   })
 }
 

@@ -19,7 +19,7 @@ pub fn first_words(text: Str, count: Size) -> Text {
   text.words().list().first_items(count).join(" ")
 }
 
-pub fn wording_of(body: Str) -> Wording { Wording.of_article("", body, arabic(), 3) }
+pub fn wording_of(body: Str) -> Wording { Wording.of_article("", body, arabic(), 3, min_words: 1) }
 
 pub fn key(id: Str) -> ArticleKey { ArticleKey { outlet: "wam", id } }
 

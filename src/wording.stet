@@ -4,6 +4,7 @@ import xxh
 import ./spelling { Spelling }
 
 pub type RunLength = Int where it >= 1
+pub type MinWords = Int where it >= 1
 pub type Percent = Int where 0 <= it < 100
 
 // `runs` has the hash of each different run, in ascending order.
@@ -17,21 +18,36 @@ spec fn is_ascending(runs: [u64]) -> Bool {
   }
 }
 
-// A news flash may have no body yet, and then it's compared by its headline.
+// A news flash may have no body yet, or a stock one such as "details to follow", and then it's
+// compared by its headline.
 pub fn Wording.of_article(
   headline: Str,
   body: Str,
   spelling: Spelling,
   run_length: RunLength,
+  min_words: MinWords,
 ) -> Wording {
   // Completeness is the number of words in the body, or else in the headline.
   spec in_body = count_words(spelling.normalize(body.char_list()))
   spec in_headline = count_words(spelling.normalize(headline.char_list()))
-  claim result.word_count == if in_body > 0 { in_body } else { in_headline }
+  claim result.word_count == if in_body >= min_words { in_body } else { in_headline }
 
-  var words = words_in(spelling.normalize(body.char_list()))
-  if words.is_empty() { words = words_in(spelling.normalize(headline.char_list())) }
-  Wording.of_words(words, run_length)
+  normalized_body = spelling.normalize(body.char_list())
+  body_words = words_in(normalized_body)
+  if body_words.size >= min_words { return Wording.of_words(body_words, run_length) }
+
+  normalized_headline = spelling.normalize(headline.char_list())
+  headline_words = words_in(normalized_headline)
+  if not headline_words.is_empty() { return Wording.of_words(headline_words, run_length) }
+
+  // With no words to go by, the whole article is one run, which only an exact copy has. No word has
+  // a colon, so this can't be taken for a run of words, and the size marks the headline's end.
+  whole = [
+    "{normalized_headline.size}:",
+    Text.from_chars(normalized_headline),
+    Text.from_chars(normalized_body),
+  ]
+  Wording { runs: [hash(whole)], word_count: 0 }
 }
 
 // Nothing but the normalized text decides a wording.
@@ -42,12 +58,13 @@ pub proof fn spelling_is_ignored(
   other_body: Str,
   spelling: Spelling,
   run_length: RunLength,
+  min_words: MinWords,
 ) {
   require spelling.normalize(headline.char_list()) == spelling.normalize(other_headline.char_list())
   require spelling.normalize(body.char_list()) == spelling.normalize(other_body.char_list())
 
-  claim Wording.of_article(headline, body, spelling, run_length)
-    == Wording.of_article(other_headline, other_body, spelling, run_length)
+  claim Wording.of_article(headline, body, spelling, run_length, min_words)
+    == Wording.of_article(other_headline, other_body, spelling, run_length, min_words)
 }
 
 // A short body can't be what brings two flashes together, since it might as well be empty.
@@ -56,12 +73,13 @@ pub proof fn a_short_body_is_ignored(
   body: Str,
   spelling: Spelling,
   run_length: RunLength,
+  min_words: MinWords,
 ) {
-  require count_words(spelling.normalize(body.char_list())) < 10
+  require count_words(spelling.normalize(body.char_list())) < min_words
   require count_words(spelling.normalize(headline.char_list())) > 0
 
-  claim Wording.of_article(headline, body, spelling, run_length)
-    == Wording.of_article(headline, "", spelling, run_length)
+  claim Wording.of_article(headline, body, spelling, run_length, min_words)
+    == Wording.of_article(headline, "", spelling, run_length, min_words)
 }
 
 // A text that's shorter than a run counts as one run.

@@ -1,7 +1,7 @@
 import ./samples { first_words, metro, metro_respelled, rain }
 
-fn wording(body: Str, headline: Str = "") -> Wording {
-  Wording.of_article(headline, body, samples.arabic(), 3)
+fn wording(body: Str, headline: Str = "", min_words: MinWords = 1) -> Wording {
+  Wording.of_article(headline, body, samples.arabic(), 3, min_words)
 }
 
 fn are_similar(first: Str, second: Str) -> Bool { wording(first).is_similar(wording(second), 50) }
@@ -56,6 +56,11 @@ test "an article with no words in its body is compared by its headline" {
   expect wording("").word_count == 0
 }
 
+test "a body counts once it has enough words, and marks aren't words" {
+  expect wording(first_words(rain, 10), metro, min_words: 10) == wording(first_words(rain, 10))
+  expect wording("{first_words(rain, 9)} \u{640}", metro, min_words: 10) == wording(metro)
+}
+
 // Texts that only differ in their spelling have the same number.
 table Short  | text: Str                | number: Int                      | has_words: Bool {
   quake      | "زلزال يضرب جنوب إيران"  | 1                                | true
@@ -73,10 +78,10 @@ table Short  | text: Str                | number: Int                      | has
 
 test "flashes match by their headlines, and by their bodies too if the headlines have no words" {
   (headline, body) = (each(Short.all), each(Short.all))
-  flash = wording(body.text, headline.text)
+  flash = wording(body.text, headline.text, min_words: 10)
   for other_headline in Short.all {
     for other_body in Short.all {
-      expect flash.is_similar(wording(other_body.text, other_headline.text), 0)
+      expect flash.is_similar(wording(other_body.text, other_headline.text, min_words: 10), 0)
         == (headline.number == other_headline.number
           and (headline.has_words or body.number == other_body.number))
     }

@@ -9,13 +9,14 @@ import ./messages
 import ./outlets { Outlet }
 import ./spelling { Spelling }
 import ./stories { Article }
-import ./wording { Percent, RunLength, Wording }
+import ./wording { MinWords, Percent, RunLength, Wording }
 
 pub data Setup {
   feeds: List<Path>,  // If there are none, standard input is read.
   outlets: Map<Text, Outlet>,
   spelling: Spelling,
   run_length: RunLength,
+  min_words: MinWords,
   similarity: Percent,
   pace: Duration,
 }
@@ -128,15 +129,18 @@ fn wait_for_fetch() -> tasks.Next<Article> {
 fn fetch_wording(article: Article, setup: Setup) -> Wording? {
   claim before Outlet.fetch_body(_, url) { url == article.url }
   claim Outlet.fetch_body.calls.size <= 1
-  claim before Wording.of_article(headline, body, spelling, run_length) {
+  claim before Wording.of_article(headline, body, spelling, run_length, min_words) {
     Outlet.fetch_body returned body
       and headline == article.headline
       and identical(spelling, setup.spelling)
       and run_length == setup.run_length
+      and min_words == setup.min_words
   }
 
   body = setup.outlets[article.key.outlet].fetch_body(article.url)
-  cores.compute(() => Wording.of_article(article.headline, body, setup.spelling, setup.run_length))
+  cores.compute(() => {
+    Wording.of_article(article.headline, body, setup.spelling, setup.run_length, setup.min_words)
+  })
 }
 
 fn publish_updates() {

@@ -32,7 +32,7 @@ def notice(kind, number, **fields):
 
 def cpu_for_each_article(count):
     """Each article is a story of its own, which goes through every kind of notice."""
-    options = ["--outlets", "outlets.json", "--spelling", SPELLING, "--pace", "0s"]
+    options = ["--outlets", "outlets.json", "--spelling", SPELLING, "--pace", "0s", "--min-words", "1"]
     worker = subprocess.Popen(
         [os.environ["PROGRAM"], *options],
         stdin=subprocess.PIPE,
