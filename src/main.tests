@@ -24,11 +24,21 @@ table Report | body: Str {
   empty      | ""
 }
 
-data Fetch { outlet: Text, id: Text, start: Moment, end: Moment }
+// An answer that's given in place of an article.
+data Refusal { status: Int = 429, retry_after: Text?, delay: Duration = 0s }
+
+data Fetch { outlet: Text, id: Text, start: Moment, end: Moment, refusal: Refusal? = none }
 
 // An article is at /ID/REPORT/DELAY, and takes that many milliseconds to come.
 // /ID/moved/COUNT leads to one by that many redirects, and /ID/busy/0 gives one at the third try.
-shared type Outlets { fetches: List<Fetch> = [], busy_tries: Map<Text, Int> = Map() }
+shared type Outlets {
+  fetches: List<Fetch> = [],
+  busy_tries: Map<Text, Int> = Map(),
+  refusals: Map<Text, List<Refusal>> = Map(),
+}
+
+// Sets the answers to an article's first tries.
+fn Outlets.refuse(edit self, id: Str, refusals: [Refusal]) { @refusals[id] = refusals.reversed() }
 
 Outlets is Peers {
   fn respond(edit self, request: PeerRequest) -> FakeResponse {
@@ -44,6 +54,14 @@ Outlets is Peers {
     }
 
     ["GET", id, name, delay] = request.route else return FakeResponse { status: 400 }
+    if @refusals.get_or_insert(id, []).pop() is some(refusal) {
+      end = request.at + refusal.delay
+      @fetches.push(Fetch { outlet: request.peer, id, start: request.at, end, refusal })
+      var response = FakeResponse { status: refusal.status, delay_ms: refusal.delay.ms() }
+      if refusal.retry_after is some(value) { response.headers.push(("retry-after", value)) }
+      return response
+    }
+
     report = Report.from_name(name) else return FakeResponse { status: 404 }
     delay_ms = delay.to_int() else return FakeResponse { status: 400 }
     end = request.at + Duration.from_ms(delay_ms)
@@ -426,6 +444,21 @@ test "a fetch follows five redirects, and no more" {
       == ["1: w1 x1"]
     run = run_command(command, input: announce("wam", "w1", "moved", 6ms))
     expect run.exit_code == 1 and run.stdout == ""
+  })
+}
+
+// ## Busy outlets
+
+test "a backlog waits for as long as its outlet asks" {
+  with_outlets(() => {
+    for id in ["w0", "w1"] { Peers.refuse(id, [Refusal { retry_after: "60" }]) }
+    process = start_command(command)
+    for i in 0..20 { process.type_text(announce("wam", "w{i}", "metro")) }
+    process.close_input()
+    wait(59s)
+    expect Peers.fetches.size == 2
+    expect process.wait_for_exit(5s) == 0
+    expect updates(process.stdout()).last() is some(:story(last)) and last.articles == 20
   })
 }
 
