@@ -462,6 +462,54 @@ test "a backlog waits for as long as its outlet asks" {
   })
 }
 
+table Trouble | refusal: Refusal                                      | pause: Duration {
+  unsaid      | Refusal { status: 503, retry_after: none }            | 0s
+  brief       | Refusal { status: 500, retry_after: "2" }             | 2s
+  late        | Refusal { status: 502, retry_after: "5", delay: 3s }  | 5s
+  minute      | Refusal { status: 429, retry_after: "60", delay: 1s } | 60s
+  hour        | Refusal { status: 504, retry_after: "3600" }          | 120s
+}
+
+// An article, with what its first tries run into.
+data Unlucky { is_wam: Bool, is_slow: Bool, troubles: Troubles }
+type Troubles = List<Trouble> where it.size <= 3
+type Backlog = List<Unlucky> where it.size <= 8
+
+fn Fetch.pause_end(self) -> Moment {
+  @end + (Trouble.all.first_where(trouble => trouble.refusal == @refusal)?.pause else 0s)
+}
+
+test "tries stop for just their own outlet's pauses, and no article loses one" (backlog: Backlog) {
+  with_outlets(() => {
+    began = Clock.now()
+    process = start_command("{command} --pace 0s")
+    for i, article in backlog {
+      Peers.refuse("{i}", article.troubles.map(trouble => copy trouble.refusal))
+      outlet = if article.is_wam { "wam" } else { "gulf" }
+      process.type_text(announce(outlet, "{i}", "metro", if article.is_slow { 2s } else { 0s }))
+    }
+
+    process.close_input()
+    lost = backlog.count(article => article.troubles.size == 3)
+    expect process.wait_for_exit(1h) == if lost == 0 { 0 } else { 1 }
+    expect page_after(process.stdout()).sum(card => card.articles) == backlog.size - lost
+    for i, article in backlog {
+      expect Peers.fetches.count(fetch => fetch.id == "{i}") == min(article.troubles.size + 1, 3)
+    }
+
+    for fetch in Peers.fetches {
+      own = Peers.fetches.filter(other => other.outlet == fetch.outlet)
+
+      // A try may begin in the moment that it takes a refusal to arrive.
+      expect not own.any(other => other.end + 10ms < fetch.start < other.pause_end())
+
+      // Each try follows closely on the start, an answer or the end of a pause.
+      causes = [began] + own.map(other => other.end) + own.map(other => other.pause_end())
+      expect causes.any(cause => cause <= fetch.start < cause + 500ms)
+    }
+  })
+}
+
 // ## Any day's notices
 
 // The sources of the metro story are in order of preference. Two outlets use the same id.
