@@ -16,9 +16,6 @@
   retracted. It's then off the page from its removal until the older number's turn, and a correction
   brings forward only the removal. Leaving retracted articles out would avoid both, but which
   articles share a story would then depend on when each retraction came.
-- **How long may an outlet ask us to wait?** After a Retry-After of a minute, the article is skipped
-  and the next one is asked for at once, so that outlet's whole backlog can be skipped. Waiting
-  would save them, but lets an outlet keep the worker from ending for as long as it likes.
 - **Can the readers of the output stall?** If nobody reads standard output for a while, the updates
   that piled up in the pipe arrive at once. Only a reply from the front page could prevent that. If
   standard error fills up unread, the whole worker waits, retractions included. The alternative is
@@ -38,6 +35,7 @@
 6. A story is led by its best-ranked source, and among equals by the most complete article.
 7. No outlet has more fetches open than its limit, and a slow outlet doesn't hold up the others.
 8. Unrelated flashes never share a story because of a short stock body.
+9. No try begins at an outlet during its pause.
 
 ## Other rules
 - A headline that stands in for a short body gives the article's completeness too. It's the
@@ -59,11 +57,15 @@
   headline, unless its fetch failed. That's what a correction is for.
 - A correction changes only the headline, and the last one read wins. For a new body, retract the
   article and announce it under a new id. Nothing undoes a retraction.
-- An article that's retracted before its fetch begins isn't fetched. A fetch under way runs on.
+- An article that's retracted before its first try isn't fetched, even if it was only waiting for a
+  pause to end. A fetch under way runs on, with its remaining tries.
 - A fetch gets three tries after a timeout, a lost connection, a 429, 500, 502, 503 or 504, and keeps
-  its slot between them. It waits for a Retry-After, but fails at once if those add up to more than
-  the HTTP library allows, which is 36 s with the default `--timeout`. It follows five redirects
+  its slot between them. So does one that gets a 507 with a Retry-After. It follows five redirects
   within its outlet, and takes a body of up to 16 MiB, which is also the library's limit.
+- A Retry-After is a number of seconds or a date, and any other is ignored. Its pause counts from
+  when the whole answer has been read. A try that has begun goes on, with its redirects.
+- Outlets are paused by name, even if two share a server. A pause only keeps the worker from ending
+  if an article was waiting for it.
 - A body has to come with a 200, 203 or 204. One that's labeled UTF-16 or UTF-32 is refused, and any
   other is read as UTF-8, whatever its label.
 - Blank lines and unknown fields in a feed are ignored. A notice that isn't valid Unicode is skipped,

@@ -17,6 +17,7 @@ pub shared port Desk = DeskState {
   finish_fetch,
   next_update,
   waiting_until,
+  is_retracted,
   is_all_fetched,
   is_all_published,
   count_skip,
@@ -226,6 +227,8 @@ pub fn DeskState.waiting_until(self) -> MonotonicTime? {
 
   @page.waiting_until()
 }
+
+pub fn DeskState.is_retracted(self, key: ArticleKey) -> Bool { @page.stories.retracted.has(key) }
 
 pub fn DeskState.is_all_fetched(self) -> Bool {
   claim result == (@has_input_ended and every _, stage in @fetches.stages { stage is :fetched })

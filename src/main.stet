@@ -17,6 +17,9 @@ claim never uses desk.Desk.next_update except [worker.publish_updates]
 // A fetch that held no slot wouldn't count against its outlet's limit.
 claim never uses network except [worker.fetch_article]
 
+// Nor would one that went another way wait for its outlet's pause.
+claim never uses network except [outlets.Outlet.try_once]
+
 // Notices and fetches only pass through the functions whose claims cover them.
 claim never uses desk.Desk.accept except [worker.accept_line]
 claim never uses desk.Desk.next_fetch except [worker.wait_for_fetch]

@@ -462,6 +462,44 @@ test "a backlog waits for as long as its outlet asks" {
   })
 }
 
+test "a last try pauses its outlet too, and everything else goes on meanwhile" {
+  with_outlets(() => {
+    write_file(
+      "outlets.json",
+      """
+        \{"wam": \{"url": "{peer_address("wam")}", "rank": 1, "max_fetches": 1\},
+         "gulf": \{"url": "{peer_address("gulf")}", "rank": 2\}\}
+        """,
+    )
+    Peers.refuse(
+      "lost",
+      List.filled(2, Refusal { retry_after: none }) + [Refusal { retry_after: "60" }],
+    )
+    process = start_command(command)
+    for id in ["lost", "retracted", "kept"] { process.type_text(announce("wam", id, "metro")) }
+    wait(10s)
+    process.type_text(announce("gulf", "g1", "rain"))
+    expect prints_within(process, 100ms, ["1: g1 x1"])
+    process.type_text(retract("gulf", "g1") + retract("wam", "retracted"))
+    expect prints_within(process, 100ms, ["1: g1 x1", "1: removed!"])
+
+    process.close_input()
+    expect consistently(49s, () => Peers.fetches.size == 4)
+    expect process.wait_for_exit(3s) == 1 and summary(process.stdout())[2..] == ["2: kept x1"]
+    expect Peers.fetches.map(fetch => fetch.id) == ["lost", "lost", "lost", "g1", "kept"]
+  })
+}
+
+test "a pause doesn't keep the worker from ending, if no article is waiting for it" {
+  with_outlets(() => {
+    Peers.refuse("w1", List.filled(3, Refusal { retry_after: "60" }))
+    process = start_command(command)
+    process.type_text(announce("wam", "w1", "metro"))
+    process.close_input()
+    expect process.wait_for_exit(121s) == 1 and Peers.fetches.size == 3
+  })
+}
+
 table Trouble | refusal: Refusal                                      | pause: Duration {
   unsaid      | Refusal { status: 503, retry_after: none }            | 0s
   brief       | Refusal { status: 500, retry_after: "2" }             | 2s

@@ -4,6 +4,7 @@ import json { Json }
 import settings
 import system { Setting }
 import web
+import ./pauses
 import ./stories { Rank }
 
 pub type FetchLimit = Int where it >= 1
@@ -12,6 +13,7 @@ pub type FetchLimit = Int where it >= 1
 pub data Listing is Json { url: Setting, rank: Rank, max_fetches: FetchLimit = 2 }
 
 pub type Outlet {
+  name: Text,
   client: web.Client,
   pub readonly rank: Rank,
   pub readonly max_fetches: FetchLimit,
@@ -19,18 +21,25 @@ pub type Outlet {
 
 const max_redirects = 5
 const byte_order_mark = "\u{feff}"
+const retried_statuses: List<u16> = [429, 500, 502, 503, 504]
+const longest_pause = 120s
 
-pub fn Outlet.new(url: Url, rank: Rank, max_fetches: FetchLimit, timeout: Duration) -> Outlet {
-  // A fetch keeps its slot between tries, so `max_fetches` already limits the load of retrying.
-  retry = web.Retry { max_attempts: 3, statuses: [429, 500, 502, 503, 504], budget: false }
-  Outlet { client: web.Client { site: web.site(url), timeout, retry }, rank, max_fetches }
+pub fn Outlet.new(
+  name: Str,
+  url: Url,
+  rank: Rank,
+  max_fetches: FetchLimit,
+  timeout: Duration,
+) -> Outlet {
+  // The client mustn't retry by itself, since it doesn't know of pauses.
+  Outlet { name, client: web.Client { site: web.site(url), timeout }, rank, max_fetches }
 }
 
 pub fn from_listings(listings: Map<Text, Listing>, timeout: Duration) -> Map<Text, Outlet> {
   var outlets = Map<Text, Outlet>()
   for name, listing in listings {
     url = settings.parse_url(listing.url) else fail error.other("{name} needs an http or https url")
-    outlets[name] = Outlet(url, listing.rank, listing.max_fetches, timeout)
+    outlets[name] = Outlet(name, url, listing.rank, listing.max_fetches, timeout)
   }
 
   outlets
@@ -40,13 +49,29 @@ pub fn from_listings(listings: Map<Text, Listing>, timeout: Duration) -> Map<Tex
 pub fn Outlet.fetch_body(self, url: Str) -> Text {
   escaped = web.escape_reference(url) else fail error.other("its url isn't valid")
   path = @client.site.path_to(escaped) else fail error.other("its url is outside the outlet's")
-  request = web.Request { headers: [("accept", "text/plain")], decompress: true, max_redirects }
-  response = @client.request(path, request)
+  request = web.Request {
+    headers: [("accept", "text/plain")],
+    decompress: true,
+    max_redirects,
+    truncate_body: true,  // This keeps the Retry-After of a refusal whose body breaks off.
+  }
+
+  retry = web.Retry {
+    max_attempts: 3,
+    statuses: retried_statuses,
+    respect_retry_after: false,  // The outlet's pause sees to that.
+    retry_truncated: true,
+  }
+
+  response =
+    web.with_retries(request, retry, () => @try_once(path, request)).require_success(request)
 
   // Any other success, such as a 202, has a note or a part of the article for its body.
   if response.status is not 200 | 203 | 204 {
     fail error.other("its status is {response.status}, which doesn't give the whole article")
   }
+
+  if response.truncated { fail error.other("its body is too large") }
 
   // Pages from one site share so much markup that unrelated articles would join one story.
   if response.header("content-type") is some(content_type) and not is_plain_text(content_type) {
@@ -54,6 +79,32 @@ pub fn Outlet.fetch_body(self, url: Str) -> Text {
   }
 
   response.text().trim_prefix(byte_order_mark)
+}
+
+fn Outlet.try_once(self, path: Url, request: web.Request) -> web.SendResult {
+  // No try begins during a pause.
+  claim before web.Client.send(_, _, _) { last pauses.wait_out(@name) returned true }
+  claim web.Client.send.calls.size <= 1
+
+  // The outlet is paused for as long as its answer asks, and for nothing else.
+  claim after web.Client.send(_, _, _) returned answer { asked_pause(answer) called }
+  claim after asked_pause(_, _) returned some(_) { pauses.begin called }
+  claim before pauses.begin(outlet, length) {
+    outlet == @name and last asked_pause returned some(asked) and length == asked
+  }
+
+  if not pauses.wait_out(@name) { return :canceled(none) }
+  answer = @client.send(path, request)
+  if asked_pause(answer, Clock.now()) is some(length) { pauses.begin(@name, length) }
+
+  answer
+}
+
+// The library also retries a 507 that asks for a wait.
+fn asked_pause(answer: web.SendResult, now: Moment) -> Duration? {
+  :response(response) = answer else return none
+  if not (retried_statuses.has(response.status) or response.status == 507) { return none }
+  response.retry_after(now, limit: longest_pause)
 }
 
 // Arabic in UTF-16 or UTF-32 would pass for UTF-8. In any other encoding it fails as it's read, so

@@ -1,6 +1,8 @@
-fn wam() -> Outlet { Outlet("https://wam.example/ar", 1, 2, 10s) }
+import ./pauses { Pauses }
 
-with Http = web.FakeHttp {}
+fn wam() -> Outlet { Outlet("wam", "https://wam.example/ar", 1, 2, 10s) }
+
+with Http = web.FakeHttp {}, Pauses = pauses.PauseEnds()
 
 test "a body is fetched, even from an address in Arabic" {
   Http.by_url["https://wam.example/ar/%D8%AF%D8%A8%D9%8A?v=2"] =
@@ -42,15 +44,50 @@ test "each status of an outlet in trouble is tried again" {
   expect wam().fetch_body("https://wam.example/ar/1") == "خبر"
 }
 
-test "a fetch waits as long as its outlet asks, or fails at once if that's too long" {
+test "a fetch waits as long as its outlet asks, up to two minutes" {
+  (asked, expected) = each(
+    ("35", 35s),
+    ("37", 37s),
+    ("120", 120s),
+    ("121", 120s),
+    ("99999999999999999999999", 120s),
+    ("Fri, 31 Dec 9999 23:59:59 GMT", 120s),
+    ("Thu, 01 Jan 1970 00:00:00 GMT", 0s),
+    ("0", 0s),
+    ("-5", 0s),
+    ("soon", 0s),
+  )
   began = Clock.monotonic()
-  Http.replies = [web.reply(429, "", [("retry-after", "35")]), web.reply(200, "خبر")]
+  Http.replies =
+    List.filled(2, web.reply(429, "", [("retry-after", asked)])) + [web.reply(200, "خبر")]
   expect wam().fetch_body("https://wam.example/ar/1") == "خبر"
-  expect Clock.monotonic() - began >= 35s
+  expect expected * 2 <= Clock.monotonic() - began < expected * 2 + 1s
+}
 
-  Http.replies = [web.reply(429, "", [("retry-after", "37")]), web.reply(200, "خبر")]
+test "a Retry-After pauses its outlet just if the status is retried" {
+  var paused = List<Int>()
+  for status in 200..600 {
+    Http.replies = [web.reply(u16(status), "", [("retry-after", "5")]), web.reply(200, "خبر")]
+    began = Clock.monotonic()
+    _ = wam().fetch_body("https://wam.example/ar/1") catch _ {}
+    expect Http.replies.is_empty() == (Pauses.end_of("wam") > began)
+    if Http.replies.is_empty() { paused.push(status) }
+  }
+
+  expect paused == [429, 500, 502, 503, 504, 507]
+}
+
+test "a body over the limit is refused and not cut short, and doesn't hide a Retry-After" {
+  huge = "a".repeat((16 << 20) + 1)
+  began = Clock.monotonic()
+  Http.replies = [web.reply(429, huge, [("retry-after", "60")]), web.reply(200, huge)]
   expect wam().fetch_body("https://wam.example/ar/1") fails error.Error { .. }
-  expect Http.sent.size == 3
+  expect Http.sent.size == 2 and Clock.monotonic() - began >= 60s
+}
+
+test "a body that breaks off is tried again" {
+  Http.replies = [:truncated(200, :ended_early), web.reply(200, "خبر")]
+  expect wam().fetch_body("https://wam.example/ar/1") == "خبر"
 }
 
 test "a redirect can't send a fetch outside its outlet" {

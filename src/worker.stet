@@ -7,6 +7,7 @@ import tasks
 import ./desk { Desk, DeskState, desk_changed }
 import ./messages
 import ./outlets { Outlet }
+import ./pauses { PauseEnds, Pauses }
 import ./spelling { Spelling }
 import ./stories { Article }
 import ./wording { MinWords, Percent, RunLength, Wording }
@@ -38,7 +39,8 @@ pub fn run(setup: Setup) -> Int {
   claim before Desk.end_input() { read_feeds returned _ }
 
   limits = Map.of_pairs(setup.outlets.map((name, outlet) => (copy name, outlet.max_fetches)))
-  with Desk = DeskState(limits, setup.similarity, setup.pace, Clock.monotonic()) {
+  with Desk = DeskState(limits, setup.similarity, setup.pace, Clock.monotonic()),
+      Pauses = PauseEnds() {
     _ = tasks.all(
       publish_updates,
       () => fetch_articles(setup),
@@ -124,8 +126,8 @@ fn wait_for_fetch() -> tasks.Next<Article> {
   :done
 }
 
-// Returns none if the task is canceled. The text is worked on by another thread, so that a long
-// body doesn't delay a retraction.
+// Returns none if the task is canceled, or the article is retracted before its first try. The text
+// is worked on by another thread, so that a long body doesn't delay a retraction.
 fn fetch_wording(article: Article, setup: Setup) -> Wording? {
   claim before Outlet.fetch_body(_, url) { url == article.url }
   claim Outlet.fetch_body.calls.size <= 1
@@ -137,6 +139,7 @@ fn fetch_wording(article: Article, setup: Setup) -> Wording? {
       and min_words == setup.min_words
   }
 
+  if not pauses.wait_out(article.key.outlet) or Desk.is_retracted(article.key) { return none }
   body = setup.outlets[article.key.outlet].fetch_body(article.url)
   cores.compute(() => {
     Wording.of_article(article.headline, body, setup.spelling, setup.run_length, setup.min_words)
