@@ -6,7 +6,7 @@ import server/scenarios {
   start_command, wait, write_file, becomes_true, consistently, set_peer,
 }
 import ./messages { Published }
-import ./samples { first_words, metro, metro_respelled, rain }
+import ./samples { first_words, metro, metro_respelled, rain, twenty_words }
 
 with scenarios
 
@@ -20,6 +20,9 @@ table Report | body: Str {
   over_half  | first_words(metro, 13)
   nine       | first_words(rain, 9)
   ten        | first_words(rain, 10)
+  x          | twenty_words(1)
+  y          | twenty_words(9)
+  z          | twenty_words(5)  // similar to both x and y, which aren't similar to each other
   stock      | "التفاصيل لاحقاً"
   empty      | ""
 }
@@ -217,6 +220,26 @@ test "retractions and corrections leave at once, while other updates keep to the
     expect consistently(38s, () => process.stdout().lines().size == 4)
     expect process.wait_for_exit(3s) == 0
     expect summary(process.stdout())[4..] == ["2: g1 x1"]
+  })
+}
+
+test "a live story that's merged into a retracted one doesn't wait off the page" {
+  with_outlets(() => {
+    process = start_command(command)
+    process.type_text(announce("wam", "x", "x") + announce("wam", "y", "y", 100ms))
+    expect prints_within(process, 2s, ["1: x x1", "2: y x1"])
+    process.type_text(retract("wam", "x"))
+    wait(1s)
+    for i in 0..10 {
+      process.type_text(announce("gulf", "g{i}", "empty", 1ms * i, "خبر {i}"))
+    }
+
+    process.type_text(announce("gulf", "z", "z", 50ms))
+    wait(300ms)
+    process.type_text(correct("wam", "y", "تصحيح"))
+    wait(100ms)
+    expect summary(process.stdout())[2..] == ["1: removed!", "3: g0 x1", "2: removed!", "1: y x2!"]
+    expect updates(process.stdout()).last() is some(:story(last)) and last.headline == "تصحيح"
   })
 }
 

@@ -19,6 +19,9 @@ pub fn first_words(text: Str, count: Size) -> Text {
   text.words().list().first_items(count).join(" ")
 }
 
+// The twenty words from w`first` on. Two of these are similar if they start at most five apart.
+pub fn twenty_words(first: Int) -> Text { List.filled_by(20, i => "w{first + i}").join(" ") }
+
 pub fn wording_of(body: Str) -> Wording { Wording.of_article("", body, arabic(), 3, min_words: 1) }
 
 pub fn key(id: Str) -> ArticleKey { ArticleKey { outlet: "wam", id } }
