@@ -33,6 +33,7 @@ pub type FrontPage {
     every key in old @stories.retracted { @stories.retracted.has(key) }
   }
   claim every method { @stories.has_grown_from(old @stories) }
+  claim every method { @has_kept_live_news_of(old self) }
   claim every method except [next_update] { @has_kept_places_of(old self) }
   claim every method { @pace == old @pace }
   claim every method {
@@ -61,6 +62,29 @@ pub spec fn FrontPage.has_sent_nothing_since(self, before: FrontPage) -> Bool {
 pub spec fn FrontPage.has_kept_places_of(self, before: FrontPage) -> Bool {
   before.urgent.order.items().is_prefix_of(@urgent.order.items())
     and before.waiting.order.items().is_prefix_of(@waiting.order.items())
+}
+
+// Whether the page has a card for the story, under its own number or one that it has absorbed.
+pub spec fn FrontPage.is_on_page(self, story: StoryId) -> Bool {
+  any _, card in @shown { @stories.story_of(card.lead) == story }
+}
+
+// Whether the story is waiting to be put on the page by an urgent update.
+pub spec fn FrontPage.is_returning(self, story: StoryId) -> Bool {
+  @urgent.members.has(story) and not @shown.has(story)
+}
+
+// Whether each article whose story was on the page or returning still has one that is, unless the
+// article is retracted.
+pub spec fn FrontPage.has_kept_live_news_of(self, before: FrontPage) -> Bool {
+  every member in before.stories.members {
+    was = before.stories.clusters.story(member.wording)
+    story = @stories.clusters.story(member.wording)
+    if (before.is_on_page(was) or before.is_returning(was))
+        and not @stories.retracted.has(member.article.key) {
+      @is_on_page(story) or @is_returning(story)
+    }
+  }
 }
 
 // Whether stories have only left the fronts of the queues, and the update's queue is shorter.

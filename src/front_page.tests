@@ -1,4 +1,6 @@
-import ./samples { article, first_words, key, metro, metro_respelled, rain, wording_of }
+import ./samples {
+  article, first_words, key, metro, metro_respelled, rain, twenty_words, wording_of,
+}
 
 // A page whose pace is 10 s, with its own clock.
 type Trial { page: FrontPage, now: MonotonicTime }
@@ -176,4 +178,48 @@ test "a reader never sees a retracted lead, and ends up with every story" (event
   for story in 1..=Source.all.size { expect seen.get(story) == trial.page.stories.card(story) }
   expect seen.values().sum(card => card.article_count)
     == fetched.count(source => not retracted.has(source.name))
+}
+
+// ## Any sequence of merges
+
+// Each link is similar to the ones next to it, so the odd ones start three stories, and the even
+// ones merge them.
+type Link = Int where 1 <= it <= 5
+type Step = linked(Link) | withdrawn(Link) | reworded(Link) | read_one | turn
+
+fn Trial.add_link(edit self, link: Link) { @add("{link}", twenty_words(4 * link)) }
+
+// The links that aren't retracted, and whose stories have a card on the page under any number.
+fn Trial.links_on_page(self) -> Set<Int> {
+  Set.of([1, 2, 3, 4, 5].filter(link => {
+    story = @page.stories.story_of(key("{link}"))
+    not @page.stories.retracted.has(key("{link}"))
+      and @page.shown.any((_, card) => @page.stories.story_of(card.lead) == story)
+  }))
+}
+
+test "no paced update leaves while a published, live story is off the page" (steps: List<Step>) {
+  var trial = Trial(), published = Set<Int>()
+  for link in each([1, 3, 5], [3, 1, 5], [1, 5, 3]) {
+    trial.add_link(link)
+    _ = trial.after(10s)
+  }
+
+  // The reader is slow, and takes one update at a time.
+  for number, step in steps + List.filled(8, Step.turn) {
+    published.add_all(trial.links_on_page())
+    match step {
+      :linked(link) => if trial.page.stories.story_of(key("{link}")) is none {
+        trial.add_link(link)
+      }
+      :withdrawn(link) => trial.page.retract(key("{link}"))
+      :reworded(link) => trial.page.correct(key("{link}"), "{number}")
+      :read_one | :turn => {
+        if step is :turn { trial.now += 10s }
+        published.retain(link => not trial.page.stories.retracted.has(key("{link}")))
+        was_all_on_page = trial.links_on_page().has_all(published)
+        expect trial.page.next_update(trial.now)?.is_urgent == true or was_all_on_page
+      }
+    }
+  }
 }
