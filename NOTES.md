@@ -31,11 +31,13 @@
    hadn't been announced yet.
 4. A lead on the front page that's retracted or corrected is replaced or removed at once, ahead of
    every paced update, and of urgent ones that came later.
-5. All other updates leave no faster than the pace, and no story's update is lost.
+5. All other updates leave no faster than the pace, except for those of rule 10, and no story's
+   update is lost.
 6. A story is led by its best-ranked source, and among equals by the most complete article.
 7. No outlet has more fetches open than its limit, and a slow outlet doesn't hold up the others.
 8. Unrelated flashes never share a story because of a short stock body.
 9. No try begins at an outlet during its pause.
+10. A merge never leaves a published, live story off the page while paced updates go out.
 
 ## Other rules
 - A headline that stands in for a short body gives the article's completeness too. It's the
@@ -50,6 +52,8 @@
 - Completeness is the number of words after normalizing. In a tie, the article fetched first leads.
 - A story waits in the queue once, however often it changes, and leaves as it stands at its turn. A
   change in its count of articles is an update too. Urgent updates use no turn.
+- The story that follows a merged one's removal goes behind the urgent updates that were already
+  due, as rule 4 needs. If it's merged in turn before it leaves, the older story follows instead.
 - The pace counts from when an update is made, and not from when it's read.
 - An update that's already being written when a retraction is read can't be called back. The urgent
   one follows it.

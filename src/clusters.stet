@@ -56,6 +56,11 @@ pub fn Clusters.story(self, id: WordingId) -> StoryId {
   @stories.value_at(id)
 }
 
+// Whether the story's number is out of use for good.
+pub spec fn Clusters.is_absorbed(self, story: StoryId) -> Bool {
+  story <= @newest_story and every id in 0..@size() { @story(id) != story }
+}
+
 pub fn Clusters.add(edit self, take wording: Wording) -> Placement {
   claim result.wording < @size() and @wording(result.wording) == old wording
   claim @story(result.wording) == result.story
@@ -78,6 +83,11 @@ pub fn Clusters.add(edit self, take wording: Wording) -> Placement {
       and every id in 0..(old self).size() { (old self).story(id) < result.story })
   claim every story in result.absorbed {
     (old self).has_similar(old wording, story) and result.story < story
+  }
+
+  // An absorbed story's number is never used again.
+  claim every story: StoryId {
+    if (old self).is_absorbed(story) or result.absorbed.has(story) { @is_absorbed(story) }
   }
 
   // No wording but this one is added.

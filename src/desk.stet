@@ -42,6 +42,8 @@ pub type DeskState {
     every key in old @page.stories.retracted { @page.stories.retracted.has(key) }
   }
   claim every method { @page.stories.has_grown_from(old @page.stories) }
+  // A published, live story stays on the page through any merge, or is about to return to it.
+  claim every method { @page.has_kept_live_news_of(old @page) }
   // The operator's settings last for the whole run.
   claim every method {
     @page.pace == old @page.pace
@@ -53,7 +55,9 @@ pub type DeskState {
   claim every method except [finish_fetch] { @page.stories.has_articles_of(old @page.stories) }
   claim every method except [accept, next_fetch, finish_fetch] { identical(@fetches, old @fetches) }
   claim every method except [next_update] {
-    @page.has_sent_nothing_since(old @page) and @page.has_kept_places_of(old @page)
+    @page.has_sent_nothing_since(old @page)
+      and @page.has_kept_places_of(old @page)
+      and @page.has_no_new_returns_since(old @page)
   }
   claim every method except [end_input] { @has_input_ended == old @has_input_ended }
 
@@ -184,11 +188,21 @@ pub fn DeskState.next_update(edit self, now: MonotonicTime) -> Update? {
     not @page.stories.retracted.has(card.lead)
   }
 
-  // While a retracted lead or an old headline is on the page, every update mends one, at any time.
+  // While the page has a retracted lead or an old headline, or a live story has to return to it,
+  // every update mends one, at any time.
   claim if result is some(update) and update.is_urgent {
-    (old @page.shown).get(update.story) is some(card) and is_outdated(card, @page.stories)
+    (old @page).is_urgent(update.story)
   } else {
-    every _, card in old @page.shown { not is_outdated(card, @page.stories) }
+    every story: StoryId { not (old @page).is_urgent(story) }
+  }
+
+  // A merged story's removal makes the story that it's part of urgent, if that's off the page.
+  claim every story: StoryId {
+    if @page.has_to_follow(old @page, result, story) {
+      @page.is_urgent(story)
+    } else {
+      (old @page).is_returning(story) or not @page.is_returning(story)
+    }
   }
 
   // Any other update waits for its turn, and puts off the next one by the pace.

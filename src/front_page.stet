@@ -23,6 +23,11 @@ pub type FrontPage {
     if is_outdated(card, @stories) { @urgent.members.has(story) }
   }
   claim lists_every_lead(@stories_by_lead, @shown)
+  // A card's lead stays in the card's story, until that's absorbed.
+  claim every story, card in @shown {
+    @stories.story_of(card.lead) is some(current)
+      and (current == story or @stories.clusters.is_absorbed(story))
+  }
   // No update is lost: a story that isn't waiting is shown as it stands, unless its headline has
   // been corrected, and then it's urgent.
   claim every story: StoryId {
@@ -33,7 +38,9 @@ pub type FrontPage {
     every key in old @stories.retracted { @stories.retracted.has(key) }
   }
   claim every method { @stories.has_grown_from(old @stories) }
+  // A merge never loses a published, live story, and only a merged story's removal hurries one.
   claim every method { @has_kept_live_news_of(old self) }
+  claim every method except [next_update] { @has_no_new_returns_since(old self) }
   claim every method except [next_update] { @has_kept_places_of(old self) }
   claim every method { @pace == old @pace }
   claim every method {
@@ -87,9 +94,48 @@ pub spec fn FrontPage.has_kept_live_news_of(self, before: FrontPage) -> Bool {
   }
 }
 
-// Whether stories have only left the fronts of the queues, and the update's queue is shorter.
+// Whether each story that's returning already was, or has absorbed one that was.
+pub spec fn FrontPage.has_no_new_returns_since(self, before: FrontPage) -> Bool {
+  every story: StoryId {
+    if @is_returning(story) and not before.is_returning(story) {
+      any id in 0..before.stories.clusters.size() {
+        @stories.clusters.story(id) == story
+          and before.is_returning(before.stories.clusters.story(id))
+      }
+    }
+  }
+}
+
+// Whether the page shows a retracted lead or an old headline for the story, or it's returning and
+// still has a lead.
+pub spec fn FrontPage.is_urgent(self, story: StoryId) -> Bool {
+  if @shown.get(story) is some(card) {
+    is_outdated(card, @stories)
+  } else {
+    @is_returning(story) and @stories.card(story) is not none
+  }
+}
+
+// Whether the update removed a card whose lead is now in this story, which has a lead but isn't
+// shown.
+pub spec fn FrontPage.has_to_follow(
+  self,
+  before: FrontPage,
+  sent: Update?,
+  story: StoryId,
+) -> Bool {
+  sent is some(update)
+    and update.card is none
+    and before.shown.get(update.story) is some(removed)
+    and @stories.story_of(removed.lead) == story
+    and @stories.card(story) is not none
+    and not @shown.has(story)
+}
+
+// Whether stories have only left the fronts of the queues, and joined at the back, and the update
+// has taken at least one from its queue.
 pub spec fn FrontPage.has_moved_up_from(self, before: FrontPage, sent: Update?) -> Bool {
-  @urgent.has_moved_up_from(before.urgent, Int(sent is some(update) and update.is_urgent))
+  @urgent.has_moved_up_or_grown_from(before.urgent, Int(sent is some(update) and update.is_urgent))
     and @waiting.has_moved_up_from(
       before.waiting,
       Int(sent is some(update) and not update.is_urgent),
@@ -116,6 +162,30 @@ pub fn FrontPage.add(edit self, take article: Article, take wording: Wording) {
   }
 
   @waiting.add(placement.story)
+
+  // If a story is absorbed on its way back to the page, the other has to come in its place.
+  if not @shown.has(placement.story)
+      and placement.absorbed.any(story => @urgent.members.has(story) and not @shown.has(story)) {
+    @urgent.add(placement.story)
+  }
+
+  prove every member in before.stories.members {
+    @stories.story_of(member.article.key) == @stories.clusters.story(member.wording)
+  }
+
+  prove every _, card in @shown {
+    before.stories.story_of(card.lead) is some(was)
+      and @stories.story_of(card.lead)
+        == if placement.absorbed.has(was) { placement.story } else { was }
+  }
+
+  prove every story: StoryId {
+    if before.is_on_page(story) {
+      @is_on_page(if placement.absorbed.has(story) { placement.story } else { story })
+    }
+  }
+
+  prove if @shown.has(placement.story) { @is_on_page(placement.story) }
 
   // Every story that was touched is now waiting, and the others keep their cards.
   prove every story: StoryId {
@@ -204,11 +274,20 @@ pub fn FrontPage.next_update(edit self, now: MonotonicTime) -> Update? {
     not @stories.retracted.has(card.lead)
   }
 
-  // While a retracted lead or an old headline is on the page, every update mends one, at any time.
-  claim (result is some(update) and update.is_urgent)
-    == (old @shown).any((_, card) => is_outdated(card, @stories))
+  // While any story is urgent, every update is for one that is, at any time.
   claim if result is some(update) and update.is_urgent {
-    (old @shown).get(update.story) is some(card) and is_outdated(card, @stories)
+    (old self).is_urgent(update.story)
+  } else {
+    every story: StoryId { not (old self).is_urgent(story) }
+  }
+
+  // A merged story's removal makes the story that it's part of urgent, if that's off the page.
+  claim every story: StoryId {
+    if @has_to_follow(old self, result, story) {
+      @is_urgent(story)
+    } else {
+      (old self).is_returning(story) or not @is_returning(story)
+    }
   }
 
   // Unless there's an urgent update, nothing on the page misleads a reader.
@@ -241,23 +320,117 @@ pub fn FrontPage.next_update(edit self, now: MonotonicTime) -> Update? {
   // Each update moves every story in its queue up, so none is overtaken by one that came later.
   claim @has_moved_up_from(old self, result)
 
-  while @urgent.take_first() is some(story) {
-    if @shown.get(story) is some(card) and is_outdated(card, @stories) {
-      return show(edit @shown, edit @stories_by_lead, Update {
-        story,
-        card: @stories.card(story),
-        is_urgent: true,
-      })
+  spec before = self
+  update = if take_urgent(edit @urgent, @shown, @stories) is some(story) {
+    Update { story, card: @stories.card(story), is_urgent: true }
+  } else {
+    if now < @next_turn { return none }
+    paced = try take_changed(edit @waiting, @shown, @stories)
+    @next_turn = now + @pace
+    paced
+  }
+
+  prove update.card == @stories.card(update.story)
+  prove if update.card is some(card) { not is_outdated(card, @stories) }
+  prove every story, card in @shown {
+    story == update.story or not is_outdated(card, @stories) or @urgent.members.has(story)
+  }
+
+  prove update.is_urgent or @urgent.is_empty()
+  prove if update.card is some(card) { @stories.story_of(card.lead) == update.story }
+  prove if update.card is not none and @shown.get(update.story) is some(card) {
+    @stories.story_of(card.lead) == update.story
+  }
+
+  prove every member in @stories.members {
+    @stories.retracted.has(member.article.key)
+      or @stories.card(@stories.clusters.story(member.wording)) is not none
+  }
+
+  spec shortened = @urgent
+  prove shortened.has_moved_up_from(before.urgent, Int(update.is_urgent))
+  prove @waiting.has_moved_up_from(before.waiting, Int(not update.is_urgent))
+
+  // Readers of a merged story would otherwise lose its news until the other's turn.
+  if update.card is none and @shown.get(update.story) is some(removed) {
+    merged = @stories.story_of(removed.lead) else panic("a lead is in a story")
+    if not @shown.has(merged) and @stories.card(merged) is not none {
+      prove shortened.members.has(merged) or not before.urgent.members.has(merged)
+      @urgent.add(merged)
+      prove shortened.members.has(merged)
+        or @urgent.order.items()[..@urgent.order.size - 1] == shortened.order.items()
     }
   }
 
-  if now < @next_turn { return none }
-  while @waiting.take_first() is some(story) {
-    card = @stories.card(story)
-    if card != @shown.get(story) {
-      @next_turn = now + @pace
-      return show(edit @shown, edit @stories_by_lead, Update { story, card, is_urgent: false })
+  prove @urgent.has_moved_up_or_grown_from(before.urgent, Int(update.is_urgent))
+  sent = show(edit @shown, edit @stories_by_lead, update)
+  prove every story: StoryId {
+    if @shown.has(story) and @stories.card(story) is not none { @is_on_page(story) }
+  }
+
+  prove every story: StoryId {
+    if before.is_returning(story) and @stories.card(story) is not none {
+      @shown.has(story) or @is_returning(story)
     }
+  }
+
+  prove every _, card in before.shown {
+    if @stories.story_of(card.lead) is some(merged) and @stories.card(merged) is not none {
+      @is_on_page(merged) or @is_returning(merged)
+    }
+  }
+
+  sent
+}
+
+// Drops the stories at the front that no longer need an urgent update, and takes the next.
+fn take_urgent(edit urgent: StoryQueue, shown: Map<StoryId, Card>, stories: Stories) -> StoryId? {
+  claim urgent.has_moved_up_from(old urgent, Int(result is not none))
+  claim if result is some(story) {
+    (old urgent).members.has(story)
+      and not urgent.members.has(story)
+      and needs_hurrying(story, shown, stories)
+  } else {
+    urgent.is_empty()
+  }
+
+  claim every story in urgent.members { (old urgent).members.has(story) }
+  claim every story in (old urgent).members {
+    urgent.members.has(story) or result == story or not needs_hurrying(story, shown, stories)
+  }
+
+  while urgent.take_first() is some(story) {
+    if needs_hurrying(story, shown, stories) { return story }
+  }
+
+  none
+}
+
+// A story that isn't shown is only in the urgent queue if it's returning.
+fn needs_hurrying(story: StoryId, shown: Map<StoryId, Card>, stories: Stories) -> Bool {
+  if shown.get(story) is some(card) {
+    is_outdated(card, stories)
+  } else {
+    stories.card(story) is not none
+  }
+}
+
+// Drops the stories at the front that have nothing new, and makes an update for the next.
+fn take_changed(edit waiting: StoryQueue, shown: Map<StoryId, Card>, stories: Stories) -> Update? {
+  claim waiting.has_moved_up_from(old waiting, Int(result is not none))
+  claim if result is some(update) {
+    update.card == stories.card(update.story) and not update.is_urgent
+  } else {
+    waiting.is_empty()
+  }
+
+  claim every story in (old waiting).members {
+    waiting.members.has(story) or result?.story == story or stories.card(story) == shown.get(story)
+  }
+
+  while waiting.take_first() is some(story) {
+    card = stories.card(story)
+    if card != shown.get(story) { return Update { story, card, is_urgent: false } }
   }
 
   none
@@ -287,6 +460,11 @@ pub spec fn FrontPage.is_right(self) -> Bool {
 }
 
 fn show(edit shown: Map<StoryId, Card>, edit index: LeadIndex, take update: Update) -> Update {
+  claim result == old update
+  claim every story: StoryId {
+    shown.get(story) == if story == result.story { result.card } else { (old shown).get(story) }
+  }
+
   if update.card is some(card) {
     shown[update.story] = card
     index.get_or_insert(card.lead, []).push_unique(update.story)
@@ -313,13 +491,32 @@ type StoryQueue { order: Deque<StoryId> = Deque(), members: Set<StoryId> = Set()
 
 // Whether at least this many stories have left the front, and nothing else has changed.
 spec fn StoryQueue.has_moved_up_from(self, before: StoryQueue, places: Int) -> Bool {
-  gone = before.order.size - @order.size
-  gone >= max(places, 0) and @order.items() == before.order.items()[gone..]
+  has_lost_front(@order.items(), before.order.items(), places)
+}
+
+// The same, except that a new story may have joined at the back.
+spec fn StoryQueue.has_moved_up_or_grown_from(self, before: StoryQueue, places: Int) -> Bool {
+  @has_moved_up_from(before, places)
+    or (@order.last() is some(last)
+      and not before.members.has(last)
+      and has_lost_front(@order.items()[..@order.size - 1], before.order.items(), places))
+}
+
+spec fn has_lost_front(order: [StoryId], before: [StoryId], places: Int) -> Bool {
+  gone = before.size - order.size
+  gone >= max(places, 0) and order == before[gone..]
 }
 
 fn StoryQueue.is_empty(self) -> Bool { @order.is_empty() }
 
 fn StoryQueue.add(edit self, story: StoryId) {
+  claim every other: StoryId {
+    @members.has(other) == (other == story or (old @members).has(other))
+  }
+
+  claim @order.items()
+    == if (old @members).has(story) { (old @order).items() } else { (old @order).items() + [story] }
+
   if @members.add(story) { @order.push_back(story) }
 }
 

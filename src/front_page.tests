@@ -125,6 +125,52 @@ test "an absorbed story is removed in its turn, or at once if its lead is retrac
   }
 }
 
+// The stories start at these words. All were published, and all but the last are retracted.
+// Another story has just used a turn.
+fn Trial.with_one_live(starts: [Int]) -> Trial {
+  var trial = Trial()
+  for start in starts {
+    trial.add("{start}", twenty_words(start))
+    _ = trial.after(10s)
+  }
+
+  for start in starts[..starts.size - 1] { trial.page.retract(key("{start}")) }
+  _ = trial.after(10s)
+  trial.add("metro", metro)
+  _ = trial.after(0s)
+  trial
+}
+
+test "a story that's off the page follows the removal of one that it absorbed, and uses no turn" {
+  var trial = Trial.with_one_live([1, 9])
+  trial.add("link", twenty_words(5))
+  trial.add("rain", rain)
+  expect trial.after(9s) == ""
+  expect trial.after(1s) == "2: removed, 1: عُنوان 9 x2!"
+  expect trial.after(10s) == "4: عُنوان rain x1"
+  expect trial.page.is_up_to_date()
+}
+
+test "a merged story's removal hurries nothing if no article is left to lead" {
+  var trial = Trial.with_one_live([1, 9])
+  trial.add("link", twenty_words(5))
+  for id in ["9", "link"] { trial.page.retract(key(id)) }
+  expect trial.page.next_update(trial.now) == Update { story: 2, card: none, is_urgent: true }
+  trial.add("late", twenty_words(5))
+  expect trial.after(0s) == "" and trial.after(10s) == "1: عُنوان late x1"
+}
+
+test "the story that follows a removal is the oldest, even after a second merge" {
+  var trial = Trial.with_one_live([1, 9, 17])
+  trial.add("first link", twenty_words(13))
+  trial.page.correct(key("17"), "تصحيح")
+  is_reader_slow = each(true, false)
+  if not is_reader_slow { trial.add("second link", twenty_words(5)) }
+  expect trial.page.next_update(trial.now) == Update { story: 3, card: none, is_urgent: true }
+  if is_reader_slow { trial.add("second link", twenty_words(5)) }
+  expect trial.after(0s) == "1: تصحيح x3!" and trial.after(10s) == ""
+}
+
 // ## Any sequence of events
 
 // `middle` is similar to both `short` and `full`, which aren't similar to each other.
