@@ -158,6 +158,19 @@ test "an article that's retracted while it's being fetched never leads" {
   })
 }
 
+test "an article that's retracted while it's being fetched merges nothing" {
+  with_outlets(() => {
+    process = start_command(command)
+    process.type_text(announce("wam", "x", "x") + announce("wam", "y", "y", 100ms))
+    process.type_text(announce("gulf", "z", "z", 5s))
+    wait(3s)
+    process.type_text(retract("gulf", "z"))
+    process.close_input()
+    expect process.wait_for_exit(1m) == 0 and Peers.fetches.size == 3
+    expect summary(process.stdout()) == ["1: x x1", "2: y x1"]
+  })
+}
+
 test "unrelated flashes with the same stock body, or with no words at all, are two stories" {
   with_outlets(() => {
     (body, first, second) =
