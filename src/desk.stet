@@ -42,6 +42,10 @@ pub type DeskState {
     every key in old @page.stories.retracted { @page.stories.retracted.has(key) }
   }
   claim every method { @page.stories.has_grown_from(old @page.stories) }
+  // No story is joined, started or merged, except by an article that isn't retracted.
+  claim every method {
+    @page.stories.has_only_gained_live_articles(old @page.stories)
+  }
   // A published, live story stays on the page through any merge, or is about to return to it.
   claim every method { @page.has_kept_live_news_of(old @page) }
   // The operator's settings last for the whole run.

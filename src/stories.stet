@@ -89,6 +89,14 @@ pub spec fn Stories.has_grown_from(self, before: Stories) -> Bool {
     }
 }
 
+// Whether the stories are as they were, or have gained one article that isn't retracted.
+pub spec fn Stories.has_only_gained_live_articles(self, before: Stories) -> Bool {
+  @has_articles_of(before)
+    or (@members.size == before.members.size + 1
+      and @members.last() is some(added)
+      and not @retracted.has(added.article.key))
+}
+
 // Whether just the same articles stand in the story as before.
 pub spec fn Stories.has_same_story(self, before: Stories, story: StoryId) -> Bool {
   before.members.is_prefix_of(@members) and every at, member in @members {
