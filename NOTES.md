@@ -11,11 +11,6 @@
   type, so a page that has none gets through. Refusing those would also refuse unlabeled text.
 - **Does an agency's retraction cover the copies that other outlets ran?** Here a retraction names
   one article of one outlet, so another outlet's copy can take over as the lead.
-- **Should a retracted article still count in a merge?** One that's retracted during its fetch can
-  still tie two stories together. And a story can be merged into an older one that was wholly
-  retracted. It's then off the page from its removal until the older number's turn, and a correction
-  brings forward only the removal. Leaving retracted articles out would avoid both, but which
-  articles share a story would then depend on when each retraction came.
 - **Can the readers of the output stall?** If nobody reads standard output for a while, the updates
   that piled up in the pipe arrive at once. Only a reply from the front page could prevent that. If
   standard error fills up unread, the whole worker waits, retractions included. The alternative is
@@ -49,6 +44,8 @@
 - A table is refused if it lists a character twice, or uses a listed one in a standard spelling.
 - An article that's similar to several stories merges them into the oldest. Stories never split,
   even if the article that linked them is retracted.
+- An article that's already retracted when its body arrives joins, starts and merges nothing. One
+  that's retracted later still draws similar articles to its story.
 - Completeness is the number of words after normalizing. In a tie, the article fetched first leads.
 - A story waits in the queue once, however often it changes, and leaves as it stands at its turn. A
   change in its count of articles is an update too. Urgent updates use no turn.

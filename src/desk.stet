@@ -161,16 +161,17 @@ spec fn DeskState.has_kept_or_dropped(self, before: DeskState, key: ArticleKey) 
       and not @fetches.stages.has(key))
 }
 
-// `wording` is none if the body couldn't be fetched.
+// `wording` is none if the body couldn't be fetched. An article that has been retracted meanwhile
+// is dropped too, or its wording could tie live stories together.
 pub fn DeskState.finish_fetch(edit self, key: ArticleKey, take wording: Wording?) {
   claim @fetches.has_only_changed(
     old @fetches,
     key,
-    if old wording is none { none } else { :fetched },
+    if old wording is none or @is_retracted(key) { none } else { :fetched },
   )
 
   // The article joins a story as it was announced, and under the wording that was fetched.
-  claim if old wording is some(fetched) {
+  claim if old wording is some(fetched) and not @is_retracted(key) {
     @page.stories.members.size == old @page.stories.members.size + 1
       and @page.stories.members.last() is some(added)
       and (old @fetches.stages).get(key) == Stage.open(added.article)
@@ -180,8 +181,9 @@ pub fn DeskState.finish_fetch(edit self, key: ArticleKey, take wording: Wording?
     identical(@page, old @page)
   }
 
-  article = @fetches.finish(key, was_fetched: wording is not none)
-  if take wording is some(fetched) { @page.add(article, fetched) }
+  kept = if @is_retracted(key) { none } else { wording }
+  article = @fetches.finish(key, was_fetched: kept is not none)
+  if take kept is some(fetched) { @page.add(article, fetched) }
   desk_changed.wake_all()
 }
 

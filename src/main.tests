@@ -171,6 +171,19 @@ test "an article that's retracted while it's being fetched merges nothing" {
   })
 }
 
+test "an article that's retracted while it's being fetched can't link later ones" {
+  with_outlets(() => {
+    process = start_command(command)
+    process.type_text(announce("gulf", "z", "z", 2s))
+    process.type_text(announce("wam", "x", "x", each(0s, 3s)) + announce("wam", "y", "y", 4s))
+    wait(1s)
+    process.type_text(retract("gulf", "z"))
+    process.close_input()
+    expect process.wait_for_exit(1m) == 0
+    expect summary(process.stdout()) == ["1: x x1", "2: y x1"]
+  })
+}
+
 test "unrelated flashes with the same stock body, or with no words at all, are two stories" {
   with_outlets(() => {
     (body, first, second) =
