@@ -1,22 +1,10 @@
 # Notes
 
 ## Open questions
-- **Does the front page have to survive a restart?** SPEC.md doesn't say, so nothing is saved. Each
-  run starts an empty page and numbers its stories from 1, and it knows only the retractions that it
-  has read itself. To rebuild a page, give a new run the same feeds again.
-- **When is a story over?** SPEC.md gives no age, so a run forgets nothing, and its memory grows
-  with the articles that it has read.
-- **What do outlets serve?** A body is taken to be plain UTF-8 text. A web page is refused, because
-  its menus and markup would make all of one outlet's articles look alike. That goes by its content
-  type, so a page that has none gets through. Refusing those would also refuse unlabeled text.
-- **Does an agency's retraction cover the copies that other outlets ran?** Here a retraction names
-  one article of one outlet, so another outlet's copy can take over as the lead.
-- **Can the readers of the output stall?** If nobody reads standard output for a while, the updates
-  that piled up in the pipe arrive at once. Only a reply from the front page could prevent that. If
-  standard error fills up unread, the whole worker waits, retractions included. The alternative is
-  to drop messages.
-- **Will a feed's writer reconnect?** A named pipe is read until its last writer closes it, so a
-  retraction from a later writer is never read. Reopening it would mean that the worker never ends.
+- **Should a notice with a `body` replace one that's still waiting to be fetched?** Here it's a
+  repeat, and is ignored. If that fetch then fails, the article has to be announced once more.
+- **Is there a limit on a notice's `body`?** A fetch takes at most 16 MiB, but a line of a feed has
+  never had a limit, so this has none. The rest of its feed waits while it's worked on.
 
 ## Rules that must always hold
 1. Articles that differ only in removable marks or listed variants are in the same story, even when
@@ -56,6 +44,9 @@
   one follows it.
 - An article is known by its outlet and id. Announcing it again is ignored, even with another
   headline, unless its fetch failed. That's what a correction is for.
+- A notice's `body` counts as fetched, so a byte-order mark is dropped from it too, and it can't be
+  announced again. A repeat or a retracted article is ignored before its url is looked at. If two
+  feeds announce one article at once, a notice with a `body` counts from when it takes its place.
 - A correction changes only the headline, and the last one read wins. For a new body, retract the
   article and announce it under a new id. Nothing undoes a retraction.
 - An article that's retracted before its first try isn't fetched, even if it was only waiting for a
