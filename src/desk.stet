@@ -12,6 +12,8 @@ pub const desk_changed = tasks.Notify.new()
 
 pub shared port Desk = DeskState {
   accept,
+  is_wanted,
+  place,
   end_input,
   next_fetch,
   finish_fetch,
@@ -30,7 +32,7 @@ pub type DeskState {
   has_input_ended: Bool = false,
   skipped: Int = 0,
 }
-  // An article is in a story just if it has been fetched.
+  // An article is in a story just if it has been fetched, or came with its body.
   claim every member in @page.stories.members {
     @fetches.stages.get(member.article.key) is some(:fetched)
   }
@@ -56,8 +58,12 @@ pub type DeskState {
   }
   // Each part has its own methods, and any other leaves it alone.
   claim every method except [accept] { @page.stories.has_notices_of(old @page.stories) }
-  claim every method except [finish_fetch] { @page.stories.has_articles_of(old @page.stories) }
-  claim every method except [accept, next_fetch, finish_fetch] { identical(@fetches, old @fetches) }
+  claim every method except [place, finish_fetch] {
+    @page.stories.has_articles_of(old @page.stories)
+  }
+  claim every method except [accept, place, next_fetch, finish_fetch] {
+    identical(@fetches, old @fetches)
+  }
   claim every method except [next_update] {
     @page.has_sent_nothing_since(old @page)
       and @page.has_kept_places_of(old @page)
@@ -119,6 +125,31 @@ pub fn DeskState.accept(edit self, notice: Notice, rank: Rank) {
     :correction(correction) => @page.correct(key, correction.headline)
   }
 
+  desk_changed.wake_all()
+}
+
+// Whether the article is neither a repeat nor retracted.
+pub fn DeskState.is_wanted(self, key: ArticleKey) -> Bool {
+  claim result == not (@fetches.stages.has(key) or @page.stories.retracted.has(key))
+
+  not @fetches.stages.has(key) and not @is_retracted(key)
+}
+
+// Takes an article that came with its body. Another feed may have announced or retracted it while
+// its wording was worked out.
+pub fn DeskState.place(edit self, article: Article, wording: Wording) {
+  // It joins a story at once, as it was announced, and no fetch is affected.
+  claim if (old self).is_wanted(article.key) {
+    @page.stories.has_gained(old @page.stories, article, wording)
+      and @fetches.has_only_changed(old @fetches, article.key, :fetched)
+      and identical(@fetches.lanes, old @fetches.lanes)
+  } else {
+    identical(self, old self)
+  }
+
+  if not @is_wanted(article.key) { return }
+  @fetches.add_fetched(article.key)
+  @page.add(article, wording)
   desk_changed.wake_all()
 }
 

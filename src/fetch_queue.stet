@@ -78,6 +78,16 @@ pub fn FetchQueue.add(edit self, take article: Article) {
   @stages[key] = :waiting(article)
 }
 
+// Records an article that came with its body, and so needs no place in line and no slot.
+pub fn FetchQueue.add_fetched(edit self, key: ArticleKey) {
+  require @lanes.has(key.outlet)
+  proved require not @stages.has(key)
+  claim @has_only_changed(old self, key, :fetched)
+  claim identical(@lanes, old @lanes)
+
+  @stages[key] = :fetched
+}
+
 // The article counts against its outlet's limit until `finish` is called.
 pub fn FetchQueue.start_next(edit self) -> Article? {
   // An article only has to wait for its own outlet.

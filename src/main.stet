@@ -22,6 +22,7 @@ claim never uses network except [outlets.Outlet.try_once]
 
 // Notices and fetches only pass through the functions whose claims cover them.
 claim never uses desk.Desk.accept except [worker.accept_line]
+claim never uses desk.Desk.place except [worker.place_article]
 claim never uses desk.Desk.next_fetch except [worker.wait_for_fetch]
 claim never uses desk.Desk.finish_fetch except [worker.fetch_article]
 

@@ -108,6 +108,12 @@ fn announce(
   notice("article", outlet, id).put("url", url).put("headline", headline).finish() + "\n"
 }
 
+fn carry(outlet: Str, id: Str, body: Str, headline: Str = "خبر") -> Text {
+  url = "{peer_address(outlet)}/{id}"
+  notice("article", outlet, id).put("url", url).put("headline", headline).put("body", body).finish()
+    + "\n"
+}
+
 fn retract(outlet: Str, id: Str) -> Text { notice("retraction", outlet, id).finish() + "\n" }
 
 fn correct(outlet: Str, id: Str, headline: Str) -> Text {
@@ -597,6 +603,66 @@ test "tries stop for just their own outlet's pauses, and no article loses one" (
   })
 }
 
+// ## Bodies that come in notices
+
+test "a body in a notice needs no slot, waits for no pause, and joins fetched copies" {
+  with_outlets(() => {
+    for id in ["w1", "w2"] { Peers.refuse(id, [Refusal { retry_after: "60" }]) }
+    process = start_command("{command} --pace 0s")
+    process.type_text(announce("wam", "w1", "metro") + announce("wam", "w2", "metro"))
+    wait(1s)
+    process.type_text(carry("wam", "w3", metro_respelled))
+    expect prints_within(process, 100ms, ["1: w3 x1"])
+    process.close_input()
+    expect process.wait_for_exit(2m) == 0 and summary(process.stdout()).last() == "1: w3 x3"
+    expect not Peers.fetches.any(fetch => fetch.id == "w3")
+  })
+}
+
+test "an article is only announced once, with or without its body" {
+  with_outlets(() => {
+    input = each(announce("wam", "w1", "metro", 1s, "أول"), carry("wam", "w1", metro, "أول"))
+      + each(announce("wam", "w1", "rain"), carry("wam", "w1", rain))
+    run = run_command(command, input: input)
+    expect run.exit_code == 0 and summary(run.stdout) == ["1: w1 x1"]
+    expect updates(run.stdout)[0] is :story(only) and only.headline == "أول"
+  })
+}
+
+test "a url outside the outlet's is treated the same, with or without a body" {
+  with_outlets(() => {
+    earlier = each("", retract("wam", "w1"), carry("wam", "w1", rain))
+    runs = [announce("wam", "w1", "metro"), carry("wam", "w1", metro)].map(line => {
+      outside = line.replace(peer_address("wam"), peer_address("gulf"))
+      run_command(command, input: earlier + outside)
+    })
+
+    expect runs[0] == runs[1]
+    expect runs[1].stderr
+      == if earlier.is_empty() {
+        "storyfold: skipped article w1 of wam: its url is outside the outlet's\n"
+      } else {
+        ""
+      }
+  })
+}
+
+test "feeds that carry the same articles at once place each one once, in any order of tasks" {
+  with_outlets(() => {
+    write_file(
+      "first",
+      carry("wam", "w1", metro) + carry("gulf", "g1", metro) + carry("wam", "w2", metro),
+    )
+    write_file(
+      "second",
+      carry("wam", "w1", metro) + announce("gulf", "g1", "respelled") + retract("wam", "w2"),
+    )
+    run = simulate(only: [], () => run_command("{command} --pace 0s first second"))
+    expect run.exit_code == 0
+    expect page_after(run.stdout) is [only] and only.id == "w1" and only.articles == 2
+  })
+}
+
 // ## Any day's notices
 
 // The sources of the metro story are in order of preference. Two outlets use the same id.
@@ -607,7 +673,13 @@ table Source | outlet: Str | id: Str | report: Str | is_metro: Bool {
   weather    | "wam"       | "c"     | "rain"      | false
 }
 
-type Event = announced(Source, is_slow: Bool) | retracted(Source) | corrected(Source) | paused
+type Event =
+  | announced(Source, is_slow: Bool)
+  | carried(Source)
+  | retracted(Source)
+  | corrected(Source)
+  | paused
+
 type Events = List<Event> where it.size <= 12
 
 // What the feed has said so far. An article's headline is the number of the notice that gave it.
@@ -657,6 +729,11 @@ test "a reader is never left with a retracted lead or an old headline, and ends 
           _ = told.announced.get_or_insert(source, "{number}")
           delay = if is_slow { 2s } else { 0s }
           process.type_text(announce(source.outlet, source.id, source.report, delay, "{number}"))
+        }
+        :carried(source) => {
+          _ = told.announced.get_or_insert(source, "{number}")
+          report = Report.from_name(source.report) else panic("each source has a report")
+          process.type_text(carry(source.outlet, source.id, report.body, "{number}"))
         }
         :retracted(source) => {
           told.retracted.add(source)

@@ -6,7 +6,9 @@ import ./stories { ArticleKey }
 
 pub type Notice = article(Announcement) | retraction(Retraction) | correction(Correction)
 
-pub data Announcement { outlet: Text, id: Text, url: Text, headline: Text }
+// An article that comes with its `body` isn't fetched.
+pub data Announcement { outlet: Text, id: Text, url: Text, headline: Text, body: Text? = none }
+
 pub data Retraction { outlet: Text, id: Text }
 pub data Correction { outlet: Text, id: Text, headline: Text }
 

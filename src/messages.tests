@@ -11,6 +11,19 @@ test "each kind of notice is read, and fields that a feed adds are ignored" {
     == :correction(Correction { outlet: "wam", id: "7", headline: "h" })
 }
 
+fn with_body(value: Str) -> Notice {
+  parse_notice(
+    `{"type":"article","outlet":"wam","id":"7","url":"u","headline":"h","body":` + value + "}"
+  )
+}
+
+test "an article's body is a string, or null for none" {
+  expect with_body(`"خبر\n"`) is :article(about) and about.body == "خبر\n"
+  expect with_body(`""`) is :article(empty) and empty.body == ""
+  expect with_body("null") is :article(absent) and absent.body is none
+  expect with_body(each("7", "false", "[]", `["خبر"]`, "\{}", `"\ud83d"`)) fails json.Error { .. }
+}
+
 test "a damaged notice is refused" {
   expect parse_notice(
     each(`{"type":"article","outlet":"wam","id":"7"}`, `{"type":"ad"}`, `{"type":"retr`, "[]")

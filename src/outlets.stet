@@ -45,10 +45,20 @@ pub fn from_listings(listings: Map<Text, Listing>, timeout: Duration) -> Map<Tex
   outlets
 }
 
-// A feed chooses `url`, so it's only followed within the outlet's own address.
-pub fn Outlet.fetch_body(self, url: Str) -> Text {
+// A feed chooses `url`, so it's only followed or published if it's within the outlet's own address.
+fn Outlet.path_to(self, url: Str) -> Url {
   escaped = web.escape_reference(url) else fail error.other("its url isn't valid")
-  path = @client.site.path_to(escaped) else fail error.other("its url is outside the outlet's")
+  @client.site.path_to(escaped) else fail error.other("its url is outside the outlet's")
+}
+
+// Returns a body that came in a notice, as if it had been fetched from `url`.
+pub fn Outlet.carried_body(self, url: Str, body: Str) -> Str {
+  _ = @path_to(url)
+  body.trim_prefix(byte_order_mark)
+}
+
+pub fn Outlet.fetch_body(self, url: Str) -> Text {
+  path = @path_to(url)
   request = web.Request {
     headers: [("accept", "text/plain")],
     decompress: true,

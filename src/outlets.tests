@@ -15,6 +15,7 @@ test "a byte-order mark isn't part of a body" {
   body = each("خبر عاجل", "")
   Http.replies = [web.reply(200, "\u{feff}{body}")]
   expect wam().fetch_body("https://wam.example/ar/1") == body
+  expect wam().carried_body("https://wam.example/ar/1", "\u{feff}{body}") == body
 }
 
 test "a feed can't send a fetch outside its outlet" {
@@ -27,6 +28,7 @@ test "a feed can't send a fetch outside its outlet" {
     "",
   )
   expect wam().fetch_body(url) fails error.Error { .. }
+  expect wam().carried_body(url, "خبر") fails error.Error { .. }
   expect Http.sent.is_empty()
 }
 

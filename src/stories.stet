@@ -89,6 +89,15 @@ pub spec fn Stories.has_grown_from(self, before: Stories) -> Bool {
     }
 }
 
+// Whether there's one more article, and it's this one, under this wording.
+pub spec fn Stories.has_gained(self, before: Stories, article: Article, wording: Wording) -> Bool {
+  @members.size == before.members.size + 1
+    and @members.last() is some(added)
+    and added.article == article
+    and @clusters.wording(added.wording) == wording
+    and added.word_count == wording.word_count
+}
+
 // Whether the stories are as they were, or have gained one article that isn't retracted.
 pub spec fn Stories.has_only_gained_live_articles(self, before: Stories) -> Bool {
   @has_articles_of(before)

@@ -9,7 +9,7 @@ import ./messages
 import ./outlets { Outlet }
 import ./pauses { PauseEnds, Pauses }
 import ./spelling { Spelling }
-import ./stories { Article }
+import ./stories { Article, ArticleKey }
 import ./wording { MinWords, Percent, RunLength, Wording }
 
 pub data Setup {
@@ -55,33 +55,65 @@ pub fn run(setup: Setup) -> Int {
 
 fn read_feeds(setup: Setup) {
   tasks.each_index(max(setup.feeds.size, 1), i => {
-    read_feed(io.reader_or_stdin(setup.feeds.get(i)), setup.outlets) catch e { skip("feed {e}") }
+    read_feed(io.reader_or_stdin(setup.feeds.get(i)), setup) catch e { skip("feed {e}") }
   })
 }
 
 // This never waits for a fetch, or a retraction could be stuck behind a backlog of articles.
-fn read_feed(take feed: io.Reader, outlets: Map<Text, Outlet>) {
+fn read_feed(take feed: io.Reader, setup: Setup) {
   name = feed.name
   var line_number = 0
   feed.each_line(line => {
     line_number += 1
-    accept_line(line, outlets) catch e { skip("line {line_number} of {name}: {e}") }
+    accept_line(line, setup) catch e { skip("line {line_number} of {name}: {e}") }
   })
 }
 
-fn accept_line(line: [u8], outlets: Map<Text, Outlet>) {
+fn accept_line(line: [u8], setup: Setup) {
   // The desk gets the line's own notice, with its outlet's rank, unless the line is refused.
   claim before Desk.accept(notice, rank) {
-    messages.parse_notice(line) returned notice and outlets.get(notice.key().outlet)?.rank == rank
+    messages.parse_notice(line) returned notice
+      and setup.outlets.get(notice.key().outlet)?.rank == rank
+      and not (notice is :article(about) and about.body is not none)
   }
 
-  claim if succeeds and not line.trim().is_empty() { Desk.accept called }
+  claim before place_article(article, body, _) {
+    last messages.parse_notice(line) returned :article(about)
+      and (article.key.outlet, article.key.id) == (about.outlet, about.id)
+      and (article.url, article.headline) == (about.url, about.headline)
+      and setup.outlets.get(about.outlet)?.rank == article.rank
+      and about.body == body
+  }
+
+  claim if succeeds and not line.trim().is_empty() { Desk.accept called or place_article called }
 
   if line.trim().is_empty() { return }
   notice = messages.parse_notice(line)
-  name = notice.key().outlet
-  outlet = outlets.get(name) else fail error.other("{name} isn't a listed outlet")
-  Desk.accept(notice, outlet.rank)
+  key = notice.key()
+  outlet = setup.outlets.get(key.outlet) else fail error.other("{key.outlet} isn't a listed outlet")
+  if notice is :article(about) and about.body is some(body) {
+    article = Article { key, url: about.url, headline: about.headline, rank: outlet.rank }
+    place_article(article, body, setup) catch e { skip_article(key, "{e}") }
+  } else {
+    Desk.accept(notice, outlet.rank)
+  }
+}
+
+// This is for an article that came with its body. Its feed waits until it's in a story.
+fn place_article(article: Article, body: Str, setup: Setup) {
+  claim before Desk.place(placed, wording) {
+    placed == article
+      and last Outlet.carried_body(_, article.url, body) returned text
+      and last compute_wording(article, text, _) returned some(computed)
+      and wording == computed
+  }
+
+  claim after compute_wording(_, _, _) returned some(_) { Desk.place called }
+  claim never uses network
+
+  if not Desk.is_wanted(article.key) { return }
+  text = setup.outlets[article.key.outlet].carried_body(article.url, body)
+  if compute_wording(article, text, setup) is some(wording) { Desk.place(article, wording) }
 }
 
 fn fetch_articles(setup: Setup) {
@@ -102,7 +134,7 @@ fn fetch_article(article: Article, setup: Setup) {
 
   // The fetch has to be finished even after a panic, or its outlet would lose a slot for good.
   wording = tasks.isolated(() => fetch_wording(article, setup)) catch e {
-    skip("article {article.key.id} of {article.key.outlet}: {e}")
+    skip_article(article.key, "{e}")
     none
   }
 
@@ -126,21 +158,30 @@ fn wait_for_fetch() -> tasks.Next<Article> {
   :done
 }
 
-// Returns none if the task is canceled, or the article is retracted before its first try. The text
-// is worked on by another thread, so that a long body doesn't delay a retraction.
+// Returns none if the task is canceled, or the article is retracted before its first try.
 fn fetch_wording(article: Article, setup: Setup) -> Wording? {
   claim before Outlet.fetch_body(_, url) { url == article.url }
   claim Outlet.fetch_body.calls.size <= 1
-  claim before Wording.of_article(headline, body, spelling, run_length, min_words) {
-    Outlet.fetch_body returned body
+  claim before compute_wording(fetched, body, settings) {
+    Outlet.fetch_body returned body and fetched == article and identical(settings, setup)
+  }
+
+  if not pauses.wait_out(article.key.outlet) or Desk.is_retracted(article.key) { return none }
+  body = setup.outlets[article.key.outlet].fetch_body(article.url)
+  compute_wording(article, body, setup)
+}
+
+// Returns none if the task is canceled. The text is worked on by another thread, so that a long
+// body doesn't delay a retraction.
+fn compute_wording(article: Article, body: Str, setup: Setup) -> Wording? {
+  claim before Wording.of_article(headline, text, spelling, run_length, min_words) {
+    text == body
       and headline == article.headline
       and identical(spelling, setup.spelling)
       and run_length == setup.run_length
       and min_words == setup.min_words
   }
 
-  if not pauses.wait_out(article.key.outlet) or Desk.is_retracted(article.key) { return none }
-  body = setup.outlets[article.key.outlet].fetch_body(article.url)
   cores.compute(() => {
     Wording.of_article(article.headline, body, setup.spelling, setup.run_length, setup.min_words)
   })
@@ -173,6 +214,8 @@ fn publish_updates() {
 spec fn updates_made() -> Int {
   Desk.next_update.calls.count(call => call.result is some(some(_)))
 }
+
+fn skip_article(key: ArticleKey, why: LogLine) { skip("article {key.id} of {key.outlet}: {why}") }
 
 // A task is only canceled when the whole run has failed, and that's reported by itself.
 fn skip(what: LogLine) {
