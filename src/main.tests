@@ -605,6 +605,95 @@ test "tries stop for just their own outlet's pauses, and no article loses one" (
 
 // ## Bodies that come in notices
 
+// Each update as `summary` gives it, with its headline.
+fn published_from(lines: [Text], options: Str = "") -> List<(Text, Text)> {
+  run = run_command("{command} --pace 500ms {options}", input: lines.join(""))
+  expect run.exit_code == 0
+  headlines =
+    updates(run.stdout).map(update => if update is :story(it) { copy it.headline } else { "" })
+  List.filled_by(headlines.size, at => (copy summary(run.stdout)[at], copy headlines[at]))
+}
+
+const quake = "زلزال يضرب جنوب إيران"
+const airport = "إغلاق مطار دبي بسبب الضباب"
+const forecast = "أمطار غزيرة غداً"
+const stock = "التفاصيل لاحقاً"
+const ten_words = "أعلنت هيئة الطرق والمواصلات اليوم افتتاح خط جديد لمترو دبي"
+
+test "flashes in notices go by their headlines, however those are spelled" {
+  with_outlets(() => {
+    respelled = "اغلاقُ مطار دبـي بسبب الضباب"
+    expect published_from([
+      carry("wam", "a1", stock, quake),
+      carry("gulf", "d1", stock, airport),
+      carry("wam", "a2", "يتبع", respelled),
+    ]) == [("1: a1 x1", quake), ("2: a2 x2", respelled)]
+  })
+}
+
+test "a fuller headline leads its flash, and a body of ten words outweighs its headline" {
+  with_outlets(() => {
+    nine_words = "هذا خبر عاجل وسنوافيكم بالمزيد من التفاصيل فور ورودها"
+    expect published_from([
+      carry("gulf", "d1", nine_words, quake),
+      carry("gulf", "d2", nine_words, airport),
+      carry("gulf", "d3", "يتبع", "{airport} الكثيف"),
+      carry("gulf", "d4", ten_words, "خط جديد للمترو"),
+      carry("gulf", "d5", ten_words, "دبي توسع شبكة النقل العام"),
+    ]) == [("1: d1 x1", quake), ("2: d3 x2", "{airport} الكثيف"), ("3: d4 x2", "خط جديد للمترو")]
+  })
+}
+
+test "with --min-words 1, a stock body is compared like any other" {
+  with_outlets(() => {
+    lines = [
+      carry("wam", "a0", "", forecast),
+      carry("wam", "a1", stock, quake),
+      carry("gulf", "d1", stock, airport),
+    ]
+    expect published_from(lines, "--min-words 1") == [("1: a0 x1", forecast), ("2: a1 x2", quake)]
+  })
+}
+
+test "a flash whose headline has no words only joins its equals" {
+  with_outlets(() => {
+    expect published_from([
+      carry("wam", "a0", "", forecast),
+      carry("gulf", "d1", "", "🔴"),
+      carry("gulf", "d2", "", "⚽"),
+      carry("wam", "a1", "ـ", "🔴"),
+      carry("gulf", "d3", "يتبع", "🔴"),
+    ]) == [("1: a0 x1", forecast), ("2: a1 x2", "🔴"), ("3: d2 x1", "⚽"), ("4: d3 x1", "🔴")]
+  })
+}
+
+test "a retraction just before a body stops its merge, and one just after doesn't undo it" {
+  with_outlets(() => {
+    x = carry("gulf", "x", twenty_words(1), "X")
+    y = carry("gulf", "y", twenty_words(9), "Y")
+    z = carry("wam", "z", twenty_words(5), "Z")
+    other = carry("wam", "a0", "", forecast)
+    expect published_from([x, y, retract("wam", "z"), z, other])
+      == [("1: x x1", "X"), ("2: y x1", "Y"), ("3: a0 x1", forecast)]
+    expect published_from([other, x, y, z, retract("wam", "z")])
+      == [("1: a0 x1", forecast), ("2: x x2", "X")]
+  })
+}
+
+test "a notice with an outside url or a body that isn't text is skipped, and the rest goes on" {
+  with_outlets(() => {
+    input = carry("wam", "a1", ten_words).replace(peer_address("wam"), peer_address("gulf"))
+      + carry("wam", "a2", "seven").replace(`"seven"`, "7")
+      + carry("gulf", "d4", ten_words)
+    run = run_command(command, input: input)
+    expect run.exit_code == 1 and summary(run.stdout) == ["1: d4 x1"]
+    expect run.stderr.lines() == [
+      "storyfold: skipped article a1 of wam: its url is outside the outlet's",
+      `storyfold: skipped line 2 of "standard input": "body": must be a string`,
+    ]
+  })
+}
+
 test "a body in a notice needs no slot, waits for no pause, and joins fetched copies" {
   with_outlets(() => {
     for id in ["w1", "w2"] { Peers.refuse(id, [Refusal { retry_after: "60" }]) }
