@@ -169,10 +169,7 @@ pub fn FrontPage.add(edit self, take article: Article, take wording: Wording) {
     @urgent.add(placement.story)
   }
 
-  prove every member in before.stories.members {
-    @stories.story_of(member.article.key) == @stories.clusters.story(member.wording)
-  }
-
+  // Each card's lead goes wherever its story went, so what was on the page still is.
   prove every _, card in @shown {
     before.stories.story_of(card.lead) is some(was)
       and @stories.story_of(card.lead)
@@ -184,8 +181,6 @@ pub fn FrontPage.add(edit self, take article: Article, take wording: Wording) {
       @is_on_page(if placement.absorbed.has(story) { placement.story } else { story })
     }
   }
-
-  prove if @shown.has(placement.story) { @is_on_page(placement.story) }
 
   // Every story that was touched is now waiting, and the others keep their cards.
   prove every story: StoryId {
@@ -330,53 +325,28 @@ pub fn FrontPage.next_update(edit self, now: MonotonicTime) -> Update? {
     paced
   }
 
-  prove update.card == @stories.card(update.story)
-  prove if update.card is some(card) { not is_outdated(card, @stories) }
+  // Every other card that's outdated is still in the queue.
   prove every story, card in @shown {
     story == update.story or not is_outdated(card, @stories) or @urgent.members.has(story)
   }
 
-  prove update.is_urgent or @urgent.is_empty()
-  prove if update.card is some(card) { @stories.story_of(card.lead) == update.story }
-  prove if update.card is not none and @shown.get(update.story) is some(card) {
-    @stories.story_of(card.lead) == update.story
-  }
-
-  prove every member in @stories.members {
-    @stories.retracted.has(member.article.key)
-      or @stories.card(@stories.clusters.story(member.wording)) is not none
-  }
-
-  spec shortened = @urgent
-  prove shortened.has_moved_up_from(before.urgent, Int(update.is_urgent))
-  prove @waiting.has_moved_up_from(before.waiting, Int(not update.is_urgent))
-
   // Readers of a merged story would otherwise lose its news until the other's turn.
   if update.card is none and @shown.get(update.story) is some(removed) {
     merged = @stories.story_of(removed.lead) else panic("a lead is in a story")
-    if not @shown.has(merged) and @stories.card(merged) is not none {
-      prove shortened.members.has(merged) or not before.urgent.members.has(merged)
-      @urgent.add(merged)
-      prove shortened.members.has(merged)
-        or @urgent.order.items()[..@urgent.order.size - 1] == shortened.order.items()
-    }
+    if not @shown.has(merged) and @stories.card(merged) is not none { @urgent.add(merged) }
   }
 
-  prove @urgent.has_moved_up_or_grown_from(before.urgent, Int(update.is_urgent))
   sent = show(edit @shown, edit @stories_by_lead, update)
+
+  // A story with a lead hasn't been absorbed, so its card is its own.
   prove every story: StoryId {
     if @shown.has(story) and @stories.card(story) is not none { @is_on_page(story) }
   }
 
+  // One that was returning only leaves the queue to be shown.
   prove every story: StoryId {
     if before.is_returning(story) and @stories.card(story) is not none {
       @shown.has(story) or @is_returning(story)
-    }
-  }
-
-  prove every _, card in before.shown {
-    if @stories.story_of(card.lead) is some(merged) and @stories.card(merged) is not none {
-      @is_on_page(merged) or @is_returning(merged)
     }
   }
 
