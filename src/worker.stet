@@ -108,6 +108,12 @@ fn place_article(article: Article, body: Str, setup: Setup) {
       and wording == computed
   }
 
+  // It's only left out if it's a repeat, it's retracted, its url is refused or the task is
+  // canceled.
+  claim if succeeds {
+    Desk.is_wanted(article.key) returned false or compute_wording called
+  }
+
   claim after compute_wording(_, _, _) returned some(_) { Desk.place called }
   claim never uses network
 
@@ -162,6 +168,12 @@ fn wait_for_fetch() -> tasks.Next<Article> {
 fn fetch_wording(article: Article, setup: Setup) -> Wording? {
   claim before Outlet.fetch_body(_, url) { url == article.url }
   claim Outlet.fetch_body.calls.size <= 1
+  claim if succeeds {
+    compute_wording called
+      or pauses.wait_out returned false
+      or Desk.is_retracted(article.key) returned true
+  }
+
   claim before compute_wording(fetched, body, settings) {
     Outlet.fetch_body returned body and fetched == article and identical(settings, setup)
   }
