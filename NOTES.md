@@ -14,8 +14,8 @@
    hadn't been announced yet.
 4. A lead on the front page that's retracted or corrected is replaced or removed at once, ahead of
    every paced update, and of urgent ones that came later.
-5. All other updates leave no faster than the pace, except for those of rule 10, and no story's
-   update is lost.
+5. All other updates leave no faster than the pace, except a story that follows the removal of one
+   that it absorbed. No story's update is lost.
 6. A story is led by its best-ranked source, and among equals by the most complete article.
 7. No outlet has more fetches open than its limit, and a slow outlet doesn't hold up the others.
 8. Unrelated flashes never share a story because of a short stock body.
@@ -55,7 +55,8 @@
   its slot between them. So does one that gets a 507 with a Retry-After. It follows five redirects
   within its outlet, and takes a body of up to 16 MiB, which is also the library's limit.
 - A Retry-After is a number of seconds or a date, and any other is ignored. Its pause counts from
-  when the whole answer has been read. A try that has begun goes on, with its redirects.
+  when the whole answer has been read. A try that has begun goes on, with its redirects. The HTTP
+  library hides the Retry-After of an answer whose gzip is damaged, so that one pauses nothing.
 - Outlets are paused by name, even if two share a server. A pause only keeps the worker from ending
   if an article was waiting for it.
 - A body has to come with a 200, 203 or 204. One that's labeled UTF-16 or UTF-32 is refused, and any
