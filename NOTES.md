@@ -1,10 +1,9 @@
 # Notes
 
 ## Open questions
-- **Should a notice with a `body` replace one that's still waiting to be fetched?** Here it's a
-  repeat, and is ignored. If that fetch then fails, the article has to be announced once more.
-- **Is there a limit on a notice's `body`?** A fetch takes at most 16 MiB, but a line of a feed has
-  never had a limit, so this has none. The rest of its feed waits while it's worked on.
+- **Should there be a way to drop an outlet that has saved articles?** Stories don't age, and an
+  article stays saved once it's in a story, even if it's retracted. So such an outlet has to stay
+  listed for as long as the folder is used.
 
 ## Rules that must always hold
 1. Articles that differ only in removable marks or listed variants are in the same story, even when
@@ -15,12 +14,17 @@
 4. A lead on the front page that's retracted or corrected is replaced or removed at once, ahead of
    every paced update, and of urgent ones that came later.
 5. All other updates leave no faster than the pace, except a story that follows the removal of one
-   that it absorbed. No story's update is lost.
+   that it absorbed, one that's sent again after a kill, and `--resend`. No story's update is lost.
 6. A story is led by its best-ranked source, and among equals by the most complete article.
 7. No outlet has more fetches open than its limit, and a slow outlet doesn't hold up the others.
 8. Unrelated flashes never share a story because of a short stock body.
 9. No try begins at an outlet during its pause.
 10. A merge never leaves a published, live story off the page while paced updates go out.
+11. However the worker is stopped, a restart forgets nothing that an update has shown, and never
+    gives a published number to another story.
+12. No update is lost to a restart. When the worker finishes, the page shows every story as it
+    stands, and nothing else.
+13. Once its retraction is saved, an article never leads in any later run on that folder.
 
 ## Other rules
 - A headline that stands in for a short body gives the article's completeness too. It's the
@@ -39,14 +43,17 @@
   change in its count of articles is an update too. Urgent updates use no turn.
 - The story that follows a merged one's removal goes behind the urgent updates that were already
   due, as rule 4 needs. If it's merged in turn before it leaves, the older story follows instead.
-- The pace counts from when an update is made, and not from when it's read.
+- The pace counts from when an update has been made and saved, and not from when it's read.
 - An update that's already being written when a retraction is read can't be called back. The urgent
-  one follows it.
+  one follows it. One whose lead is retracted while it's still being saved is left out, and so is
+  the removal that follows, if the page never had the story.
 - An article is known by its outlet and id. Announcing it again is ignored, even with another
   headline, unless its fetch failed. That's what a correction is for.
 - A notice's `body` counts as fetched, so a byte-order mark is dropped from it too, and it can't be
   announced again. A repeat or a retracted article is ignored before its url is looked at. If two
   feeds announce one article at once, a notice with a `body` counts from when it takes its place.
+- A notice with a `body` is a repeat while its article is waiting or being fetched. A `body` of over
+  16 MiB is skipped. That's counted in UTF-8, after JSON's escapes are read, with any byte-order mark.
 - A correction changes only the headline, and the last one read wins. For a new body, retract the
   article and announce it under a new id. Nothing undoes a retraction.
 - An article that's retracted before its first try isn't fetched, even if it was only waiting for a
@@ -65,4 +72,14 @@
   and not repaired.
 - An outlet's `url` has to be ASCII, so an Arabic path is percent-encoded there, in the same case as
   in its feed. A feed that has the Arabic letters themselves matches upper case.
-- A signal ends the worker at once, without the updates that were waiting.
+- A signal ends the worker at once, without the updates that were waiting. To a restart, that's the
+  same as a kill, and so is an exit with 3 or 4.
+- An outlet's saved articles are those in a story, and those still to be fetched that aren't
+  retracted. An outlet with none may be left out, and its retractions, corrections and pause are
+  kept in case it's listed again.
+- A story that's already waiting keeps its place when new ranks change its lead.
+- A restart sends all its urgent updates before it reads a notice or begins a fetch. A `--resend`
+  that's cut short is finished by the next run, which may repeat several of its lines.
+- A pause's end is saved by the date. If the clock is set back, a restart waits at most 120 seconds.
+- A folder that can't be made, locked, read or given its journal means exit code 2. Any later failure
+  to save means 4, even before the first notice.
