@@ -20,6 +20,7 @@ pub type Outlet {
 }
 
 const max_redirects = 5
+const max_body = 16 << 20
 const byte_order_mark = "\u{feff}"
 const retried_statuses: List<u16> = [429, 500, 502, 503, 504]
 const longest_pause = 120s
@@ -53,7 +54,10 @@ fn Outlet.path_to(self, url: Str) -> Url {
 
 // Returns a body that came in a notice, as if it had been fetched from `url`.
 pub fn Outlet.carried_body(self, url: Str, body: Str) -> Str {
+  claim if body.size > 16 * 1024 * 1024 { fails }
+
   _ = @path_to(url)
+  if body.size > max_body { fail error.other("its body is too large") }
   body.trim_prefix(byte_order_mark)
 }
 
@@ -63,6 +67,7 @@ pub fn Outlet.fetch_body(self, url: Str) -> Text {
     headers: [("accept", "text/plain")],
     decompress: true,
     max_redirects,
+    max_body,
     truncate_body: true,  // This keeps the Retry-After of a refusal whose body breaks off.
   }
 

@@ -87,6 +87,15 @@ test "a body over the limit is refused and not cut short, and doesn't hide a Ret
   expect Http.sent.size == 2 and Clock.monotonic() - began >= 60s
 }
 
+test "a body may have 16 MiB and no more, whether it's fetched or comes in a notice" {
+  url = "https://wam.example/ar/1"
+  largest = "خ".repeat(8 << 20)
+  Http.replies = [web.reply(200, largest)]
+  expect wam().fetch_body(url).size == 16 << 20
+  expect wam().carried_body(url, largest).size == 16 << 20
+  expect wam().carried_body(url, largest + ".") fails error.Error { .. }
+}
+
 test "a body that breaks off is tried again" {
   Http.replies = [:truncated(200, :ended_early), web.reply(200, "خبر")]
   expect wam().fetch_body("https://wam.example/ar/1") == "خبر"

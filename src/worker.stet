@@ -108,8 +108,8 @@ fn place_article(article: Article, body: Str, setup: Setup) {
       and wording == computed
   }
 
-  // It's only left out if it's a repeat, it's retracted, its url is refused or the task is
-  // canceled.
+  // It's only left out if it's a repeat, it's retracted, its url or its body is refused, or the
+  // task is canceled.
   claim if succeeds {
     Desk.is_wanted(article.key) returned false or compute_wording called
   }
