@@ -14,6 +14,7 @@ pub type FrontPage {
   pub readonly stories: Stories,
   pub readonly shown: Map<StoryId, Card> = Map(),
   stories_by_lead: LeadIndex = Map(),
+  pub readonly in_doubt: StoryId? = none,  // The last run may not have written this one's update.
   urgent: StoryQueue = StoryQueue {},
   waiting: StoryQueue = StoryQueue {},
   pub readonly pace: Duration,
@@ -41,8 +42,8 @@ pub type FrontPage {
   // A merge never loses a published, live story, and only a merged story's removal hurries one.
   claim every method { @has_kept_live_news_of(old self) }
   claim every method except [next_update] { @has_no_new_returns_since(old self) }
-  claim every method except [next_update] { @has_kept_places_of(old self) }
-  claim every method { @pace == old @pace }
+  claim every method except [next_update, restart] { @has_kept_places_of(old self) }
+  claim every method except [start_pace] { @pace == old @pace }
   claim every method {
     @stories.clusters.threshold == old @stories.clusters.threshold
   }
@@ -60,9 +61,41 @@ pub fn FrontPage.new(threshold: Percent, pace: Duration, now: MonotonicTime) -> 
   FrontPage { stories: Stories(threshold), pace, next_turn: now }
 }
 
-// Only `next_update` may change the record of what's shown, or move the next turn.
+// The first turn comes at once.
+pub fn FrontPage.start_pace(edit self, pace: Duration, now: MonotonicTime) {
+  claim identical(self, FrontPage { ..old self, pace, next_turn: now })
+
+  @pace = pace
+  @next_turn = now
+}
+
+// Begins a new run. `unconfirmed` is the story of the last update, unless that's known to have been
+// written.
+pub fn FrontPage.restart(edit self, unconfirmed: StoryId?) {
+  claim identical(@stories, old @stories) and identical(@shown, old @shown)
+  claim @in_doubt == (unconfirmed else old @in_doubt)
+
+  // Waiting updates keep their order.
+  claim identical(@urgent, old @urgent)
+  claim @waiting.order.items()
+    == (old @waiting).order.items().filter(story => @stories.card(story) != @shown.get(story))
+
+  @in_doubt = unconfirmed else @in_doubt
+
+  // A story with nothing new loses its place, or new ranks could bring it out ahead of its number.
+  var waiting = StoryQueue {}
+  for story in @waiting.order {
+    if @stories.card(story) != @shown.get(story) { waiting.add(story) }
+  }
+
+  @waiting = waiting
+}
+
+// During a run, only `next_update` may change the record of what's shown, or move the next turn.
 pub spec fn FrontPage.has_sent_nothing_since(self, before: FrontPage) -> Bool {
-  identical(@shown, before.shown) and @next_turn == before.next_turn
+  identical(@shown, before.shown)
+    and @in_doubt == before.in_doubt
+    and @next_turn == before.next_turn
 }
 
 // Whether every story that was in a queue has the same place there.
@@ -107,9 +140,11 @@ pub spec fn FrontPage.has_no_new_returns_since(self, before: FrontPage) -> Bool 
 }
 
 // Whether the page shows a retracted lead or an old headline for the story, or it's returning and
-// still has a lead.
+// still has a lead, or nobody knows what the page shows of it.
 pub spec fn FrontPage.is_urgent(self, story: StoryId) -> Bool {
-  if @shown.get(story) is some(card) {
+  if @in_doubt == story {
+    true
+  } else if @shown.get(story) is some(card) {
     is_outdated(card, @stories)
   } else {
     @is_returning(story) and @stories.card(story) is not none
@@ -133,9 +168,12 @@ pub spec fn FrontPage.has_to_follow(
 }
 
 // Whether stories have only left the fronts of the queues, and joined at the back, and the update
-// has taken at least one from its queue.
+// has taken at least one from its queue. The story in doubt comes from neither.
 pub spec fn FrontPage.has_moved_up_from(self, before: FrontPage, sent: Update?) -> Bool {
-  @urgent.has_moved_up_or_grown_from(before.urgent, Int(sent is some(update) and update.is_urgent))
+  @urgent.has_moved_up_or_grown_from(
+    before.urgent,
+    Int(sent is some(update) and update.is_urgent and before.in_doubt is none),
+  )
     and @waiting.has_moved_up_from(
       before.waiting,
       Int(sent is some(update) and not update.is_urgent),
@@ -269,6 +307,12 @@ pub fn FrontPage.next_update(edit self, now: MonotonicTime) -> Update? {
     not @stories.retracted.has(card.lead)
   }
 
+  // The story in doubt goes first, and only once.
+  claim @in_doubt is none
+  claim if old @in_doubt is some(story) {
+    result is some(update) and update.story == story and update.is_urgent
+  }
+
   // While any story is urgent, every update is for one that is, at any time.
   claim if result is some(update) and update.is_urgent {
     (old self).is_urgent(update.story)
@@ -316,7 +360,8 @@ pub fn FrontPage.next_update(edit self, now: MonotonicTime) -> Update? {
   claim @has_moved_up_from(old self, result)
 
   spec before = self
-  update = if take_urgent(edit @urgent, @shown, @stories) is some(story) {
+  urgent = @in_doubt.take() else take_urgent(edit @urgent, @shown, @stories)
+  update = if urgent is some(story) {
     Update { story, card: @stories.card(story), is_urgent: true }
   } else {
     if now < @next_turn { return none }
@@ -417,11 +462,13 @@ pub fn FrontPage.waiting_until(self) -> MonotonicTime? {
   if @waiting.is_empty() { none } else { @next_turn }
 }
 
+pub fn FrontPage.has_urgent(self) -> Bool { @in_doubt is not none or not @urgent.is_empty() }
+
 // A story in the queue may have nothing new by now, as when an urgent update has overtaken it.
 pub fn FrontPage.is_up_to_date(self) -> Bool {
-  claim result == (@is_right() and @urgent.is_empty())
+  claim result == (@is_right() and @urgent.is_empty() and @in_doubt is none)
 
-  @urgent.is_empty() and @waiting.order.all(story => @stories.card(story) == @shown.get(story))
+  not @has_urgent() and @waiting.order.all(story => @stories.card(story) == @shown.get(story))
 }
 
 // Whether the page shows every story as it stands, and nothing else.

@@ -171,6 +171,33 @@ test "the story that follows a removal is the oldest, even after a second merge"
   expect trial.after(0s) == "1: تصحيح x3!" and trial.after(10s) == ""
 }
 
+// ## Restarts
+
+test "a restart sends the story in doubt, then the urgent ones, and then the rest in their order" {
+  var trial = Trial()
+  for start in [0, 100, 200, 300] { trial.add("{start}", twenty_words(start)) }
+  expect trial.after(0s) == "1: عُنوان 0 x1" and trial.after(10s) == "2: عُنوان 100 x1"
+  trial.page.correct(key("0"), "تصحيح")
+
+  trial.page.restart(unconfirmed: 2)
+  if each(true, false) { trial.page.restart(unconfirmed: none) }
+  trial.page.start_pace(1m, trial.now)
+  expect trial.after(0s) == "2: عُنوان 100 x1!, 1: تصحيح x1!, 3: عُنوان 200 x1"
+  expect trial.after(59s) == "" and trial.after(1s) == "4: عُنوان 300 x1"
+}
+
+test "the story in doubt is sent as it stands, even if that removes it again" {
+  var trial = Trial()
+  trial.add("a", metro)
+  _ = trial.after(0s)
+  trial.page.retract(key("a"))
+  if each(true, false) { expect trial.after(0s) == "1: removed!" }
+
+  trial.page.restart(unconfirmed: 1)
+  expect not trial.page.is_up_to_date()
+  expect trial.after(0s) == "1: removed!" and trial.page.is_up_to_date()
+}
+
 // ## Any sequence of events
 
 // `middle` is similar to both `short` and `full`, which aren't similar to each other.
