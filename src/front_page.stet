@@ -1,7 +1,7 @@
 // What the front page shows, and the updates that it's waiting for. The queues hold stories, and an
 // update is only made as it leaves, so it can't have gone stale while it waited.
 import ./clusters { StoryId }
-import ./stories { Article, ArticleKey, Card, Stories, an_untouched_story_keeps_its_card }
+import ./stories { Article, ArticleKey, Card, Rank, Stories, an_untouched_story_keeps_its_card }
 import ./wording { Percent, Wording }
 
 // A card of none removes the story from the page.
@@ -38,7 +38,7 @@ pub type FrontPage {
   claim every method {
     every key in old @stories.retracted { @stories.retracted.has(key) }
   }
-  claim every method { @stories.has_grown_from(old @stories) }
+  claim every method except [rerank] { @stories.has_grown_from(old @stories) }
   // A merge never loses a published, live story, and only a merged story's removal hurries one.
   claim every method { @has_kept_live_news_of(old self) }
   claim every method except [next_update] { @has_no_new_returns_since(old self) }
@@ -89,6 +89,17 @@ pub fn FrontPage.restart(edit self, unconfirmed: StoryId?) {
   }
 
   @waiting = waiting
+}
+
+// Stories whose lead changes join the paced queue, in number order.
+pub fn FrontPage.rerank(edit self, ranks: Map<Text, Rank>) {
+  claim @stories.is_reranked(old @stories, ranks)
+  claim @has_sent_nothing_since(old self)
+
+  @stories.rerank(ranks)
+  for story in @stories.numbers() {
+    if @stories.card(story) != @shown.get(story) { @waiting.add(story) }
+  }
 }
 
 // During a run, only `next_update` may change the record of what's shown, or move the next turn.

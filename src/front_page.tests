@@ -198,6 +198,34 @@ test "the story in doubt is sent as it stands, even if that removes it again" {
   expect trial.after(0s) == "1: removed!" and trial.page.is_up_to_date()
 }
 
+// Three stories, each with an article from wam that leads, and all but the second with one from
+// gulf.
+fn Trial.with_three_stories() -> Trial {
+  var trial = Trial()
+  for start in [0, 100, 200] {
+    trial.add("w{start}", twenty_words(start))
+    rival = Article { ..article("g{start}", 2), key: ArticleKey { outlet: "gulf", id: "{start}" } }
+    if start != 100 { trial.page.add(rival, wording_of(twenty_words(start))) }
+    _ = trial.after(10s)
+  }
+
+  trial
+}
+
+test "new ranks queue just the stories whose lead changes, in number order" {
+  var trial = Trial.with_three_stories()
+
+  // This leaves the third story in the queue, with nothing new.
+  trial.add("brief", twenty_words(200))
+  trial.page.retract(key("brief"))
+  trial.add("rain", rain)
+
+  trial.page.restart(unconfirmed: none)
+  trial.page.rerank(Map.of_pairs([("wam", 3), ("gulf", 2)]))
+  expect List.filled_by(4, _ => trial.after(10s))
+    == ["4: عُنوان rain x1", "1: عُنوان g0 x2", "3: عُنوان g200 x2", ""]
+}
+
 // ## Any sequence of events
 
 // `middle` is similar to both `short` and `full`, which aren't similar to each other.

@@ -192,6 +192,34 @@ pub fn Stories.retract(edit self, key: ArticleKey) {
 
 pub fn Stories.correct(edit self, key: ArticleKey, headline: Str) { @corrected[key] = headline }
 
+// An article whose outlet isn't in `ranks` keeps its rank.
+pub fn Stories.rerank(edit self, ranks: Map<Text, Rank>) {
+  claim @is_reranked(old self, ranks)
+
+  for edit member in @members {
+    if ranks.get(member.article.key.outlet) is some(rank) { member.article.rank = rank }
+  }
+}
+
+// Whether the articles have their outlets' new ranks, and nothing else has changed.
+pub spec fn Stories.is_reranked(self, before: Stories, ranks: Map<Text, Rank>) -> Bool {
+  identical(@clusters, before.clusters)
+    and @has_notices_of(before)
+    and @members.size == before.members.size
+    and every at, was in before.members {
+      rank = ranks.get(was.article.key.outlet) else was.article.rank
+      @members[at] == Member { ..was, article: Article { ..was.article, rank } }
+    }
+}
+
+// The stories that haven't been absorbed, in number order.
+pub fn Stories.numbers(self) -> List<StoryId> {
+  claim result.is_sorted()
+  claim every member in @members { result.has(@clusters.story(member.wording)) }
+
+  @positions_by_story.keys().sorted()
+}
+
 // Returns none if the article hasn't been added.
 pub fn Stories.story_of(self, key: ArticleKey) -> StoryId? {
   @clusters.story(@members[try @positions.get(key)].wording)
