@@ -41,8 +41,8 @@ pub type FrontPage {
   claim every method except [rerank] { @stories.has_grown_from(old @stories) }
   // A merge never loses a published, live story, and only a merged story's removal hurries one.
   claim every method { @has_kept_live_news_of(old self) }
-  claim every method except [next_update] { @has_no_new_returns_since(old self) }
-  claim every method except [next_update, restart] { @has_kept_places_of(old self) }
+  claim every method except [next_update, resend] { @has_no_new_returns_since(old self) }
+  claim every method except [next_update, restart, resend] { @has_kept_places_of(old self) }
   claim every method except [start_pace] { @pace == old @pace }
   claim every method {
     @stories.clusters.threshold == old @stories.clusters.threshold
@@ -100,6 +100,23 @@ pub fn FrontPage.rerank(edit self, ranks: Map<Text, Rank>) {
   for story in @stories.numbers() {
     if @stories.card(story) != @shown.get(story) { @waiting.add(story) }
   }
+}
+
+// Takes the page to be empty. Every story that has a lead returns to it, in number order.
+pub fn FrontPage.resend(edit self) {
+  claim identical(@stories, old @stories)
+  claim @shown.is_empty() and @in_doubt is none
+  claim every story: StoryId { @is_urgent(story) == (@stories.card(story) is not none) }
+
+  var all = StoryQueue {}
+  for story in @stories.numbers() { all.add(story) }
+
+  @shown = Map()
+  @in_doubt = none
+  @urgent = all
+
+  // Like any story that returns, each also has a turn, and will have nothing new by then.
+  @waiting = all
 }
 
 // During a run, only `next_update` may change the record of what's shown, or move the next turn.

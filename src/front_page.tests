@@ -226,6 +226,17 @@ test "new ranks queue just the stories whose lead changes, in number order" {
     == ["4: عُنوان rain x1", "1: عُنوان g0 x2", "3: عُنوان g200 x2", ""]
 }
 
+test "a resend has every story with a lead once, in place of all that was waiting" {
+  var trial = Trial.with_three_stories()
+  trial.add("rain", rain)
+  trial.page.correct(key("w200"), "تصحيح")
+  trial.page.retract(key("w100"))
+  trial.page.restart(unconfirmed: each(2, 3))
+  trial.page.resend()
+  expect trial.after(0s) == "1: عُنوان w0 x2!, 3: تصحيح x2!, 4: عُنوان rain x1!"
+  expect trial.after(1h) == ""
+}
+
 // ## Any sequence of events
 
 // `middle` is similar to both `short` and `full`, which aren't similar to each other.
