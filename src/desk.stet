@@ -1,12 +1,14 @@
 // The state that the worker's tasks share. Its methods can't wait, so each is a single step.
+// Each records what it changes in that same step, so that a History can repeat it.
 import tasks
+import ./changes { Changes }
 import ./clusters { StoryId }
 import ./fetch_queue { FetchQueue, Stage }
 import ./front_page { FrontPage, Update, is_outdated }
 import ./messages { Notice }
 import ./outlets { FetchLimit }
 import ./stories { Article, ArticleKey, Rank }
-import ./wording { Percent, Wording }
+import ./wording { Wording }
 
 pub const desk_changed = tasks.Notify.new()
 
@@ -71,20 +73,32 @@ pub type DeskState {
   }
   claim every method except [end_input] { @has_input_ended == old @has_input_ended }
 
+// `page` and `unfetched` are what earlier runs left, if there were any.
 pub fn DeskState.new(
+  take page: FrontPage,
+  unfetched: [Article],
   limits: Map<Text, FetchLimit>,
-  threshold: Percent,
   pace: Duration,
   now: MonotonicTime,
 ) -> DeskState {
-  claim result.page.stories.is_blank() and result.page.shown.is_empty()
-  claim result.fetches.stages.is_empty() and not result.has_input_ended
-  claim result.page.stories.clusters.threshold == threshold and result.page.pace == pace
+  claim identical(result.page.stories, (old page).stories)
+    and identical(result.page.shown, (old page).shown)
+  claim result.page.pace == pace and not result.has_input_ended
+  claim every key: ArticleKey {
+    result.fetches.stages.has(key)
+      == (result.page.stories.has_article(key) or any article in unfetched { article.key == key })
+  }
+
   claim every outlet: Text {
     result.fetches.lanes.get(outlet)?.limit == limits.get(outlet)
   }
 
-  DeskState { page: FrontPage(threshold, pace, now), fetches: FetchQueue(limits) }
+  var fetches = FetchQueue(limits)
+  for member in page.stories.members { fetches.add_fetched(member.article.key) }
+  for article in unfetched { fetches.add(article) }
+
+  page.start_pace(pace, now)
+  DeskState { page, fetches }
 }
 
 // `rank` is that of the notice's outlet.
@@ -119,10 +133,19 @@ pub fn DeskState.accept(edit self, notice: Notice, rank: Rank) {
 
   key = notice.key()
   match notice {
-    :article(announced) =>
-      @fetches.add(Article { key, url: announced.url, headline: announced.headline, rank })
-    :retraction(_) => @page.retract(key)
-    :correction(correction) => @page.correct(key, correction.headline)
+    :article(announced) => {
+      article = Article { key, url: announced.url, headline: announced.headline, rank }
+      if @is_wanted(key) { Changes.record(:announced(article)) }
+      @fetches.add(article)
+    }
+    :retraction(_) => {
+      Changes.record(:retracted(key))
+      @page.retract(key)
+    }
+    :correction(correction) => {
+      Changes.record(:corrected(key, correction.headline))
+      @page.correct(key, correction.headline)
+    }
   }
 
   desk_changed.wake_all()
@@ -148,6 +171,7 @@ pub fn DeskState.place(edit self, article: Article, wording: Wording) {
   }
 
   if not @is_wanted(article.key) { return }
+  Changes.record(:placed(article, wording))
   @fetches.add_fetched(article.key)
   @page.add(article, wording)
   desk_changed.wake_all()
@@ -214,7 +238,13 @@ pub fn DeskState.finish_fetch(edit self, key: ArticleKey, take wording: Wording?
 
   kept = if @is_retracted(key) { none } else { wording }
   article = @fetches.finish(key, was_fetched: kept is not none)
-  if take kept is some(fetched) { @page.add(article, fetched) }
+  if take kept is some(fetched) {
+    Changes.record(:placed(article, fetched))
+    @page.add(article, fetched)
+  } else {
+    Changes.record(:dropped(key))
+  }
+
   desk_changed.wake_all()
 }
 
@@ -266,7 +296,16 @@ pub fn DeskState.next_update(edit self, now: MonotonicTime) -> Update? {
   // Each update moves every story in its queue up, so none is overtaken by one that came later.
   claim @page.has_moved_up_from(old @page, result)
 
-  @page.next_update(now)
+  had_turn = now >= @page.next_turn
+  queued = @page.queued_count()
+  update = @page.next_update(now)
+
+  // Even with no update, a story may have lost its place, which changes the order of later ones.
+  if update is not none or @page.queued_count() != queued {
+    Changes.record(:advanced(had_turn, update?.story))
+  }
+
+  update
 }
 
 pub fn DeskState.waiting_until(self) -> MonotonicTime? {

@@ -490,6 +490,8 @@ pub fn FrontPage.waiting_until(self) -> MonotonicTime? {
   if @waiting.is_empty() { none } else { @next_turn }
 }
 
+pub fn FrontPage.queued_count(self) -> Int { @urgent.order.size + @waiting.order.size }
+
 pub fn FrontPage.has_urgent(self) -> Bool { @in_doubt is not none or not @urgent.is_empty() }
 
 // A story in the queue may have nothing new by now, as when an urgent update has overtaken it.

@@ -1,4 +1,5 @@
 // The operator's table of letter variants and removable marks, and normalizing a text by it.
+import bytes { Bytes }
 import json { Json }
 
 // The table as it's written in its file. `variants` maps each standard spelling to the characters
@@ -25,6 +26,8 @@ pub type Spelling { replacements: Map<Char, List<Char>> }
   claim every _, standard in @replacements {
     every c in standard { not @replacements.has(c) }
   }
+
+pub Spelling is Bytes
 
 pub fn Spelling.new(listed: Table) -> Spelling {
   claim if succeeds {

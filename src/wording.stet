@@ -12,6 +12,17 @@ pub type Wording { pub readonly runs: List<u64>, pub readonly word_count: Size }
   where not runs.is_empty()
   claim is_ascending(@runs)
 
+// A reader would otherwise test the claim, which compares every run with every other.
+pub Wording is StandIn {
+  fn stand_in(self) -> SavedWording { SavedWording { runs: @runs, word_count: @word_count } }
+
+  fn from_stand_in(take saved: SavedWording) -> Wording? {
+    if saved.runs.is_empty() { none } else { Wording.of_runs(take saved.runs, saved.word_count) }
+  }
+}
+
+pub data SavedWording { runs: List<u64>, word_count: Size }
+
 spec fn is_ascending(runs: [u64]) -> Bool {
   every later in 0..runs.size {
     every earlier in 0..later { runs[earlier] < runs[later] }
@@ -87,10 +98,14 @@ pub fn Wording.of_words(words: [Text], run_length: RunLength) -> Wording {
   claim result.word_count == words.size
 
   length = min(run_length, words.size)
-  var runs = List.filled_by(words.size - length + 1, start => hash(words[start..start + length]))
+  runs = List.filled_by(words.size - length + 1, start => hash(words[start..start + length]))
+  Wording.of_runs(runs, words.size)
+}
+
+fn Wording.of_runs(take runs: List<u64>, word_count: Size) -> Wording {
   runs.sort()
   runs.dedup()
-  Wording { runs, word_count: words.size }
+  Wording { runs, word_count }
 }
 
 fn hash(run: [Text]) -> u64 { xxh.xxh64(run.join(" ")) }

@@ -4,6 +4,8 @@ import cores
 import error
 import io
 import tasks
+import ./changes { ChangeQueue, Changes }
+import ./front_page { FrontPage }
 import ./desk { Desk, DeskState, desk_changed }
 import ./messages
 import ./outlets { Outlet }
@@ -26,8 +28,8 @@ pub data Setup {
 // to be skipped. Fails if an update can't be written.
 pub fn run(setup: Setup) -> Int {
   // The desk gets the operator's own settings.
-  claim before DeskState.new(limits, threshold, pace, _) {
-    threshold == setup.similarity
+  claim before DeskState.new(page, _, limits, pace, _) {
+    page.stories.clusters.threshold == setup.similarity
       and pace == setup.pace
       and every name: Text { limits.get(name) == setup.outlets.get(name)?.max_fetches }
   }
@@ -39,7 +41,9 @@ pub fn run(setup: Setup) -> Int {
   claim before Desk.end_input() { read_feeds returned _ }
 
   limits = Map.of_pairs(setup.outlets.map((name, outlet) => (copy name, outlet.max_fetches)))
-  with Desk = DeskState(limits, setup.similarity, setup.pace, Clock.monotonic()),
+  page = FrontPage(setup.similarity, setup.pace, Clock.monotonic())
+  with Changes = ChangeQueue(keeps_changes: false),
+      Desk = DeskState(page, [], limits, setup.pace, Clock.monotonic()),
       Pauses = PauseEnds() {
     _ = tasks.all(
       publish_updates,

@@ -1,0 +1,75 @@
+// Rebuilds what earlier runs knew, by making their changes again in the same order. So a new rule
+// for joining stories or for the front page's queues needs a new kind of Change, or old folders
+// break.
+import ./changes { Change, Start }
+import ./clusters { StoryId }
+import ./front_page { FrontPage }
+import ./journal { damaged }
+import ./stories { Article, ArticleKey, Rank }
+import ./wording { Percent }
+
+pub type History {
+  pub readonly page: FrontPage,  // Its clock stands still, and its pace is zero.
+  unconfirmed: StoryId? = none,
+  unfetched: Map<ArticleKey, Announced> = Map(),
+  announcement_count: Int = 0,
+  ranks: Map<Text, Rank> = Map(),
+}
+  // A retraction is final, whatever the later runs' settings.
+  claim every method {
+    every key in old @page.stories.retracted { @page.stories.retracted.has(key) }
+  }
+
+data Announced { number: Int, article: Article }
+
+pub fn History.new(threshold: Percent, now: MonotonicTime) -> History {
+  claim result.page.stories.is_blank() and result.page.shown.is_empty()
+  claim result.page.stories.clusters.threshold == threshold
+
+  History { page: FrontPage(threshold, 0s, now) }
+}
+
+// Fails if no run could have made the change at this point.
+pub fn History.apply(edit self, take change: Change) {
+  match take change {
+    :started(start) => @start_run(start)
+    :announced(article) => {
+      @announcement_count += 1
+      @unfetched[article.key] = Announced { number: @announcement_count, article }
+    }
+    :dropped(key) => _ = @unfetched.swap_remove(key)
+    :placed(article, wording) => {
+      if @page.stories.story_of(article.key) is not none { fail damaged() }
+      @unfetched.swap_remove(article.key)
+      @page.add(article, wording)
+    }
+    :retracted(key) => @page.retract(key)
+    :corrected(key, headline) => @page.correct(key, headline)
+    :advanced(had_turn, story) => {
+      now = if had_turn { @page.next_turn } else { @page.next_turn - 1s }
+      if @page.next_update(now)?.story != story { fail damaged() }
+      @unconfirmed = story
+    }
+    :delivered => @unconfirmed = none
+  }
+}
+
+fn History.start_run(edit self, start: Start) {
+  @page.restart(@unconfirmed.take())
+  if start.ranks != @ranks {
+    @ranks = start.ranks
+    @page.rerank(start.ranks)
+  }
+
+  if start.resends { @page.resend() }
+}
+
+// In the order that they were announced, and with the latest ranks.
+pub fn History.unfinished_fetches(self) -> List<Article> {
+  wanted = @unfetched.values().filter(it => not @page.stories.retracted.has(it.article.key))
+  wanted.sorted_by(it => it.number).map(it => {
+    Article { ..it.article, rank: @ranks.get(it.article.key.outlet) else it.article.rank }
+  })
+}
+
+pub fn History.into_page(take self) -> FrontPage { take @page }
