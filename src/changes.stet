@@ -36,18 +36,35 @@ pub Batch is Bytes { is_saved = true }
 
 pub const changes_moved = tasks.Notify.new()
 
-pub shared port Changes = ChangeQueue { record, take_batch }
+pub shared port Changes = ChangeQueue {
+  record,
+  take_batch,
+  count_saved,
+  recorded_count,
+  saved_count,
+  end,
+  has_ended,
+}
 
 // Without --state, no change is kept.
-pub type ChangeQueue { keeps_changes: Bool, waiting: List<Change> = [] }
+pub type ChangeQueue {
+  keeps_changes: Bool,
+  waiting: List<Change> = [],
+  recorded: Int = 0,
+  saved: Int = 0,
+  is_ended: Bool = false,
+}
 
 pub fn ChangeQueue.new(keeps_changes: Bool) -> ChangeQueue { ChangeQueue { keeps_changes } }
 
 pub fn ChangeQueue.record(edit self, take change: Change) {
-  claim if @keeps_changes { identical(@waiting, old @waiting + [old change]) }
+  claim if @keeps_changes {
+    identical(@waiting, old @waiting + [old change]) and @recorded == old @recorded + 1
+  }
 
   if not @keeps_changes { return }
   @waiting.push(change)
+  @recorded += 1
   changes_moved.wake_all()
 }
 
@@ -61,4 +78,39 @@ pub fn ChangeQueue.take_batch(edit self) -> Batch? {
   claim @waiting.is_empty()
 
   if @waiting.is_empty() { none } else { Batch { changes: replace(edit @waiting, []) } }
+}
+
+pub fn ChangeQueue.count_saved(edit self, count: Size) {
+  @saved += count
+  changes_moved.wake_all()
+}
+
+pub fn ChangeQueue.recorded_count(self) -> Int { @recorded }
+
+pub fn ChangeQueue.saved_count(self) -> Int { @saved }
+
+pub fn ChangeQueue.end(edit self) {
+  @is_ended = true
+  changes_moved.wake_all()
+}
+
+pub fn ChangeQueue.has_ended(self) -> Bool { @is_ended }
+
+// Waits for the changes so far, and not for later ones, so a busy feed can't keep it waiting.
+// Returns false if the task is canceled first.
+pub fn wait_until_saved() -> Bool {
+  claim Changes.recorded_count.calls.size == 1
+  claim if result {
+    last Changes.recorded_count returned recorded
+      and last Changes.saved_count returned saved
+      and saved >= recorded
+  }
+
+  wanted = Changes.recorded_count()
+  while Changes.saved_count() < wanted {
+    if tasks.is_canceled() { return false }
+    _ = changes_moved.wait()
+  }
+
+  true
 }

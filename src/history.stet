@@ -72,4 +72,13 @@ pub fn History.unfinished_fetches(self) -> List<Article> {
   })
 }
 
+// An outlet that has an article in a story or still to fetch, and isn't among these.
+pub fn History.unlisted_outlet(self, listed: Map<Text, Rank>) -> Text? {
+  for member in @page.stories.members {
+    if not listed.has(member.article.key.outlet) { return member.article.key.outlet }
+  }
+
+  (try @unfinished_fetches().first_where(article => not listed.has(article.key.outlet))).key.outlet
+}
+
 pub fn History.into_page(take self) -> FrontPage { take @page }

@@ -4,9 +4,11 @@
 import cli
 import io
 import settings
+import ./changes { Comparison, Start }
 import ./desk
 import ./outlets
 import ./spelling { Spelling }
+import ./state_folder { SaveFailed }
 import ./wording { MinWords, Percent, RunLength }
 import ./worker
 
@@ -36,6 +38,8 @@ data Options {
   min_words: MinWords = 10,  // an article whose body has fewer words is compared by its headline
   similarity: Percent = 50,  // articles are similar if they share more than this much of their runs
   timeout: Timeout = 10s,  // the time limit for each try at a fetch
+  // a folder to keep what the worker knows in, so that it can carry on after a restart
+  state: cli.File?,
 }
 
 Options is cli.Cli {
@@ -43,6 +47,7 @@ Options is cli.Cli {
   outlets as "--outlets FILE"
   spelling as "--spelling FILE"
   similarity as "--similarity PERCENT"
+  state as "--state FOLDER"
 }
 
 type Pace = Duration where it >= 0s
@@ -64,9 +69,36 @@ fn load_setup(options: Options) -> worker.Setup {
   }
 }
 
+fn start_of(setup: worker.Setup) -> Start {
+  Start {
+    comparison: Comparison {
+      run_length: setup.run_length,
+      similarity: setup.similarity,
+      min_words: setup.min_words,
+      spelling: setup.spelling,
+    },
+    ranks: Map.of_pairs(setup.outlets.map((name, outlet) => (copy name, outlet.rank))),
+  }
+}
+
+fn report_failed_save(failure: SaveFailed) -> u8 {
+  io.report(4, "storyfold: saving failed: {failure.cause}")
+}
+
 fn main() -> u8 {
   options = cli.read<Options>("storyfold") catch e { return cli.report(e) }
   setup = load_setup(options) catch e { return io.report(2, "storyfold: {e}") }
-  skipped = worker.run(setup) catch e { return io.report(3, "storyfold: an update was lost: {e}") }
+  (history, journal) = state_folder.restore(options.state?.path(), start_of(setup)) catch e {
+    if e is SaveFailed(failure) { return report_failed_save(failure) }
+    return io.report(2, "storyfold: --state can't be used: {e}")
+  }
+
+  skipped = worker.run(setup, history, journal) catch e {
+    return match e {
+      SaveFailed(failure) => report_failed_save(failure)
+      io.Error(cause) => io.report(3, "storyfold: an update was lost: {cause}")
+    }
+  }
+
   if skipped == 0 { 0 } else { 1 }
 }

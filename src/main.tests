@@ -2,8 +2,9 @@
 import json
 import sim
 import server/scenarios {
-  CommandResult, FakeResponse, HostProcess, PeerRequest, Peers, peer_address, run_command,
-  start_command, wait, write_file, becomes_true, consistently, set_peer,
+  CommandResult, FakeResponse, HostProcess, PeerRequest, Peers, kill, peer_address, power_loss,
+  read_file_bytes, run_command, set_disk_fault, start_command, wait, write_file, becomes_true,
+  consistently, set_peer,
 }
 import ./messages { Published }
 import ./samples { first_words, metro, metro_respelled, rain, twenty_words }
@@ -850,5 +851,166 @@ test "a reader is never left with a retracted lead or an old headline, and ends 
     page =
       page_after(process.stdout()).map(card => (copy card.outlet, copy card.id, Int(card.articles)))
     expect page.sorted() == told.expected_page().sorted()
+  })
+}
+
+// ## Restarts
+
+const saving = "{command} --state saved"
+
+// The updates of a run that goes well.
+fn carry_on(input: Str = "", options: Str = "") -> List<Text> {
+  run = run_command("{saving} {options}", input: input)
+  expect run.exit_code == 0 and run.stderr == ""
+  summary(run.stdout)
+}
+
+fn list_outlets(ranks: [(Str, Int)]) {
+  listed = ranks.map(((name, rank)) => {
+    """
+      "{name}": \{"url": "{peer_address(name)}", "rank": {rank}\}
+      """
+  })
+
+  write_file("outlets.json", "\{{listed.join(", ")}\}")
+}
+
+fn expect_refusal(options: Str, cause: Str) {
+  before = read_file_bytes("saved/journal")
+  expect run_command("{saving} {options}", input: carry("wam", "new", rain))
+    == CommandResult { exit_code: 2, stderr: "storyfold: --state can't be used: {cause}\n" }
+  expect read_file_bytes("saved/journal") == before
+}
+
+test "a restart keeps stories, numbers and notices, and doesn't count the last run's skips" {
+  with_outlets(() => {
+    first = announce("gulf", "g1", "metro")
+      + announce("gulf", "gone", "missing")
+      + retract("wam", "withdrawn")
+    expect run_command(saving, input: first).exit_code == 1
+    expect carry_on().is_empty()
+    expect carry_on(announce("gulf", "g1", "rain") + carry("wam", "withdrawn", metro)).is_empty()
+    expect Peers.fetches.map(fetch => fetch.id) == ["g1"]
+    expect carry_on(carry("wam", "w1", metro_respelled) + announce("gulf", "gone", "rain"))
+      == ["1: w1 x2", "2: gone x1"]
+  })
+}
+
+test "after a kill or a power cut, waiting updates keep their order, and fetches begin again" {
+  with_outlets(() => {
+    Peers.refuse("w1", List.filled(4, Refusal { retry_after: none, delay: 2s }))
+    process = start_command("{saving} --pace 1h")
+    process.type_text(announce("wam", "w1", "x") + carry("gulf", "g1", metro))
+    wait(2s)
+    process.type_text(carry("gulf", "g2", rain) + carry("gulf", "g3", metro))
+    wait(1s)
+    expect summary(process.stdout()) == ["1: g1 x1"] and Peers.fetches.size == 2
+    if each(true, false) { kill() } else { power_loss() }
+
+    restarted = start_command("{saving} --pace 10s")
+    expect prints_within(restarted, 100ms, ["2: g2 x1"])
+    expect consistently(9s, () => restarted.stdout().lines().size == 1)
+    expect prints_within(restarted, 12s, ["2: g2 x1", "1: g1 x2", "3: w1 x1"])
+    expect Peers.fetches.size == 5
+  })
+}
+
+test "an update that couldn't be written is sent first, and a fetch that it stopped is kept" {
+  with_outlets(() => {
+    process = start_command(saving)
+    process.close_output()
+    process.type_text(announce("wam", "w1", "metro") + announce("wam", "w2", "rain", 9s))
+    expect process.wait_for_exit(5s) == 3
+    expect carry_on() == ["1: w1 x1!", "2: w2 x1"]
+    expect carry_on().is_empty()
+  })
+}
+
+test "if saving fails, the worker says why, and writes no update that it couldn't save" {
+  with_outlets(() => {
+    expect carry_on(carry("wam", "w1", metro)) == ["1: w1 x1"]
+    is_running = each(true, false)
+    if not is_running { set_disk_fault(:full) }
+    process = start_command(saving)
+    wait(1s)
+    if is_running {
+      set_disk_fault(:full)
+      process.type_text(carry("wam", "w2", rain))
+    }
+
+    expect process.wait_for_exit(1s) == 4 and process.stdout() == ""
+    expect process.stderr() == "storyfold: saving failed: \"saved/journal\": the disk is full\n"
+    set_disk_fault(:ok)
+    expect carry_on(carry("wam", "w2", rain)) == ["2: w2 x1"]
+  })
+}
+
+test "a folder is refused if it's in use, is damaged or isn't a folder" {
+  with_outlets(() => {
+    process = start_command(saving)
+    process.type_text(carry("wam", "w1", metro))
+    wait(1s)
+    expect_refusal("", "another worker is using the folder")
+    kill()
+
+    var saved = read_file_bytes("saved/journal") else panic("nothing was saved")
+    saved[saved.size - 1] ^= 1
+    write_file("saved/journal", saved)
+    expect_refusal("", "what's saved is damaged")
+
+    run = run_command("{command} --state arabic.json", input: carry("wam", "w1", metro))
+    expect run.exit_code == 2 and run.stdout == "" and run.stderr.contains("arabic.json")
+  })
+}
+
+test "the settings that compare articles can't change, but a table's layout can" {
+  with_outlets(() => {
+    write_file("arabic.json", `{"variants": {"a": "bc", "d": "e"}, "marks": "xy"}`)
+    expect carry_on().is_empty()
+    for option in ["--run-length", "--similarity", "--min-words"] {
+      expect_refusal("{option} 5", "{option} differs from what was saved")
+    }
+
+    write_file("arabic.json", `{"variants": {"a": "b", "d": "ce"}, "marks": "xy"}`)
+    expect_refusal("", "the --spelling table differs from what was saved")
+    write_file("arabic.json", `{"marks":"yx","variants":{"d":"e","a":"c\u0062"}}`)
+    expect carry_on(options: "--similarity 50 --timeout 1s").is_empty()
+  })
+}
+
+test "an outlet has to stay listed just if it has an article in a story, or one to fetch" {
+  with_outlets(() => {
+    (notices, has_article) = each(
+      (carry("gulf", "g1", metro), true),
+      (carry("gulf", "g1", metro) + retract("gulf", "g1"), true),
+      (announce("gulf", "g1", "metro", 9s), true),
+      (announce("gulf", "g1", "metro", 9s) + retract("gulf", "g1"), false),
+      (announce("gulf", "g2", "missing") + retract("gulf", "g1"), false),
+    )
+    start_command(saving).type_text(notices)
+    wait(1s)
+    kill()
+
+    list_outlets([("wam", 1)])
+    if has_article {
+      expect_refusal("", "the outlet gulf has saved articles, but isn't listed")
+    } else {
+      expect carry_on().is_empty()
+      list_outlets([("wam", 1), ("gulf", 2)])
+      expect carry_on(carry("gulf", "g1", metro)).is_empty()
+    }
+  })
+}
+
+test "new ranks apply to saved articles, and to those that are still to fetch" {
+  with_outlets(() => {
+    process = start_command(saving)
+    process.type_text(carry("wam", "w1", metro) + carry("wam", "w2", rain))
+    process.type_text(carry("gulf", "g2", rain) + announce("gulf", "g1", "metro", 9s))
+    wait(5s)
+    kill()
+    list_outlets([("wam", 2), ("gulf", 1)])
+    expect carry_on() == ["2: g2 x2", "1: g1 x2"]
+    expect carry_on().is_empty()
   })
 }

@@ -5,12 +5,14 @@ import error
 import io
 import tasks
 import ./changes { ChangeQueue, Changes }
-import ./front_page { FrontPage }
 import ./desk { Desk, DeskState, desk_changed }
+import ./history { History }
+import ./journal { Journal }
 import ./messages
 import ./outlets { Outlet }
 import ./pauses { PauseEnds, Pauses }
 import ./spelling { Spelling }
+import ./state_folder
 import ./stories { Article, ArticleKey }
 import ./wording { MinWords, Percent, RunLength, Wording }
 
@@ -25,8 +27,10 @@ pub data Setup {
 }
 
 // Returns once the feeds have ended and every update has left, with the number of things that had
-// to be skipped. Fails if an update can't be written.
-pub fn run(setup: Setup) -> Int {
+// to be skipped. Fails if an update can't be written, or a change can't be saved.
+pub fn run(setup: Setup, take history: History, take journal: Journal?) -> Int {
+  proved require history.page.stories.clusters.threshold == setup.similarity
+
   // The desk gets the operator's own settings.
   claim before DeskState.new(page, _, limits, pace, _) {
     page.stories.clusters.threshold == setup.similarity
@@ -41,12 +45,16 @@ pub fn run(setup: Setup) -> Int {
   claim before Desk.end_input() { read_feeds returned _ }
 
   limits = Map.of_pairs(setup.outlets.map((name, outlet) => (copy name, outlet.max_fetches)))
-  page = FrontPage(setup.similarity, setup.pace, Clock.monotonic())
-  with Changes = ChangeQueue(keeps_changes: false),
-      Desk = DeskState(page, [], limits, setup.pace, Clock.monotonic()),
+  unfetched = history.unfinished_fetches()
+  with Changes = ChangeQueue(keeps_changes: journal is not none),
+      Desk = DeskState(history.into_page(), unfetched, limits, setup.pace, Clock.monotonic()),
       Pauses = PauseEnds() {
     _ = tasks.all(
-      publish_updates,
+      () => if edit journal is some(open) { state_folder.save_changes(edit open) },
+      () => {
+        publish_updates()
+        Changes.end()
+      },
       () => fetch_articles(setup),
       () => {
         read_feeds(setup)
@@ -211,12 +219,18 @@ fn publish_updates() {
       and io.write_stdout.calls.size == updates_made() - 1
   }
 
-  claim io.write_stdout.calls.size == updates_made()
+  claim io.write_stdout.calls.size == updates_made() or changes.wait_until_saved returned false
   claim before Desk.next_update(now) { last Clock.monotonic returned time and time == now }
 
   while not tasks.is_canceled() {
     if Desk.next_update(Clock.monotonic()) is some(update) {
-      io.write_stdout("{messages.encode_update(update)}\n")
+      if not changes.wait_until_saved() { return }
+      io.write_stdout("{messages.encode_update(update)}\n") catch e {
+        _ = changes.wait_until_saved()  // The failure is about to stop the saving too.
+        fail e
+      }
+
+      Changes.record(:delivered)
     } else if Desk.is_all_published() {
       return
     } else if Desk.waiting_until() is some(turn) {
