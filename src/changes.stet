@@ -17,6 +17,7 @@ pub type Change =
   | advanced(had_turn: Bool, story: StoryId?)
   // The latest update is no longer in doubt.
   | delivered
+  | paused(outlet: Text, end: Moment)
 
 // What a run was started with.
 pub data Start { comparison: Comparison, ranks: Map<Text, Rank>, resends: Bool = false }

@@ -10,6 +10,7 @@ import ./wording { Percent }
 
 pub type History {
   pub readonly page: FrontPage,  // Its clock stands still, and its pace is zero.
+  pub readonly pause_ends: Map<Text, Moment> = Map(),
   unconfirmed: StoryId? = none,
   unfetched: Map<ArticleKey, Announced> = Map(),
   announcement_count: Int = 0,
@@ -51,6 +52,7 @@ pub fn History.apply(edit self, take change: Change) {
       @unconfirmed = story
     }
     :delivered => @unconfirmed = none
+    :paused(outlet, end) => @pause_ends[outlet] = max(end, @pause_ends.get(outlet) else end)
   }
 }
 

@@ -2,9 +2,9 @@
 import json
 import sim
 import server/scenarios {
-  CommandResult, FakeResponse, HostProcess, PeerRequest, Peers, kill, peer_address, power_loss,
-  read_file_bytes, run_command, set_disk_fault, start_command, wait, write_file, becomes_true,
-  consistently, set_peer,
+  CommandResult, FakeResponse, HostProcess, PeerRequest, Peers, kill, move_clock, peer_address,
+  power_loss, read_file_bytes, run_command, set_disk_fault, start_command, wait, write_file,
+  becomes_true, consistently, set_peer,
 }
 import ./messages { Published }
 import ./samples { first_words, metro, metro_respelled, rain, twenty_words }
@@ -1012,5 +1012,25 @@ test "new ranks apply to saved articles, and to those that are still to fetch" {
     list_outlets([("wam", 2), ("gulf", 1)])
     expect carry_on() == ["2: g2 x2", "1: g1 x2"]
     expect carry_on().is_empty()
+  })
+}
+
+test "a pause keeps its end, or lasts two minutes if the clock was set back" {
+  with_outlets(() => {
+    Peers.refuse("w1", [Refusal { retry_after: "60" }])
+    Peers.refuse("w2", [Refusal { retry_after: "5", delay: 1s }])
+    start_command(saving).type_text(announce("wam", "w1", "metro") + announce("wam", "w2", "metro"))
+    wait(2s)
+    power_loss()
+    wait(18s)
+
+    (jump, left) = each((0s, 40s), (-1h, 120s))
+    move_clock(jump)
+    restarted = start_command(saving)
+    restarted.type_text(announce("gulf", "g1", "rain"))
+    wait(left - 500ms)
+    expect Peers.fetches[2..].map(fetch => fetch.id) == ["g1"]
+    wait(1s)
+    expect Peers.fetches.size == 5
   })
 }

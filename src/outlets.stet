@@ -23,7 +23,6 @@ const max_redirects = 5
 const max_body = 16 << 20
 const byte_order_mark = "\u{feff}"
 const retried_statuses: List<u16> = [429, 500, 502, 503, 504]
-const longest_pause = 120s
 
 pub fn Outlet.new(
   name: Str,
@@ -119,7 +118,7 @@ fn Outlet.try_once(self, path: Url, request: web.Request) -> web.SendResult {
 fn asked_pause(answer: web.SendResult, now: Moment) -> Duration? {
   :response(response) = answer else return none
   if not (retried_statuses.has(response.status) or response.status == 507) { return none }
-  response.retry_after(now, limit: longest_pause)
+  response.retry_after(now, limit: pauses.longest)
 }
 
 // Arabic in UTF-16 or UTF-32 would pass for UTF-8. In any other encoding it fails as it's read, so

@@ -1,8 +1,11 @@
+import ./changes { ChangeQueue, Changes }
 import ./pauses { Pauses }
 
 fn wam() -> Outlet { Outlet("wam", "https://wam.example/ar", 1, 2, 10s) }
 
-with Http = web.FakeHttp {}, Pauses = pauses.PauseEnds()
+with Http = web.FakeHttp {},
+  Pauses = pauses.PauseEnds(),
+  Changes = ChangeQueue(keeps_changes: false)
 
 test "a body is fetched, even from an address in Arabic" {
   Http.by_url["https://wam.example/ar/%D8%AF%D8%A8%D9%8A?v=2"] =

@@ -1,5 +1,8 @@
 // The pauses that busy outlets have asked for, which all of an outlet's fetches share.
 import tasks
+import ./changes { Changes }
+
+pub const longest = 120s
 
 pub shared port Pauses = PauseEnds { extend, end_of }
 
@@ -13,6 +16,17 @@ pub fn PauseEnds.new() -> PauseEnds {
   claim result.ends.is_empty()
 
   PauseEnds {}
+}
+
+// The pauses that earlier runs saved. The date may have been set back since, so the limit on a
+// pause applies again.
+pub fn PauseEnds.restored(saved: Map<Text, Moment>, date: Moment, now: MonotonicTime) -> PauseEnds {
+  claim every outlet, end in saved { result.end_of(outlet) == now + min(end - date, 120s) }
+  claim every outlet, _ in result.ends { saved.has(outlet) }
+
+  var ends = Map<Text, MonotonicTime>()
+  for outlet, end in saved { ends[outlet] = now + min(end - date, longest) }
+  PauseEnds { ends }
 }
 
 pub fn PauseEnds.extend(edit self, outlet: Str, end: MonotonicTime) {
@@ -36,6 +50,7 @@ pub fn begin(outlet: Str, length: Duration) {
   }
 
   Pauses.extend(outlet, Clock.monotonic() + length)
+  Changes.record(:paused(outlet, Clock.now() + length))
 }
 
 // Returns false if the task is canceled first.

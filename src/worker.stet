@@ -45,10 +45,11 @@ pub fn run(setup: Setup, take history: History, take journal: Journal?) -> Int {
   claim before Desk.end_input() { read_feeds returned _ }
 
   limits = Map.of_pairs(setup.outlets.map((name, outlet) => (copy name, outlet.max_fetches)))
+  pause_ends = PauseEnds.restored(history.pause_ends, Clock.now(), Clock.monotonic())
   unfetched = history.unfinished_fetches()
   with Changes = ChangeQueue(keeps_changes: journal is not none),
       Desk = DeskState(history.into_page(), unfetched, limits, setup.pace, Clock.monotonic()),
-      Pauses = PauseEnds() {
+      Pauses = take pause_ends {
     _ = tasks.all(
       () => if edit journal is some(open) { state_folder.save_changes(edit open) },
       () => {
