@@ -21,6 +21,7 @@ pub shared port Desk = DeskState {
   finish_fetch,
   next_update,
   waiting_until,
+  is_catching_up,
   is_retracted,
   is_all_fetched,
   is_all_published,
@@ -31,6 +32,7 @@ pub shared port Desk = DeskState {
 pub type DeskState {
   page: FrontPage,
   fetches: FetchQueue,
+  has_caught_up: Bool,
   has_input_ended: Bool = false,
   skipped: Int = 0,
 }
@@ -71,6 +73,7 @@ pub type DeskState {
       and @page.has_kept_places_of(old @page)
       and @page.has_no_new_returns_since(old @page)
   }
+  claim every method except [next_update] { @has_caught_up == old @has_caught_up }
   claim every method except [end_input] { @has_input_ended == old @has_input_ended }
 
 // `page` and `unfetched` are what earlier runs left, if there were any.
@@ -84,6 +87,10 @@ pub fn DeskState.new(
   claim identical(result.page.stories, (old page).stories)
     and identical(result.page.shown, (old page).shown)
   claim result.page.pace == pace and not result.has_input_ended
+  claim if result.has_caught_up {
+    every story: StoryId { not result.page.is_urgent(story) }
+  }
+
   claim every key: ArticleKey {
     result.fetches.stages.has(key)
       == (result.page.stories.has_article(key) or any article in unfetched { article.key == key })
@@ -98,7 +105,8 @@ pub fn DeskState.new(
   for article in unfetched { fetches.add(article) }
 
   page.start_pace(pace, now)
-  DeskState { page, fetches }
+  has_caught_up = not page.has_urgent()
+  DeskState { page, fetches, has_caught_up }
 }
 
 // `rank` is that of the notice's outlet.
@@ -296,6 +304,9 @@ pub fn DeskState.next_update(edit self, now: MonotonicTime) -> Update? {
   // Each update moves every story in its queue up, so none is overtaken by one that came later.
   claim @page.has_moved_up_from(old @page, result)
 
+  // The run has caught up for good as soon as nothing is urgent.
+  claim @has_caught_up == (old @has_caught_up or not (result is some(update) and update.is_urgent))
+
   had_turn = now >= @page.next_turn
   queued = @page.queued_count()
   update = @page.next_update(now)
@@ -303,6 +314,11 @@ pub fn DeskState.next_update(edit self, now: MonotonicTime) -> Update? {
   // Even with no update, a story may have lost its place, which changes the order of later ones.
   if update is not none or @page.queued_count() != queued {
     Changes.record(:advanced(had_turn, update?.story))
+  }
+
+  if not @has_caught_up and update?.is_urgent != true {
+    @has_caught_up = true
+    desk_changed.wake_all()
   }
 
   update
@@ -317,6 +333,9 @@ pub fn DeskState.waiting_until(self) -> MonotonicTime? {
 
   @page.waiting_until()
 }
+
+// Whether the urgent updates that the run began with are still going out.
+pub fn DeskState.is_catching_up(self) -> Bool { not @has_caught_up }
 
 pub fn DeskState.is_retracted(self, key: ArticleKey) -> Bool { @page.stories.retracted.has(key) }
 

@@ -40,7 +40,8 @@ data Options {
   timeout: Timeout = 10s,  // the time limit for each try at a fetch
   // a folder to keep what the worker knows in, so that it can carry on after a restart
   state: cli.File?,
-}
+  resend: Bool,  // send every story again, for a front page that has lost its copy
+} where not resend or state is not none, "--resend needs --state"
 
 Options is cli.Cli {
   feeds as "FEED"
@@ -69,7 +70,7 @@ fn load_setup(options: Options) -> worker.Setup {
   }
 }
 
-fn start_of(setup: worker.Setup) -> Start {
+fn start_of(setup: worker.Setup, resends: Bool) -> Start {
   Start {
     comparison: Comparison {
       run_length: setup.run_length,
@@ -78,6 +79,7 @@ fn start_of(setup: worker.Setup) -> Start {
       spelling: setup.spelling,
     },
     ranks: Map.of_pairs(setup.outlets.map((name, outlet) => (copy name, outlet.rank))),
+    resends,
   }
 }
 
@@ -88,7 +90,8 @@ fn report_failed_save(failure: SaveFailed) -> u8 {
 fn main() -> u8 {
   options = cli.read<Options>("storyfold") catch e { return cli.report(e) }
   setup = load_setup(options) catch e { return io.report(2, "storyfold: {e}") }
-  (history, journal) = state_folder.restore(options.state?.path(), start_of(setup)) catch e {
+  start = start_of(setup, options.resend)
+  (history, journal) = state_folder.restore(options.state?.path(), start) catch e {
     if e is SaveFailed(failure) { return report_failed_save(failure) }
     return io.report(2, "storyfold: --state can't be used: {e}")
   }

@@ -1034,3 +1034,23 @@ test "a pause keeps its end, or lasts two minutes if the clock was set back" {
     expect Peers.fetches.size == 5
   })
 }
+
+test "--resend needs --state" {
+  with_outlets(() => {
+    run = run_command("{command} --resend", input: carry("wam", "w1", metro))
+    expect run.exit_code == 2 and run.stdout == "" and run.stderr.contains("--resend needs --state")
+  })
+}
+
+test "a resend has the new ranks, replaces what was waiting, and comes before any notice" {
+  with_outlets(() => {
+    start_command("{saving} --pace 1h")
+      .type_text(carry("wam", "w1", metro) + carry("wam", "w2", rain) + carry("gulf", "g1", metro))
+    wait(1s)
+    kill()
+    list_outlets([("wam", 2), ("gulf", 1)])
+    expect carry_on(retract("wam", "w2"), "--resend --pace 1h")
+      == ["1: g1 x2!", "2: w2 x1!", "2: removed!"]
+    expect carry_on().is_empty()
+  })
+}

@@ -44,6 +44,10 @@ pub fn run(setup: Setup, take history: History, take journal: Journal?) -> Int {
   // The worker could otherwise stop with a retraction still to come from another feed.
   claim before Desk.end_input() { read_feeds returned _ }
 
+  // A resend and the story in doubt go out before anything new can take effect.
+  claim before read_feeds(_) { wait_to_catch_up returned true }
+  claim before fetch_articles(_) { wait_to_catch_up returned true }
+
   limits = Map.of_pairs(setup.outlets.map((name, outlet) => (copy name, outlet.max_fetches)))
   pause_ends = PauseEnds.restored(history.pause_ends, Clock.now(), Clock.monotonic())
   unfetched = history.unfinished_fetches()
@@ -56,14 +60,26 @@ pub fn run(setup: Setup, take history: History, take journal: Journal?) -> Int {
         publish_updates()
         Changes.end()
       },
-      () => fetch_articles(setup),
-      () => {
+      () => if wait_to_catch_up() { fetch_articles(setup) },
+      () => if wait_to_catch_up() {
         read_feeds(setup)
         Desk.end_input()
       },
     )
     Desk.skip_count()
   }
+}
+
+// Returns false if the task is canceled first.
+fn wait_to_catch_up() -> Bool {
+  claim if result { Desk.is_catching_up returned false }
+
+  while Desk.is_catching_up() {
+    if tasks.is_canceled() { return false }
+    _ = desk_changed.wait()
+  }
+
+  true
 }
 
 fn read_feeds(setup: Setup) {
@@ -225,7 +241,9 @@ fn publish_updates() {
 
   while not tasks.is_canceled() {
     if Desk.next_update(Clock.monotonic()) is some(update) {
-      if not changes.wait_until_saved() { return }
+      // A long resend needn't wait for the disk at each line. Its cause is saved already, and a
+      // restart would send any line that isn't known to have been written.
+      if not Desk.is_catching_up() and not changes.wait_until_saved() { return }
       io.write_stdout("{messages.encode_update(update)}\n") catch e {
         _ = changes.wait_until_saved()  // The failure is about to stop the saving too.
         fail e
