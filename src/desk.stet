@@ -20,6 +20,7 @@ pub shared port Desk = DeskState {
   next_fetch,
   finish_fetch,
   next_update,
+  release_update,
   waiting_until,
   is_catching_up,
   is_retracted,
@@ -32,6 +33,7 @@ pub shared port Desk = DeskState {
 pub type DeskState {
   page: FrontPage,
   fetches: FetchQueue,
+  released: Set<StoryId>,  // The stories that the reader may have a card for.
   has_caught_up: Bool,
   has_input_ended: Bool = false,
   skipped: Int = 0,
@@ -68,10 +70,12 @@ pub type DeskState {
   claim every method except [accept, place, next_fetch, finish_fetch] {
     identical(@fetches, old @fetches)
   }
-  claim every method except [next_update] {
+  claim every method except [next_update, release_update] {
     @page.has_sent_nothing_since(old @page)
-      and @page.has_kept_places_of(old @page)
-      and @page.has_no_new_returns_since(old @page)
+  }
+  claim every method except [release_update] { identical(@released, old @released) }
+  claim every method except [next_update] {
+    @page.has_kept_places_of(old @page) and @page.has_no_new_returns_since(old @page)
   }
   claim every method except [next_update] { @has_caught_up == old @has_caught_up }
   claim every method except [end_input] { @has_input_ended == old @has_input_ended }
@@ -87,6 +91,10 @@ pub fn DeskState.new(
   claim identical(result.page.stories, (old page).stories)
     and identical(result.page.shown, (old page).shown)
   claim result.page.pace == pace and not result.has_input_ended
+  claim every story: StoryId {
+    result.released.has(story) == (result.page.shown.has(story) or result.page.in_doubt == story)
+  }
+
   claim if result.has_caught_up {
     every story: StoryId { not result.page.is_urgent(story) }
   }
@@ -105,8 +113,10 @@ pub fn DeskState.new(
   for article in unfetched { fetches.add(article) }
 
   page.start_pace(pace, now)
+  var released = Set.of(page.shown.keys())
+  if page.in_doubt is some(story) { released.add(story) }
   has_caught_up = not page.has_urgent()
-  DeskState { page, fetches, has_caught_up }
+  DeskState { page, fetches, released, has_caught_up }
 }
 
 // `rank` is that of the notice's outlet.
@@ -322,6 +332,43 @@ pub fn DeskState.next_update(edit self, now: MonotonicTime) -> Update? {
   }
 
   update
+}
+
+// Time passes while an update is saved. Returns whether it should still be written.
+pub fn DeskState.release_update(edit self, update: Update, now: MonotonicTime) -> Bool {
+  // A card is only held back if its lead has been retracted, which makes its story urgent. A
+  // removal is only held back if the reader has no card to remove.
+  claim result
+    == if update.card is some(card) {
+      not @page.stories.retracted.has(card.lead)
+    } else {
+      (old @released).has(update.story)
+    }
+
+  claim every story: StoryId {
+    @released.has(story)
+      == if result and story == update.story {
+        update.card is not none
+      } else {
+        (old @released).has(story)
+      }
+  }
+
+  // However long the save took, the next paced update waits for a whole pace.
+  claim @page.next_turn
+    == if update.is_urgent {
+      old @page.next_turn
+    } else {
+      max(old @page.next_turn, now + @page.pace)
+    }
+
+  claim identical(@page.shown, old @page.shown) and @page.in_doubt == old @page.in_doubt
+
+  if not update.is_urgent { @page.count_pace_from(now) }
+  card = update.card else return @released.swap_remove(update.story)
+  if @is_retracted(card.lead) { return false }
+  @released.add(update.story)
+  true
 }
 
 pub fn DeskState.waiting_until(self) -> MonotonicTime? {

@@ -69,6 +69,12 @@ pub fn FrontPage.start_pace(edit self, pace: Duration, now: MonotonicTime) {
   @next_turn = now
 }
 
+pub fn FrontPage.count_pace_from(edit self, now: MonotonicTime) {
+  claim identical(self, FrontPage { ..old self, next_turn: max(old @next_turn, now + @pace) })
+
+  @next_turn = max(@next_turn, now + @pace)
+}
+
 // Begins a new run. `unconfirmed` is the story of the last update, unless that's known to have been
 // written.
 pub fn FrontPage.restart(edit self, unconfirmed: StoryId?) {
@@ -119,7 +125,7 @@ pub fn FrontPage.resend(edit self) {
   @waiting = all
 }
 
-// During a run, only `next_update` may change the record of what's shown, or move the next turn.
+// During a run, only `next_update` may change the record of what's shown, or use a turn.
 pub spec fn FrontPage.has_sent_nothing_since(self, before: FrontPage) -> Bool {
   identical(@shown, before.shown)
     and @in_doubt == before.in_doubt

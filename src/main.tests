@@ -1054,3 +1054,38 @@ test "a resend has the new ranks, replaces what was waiting, and comes before an
     expect carry_on().is_empty()
   })
 }
+
+test "an article that's retracted while its update is being saved never leads" {
+  with_outlets(() => {
+    (earlier, meanwhile, expected) = each(
+      ("", "", ""),
+      ("", carry("gulf", "g1", metro), "1: g1 x1!"),
+      (carry("gulf", "g1", metro), retract("gulf", "g1"), "1: removed!"),
+    )
+    _ = carry_on(earlier)
+    process = start_command(saving)
+    wait(1s)
+    set_disk_fault(:slow(2s))
+    process.type_text(carry("wam", "w1", metro))
+    wait(1s)
+    process.type_text(meanwhile + retract("wam", "w1"))
+    process.close_input()
+    expect process.wait_for_exit(1m) == 0 and summary(process.stdout()).join(", ") == expected
+    set_disk_fault(:ok)
+    expect carry_on().is_empty()
+  })
+}
+
+test "a slow save doesn't bring two updates closer than the pace" {
+  with_outlets(() => {
+    process = start_command("{saving} --pace 10s")
+    wait(1s)
+    set_disk_fault(:slow(2s))
+    process.type_text(carry("wam", "w1", metro) + carry("wam", "w2", rain))
+    expect consistently(3s, () => process.stdout() == "")
+    expect prints_within(process, 6s, ["1: w1 x1"])
+    set_disk_fault(:ok)
+    expect consistently(9500ms, () => process.stdout().lines().size == 1)
+    expect prints_within(process, 1s, ["1: w1 x1", "2: w2 x1"])
+  })
+}

@@ -15,6 +15,7 @@ import ./spelling { Spelling }
 import ./state_folder
 import ./stories { Article, ArticleKey }
 import ./wording { MinWords, Percent, RunLength, Wording }
+import ./front_page
 
 pub data Setup {
   feeds: List<Path>,  // If there are none, standard input is read.
@@ -229,27 +230,20 @@ fn compute_wording(article: Article, body: Str, setup: Setup) -> Wording? {
 }
 
 fn publish_updates() {
-  // Each line is the update that the desk has just made, and each of those is written.
-  claim before io.write_stdout(line) {
-    last Desk.next_update returned some(update)
-      and line == "{messages.encode_update(update)}\n".bytes
-      and io.write_stdout.calls.size == updates_made() - 1
+  // Each update that the desk makes is passed on once, before the next is made.
+  claim before publish(update) {
+    last Desk.next_update returned some(made)
+      and update == made
+      and publish.calls.size == updates_made() - 1
   }
 
-  claim io.write_stdout.calls.size == updates_made() or changes.wait_until_saved returned false
+  claim publish.calls.size == updates_made()
+  claim never uses Stdout except [publish]
   claim before Desk.next_update(now) { last Clock.monotonic returned time and time == now }
 
   while not tasks.is_canceled() {
     if Desk.next_update(Clock.monotonic()) is some(update) {
-      // A long resend needn't wait for the disk at each line. Its cause is saved already, and a
-      // restart would send any line that isn't known to have been written.
-      if not Desk.is_catching_up() and not changes.wait_until_saved() { return }
-      io.write_stdout("{messages.encode_update(update)}\n") catch e {
-        _ = changes.wait_until_saved()  // The failure is about to stop the saving too.
-        fail e
-      }
-
-      Changes.record(:delivered)
+      publish(update)
     } else if Desk.is_all_published() {
       return
     } else if Desk.waiting_until() is some(turn) {
@@ -262,6 +256,43 @@ fn publish_updates() {
 
 spec fn updates_made() -> Int {
   Desk.next_update.calls.count(call => call.result is some(some(_)))
+}
+
+fn publish(update: front_page.Update) {
+  // The update's line is written once, unless the desk holds it back or the task is canceled.
+  claim before io.write_stdout(line) {
+    line == "{messages.encode_update(update)}\n".bytes
+      and last Desk.release_update(update, _) returned true
+  }
+
+  claim io.write_stdout.calls.size <= 1
+  claim io.write_stdout called
+    or Desk.release_update(update, _) returned false
+    or changes.wait_until_saved returned false
+
+  // It's saved first, and it stays in doubt unless the write succeeds.
+  claim before Desk.release_update(_, now) {
+    (changes.wait_until_saved returned true or Desk.is_catching_up returned true)
+      and last Clock.monotonic returned time
+      and time == now
+  }
+
+  claim before Changes.record(_) {
+    io.write_stdout returned _ or Desk.release_update returned false
+  }
+
+  // A long resend needn't wait for the disk at each line. Its cause is saved already, and a restart
+  // would send any line that isn't known to have been written.
+  if not Desk.is_catching_up() and not changes.wait_until_saved() { return }
+
+  if Desk.release_update(update, Clock.monotonic()) {
+    io.write_stdout("{messages.encode_update(update)}\n") catch e {
+      _ = changes.wait_until_saved()  // The failure is about to stop the saving too.
+      fail e
+    }
+  }
+
+  Changes.record(:delivered)
 }
 
 fn skip_article(key: ArticleKey, why: LogLine) { skip("article {key.id} of {key.outlet}: {why}") }
