@@ -9,7 +9,7 @@ import error
 import io
 
 const frame_head_size = 12
-const first_record_at = frame_head_size + 8
+const end_frame_size = frame_head_size + 8
 
 pub unique type Journal { lock: io.Lock, file: io.File, end: Size }
 
@@ -22,11 +22,10 @@ pub fn Journal.open(folder: Path) -> Journal {
   }
 
   path: Path = "{folder}/journal"
-  if not io.exists(path) { io.save(path, end_frame(first_record_at)) }
+  if not io.exists(path) { io.save(path, end_frame(end_frame_size)) }
   file = io.open_to_write(path)
-  header = read_frame(file, 0, first_record_at)
-  end = Size.of(header.le64(0) else fail damaged()) else fail damaged()
-  if not first_record_at <= end <= file.size() { fail damaged() }
+  end = find_end(file) else fail damaged()
+  if not end_frame_size <= end <= file.size() { fail damaged() }
   Journal { lock, file, end }
 }
 
@@ -34,9 +33,9 @@ pub fn damaged() -> error.Error { error.other("what's saved is damaged") }
 
 // Passes on every record that has been saved, oldest first.
 pub fn Journal.each_record<E>(self, handle: fn([u8]) fails E) {
-  var at = first_record_at
+  var at = end_frame_size
   while at < @end {
-    record = read_frame(@file, at, @end)
+    record = read_frame(@file, at, @end) else fail damaged()
     handle(record)
     at += frame_head_size + record.size
   }
@@ -45,17 +44,35 @@ pub fn Journal.each_record<E>(self, handle: fn([u8]) fails E) {
 // Returns once the record would survive a power cut. After a failure, the journal has to be opened
 // again.
 pub fn Journal.save(edit self, record: [u8]) {
-  // Blocks whose sync failed may be lost even if they're written again, so they're cut off.
-  if @file.size() > @end { @file.resize(@end) }
+  // This cuts off what an unfinished save left. If its sync failed, writing over it isn't enough.
+  if @file.size() > @end { @settle_end() }
 
-  framed = frame(record)
-  @file.write_at(@end, framed)
+  // The new end is noted after the record too, in case the first frame is left half written.
+  var added = frame(record)
+  end = @end + added.size
+  added.append(end_frame(end))
+  @file.write_at(@end, added)
   @file.sync()
-  @end += framed.size
+  @end = end
+  @settle_end()
+}
 
-  // This lies within one sector, which a disk writes whole or not at all.
+fn Journal.settle_end(self) {
   @file.write_at(0, end_frame(@end))
   @file.sync()
+  @file.resize(@end)
+}
+
+// Where the saved records end.
+fn find_end(file: io.File) -> Size? {
+  if read_end_frame(file, 0) is some(end) { return end }
+  last = try Size.of(file.size() - end_frame_size)
+  if read_end_frame(file, last) == last { last } else { none }
+}
+
+fn read_end_frame(file: io.File, at: Size) -> Size? {
+  contents = try read_frame(file, at, at + end_frame_size)
+  Size.of(try contents.le64(0))
 }
 
 fn end_frame(end: Size) -> List<u8> { frame(u64(end).le_bytes()) }
@@ -65,14 +82,13 @@ fn frame(contents: [u8]) -> List<u8> {
   concat([checksum(size, contents).le_bytes(), size, contents])
 }
 
-// Returns the frame's contents. It has to finish by `end`.
-fn read_frame(file: io.File, at: Int, end: Int) -> List<u8> {
-  head = file.read_exact(at, frame_head_size) else fail damaged()
-  size = Size.of(head.le64(4) else fail damaged()) else fail damaged()
-  if size > end - at - frame_head_size { fail damaged() }
-  contents = file.read_exact(at + frame_head_size, size) else fail damaged()
-  if head.le32(0) != checksum(head[4..], contents) { fail damaged() }
-  contents
+// Returns the frame's contents, or none if it's damaged or doesn't finish by `end`.
+fn read_frame(file: io.File, at: Int, end: Int) -> List<u8>? {
+  head = try file.read_exact(at, frame_head_size)
+  size = try Size.of(try head.le64(4))
+  if size > end - at - frame_head_size { return none }
+  contents = try file.read_exact(at + frame_head_size, size)
+  if head.le32(0) == checksum(head[4..], contents) { contents } else { none }
 }
 
 fn checksum(size: [u8], contents: [u8]) -> u32 { crc.crc32c(crc.crc32c(0, size), contents) }

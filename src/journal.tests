@@ -73,3 +73,9 @@ test "a power cut or a failing disk loses nothing that was saved, and the journa
   Disk.restart(0)
   expect saved_records() == kept + ["next"]
 }
+
+test "a write that stops partway doesn't keep the journal from opening" {
+  save_all(["first"])
+  simulate(only: [:cut_short], () => save_all(["second"]) catch _ {})
+  expect saved_records() is ["first"] | ["first", "second"]
+}

@@ -1089,3 +1089,111 @@ test "a slow save doesn't bring two updates closer than the pace" {
     expect prints_within(process, 1s, ["1: w1 x1", "2: w2 x1"])
   })
 }
+
+const fog = "أعلنت إدارة مطار دبي إغلاق المدرج الشمالي صباح اليوم بسبب الضباب الكثيف"
+const fog_respelled = "اعلنتْ اداره مطار دبـي اغلاقَ المدرج الشمالي صباح اليوم بسبب الضباب الكثيف"
+const gold = "ارتفعت أسعار الذهب في أسواق الإمارات إلى أعلى مستوى لها منذ بداية العام"
+const gold_respelled = "ارتفعت اسعار الذهبِ في اسواق الامارات الى اعلى مستوى لها منذ بدايه العام"
+
+test "one folder lasts through a day of restarts" {
+  with_outlets(() => {
+    (closed, fogged) = ("إغلاقُ مطار دبـي", "الضباب يغلق مطار دبي")
+    (rising, highest, milder) = ("الذهب يرتفع", "الذهب يرتفع إلى أعلى مستوى", "زلزال بقوة ٥ درجات")
+    withdrawn = carry("gulf", "d5", twenty_words(101), "خبر مسحوب")
+    morning = [
+      carry("gulf", "d1", fog, closed),
+      carry("gulf", "d2", twenty_words(1), "X"),
+      carry("gulf", "d3", twenty_words(9), "Y"),
+      carry("gulf", "d4", gold, rising),
+      withdrawn,
+      retract("gulf", "d5"),
+      retract("wam", "a9"),
+      correct("wam", "a8", milder),
+    ]
+    expect published_from(morning, "--state saved")
+      == [("1: d1 x1", closed), ("2: d2 x1", "X"), ("3: d3 x1", "Y"), ("4: d4 x1", rising)]
+
+    noon = [
+      carry("wam", "a1", fog_respelled, fogged),
+      carry("gulf", "d2", twenty_words(1), "X again"),
+      withdrawn,
+      carry("wam", "a9", gold, "الذهب عند قمة"),
+      carry("wam", "a8", twenty_words(201), "زلزال بقوة ٧ درجات"),
+      carry("gulf", "d6", gold_respelled, "صعود الذهب"),
+    ]
+    expect published_from(noon, "--state saved")
+      == [("1: a1 x2", fogged), ("6: a8 x1", milder), ("4: d4 x2", rising)]
+
+    evening = [
+      correct("gulf", "d4", highest),
+      retract("wam", "a8"),
+      carry("wam", "a2", twenty_words(5), "Z"),
+    ]
+    expect published_from(evening, "--state saved")
+      == [("4: d4 x2!", highest), ("6: removed!", ""), ("3: removed", ""), ("2: a2 x3", "Z")]
+
+    expect_refusal("--similarity 60", "--similarity differs from what was saved")
+    list_outlets([("wam", 1)])
+    expect_refusal("", "the outlet gulf has saved articles, but isn't listed")
+
+    list_outlets([("wam", 3), ("gulf", 2)])
+    expect published_from([], "--state saved") == [("1: d1 x2", closed), ("2: d2 x3", "X")]
+    expect published_from([retract("gulf", "d1")], "--state saved --resend")
+      == [("1: d1 x2!", closed), ("2: d2 x3!", "X"), ("4: d4 x2!", highest), ("1: a1 x1!", fogged)]
+  })
+}
+
+test "however a run is stopped, the next forgets nothing that was shown, and ends with the right page" {
+  with_outlets(() => {
+    // An id begins with its report's letter.
+    early =
+      carry("wam", "m1", metro) + announce("gulf", "m2", "respelled") + carry("wam", "r1", rain)
+    late = retract("wam", "m1") + retract("wam", "r1") + correct("gulf", "m2", "تصحيح")
+    stopped = simulate(only: [:crash, :power_loss, :error], () => {
+      process = start_command("{saving} --pace 100ms")
+      process.type_text(early)
+      wait(1s)
+      process.type_text(late)
+      process.close_input()
+      exit_code = process.wait_for_exit(1m) else panic("the worker is stuck")
+      CommandResult { exit_code, stdout: process.stdout() }
+    })
+
+    power_loss()
+    recovered = run_command(saving, input: carry("wam", "x1", twenty_words(1)))
+    expect recovered.exit_code == 0
+    if stopped.exit_code is 0 | 1 { expect recovered.stdout.lines().size == 1 }
+
+    // The feed sends everything again, and the articles come first.
+    power_loss()
+    replayed = [early, late].map(input => run_command(saving, input: input))
+    expect replayed.all(run => run.exit_code == 0)
+
+    var page = Map<Int, messages.Story>(), reports = Map<Int, u8>(), replaced = Set<Text>()
+    for update in updates(
+      [stopped, recovered, replayed[0], replayed[1]].map(run => copy run.stdout).join("")
+    ) {
+      match update {
+        :story(it) => {
+          expect reports.get_or_insert(it.story, it.id[0]) == it.id[0] and not replaced.has(it.id)
+          if page.get(it.story)?.id == "m1" and it.id != "m1" { replaced.add("m1") }
+          page[it.story] = it
+        }
+        :removed(it) => if page.swap_remove(it.story) is some(card) { replaced.add(card.id) }
+      }
+    }
+
+    expect page.map((_, it) => "{it.id} x{it.articles} {it.headline}").sorted()
+      == ["m2 x1 تصحيح", "x1 x1 خبر"]
+  })
+}
+
+test "a resend that's cut short is finished by the next run" {
+  with_outlets(() => {
+    _ = carry_on(carry("wam", "w1", metro) + carry("wam", "w2", rain) + carry("wam", "w3", gold))
+    stopped = simulate(only: [:crash, :power_loss, :error], () => run_command("{saving} --resend"))
+    sent = summary(stopped.stdout) + carry_on()
+    expect Set.of(sent).keys() == ["1: w1 x1!", "2: w2 x1!", "3: w3 x1!"]
+      or (sent.is_empty() and stopped.exit_code != 0)
+  })
+}

@@ -15,7 +15,7 @@ import ./spelling { Spelling }
 import ./state_folder
 import ./stories { Article, ArticleKey }
 import ./wording { MinWords, Percent, RunLength, Wording }
-import ./front_page
+import ./front_page { Update }
 
 pub data Setup {
   feeds: List<Path>,  // If there are none, standard input is read.
@@ -258,7 +258,7 @@ spec fn updates_made() -> Int {
   Desk.next_update.calls.count(call => call.result is some(some(_)))
 }
 
-fn publish(update: front_page.Update) {
+fn publish(update: Update) {
   // The update's line is written once, unless the desk holds it back or the task is canceled.
   claim before io.write_stdout(line) {
     line == "{messages.encode_update(update)}\n".bytes
