@@ -23,6 +23,7 @@ pub type FrontPage {
   claim every story, card in @shown {
     if is_outdated(card, @stories) { @urgent.members.has(story) }
   }
+  claim if @in_doubt is some(story) { @urgent.order.first() == story }
   claim lists_every_lead(@stories_by_lead, @shown)
   // A card's lead stays in the card's story, until that's absorbed.
   claim every story, card in @shown {
@@ -41,7 +42,7 @@ pub type FrontPage {
   claim every method except [rerank] { @stories.has_grown_from(old @stories) }
   // A merge never loses a published, live story, and only a merged story's removal hurries one.
   claim every method { @has_kept_live_news_of(old self) }
-  claim every method except [next_update, resend] { @has_no_new_returns_since(old self) }
+  claim every method except [next_update, restart, resend] { @has_no_new_returns_since(old self) }
   claim every method except [next_update, restart, resend] { @has_kept_places_of(old self) }
   claim every method except [start_pace] { @pace == old @pace }
   claim every method {
@@ -81,20 +82,42 @@ pub fn FrontPage.restart(edit self, unconfirmed: StoryId?) {
   claim identical(@stories, old @stories) and identical(@shown, old @shown)
   claim @in_doubt == (unconfirmed else old @in_doubt)
 
-  // Waiting updates keep their order.
-  claim identical(@urgent, old @urgent)
+  // Waiting updates keep their order, behind the story in doubt.
+  claim @urgent.order.items()
+    == if unconfirmed is some(first) {
+      [first] + (old @urgent).order.items().filter(story => story != first)
+    } else {
+      (old @urgent).order.items()
+    }
+
   claim @waiting.order.items()
     == (old @waiting).order.items().filter(story => @stories.card(story) != @shown.get(story))
 
-  @in_doubt = unconfirmed else @in_doubt
-
-  // A story with nothing new loses its place, or new ranks could bring it out ahead of its number.
-  var waiting = StoryQueue {}
-  for story in @waiting.order {
-    if @stories.card(story) != @shown.get(story) { waiting.add(story) }
+  if unconfirmed is some(story) {
+    @in_doubt = story
+    @urgent = @urgent.with_first(story)
   }
 
-  @waiting = waiting
+  // A story with nothing new loses its place, or new ranks could bring it out ahead of its number.
+  @waiting = only_changed(@waiting, @shown, @stories)
+}
+
+fn only_changed(waiting: StoryQueue, shown: Map<StoryId, Card>, stories: Stories) -> StoryQueue {
+  claim result.order.items()
+    == waiting.order.items().filter(story => stories.card(story) != shown.get(story))
+  claim every story in waiting.members {
+    result.members.has(story) or stories.card(story) == shown.get(story)
+  }
+
+  var changed = StoryQueue {}
+  for at, story in waiting.order {
+    invariant changed.order.items()
+      == waiting.order.items()[..at].filter(done => stories.card(done) != shown.get(done))
+
+    if stories.card(story) != shown.get(story) { changed.add(story) }
+  }
+
+  changed
 }
 
 // Stories whose lead changes join the paced queue, in number order.
@@ -103,8 +126,24 @@ pub fn FrontPage.rerank(edit self, ranks: Map<Text, Rank>) {
   claim @has_sent_nothing_since(old self)
 
   @stories.rerank(ranks)
-  for story in @stories.numbers() {
-    if @stories.card(story) != @shown.get(story) { @waiting.add(story) }
+  queue_changed(edit @waiting, @shown, @stories)
+}
+
+fn queue_changed(edit waiting: StoryQueue, shown: Map<StoryId, Card>, stories: Stories) {
+  claim (old waiting).order.items().is_prefix_of(waiting.order.items())
+  claim every story in (old waiting).members { waiting.members.has(story) }
+  claim every member in stories.members {
+    story = stories.clusters.story(member.wording)
+    waiting.members.has(story) or stories.is_card_but_for_corrections(shown.get(story), story)
+  }
+
+  numbers = stories.numbers()
+  for at, story in numbers {
+    invariant every done in numbers[..at] {
+      waiting.members.has(done) or stories.card(done) == shown.get(done)
+    }
+
+    if stories.card(story) != shown.get(story) { waiting.add(story) }
   }
 }
 
@@ -202,12 +241,9 @@ pub spec fn FrontPage.has_to_follow(
 }
 
 // Whether stories have only left the fronts of the queues, and joined at the back, and the update
-// has taken at least one from its queue. The story in doubt comes from neither.
+// has taken at least one from its queue.
 pub spec fn FrontPage.has_moved_up_from(self, before: FrontPage, sent: Update?) -> Bool {
-  @urgent.has_moved_up_or_grown_from(
-    before.urgent,
-    Int(sent is some(update) and update.is_urgent and before.in_doubt is none),
-  )
+  @urgent.has_moved_up_or_grown_from(before.urgent, Int(sent is some(update) and update.is_urgent))
     and @waiting.has_moved_up_from(
       before.waiting,
       Int(sent is some(update) and not update.is_urgent),
@@ -394,8 +430,7 @@ pub fn FrontPage.next_update(edit self, now: MonotonicTime) -> Update? {
   claim @has_moved_up_from(old self, result)
 
   spec before = self
-  urgent = @in_doubt.take() else take_urgent(edit @urgent, @shown, @stories)
-  update = if urgent is some(story) {
+  update = if take_urgent(edit @urgent, @in_doubt.take(), @shown, @stories) is some(story) {
     Update { story, card: @stories.card(story), is_urgent: true }
   } else {
     if now < @next_turn { return none }
@@ -433,12 +468,19 @@ pub fn FrontPage.next_update(edit self, now: MonotonicTime) -> Update? {
 }
 
 // Drops the stories at the front that no longer need an urgent update, and takes the next.
-fn take_urgent(edit urgent: StoryQueue, shown: Map<StoryId, Card>, stories: Stories) -> StoryId? {
+fn take_urgent(
+  edit urgent: StoryQueue,
+  in_doubt: StoryId?,
+  shown: Map<StoryId, Card>,
+  stories: Stories,
+) -> StoryId? {
+  proved require in_doubt is none or urgent.order.first() == in_doubt
+  claim in_doubt is none or result == in_doubt
   claim urgent.has_moved_up_from(old urgent, Int(result is not none))
   claim if result is some(story) {
     (old urgent).members.has(story)
       and not urgent.members.has(story)
-      and needs_hurrying(story, shown, stories)
+      and (story == in_doubt or needs_hurrying(story, shown, stories))
   } else {
     urgent.is_empty()
   }
@@ -448,6 +490,7 @@ fn take_urgent(edit urgent: StoryQueue, shown: Map<StoryId, Card>, stories: Stor
     urgent.members.has(story) or result == story or not needs_hurrying(story, shown, stories)
   }
 
+  if in_doubt is not none { return urgent.take_first() }
   while urgent.take_first() is some(story) {
     if needs_hurrying(story, shown, stories) { return story }
   }
@@ -498,13 +541,13 @@ pub fn FrontPage.waiting_until(self) -> MonotonicTime? {
 
 pub fn FrontPage.queued_count(self) -> Int { @urgent.order.size + @waiting.order.size }
 
-pub fn FrontPage.has_urgent(self) -> Bool { @in_doubt is not none or not @urgent.is_empty() }
+pub fn FrontPage.has_urgent(self) -> Bool { not @urgent.is_empty() }
 
 // A story in the queue may have nothing new by now, as when an urgent update has overtaken it.
 pub fn FrontPage.is_up_to_date(self) -> Bool {
-  claim result == (@is_right() and @urgent.is_empty() and @in_doubt is none)
+  claim result == (@is_right() and @urgent.is_empty())
 
-  not @has_urgent() and @waiting.order.all(story => @stories.card(story) == @shown.get(story))
+  @urgent.is_empty() and @waiting.order.all(story => @stories.card(story) == @shown.get(story))
 }
 
 // Whether the page shows every story as it stands, and nothing else.
@@ -571,6 +614,21 @@ fn StoryQueue.add(edit self, story: StoryId) {
     == if (old @members).has(story) { (old @order).items() } else { (old @order).items() + [story] }
 
   if @members.add(story) { @order.push_back(story) }
+}
+
+fn StoryQueue.with_first(self, first: StoryId) -> StoryQueue {
+  claim result.order.items() == [first] + @order.items().filter(story => story != first)
+  claim every story in @members { result.members.has(story) }
+
+  var queue = StoryQueue {}
+  queue.add(first)
+  for at, story in @order {
+    invariant queue.order.items() == [first] + @order.items()[..at].filter(done => done != first)
+
+    queue.add(story)
+  }
+
+  queue
 }
 
 fn StoryQueue.take_first(edit self) -> StoryId? {
