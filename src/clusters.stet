@@ -61,6 +61,17 @@ pub spec fn Clusters.is_absorbed(self, story: StoryId) -> Bool {
   story <= @newest_story and every id in 0..@size() { @story(id) != story }
 }
 
+// Whether each number that had been used still stands for its own story, or for none.
+pub spec fn Clusters.has_kept_numbers_of(self, before: Clusters) -> Bool {
+  before.size() <= @size()
+    and (every story: StoryId {
+      if before.is_absorbed(story) { @is_absorbed(story) }
+    })
+    and every earlier in 0..before.size() {
+      @story(earlier) == before.story(earlier) or @is_absorbed(before.story(earlier))
+    }
+}
+
 pub fn Clusters.add(edit self, take wording: Wording) -> Placement {
   claim result.wording < @size() and @wording(result.wording) == old wording
   claim @story(result.wording) == result.story

@@ -50,6 +50,9 @@ pub type DeskState {
     every key in old @page.stories.retracted { @page.stories.retracted.has(key) }
   }
   claim every method { @page.stories.has_grown_from(old @page.stories) }
+  claim every method {
+    @page.stories.clusters.has_kept_numbers_of(old @page.stories.clusters)
+  }
   // No story is joined, started or merged, except by an article that isn't retracted.
   claim every method {
     @page.stories.has_only_gained_live_articles(old @page.stories)
@@ -147,6 +150,17 @@ pub fn DeskState.accept(edit self, notice: Notice, rank: Rank) {
     } else {
       @fetches.stages.get(key) == (old @fetches.stages).get(key)
     }
+  }
+
+  // A retraction or a correction is recorded just as it came.
+  claim if notice is :retraction(_) {
+    last Changes.record(change) returned _ and change is :retracted(key) and key == notice.key()
+  }
+
+  claim if notice is :correction(about) {
+    last Changes.record(change) returned _
+      and change is :corrected(key, headline)
+      and (key, headline) == (notice.key(), about.headline)
   }
 
   key = notice.key()
@@ -316,6 +330,12 @@ pub fn DeskState.next_update(edit self, now: MonotonicTime) -> Update? {
 
   // The run has caught up for good as soon as nothing is urgent.
   claim @has_caught_up == (old @has_caught_up or not (result is some(update) and update.is_urgent))
+
+  claim if result is some(update) {
+    last Changes.record(change) returned _
+      and change is :advanced(_, story)
+      and story == update.story
+  }
 
   had_turn = now >= @page.next_turn
   queued = @page.queued_count()

@@ -40,6 +40,7 @@ pub type FrontPage {
     every key in old @stories.retracted { @stories.retracted.has(key) }
   }
   claim every method except [rerank] { @stories.has_grown_from(old @stories) }
+  claim every method { @stories.clusters.has_kept_numbers_of(old @stories.clusters) }
   // A merge never loses a published, live story, and only a merged story's removal hurries one.
   claim every method { @has_kept_live_news_of(old self) }
   claim every method except [next_update, restart, resend] { @has_no_new_returns_since(old self) }

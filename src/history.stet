@@ -20,6 +20,12 @@ pub type History {
   claim every method {
     every key in old @page.stories.retracted { @page.stories.retracted.has(key) }
   }
+  claim every method {
+    @page.stories.clusters.has_kept_numbers_of(old @page.stories.clusters)
+  }
+  claim every method {
+    every member in old @page.stories.members { @page.stories.has_article(member.article.key) }
+  }
 
 data Announced { number: Int, article: Article }
 
@@ -32,6 +38,18 @@ pub fn History.new(threshold: Percent, now: MonotonicTime) -> History {
 
 // Fails if no run could have made the change at this point.
 pub fn History.apply(edit self, take change: Change) {
+  claim match old change {
+    :retracted(key) => succeeds and @page.stories.retracted.has(key)
+    :corrected(key, headline) => succeeds and @page.stories.corrected.get(key) == headline
+    :placed(article, wording) => (old @page.stories).has_article(article.key)
+      or (succeeds and @page.stories.has_gained(old @page.stories, article, wording))
+    :started(start) =>
+      start.resends or old @unconfirmed is none or @page.in_doubt == old @unconfirmed
+    :advanced(_, story) => fails or @unconfirmed == story
+    :delivered => @unconfirmed is none
+    :announced(_) | :dropped(_) | :paused(_, _) => identical(@page, old @page)
+  }
+
   match take change {
     :started(start) => @start_run(start)
     :announced(article) => {

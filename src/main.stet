@@ -15,6 +15,11 @@ import ./worker
 // The desk takes every update that it makes to be on the page, so one task has to write them all.
 claim never uses Stdout except [worker.publish_updates, cli.read, cli.report]
 claim never uses desk.Desk.next_update except [worker.publish_updates]
+claim never uses desk.Desk.release_update except [worker.publish]
+
+// Only a save can make changes count as saved.
+claim never uses changes.Changes.count_saved except [state_folder.save_changes]
+claim never uses changes.Changes.take_batch except [state_folder.save_changes]
 
 // A fetch that held no slot wouldn't count against its outlet's limit.
 claim never uses network except [worker.fetch_article]

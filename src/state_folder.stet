@@ -12,6 +12,9 @@ pub data SaveFailed { cause: io.Error }
 // Returns what the worker knows as this run begins, and the journal to save to, if there's a
 // folder. Nothing is saved until the folder has passed every check.
 pub fn restore(folder: Path?, start: Start) -> (History, Journal?) {
+  claim if fails { save never called or save failed }
+  claim if folder is none { Journal.open never called }
+
   var history = History(start.comparison.similarity, Clock.monotonic())
   var journal = Journal.open(folder else return (history, none))
   journal.each_record(record => {
@@ -47,6 +50,16 @@ fn changed_option(saved: Comparison, given: Comparison) -> LogLine? {
 
 // Saves changes as they come, until they have ended. Those that come during a save share the next.
 pub fn save_changes(edit journal: Journal) {
+  // Changes only count as saved once their own batch is, and no batch is passed over.
+  claim before Changes.count_saved(count) {
+    last Changes.take_batch returned some(taken)
+      and last save(_, batch) returned _
+      and identical(batch, taken)
+      and count == batch.changes.size
+  }
+
+  claim after Changes.take_batch() returned some(_) { save called }
+
   // A run that fails cancels its fetches, and that mustn't be saved as if they had failed.
   while not tasks.is_canceled() {
     if Changes.take_batch() is some(batch) {
@@ -61,5 +74,7 @@ pub fn save_changes(edit journal: Journal) {
 }
 
 fn save(edit journal: Journal, batch: Batch) {
+  claim if succeeds { Journal.save(_, bytes.encode(batch)) returned _ }
+
   journal.save(bytes.encode(batch)) catch cause { fail SaveFailed { cause } }
 }
