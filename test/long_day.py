@@ -1,12 +1,13 @@
 #!/usr/bin/env python3
-"""Checks that a notice doesn't cost the built program, $PROGRAM, more as its page grows.
+"""Checks that a notice doesn't cost the built program, $PROGRAM, more as its page or its folder grows.
 
 The tasks share one core, so a retraction has to wait for whatever came just before it. This compares
 the CPU time of a short day and a long one, so the machine's speed makes no difference.
 """
 import http.server, json, os, subprocess, threading
 
-SHORT_DAY, LONG_DAY = 2_000, 32_000
+DAYS = 2_000, 32_000
+SAVED_DAYS = 1_000, 8_000  # These are shorter, since each update waits for the disk.
 SITE = f"http://127.0.0.1:{os.environ['PORT']}"
 SPELLING = os.path.join(os.path.dirname(os.path.abspath(__file__)), "..", "example", "arabic.json")
 
@@ -30,9 +31,11 @@ def notice(kind, number, **fields):
     return json.dumps({"type": kind, "outlet": "wam", "id": f"{number:08}", **fields}) + "\n"
 
 
-def cpu_for_each_article(count):
+def cpu_for_each_article(count, is_saved):
     """Each article is a story of its own, which goes through every kind of notice."""
     options = ["--outlets", "outlets.json", "--spelling", SPELLING, "--pace", "0s", "--min-words", "1"]
+    if is_saved:
+        options += ["--state", f"state {count}"]
     worker = subprocess.Popen(
         [os.environ["PROGRAM"], *options],
         stdin=subprocess.PIPE,
@@ -79,6 +82,7 @@ threading.Thread(target=server.serve_forever, daemon=True).start()
 with open("outlets.json", "w") as file:
     json.dump({"wam": {"url": SITE, "rank": 1, "max_fetches": 4}}, file)
 
-short, long = cpu_for_each_article(SHORT_DAY), cpu_for_each_article(LONG_DAY)
-print(f"An article took {short * 1e6:.0f} us on the short day, and {long * 1e6:.0f} us on the long.")
-assert long < 2 * short
+for days, is_saved in [(DAYS, False), (SAVED_DAYS, True)]:
+    short, long = (cpu_for_each_article(count, is_saved) for count in days)
+    print(f"An article took {short * 1e6:.0f} us on the short day, and {long * 1e6:.0f} us on the long.")
+    assert long < 2 * short
