@@ -6,6 +6,7 @@ import io
 import settings
 import ./changes { Comparison, Start }
 import ./desk
+import ./journal
 import ./outlets
 import ./spelling { Spelling }
 import ./state_folder { SaveFailed }
@@ -20,6 +21,7 @@ claim never uses desk.Desk.release_update except [worker.publish]
 // Only a save can make changes count as saved.
 claim never uses changes.Changes.count_saved except [state_folder.save_changes]
 claim never uses changes.Changes.take_batch except [state_folder.save_changes]
+claim never uses journal.Journal.save except [state_folder.save]
 
 // A fetch that held no slot wouldn't count against its outlet's limit.
 claim never uses network except [worker.fetch_article]

@@ -6,6 +6,7 @@ import io
 import tasks
 import ./changes { ChangeQueue, Changes }
 import ./desk { Desk, DeskState, desk_changed }
+import ./front_page { Update }
 import ./history { History }
 import ./journal { Journal }
 import ./messages
@@ -15,7 +16,6 @@ import ./spelling { Spelling }
 import ./state_folder
 import ./stories { Article, ArticleKey }
 import ./wording { MinWords, Percent, RunLength, Wording }
-import ./front_page { Update }
 
 pub data Setup {
   feeds: List<Path>,  // If there are none, standard input is read.
@@ -32,9 +32,10 @@ pub data Setup {
 pub fn run(setup: Setup, take history: History, take journal: Journal?) -> Int {
   proved require history.page.stories.clusters.threshold == setup.similarity
 
-  // The desk gets the operator's own settings.
+  // The desk gets what earlier runs left, and the operator's own settings.
   claim before DeskState.new(page, _, limits, pace, _) {
-    page.stories.clusters.threshold == setup.similarity
+    identical(page, (old history).page)
+      and page.stories.clusters.threshold == setup.similarity
       and pace == setup.pace
       and every name: Text { limits.get(name) == setup.outlets.get(name)?.max_fetches }
   }
