@@ -53,14 +53,15 @@
   announced again. A repeat or a retracted article is ignored before its url is looked at. If two
   feeds announce one article at once, a notice with a `body` counts from when it takes its place.
 - A notice with a `body` is a repeat while its article is waiting or being fetched. A `body` of over
-  16 MiB is skipped. That's counted in UTF-8, after JSON's escapes are read, with any byte-order mark.
+  16 MiB is skipped. That's counted in UTF-8, after JSON's escapes are read, with any byte-order
+  mark.
 - A correction changes only the headline, and the last one read wins. For a new body, retract the
   article and announce it under a new id. Nothing undoes a retraction.
 - An article that's retracted before its first try isn't fetched, even if it was only waiting for a
   pause to end. A fetch under way runs on, with its remaining tries.
-- A fetch gets three tries after a timeout, a lost connection, a 429, 500, 502, 503 or 504, and keeps
-  its slot between them. So does one that gets a 507 with a Retry-After. It follows five redirects
-  within its outlet, and takes a body of up to 16 MiB, which is also the library's limit.
+- A fetch gets three tries after a timeout, a lost connection, a 429, 500, 502, 503 or 504, and
+  keeps its slot between them. So does one that gets a 507 with a Retry-After. It follows five
+  redirects within its outlet, and takes a body of up to 16 MiB, which is also the library's limit.
 - A Retry-After is a number of seconds or a date, and any other is ignored. Its pause counts from
   when the whole answer has been read. A try that has begun goes on, with its redirects. The HTTP
   library hides the Retry-After of an answer whose gzip is damaged, so that one pauses nothing.
@@ -68,8 +69,8 @@
   if an article was waiting for it.
 - A body has to come with a 200, 203 or 204. One that's labeled UTF-16 or UTF-32 is refused, and any
   other is read as UTF-8, whatever its label.
-- Blank lines and unknown fields in a feed are ignored. A notice that isn't valid Unicode is skipped,
-  and not repaired.
+- Blank lines and unknown fields in a feed are ignored. A notice that isn't valid Unicode is
+  skipped, and not repaired.
 - An outlet's `url` has to be ASCII, so an Arabic path is percent-encoded there, in the same case as
   in its feed. A feed that has the Arabic letters themselves matches upper case.
 - A signal ends the worker at once, without the updates that were waiting. To a restart, that's the
@@ -81,5 +82,5 @@
 - A restart sends all its urgent updates before it reads a notice or begins a fetch. A `--resend`
   that's cut short is finished by the next run, which may repeat several of its lines.
 - A pause's end is saved by the date. If the clock is set back, a restart waits at most 120 seconds.
-- A folder that can't be made, locked, read or given its journal means exit code 2. Any later failure
-  to save means 4, even before the first notice.
+- A folder that can't be made, locked, read or given its journal means exit code 2. Any later
+  failure to save means 4, even before the first notice.
