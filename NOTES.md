@@ -1,13 +1,13 @@
 # Notes
 
 ## Open questions
-- **Should there be a way to drop an outlet that has saved articles?** Stories don't age, and an
-  article stays saved once it's in a story, even if it's retracted. So such an outlet has to stay
-  listed for as long as the folder is used.
+- **Should a text that one outlet lists count for every outlet?** Today it doesn't, so two copies of
+  an article can fall under different lists, and rule 1 still keeps them together. If the first went
+  by its paywall text, the second joins it in that text's story, though its own outlet lists it.
 
 ## Rules that must always hold
 1. Articles that differ only in removable marks or listed variants are in the same story, even when
-   they're processed at the same time.
+   they're processed at the same time, and whatever their outlets list or have listed.
 2. A published headline has exactly the characters that its outlet sent.
 3. Once an article is retracted it's never published as a lead, even if it was being fetched, or
    hadn't been announced yet.
@@ -25,10 +25,20 @@
 12. No update is lost to a restart. When the worker finishes, the page shows every story as it
     stands, and nothing else.
 13. Once its retraction is saved, an article never leads in any later run on that folder.
+14. An outlet's listed text is never, by itself, what puts a new article of that outlet in another
+    article's story. Rule 1 comes first where the headlines are equal too, even if they're empty.
+15. Lists change no answer where no outlet has ever had one. A folder that was saved before there
+    were lists opens with the same stories.
 
 ## Other rules
-- A headline that stands in for a short body gives the article's completeness too. It's the
-  announced headline, whatever corrections come.
+- A headline that stands in for a short or listed body gives the article's completeness too. It's
+  the announced headline, whatever corrections come.
+- A listed text is normalized as a body is, and loses a byte-order mark at its start. A
+  `stock_bodies` of `null` isn't a list, so it's refused.
+- An article whose normalized headline and body equal those of one in a story is compared as that
+  one was, by its headline or by its body, and so merges no stories. Its completeness still goes by
+  its own outlet's list. Spaces and punctuation have to be equal too, except in a body that was
+  saved before there were lists, of which only the runs and the number of words are known.
 - Where a headline with no words has to be equal to another, spaces and punctuation count, in the
   body too.
 - Spaces, punctuation and symbols separate words. Only the table normalizes, so Latin case matters.
