@@ -8,7 +8,7 @@ import ./changes { Comparison, Start }
 import ./desk
 import ./journal
 import ./outlets
-import ./spelling { Spelling }
+import ./spelling { Spelling, Table }
 import ./state_folder { SaveFailed }
 import ./wording { MinWords, Percent, RunLength }
 import ./worker
@@ -66,10 +66,11 @@ fn load_setup(options: Options) -> worker.Setup {
     settings.read_json<Map<Text, outlets.Listing>>(cli.given<Options>().outlets.path())
   })
 
+  spelling = Spelling(settings.json_file<Table>(options.spelling.path()))
   worker.Setup {
     feeds: options.feeds.map(feed => feed.path()),
-    outlets: outlets.from_listings(listings, options.timeout),
-    spelling: Spelling(settings.json_file<spelling.Table>(options.spelling.path())),
+    outlets: outlets.from_listings(listings, spelling, options.timeout),
+    spelling,
     run_length: options.run_length,
     min_words: options.min_words,
     similarity: options.similarity,

@@ -7,7 +7,9 @@ import server/scenarios {
   becomes_true, consistently, set_peer,
 }
 import ./messages { Published }
-import ./samples { first_words, metro, metro_respelled, rain, twenty_words }
+import ./samples {
+  first_words, metro, metro_respelled, paywall, paywall_respelled, rain, twenty_words,
+}
 
 with scenarios
 
@@ -25,6 +27,7 @@ table Report | body: Str {
   y          | twenty_words(9)
   z          | twenty_words(5)  // similar to both x and y, which aren't similar to each other
   stock      | "التفاصيل لاحقاً"
+  paywall    | paywall_respelled
   empty      | ""
 }
 
@@ -1195,5 +1198,126 @@ test "a resend that's cut short is finished by the next run" {
     sent = summary(stopped.stdout) + carry_on()
     expect Set.of(sent).keys() == ["1: w1 x1!", "2: w2 x1!", "3: w3 x1!"]
       or (sent.is_empty() and stopped.exit_code != 0)
+  })
+}
+
+// ## Stock bodies
+
+const closure = "إغلاقُ مطار دبـي بسبب الضباب الكثيف"
+const cup = "فوز العين بكأس رئيس الدولة"
+const new_line = "افتتاح خط جديد للمترو"
+
+// Gives gulf this JSON as its `stock_bodies`, and wam none.
+fn write_stock_bodies(value: Str) {
+  write_file(
+    "outlets.json",
+    """
+      \{"wam": \{"url": "{peer_address("wam")}", "rank": 1\},
+       "gulf": \{"url": "{peer_address("gulf")}", "rank": 2, "stock_bodies": {value}\}\}
+      """,
+  )
+}
+
+fn list_for_gulf(texts: List<Text>) { write_stock_bodies(json.encode(texts)) }
+
+fn paid(id: Str, headline: Str) -> Text { carry("gulf", id, paywall, headline) }
+
+test "articles with their outlet's paywall text are stories of their own, fetched or carried" {
+  with_outlets(() => {
+    list_for_gulf([paywall])
+    lines = [
+      paid("d1", closure),
+      paid("d2", cup),
+      each(paid("d3", new_line), announce("gulf", "d3", "paywall", 1s, new_line)),
+      announce("gulf", "d4", "paywall", 2s, quake),
+    ]
+    expect published_from(lines)
+      == [("1: d1 x1", closure), ("2: d2 x1", cup), ("3: d3 x1", new_line), ("4: d4 x1", quake)]
+  })
+}
+
+test "an outlet may list several texts, and their spaces and punctuation don't count" {
+  with_outlets(() => {
+    cookies =
+      "نستخدم ملفات تعريف الارتباط لتحسين تجربتك على موقعنا يرجى الموافقة عليها لمتابعة القراءة"
+    punctuated = "  {paywall.replace("فقط ", "فقط.\n\n").replace("كاملا", "كاملا،")}!\n"
+    list_for_gulf([paywall, "«{cookies}»."])
+    expect published_from([
+      carry("gulf", "d1", punctuated, closure),
+      carry("gulf", "d2", punctuated, cup),
+      carry("gulf", "d3", cookies, new_line),
+      carry("gulf", "d4", cookies, quake),
+    ]) == [("1: d1 x1", closure), ("2: d2 x1", cup), ("3: d3 x1", new_line), ("4: d4 x1", quake)]
+  })
+}
+
+test "a listed text loses its byte-order mark as a body does, whatever the table says" {
+  with_outlets(() => {
+    write_file("arabic.json", `{"variants": {}, "marks": ""}`)
+    list_for_gulf(["\u{feff}{paywall}"])
+    expect published_from([paid("d1", closure), paid("d2", cup)])
+      == [("1: d1 x1", closure), ("2: d2 x1", cup)]
+  })
+}
+
+test "a paid article joins a flash by its headline, which is also its completeness" {
+  with_outlets(() => {
+    list_for_gulf([paywall])
+    (outlet, body) = each(("wam", ""), ("gulf", stock))
+    expect published_from([
+      carry("wam", "a0", gold),
+      paid("d1", closure),
+      carry(outlet, "flash", body, "{closure} اليوم"),
+      paid("d2", cup),
+    ]) == [("1: a0 x1", "خبر"), ("2: flash x2", "{closure} اليوم"), ("3: d2 x1", cup)]
+  })
+}
+
+test "a first paragraph above the paywall text is compared as a body" {
+  with_outlets(() => {
+    list_for_gulf([paywall])
+    expect published_from([
+      carry("wam", "a0", gold),
+      carry("gulf", "d1", "{twenty_words(1)} {paywall}", closure),
+      carry("gulf", "d2", "{twenty_words(1)} w21 w22 {paywall}", cup),
+      paid("d3", new_line),
+    ]) == [("1: a0 x1", "خبر"), ("2: d2 x2", cup), ("3: d3 x1", new_line)]
+  })
+}
+
+test "a text is only stock at the outlet that lists it" {
+  with_outlets(() => {
+    list_for_gulf([paywall])
+    expect published_from([
+      paid("d1", new_line),
+      carry("wam", "a1", paywall, closure),
+      carry("wam", "a2", paywall, cup),
+    ]) == [("1: d1 x1", new_line), ("2: a1 x2", closure)]
+  })
+}
+
+test "stock_bodies has to be a list of strings" {
+  with_outlets(() => {
+    write_stock_bodies(each("\"{paywall}\"", "null", "7", `{}`, "[7]", `["a", null]`, `[["a"]]`))
+    run = run_command(command, input: paid("d1", closure))
+    expect run.exit_code == 2 and run.stdout == "" and run.stderr.contains("stock_bodies")
+  })
+}
+
+test "a new list applies to new articles and unfinished fetches, and splits no saved story" {
+  with_outlets(() => {
+    process = start_command(saving)
+    process.type_text(carry("wam", "a0", gold) + paid("d1", closure) + paid("d2", cup))
+    process.type_text(announce("gulf", "d5", "paywall", 9s, forecast))
+    wait(5s)
+    expect summary(process.stdout()) == ["1: a0 x1", "2: d1 x2"]
+    kill()
+
+    list_for_gulf([paywall])
+    expect carry_on(paid("d3", new_line) + paid("d4", quake), "--resend")
+      == ["1: a0 x1!", "2: d1 x2!", "3: d3 x1", "4: d4 x1", "5: d5 x1"]
+
+    list_for_gulf([])
+    expect carry_on(paid("d6", "خبر")) == ["2: d1 x3"]
   })
 }

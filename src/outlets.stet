@@ -5,18 +5,26 @@ import settings
 import system { Setting }
 import web
 import ./pauses
+import ./spelling { Spelling }
 import ./stories { Rank }
+import ./wording { StockBodies }
 
 pub type FetchLimit = Int where it >= 1
 
 // An outlet as it's written in the operator's file.
-pub data Listing is Json { url: Setting, rank: Rank, max_fetches: FetchLimit = 2 }
+pub data Listing is Json {
+  url: Setting,
+  rank: Rank,
+  max_fetches: FetchLimit = 2,
+  stock_bodies: List<Text> = [],
+}
 
 pub type Outlet {
   name: Text,
   client: web.Client,
   pub readonly rank: Rank,
   pub readonly max_fetches: FetchLimit,
+  pub readonly stock_bodies: StockBodies,
 }
 
 const max_redirects = 5
@@ -29,17 +37,30 @@ pub fn Outlet.new(
   url: Url,
   rank: Rank,
   max_fetches: FetchLimit,
+  take stock_bodies: StockBodies,
   timeout: Duration,
 ) -> Outlet {
   // The client mustn't retry by itself, since it doesn't know of pauses.
-  Outlet { name, client: web.Client { site: web.site(url), timeout }, rank, max_fetches }
+  Outlet {
+    name,
+    client: web.Client { site: web.site(url), timeout },
+    rank,
+    max_fetches,
+    stock_bodies,
+  }
 }
 
-pub fn from_listings(listings: Map<Text, Listing>, timeout: Duration) -> Map<Text, Outlet> {
+pub fn from_listings(
+  listings: Map<Text, Listing>,
+  spelling: Spelling,
+  timeout: Duration,
+) -> Map<Text, Outlet> {
   var outlets = Map<Text, Outlet>()
   for name, listing in listings {
     url = settings.parse_url(listing.url) else fail error.other("{name} needs an http or https url")
-    outlets[name] = Outlet(name, url, listing.rank, listing.max_fetches, timeout)
+    texts = listing.stock_bodies.map(text => copy text.trim_prefix(byte_order_mark))
+    stock_bodies = StockBodies(texts, spelling)
+    outlets[name] = Outlet(name, url, listing.rank, listing.max_fetches, stock_bodies, timeout)
   }
 
   outlets

@@ -2,7 +2,7 @@
 import json
 import ./spelling { Spelling }
 import ./stories { Article, ArticleKey, Rank }
-import ./wording { Wording }
+import ./wording { StockBodies, Wording }
 
 pub const arabic_table: [u8] = embed "../example/arabic.json"
 
@@ -15,6 +15,15 @@ pub const rain = "توقع المركز الوطني للأرصاد هطول أ�
 // The first report again, with other letter variants and with marks.
 pub const metro_respelled = "اعلنَت هييه الطُّرق والمواصـــلات فى دُبَيّ اليوم إفتتاح خطٍّ جديد للمترو يربط المطار بوسط المدينه ويضمّ ١٤ محطه علي إمتداد ث\u{fefb}ثين كيلومتراً"
 
+// What an outlet gives in place of a paid article, and the same with other variants and marks.
+pub const paywall =
+  "هذا المحتوى متاح للمشتركين فقط اشترك الآن لقراءة المقال كاملا أو سجل الدخول إلى حسابك"
+
+pub const paywall_respelled =
+  "هذا المحتوي متاحٌ للمشتركين فقـط إشترك الان لقراءه المقال كاملاً او سجّل الدخول الى حسابك"
+
+pub fn stock_bodies(listed: [Text]) -> StockBodies { StockBodies(listed, arabic()) }
+
 pub fn first_words(text: Str, count: Size) -> Text {
   text.words().list().first_items(count).join(" ")
 }
@@ -22,7 +31,9 @@ pub fn first_words(text: Str, count: Size) -> Text {
 // The twenty words from w`first` on. Two of these are similar if they start at most five apart.
 pub fn twenty_words(first: Int) -> Text { List.filled_by(20, i => "w{first + i}").join(" ") }
 
-pub fn wording_of(body: Str) -> Wording { Wording.of_article("", body, arabic(), 3, min_words: 1) }
+pub fn wording_of(body: Str) -> Wording {
+  Wording.of_article("", body, stock_bodies([]), arabic(), 3, min_words: 1)
+}
 
 pub fn key(id: Str) -> ArticleKey { ArticleKey { outlet: "wam", id } }
 

@@ -29,11 +29,23 @@ spec fn is_ascending(runs: [u64]) -> Bool {
   }
 }
 
-// A news flash may have no body yet, or a stock one such as "details to follow", and then it's
-// compared by its headline.
+// The texts that an outlet gives in place of its articles, each as its normalized words.
+pub type StockBodies { texts: List<List<Text>> }
+
+pub fn StockBodies.new(listed: [Text], spelling: Spelling) -> StockBodies {
+  StockBodies { texts: listed.map(text => words_in(spelling.normalize(text.char_list()))) }
+}
+
+spec fn StockBodies.lists(self, body: Str, spelling: Spelling) -> Bool {
+  @texts.has(words_in(spelling.normalize(body.char_list())))
+}
+
+// A news flash may have no body yet, or a short one such as "details to follow", and a paid article
+// may have one of its outlet's stock bodies. Those are compared by their headlines.
 pub fn Wording.of_article(
   headline: Str,
   body: Str,
+  stock: StockBodies,
   spelling: Spelling,
   run_length: RunLength,
   min_words: MinWords,
@@ -41,11 +53,14 @@ pub fn Wording.of_article(
   // Completeness is the number of words in the body, or else in the headline.
   spec in_body = count_words(spelling.normalize(body.char_list()))
   spec in_headline = count_words(spelling.normalize(headline.char_list()))
-  claim result.word_count == if in_body >= min_words { in_body } else { in_headline }
+  claim result.word_count
+    == if in_body >= min_words and not stock.lists(body, spelling) { in_body } else { in_headline }
 
   normalized_body = spelling.normalize(body.char_list())
   body_words = words_in(normalized_body)
-  if body_words.size >= min_words { return Wording.of_words(body_words, run_length) }
+  if body_words.size >= min_words and not stock.texts.has(body_words) {
+    return Wording.of_words(body_words, run_length)
+  }
 
   normalized_headline = spelling.normalize(headline.char_list())
   headline_words = words_in(normalized_headline)
@@ -61,12 +76,13 @@ pub fn Wording.of_article(
   Wording { runs: [hash(whole)], word_count: 0 }
 }
 
-// Nothing but the normalized text decides a wording.
+// Under one list of stock bodies, nothing but the normalized text decides a wording.
 pub proof fn spelling_is_ignored(
   headline: Str,
   body: Str,
   other_headline: Str,
   other_body: Str,
+  stock: StockBodies,
   spelling: Spelling,
   run_length: RunLength,
   min_words: MinWords,
@@ -74,14 +90,15 @@ pub proof fn spelling_is_ignored(
   require spelling.normalize(headline.char_list()) == spelling.normalize(other_headline.char_list())
   require spelling.normalize(body.char_list()) == spelling.normalize(other_body.char_list())
 
-  claim Wording.of_article(headline, body, spelling, run_length, min_words)
-    == Wording.of_article(other_headline, other_body, spelling, run_length, min_words)
+  claim Wording.of_article(headline, body, stock, spelling, run_length, min_words)
+    == Wording.of_article(other_headline, other_body, stock, spelling, run_length, min_words)
 }
 
 // A short body can't be what brings two flashes together, since it might as well be empty.
 pub proof fn a_short_body_is_ignored(
   headline: Str,
   body: Str,
+  stock: StockBodies,
   spelling: Spelling,
   run_length: RunLength,
   min_words: MinWords,
@@ -89,8 +106,8 @@ pub proof fn a_short_body_is_ignored(
   require count_words(spelling.normalize(body.char_list())) < min_words
   require count_words(spelling.normalize(headline.char_list())) > 0
 
-  claim Wording.of_article(headline, body, spelling, run_length, min_words)
-    == Wording.of_article(headline, "", spelling, run_length, min_words)
+  claim Wording.of_article(headline, body, stock, spelling, run_length, min_words)
+    == Wording.of_article(headline, "", stock, spelling, run_length, min_words)
 }
 
 // A text that's shorter than a run counts as one run.

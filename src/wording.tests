@@ -1,7 +1,7 @@
-import ./samples { first_words, metro, metro_respelled, rain }
+import ./samples { first_words, metro, metro_respelled, paywall, paywall_respelled, rain }
 
-fn wording(body: Str, headline: Str = "", min_words: MinWords = 1) -> Wording {
-  Wording.of_article(headline, body, samples.arabic(), 3, min_words)
+fn wording(body: Str, headline: Str = "", min_words: MinWords = 1, listed: [Text] = []) -> Wording {
+  Wording.of_article(headline, body, samples.stock_bodies(listed), samples.arabic(), 3, min_words)
 }
 
 fn are_similar(first: Str, second: Str) -> Bool { wording(first).is_similar(wording(second), 50) }
@@ -59,6 +59,30 @@ test "an article with no words in its body is compared by its headline" {
 test "a body counts once it has enough words, and marks aren't words" {
   expect wording(first_words(rain, 10), metro, min_words: 10) == wording(first_words(rain, 10))
   expect wording("{first_words(rain, 9)} \u{640}", metro, min_words: 10) == wording(metro)
+}
+
+test "a listed body gives way to its headline, however either text is spelled or punctuated" {
+  forms: List<Text> = [paywall, paywall_respelled, " «{paywall.replace(" ", "،\n")}»! \u{640}"]
+  expect wording(each(forms), metro, listed: [rain, each(forms)]) == wording(metro)
+}
+
+test "a body with more words than a listed text, or fewer, or in another order, is compared" {
+  body = each(
+    "عاجل {paywall}",
+    "{paywall} عاجل",
+    "{paywall} {paywall}",
+    first_words(paywall, 14),
+    paywall.replace("متاح للمشتركين", "للمشتركين متاح"),
+    paywall.replace("متاح للمشتركين", "متاحللمشتركين"),
+  )
+  expect wording(body, metro, listed: ["", paywall]) == wording(body)
+}
+
+test "a listed body under a headline with no words only matches its equal" {
+  red = wording(paywall, "🔴", listed: [paywall])
+  expect red.word_count == 0 and red == wording(paywall_respelled, "🔴", listed: [paywall])
+  expect not red.is_similar(wording(paywall, "⚽", listed: [paywall]), 0)
+  expect not red.is_similar(wording("{paywall}!", "🔴", listed: [paywall]), 0)
 }
 
 // Texts that only differ in their spelling have the same number.

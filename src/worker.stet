@@ -217,16 +217,20 @@ fn fetch_wording(article: Article, setup: Setup) -> Wording? {
 // Returns none if the task is canceled. The text is worked on by another thread, so that a long
 // body doesn't delay a retraction.
 fn compute_wording(article: Article, body: Str, setup: Setup) -> Wording? {
-  claim before Wording.of_article(headline, text, spelling, run_length, min_words) {
+  claim before Wording.of_article(headline, text, stock, spelling, run_length, min_words) {
     text == body
       and headline == article.headline
+      and identical(stock, setup.outlets[article.key.outlet].stock_bodies)
       and identical(spelling, setup.spelling)
       and run_length == setup.run_length
       and min_words == setup.min_words
   }
 
+  stock_bodies = setup.outlets[article.key.outlet].stock_bodies
   cores.compute(() => {
-    Wording.of_article(article.headline, body, setup.spelling, setup.run_length, setup.min_words)
+    Wording.of_article(
+      article.headline, body, stock_bodies, setup.spelling, setup.run_length, setup.min_words,
+    )
   })
 }
 
