@@ -4,12 +4,13 @@ import tasks
 import ./clusters { StoryId }
 import ./spelling { Spelling }
 import ./stories { Article, ArticleKey, Rank }
-import ./wording { MinWords, Percent, RunLength, Wording }
+import ./wording { Fingerprint, MinWords, Percent, RunLength, Wording }
 
 pub type Change =
   | started(Start)
   | announced(Article)
   | dropped(ArticleKey)
+  // Folders from before there were fingerprints have this in place of `added`.
   | placed(Article, Wording)
   | retracted(ArticleKey)
   | corrected(ArticleKey, headline: Text)
@@ -18,6 +19,7 @@ pub type Change =
   // The latest update is no longer in doubt.
   | delivered
   | paused(outlet: Text, end: Moment)
+  | added(Article, Wording, Fingerprint)
 
 // What a run was started with.
 pub data Start { comparison: Comparison, ranks: Map<Text, Rank>, resends: Bool = false }

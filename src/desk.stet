@@ -6,9 +6,10 @@ import ./clusters { StoryId }
 import ./fetch_queue { FetchQueue, Stage }
 import ./front_page { FrontPage, Update, is_outdated }
 import ./messages { Notice }
+import ./originals { Originals }
 import ./outlets { FetchLimit }
 import ./stories { Article, ArticleKey, Rank }
-import ./wording { Wording }
+import ./wording { Reading }
 
 pub const desk_changed = tasks.Notify.new()
 
@@ -32,6 +33,7 @@ pub shared port Desk = DeskState {
 
 pub type DeskState {
   page: FrontPage,
+  originals: Originals,
   fetches: FetchQueue,
   released: Set<StoryId>,  // The stories that the reader may have a card for.
   has_caught_up: Bool,
@@ -83,9 +85,10 @@ pub type DeskState {
   claim every method except [next_update] { @has_caught_up == old @has_caught_up }
   claim every method except [end_input] { @has_input_ended == old @has_input_ended }
 
-// `page` and `unfetched` are what earlier runs left, if there were any.
+// `page`, `originals` and `unfetched` are what earlier runs left, if there were any.
 pub fn DeskState.new(
   take page: FrontPage,
+  take originals: Originals,
   unfetched: [Article],
   limits: Map<Text, FetchLimit>,
   pace: Duration,
@@ -119,7 +122,7 @@ pub fn DeskState.new(
   var released = Set.of(page.shown.keys())
   if page.in_doubt is some(story) { released.add(story) }
   has_caught_up = not page.has_urgent()
-  DeskState { page, fetches, released, has_caught_up }
+  DeskState { page, originals, fetches, released, has_caught_up }
 }
 
 // `rank` is that of the notice's outlet.
@@ -191,11 +194,15 @@ pub fn DeskState.is_wanted(self, key: ArticleKey) -> Bool {
 }
 
 // Takes an article that came with its body. Another feed may have announced or retracted it while
-// its wording was worked out.
-pub fn DeskState.place(edit self, article: Article, wording: Wording) {
+// its reading was worked out.
+pub fn DeskState.place(edit self, article: Article, reading: Reading) {
   // It joins a story at once, as it was announced, and no fetch is affected.
   claim if (old self).is_wanted(article.key) {
-    @page.stories.has_gained(old @page.stories, article, wording)
+    @page.stories.has_gained(
+      old @page.stories,
+      article,
+      (old @originals).wording_for(reading, old @page.stories),
+    )
       and @fetches.has_only_changed(old @fetches, article.key, :fetched)
       and identical(@fetches.lanes, old @fetches.lanes)
   } else {
@@ -203,10 +210,24 @@ pub fn DeskState.place(edit self, article: Article, wording: Wording) {
   }
 
   if not @is_wanted(article.key) { return }
-  Changes.record(:placed(article, wording))
   @fetches.add_fetched(article.key)
-  @page.add(article, wording)
+  add_article(edit @page, edit @originals, article, reading)
   desk_changed.wake_all()
+}
+
+// What's recorded is the wording that was used, so a restart doesn't have to choose it again.
+fn add_article(
+  edit page: FrontPage,
+  edit originals: Originals,
+  article: Article,
+  reading: Reading,
+) {
+  proved require not page.stories.has_article(article.key)
+
+  wording = originals.wording_for(reading, page.stories)
+  Changes.record(:added(article, wording, reading.fingerprint))
+  originals.add(reading.fingerprint, page.stories.members.size)
+  page.add(article, wording)
 }
 
 pub fn DeskState.end_input(edit self) {
@@ -248,31 +269,31 @@ spec fn DeskState.has_kept_or_dropped(self, before: DeskState, key: ArticleKey) 
       and not @fetches.stages.has(key))
 }
 
-// `wording` is none if the body couldn't be fetched. An article that has been retracted meanwhile
+// `reading` is none if the body couldn't be fetched. An article that has been retracted meanwhile
 // is dropped too, or its wording could tie live stories together.
-pub fn DeskState.finish_fetch(edit self, key: ArticleKey, take wording: Wording?) {
+pub fn DeskState.finish_fetch(edit self, key: ArticleKey, take reading: Reading?) {
   claim @fetches.has_only_changed(
     old @fetches,
     key,
-    if old wording is none or @is_retracted(key) { none } else { :fetched },
+    if old reading is none or @is_retracted(key) { none } else { :fetched },
   )
 
   // The article joins a story as it was announced, and under the wording that was fetched.
-  claim if old wording is some(fetched) and not @is_retracted(key) {
+  claim if old reading is some(fetched) and not @is_retracted(key) {
     @page.stories.members.size == old @page.stories.members.size + 1
       and @page.stories.members.last() is some(added)
       and (old @fetches.stages).get(key) == Stage.open(added.article)
-      and @page.stories.clusters.wording(added.wording) == fetched
-      and added.word_count == fetched.word_count
+      and @page.stories.clusters.wording(added.wording)
+        == (old @originals).wording_for(fetched, old @page.stories)
+      and added.word_count == fetched.wording.word_count
   } else {
     identical(@page, old @page)
   }
 
-  kept = if @is_retracted(key) { none } else { wording }
+  kept = if @is_retracted(key) { none } else { reading }
   article = @fetches.finish(key, was_fetched: kept is not none)
-  if take kept is some(fetched) {
-    Changes.record(:placed(article, fetched))
-    @page.add(article, fetched)
+  if kept is some(fetched) {
+    add_article(edit @page, edit @originals, article, fetched)
   } else {
     Changes.record(:dropped(key))
   }

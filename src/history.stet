@@ -5,11 +5,13 @@ import ./changes { Change, Start }
 import ./clusters { StoryId }
 import ./front_page { FrontPage }
 import ./journal { damaged }
+import ./originals { Originals }
 import ./stories { Article, ArticleKey, Rank }
-import ./wording { Percent }
+import ./wording { Fingerprint, Percent, Wording }
 
 pub type History {
   pub readonly page: FrontPage,  // Its clock stands still, and its pace is zero.
+  pub readonly originals: Originals,
   pub readonly pause_ends: Map<Text, Moment> = Map(),
   unconfirmed: StoryId? = none,
   unfetched: Map<ArticleKey, Announced> = Map(),
@@ -33,7 +35,7 @@ pub fn History.new(threshold: Percent, now: MonotonicTime) -> History {
   claim result.page.stories.is_blank() and result.page.shown.is_empty()
   claim result.page.stories.clusters.threshold == threshold
 
-  History { page: FrontPage(threshold, 0s, now) }
+  History { page: FrontPage(threshold, 0s, now), originals: Originals() }
 }
 
 // Fails if no run could have made the change at this point.
@@ -41,8 +43,9 @@ pub fn History.apply(edit self, take change: Change) {
   claim match old change {
     :retracted(key) => succeeds and @page.stories.retracted.has(key)
     :corrected(key, headline) => succeeds and @page.stories.corrected.get(key) == headline
-    :placed(article, wording) => (old @page.stories).has_article(article.key)
-      or (succeeds and @page.stories.has_gained(old @page.stories, article, wording))
+    :placed(article, wording) | :added(article, wording, _) => (old @page.stories).has_article(
+      article.key
+    ) or (succeeds and @page.stories.has_gained(old @page.stories, article, wording))
     :started(start) =>
       start.resends or old @unconfirmed is none or @page.in_doubt == old @unconfirmed
     :advanced(_, story) => fails or @unconfirmed == story
@@ -57,11 +60,8 @@ pub fn History.apply(edit self, take change: Change) {
       @unfetched[article.key] = Announced { number: @announcement_count, article }
     }
     :dropped(key) => _ = @unfetched.swap_remove(key)
-    :placed(article, wording) => {
-      if @page.stories.story_of(article.key) is not none { fail damaged() }
-      @unfetched.swap_remove(article.key)
-      @page.add(article, wording)
-    }
+    :placed(article, wording) => @add_article(article, wording, none)
+    :added(article, wording, fingerprint) => @add_article(article, wording, fingerprint)
     :retracted(key) => @page.retract(key)
     :corrected(key, headline) => @page.correct(key, headline)
     :advanced(had_turn, story) => {
@@ -72,6 +72,18 @@ pub fn History.apply(edit self, take change: Change) {
     :delivered => @unconfirmed = none
     :paused(outlet, end) => @pause_ends[outlet] = max(end, @pause_ends.get(outlet) else end)
   }
+}
+
+fn History.add_article(
+  edit self,
+  take article: Article,
+  take wording: Wording,
+  fingerprint: Fingerprint?,
+) {
+  if @page.stories.story_of(article.key) is not none { fail damaged() }
+  @unfetched.swap_remove(article.key)
+  if fingerprint is some(saved) { @originals.add(saved, @page.stories.members.size) }
+  @page.add(article, wording)
 }
 
 fn History.start_run(edit self, start: Start) {

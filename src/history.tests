@@ -3,7 +3,7 @@ import ./changes { Batch, ChangeQueue, Changes, Comparison }
 import ./desk { DeskState }
 import ./front_page { Update }
 import ./messages { Announcement, Correction, Retraction }
-import ./samples { arabic, article, key, twenty_words, wording_of }
+import ./samples { arabic, article, key, reading_of, twenty_words, wording_of }
 
 with Changes = ChangeQueue(keeps_changes: true)
 
@@ -52,20 +52,31 @@ type Run { desk: DeskState, now: MonotonicTime, updates: List<Update> = [] }
 fn Run.new(take history: History) -> Run {
   now = Clock.monotonic()
   unfetched = history.unfinished_fetches()
-  Run { desk: DeskState(history.into_page(), unfetched, Map.of_pairs([("wam", 1)]), 10s, now), now }
+  originals = history.originals
+  Run {
+    desk: DeskState(
+      history.into_page(),
+      originals,
+      unfetched,
+      Map.of_pairs([("wam", 1)]),
+      10s,
+      now,
+    ),
+    now,
+  }
 }
 
 fn Run.take_steps(edit self, steps: [Step]) {
   for step in steps {
     match step {
-      :carried(link) => @desk.place(article("{link}"), wording_of(twenty_words(4 * link)))
+      :carried(link) => @desk.place(article("{link}"), reading_of(twenty_words(4 * link)))
       :announced(link) => {
         // The url stands in for the body that's fetched from it.
         url = twenty_words(4 * link)
         @desk.accept(:article(Announcement { outlet: "wam", id: "{link}", url, headline: "" }), 1)
       }
       :fetched(has_body) => if @desk.next_fetch() is some(next) {
-        @desk.finish_fetch(next.key, if has_body { wording_of(next.url) } else { none })
+        @desk.finish_fetch(next.key, if has_body { reading_of(next.url) } else { none })
       }
       :retracted(link) => @desk.accept(:retraction(Retraction { outlet: "wam", id: "{link}" }), 1)
       :corrected(link, version) => @desk.accept(

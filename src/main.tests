@@ -1321,3 +1321,82 @@ test "a new list applies to new articles and unfinished fetches, and splits no s
     expect carry_on(paid("d6", "خبر")) == ["2: d1 x3"]
   })
 }
+
+test "copies share a story though only one outlet lists their body, in any order of tasks" {
+  with_outlets(() => {
+    list_for_gulf([paywall])
+    (headline, respelled) = each((closure, "اغلاق مطار دبي بسبب الضباب الكثيف"), ("🔴", "🔴ـ"))
+    write_file("first", paid("d1", headline) + announce("gulf", "d2", "paywall", 0s, respelled))
+    write_file(
+      "second",
+      announce("wam", "a1", "paywall", 0s, headline) + carry("wam", "a2", paywall, respelled),
+    )
+    run = simulate(only: [], () => run_command("{command} --pace 0s first second"))
+    expect run.exit_code == 0 and page_after(run.stdout) is [only] and only.articles == 4
+  })
+}
+
+test "copies from an outlet with no list don't tie paid articles together" {
+  with_outlets(() => {
+    list_for_gulf([paywall])
+    expect carry_on(paid("d1", closure) + paid("d2", cup)) == ["1: d1 x1", "2: d2 x1"]
+    expect carry_on(carry("wam", "a1", paywall, closure) + carry("wam", "a2", paywall, cup))
+      == ["1: a1 x2", "2: a2 x2"]
+  })
+}
+
+test "a copy follows its original when the list changes, and has its own completeness" {
+  with_outlets(() => {
+    expect carry_on(paid("d1", closure)) == ["1: d1 x1"]
+    list_for_gulf([paywall])
+    expect carry_on(paid("d2", closure) + paid("d3", cup)) == ["1: d1 x2", "2: d3 x1"]
+    list_for_gulf([])
+    expect carry_on(paid("d4", cup)) == ["2: d4 x2"]
+  })
+}
+
+table Headline | text: Str | has_words: Bool {
+  closure      | closure   | true
+  cup          | cup       | true
+  red          | "🔴"      | false
+}
+
+data PaidArticle { is_gulf: Bool, headline: Headline, is_respelled: Bool, is_punctuated: Bool }
+data PaidRun { is_listed: Bool, articles: PaidArticles }
+type PaidArticles = List<PaidArticle> where it.size <= 5
+type PaidRuns = List<PaidRun> where it.size <= 3
+
+// Two articles share a story just if they went by the same thing.
+type Basis = body | headline(Headline) | whole(is_punctuated: Bool)
+
+test "under any lists, an article goes by what its first copy did" (runs: PaidRuns) {
+  with_outlets(() => {
+    var first_copies = Map<(Headline, Bool), Basis>(), stories = Map<Basis, Int>(), output = ""
+    for number, run in runs {
+      list_for_gulf(if run.is_listed { [paywall] } else { [] })
+      var input = ""
+      for at, article in run.articles {
+        PaidArticle { is_gulf, headline, is_respelled, is_punctuated } = article
+        words = if is_respelled { paywall_respelled } else { paywall }
+        body = words + if is_punctuated { "!" } else { "" }
+        input.add(carry(if is_gulf { "gulf" } else { "wam" }, "{number}-{at}", body, headline.text))
+
+        own: Basis = if not (is_gulf and run.is_listed) {
+          :body
+        } else if headline.has_words {
+          :headline(headline)
+        } else {
+          :whole(is_punctuated)
+        }
+
+        stories.increment(first_copies.get_or_insert((headline, is_punctuated), own))
+      }
+
+      ended = run_command(saving, input: input)
+      expect ended.exit_code == 0
+      output.add(ended.stdout)
+    }
+
+    expect page_after(output).map(card => Int(card.articles)) == stories.values()
+  })
+}

@@ -2,7 +2,7 @@
 import json
 import ./spelling { Spelling }
 import ./stories { Article, ArticleKey, Rank }
-import ./wording { StockBodies, Wording }
+import ./wording { Reading, StockBodies, Wording }
 
 pub const arabic_table: [u8] = embed "../example/arabic.json"
 
@@ -31,9 +31,11 @@ pub fn first_words(text: Str, count: Size) -> Text {
 // The twenty words from w`first` on. Two of these are similar if they start at most five apart.
 pub fn twenty_words(first: Int) -> Text { List.filled_by(20, i => "w{first + i}").join(" ") }
 
-pub fn wording_of(body: Str) -> Wording {
-  Wording.of_article("", body, stock_bodies([]), arabic(), 3, min_words: 1)
+pub fn reading_of(body: Str) -> Reading {
+  Reading("", body, stock_bodies([]), arabic(), 3, min_words: 1)
 }
+
+pub fn wording_of(body: Str) -> Wording { reading_of(body).wording }
 
 pub fn key(id: Str) -> ArticleKey { ArticleKey { outlet: "wam", id } }
 

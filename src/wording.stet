@@ -40,43 +40,55 @@ spec fn StockBodies.lists(self, body: Str, spelling: Spelling) -> Bool {
   @texts.has(words_in(spelling.normalize(body.char_list())))
 }
 
+// The hash of an article's whole normalized headline and body, which only its copies share.
+pub type Fingerprint = u64
+
+// What's worked out from an article's own text, before it's compared with any other.
+pub data Reading { wording: Wording, fingerprint: Fingerprint }
+
 // A news flash may have no body yet, or a short one such as "details to follow", and a paid article
 // may have one of its outlet's stock bodies. Those are compared by their headlines.
-pub fn Wording.of_article(
+pub fn Reading.new(
   headline: Str,
   body: Str,
   stock: StockBodies,
   spelling: Spelling,
   run_length: RunLength,
   min_words: MinWords,
-) -> Wording {
+) -> Reading {
   // Completeness is the number of words in the body, or else in the headline.
   spec in_body = count_words(spelling.normalize(body.char_list()))
   spec in_headline = count_words(spelling.normalize(headline.char_list()))
-  claim result.word_count
+  claim result.wording.word_count
     == if in_body >= min_words and not stock.lists(body, spelling) { in_body } else { in_headline }
 
+  normalized_headline = spelling.normalize(headline.char_list())
   normalized_body = spelling.normalize(body.char_list())
+  fingerprint = fingerprint_of(normalized_headline, normalized_body)
   body_words = words_in(normalized_body)
-  if body_words.size >= min_words and not stock.texts.has(body_words) {
-    return Wording.of_words(body_words, run_length)
+  wording = if body_words.size >= min_words and not stock.texts.has(body_words) {
+    Wording.of_words(body_words, run_length)
+  } else {
+    Wording.of_headline(normalized_headline, fingerprint, run_length)
   }
 
-  normalized_headline = spelling.normalize(headline.char_list())
-  headline_words = words_in(normalized_headline)
-  if not headline_words.is_empty() { return Wording.of_words(headline_words, run_length) }
-
-  // With no words to go by, the whole article is one run, which only an exact copy has. No word has
-  // a colon, so this can't be taken for a run of words, and the size marks the headline's end.
-  whole = [
-    "{normalized_headline.size}:",
-    Text.from_chars(normalized_headline),
-    Text.from_chars(normalized_body),
-  ]
-  Wording { runs: [hash(whole)], word_count: 0 }
+  Reading { wording, fingerprint }
 }
 
-// Under one list of stock bodies, nothing but the normalized text decides a wording.
+// No word has a colon, so this can't be taken for a run of words, and the size marks the headline's
+// end.
+fn fingerprint_of(headline: [Char], body: [Char]) -> Fingerprint {
+  hash(["{headline.size}:", Text.from_chars(headline), Text.from_chars(body)])
+}
+
+// With no words to go by, the whole article is one run, which only an exact copy has.
+fn Wording.of_headline(headline: [Char], whole: Fingerprint, run_length: RunLength) -> Wording {
+  words = words_in(headline)
+  if words.is_empty() { return Wording { runs: [whole], word_count: 0 } }
+  Wording.of_words(words, run_length)
+}
+
+// Under one list of stock bodies, nothing but the normalized text decides a reading.
 pub proof fn spelling_is_ignored(
   headline: Str,
   body: Str,
@@ -90,8 +102,8 @@ pub proof fn spelling_is_ignored(
   require spelling.normalize(headline.char_list()) == spelling.normalize(other_headline.char_list())
   require spelling.normalize(body.char_list()) == spelling.normalize(other_body.char_list())
 
-  claim Wording.of_article(headline, body, stock, spelling, run_length, min_words)
-    == Wording.of_article(other_headline, other_body, stock, spelling, run_length, min_words)
+  claim Reading(headline, body, stock, spelling, run_length, min_words)
+    == Reading(other_headline, other_body, stock, spelling, run_length, min_words)
 }
 
 // A short body can't be what brings two flashes together, since it might as well be empty.
@@ -106,8 +118,8 @@ pub proof fn a_short_body_is_ignored(
   require count_words(spelling.normalize(body.char_list())) < min_words
   require count_words(spelling.normalize(headline.char_list())) > 0
 
-  claim Wording.of_article(headline, body, stock, spelling, run_length, min_words)
-    == Wording.of_article(headline, "", stock, spelling, run_length, min_words)
+  claim Reading(headline, body, stock, spelling, run_length, min_words).wording
+    == Reading(headline, "", stock, spelling, run_length, min_words).wording
 }
 
 // A text that's shorter than a run counts as one run.
@@ -123,6 +135,10 @@ fn Wording.of_runs(take runs: List<u64>, word_count: Size) -> Wording {
   runs.sort()
   runs.dedup()
   Wording { runs, word_count }
+}
+
+pub fn Wording.with_runs_of(self, other: Wording) -> Wording {
+  Wording { runs: other.runs, word_count: @word_count }
 }
 
 fn hash(run: [Text]) -> u64 { xxh.xxh64(run.join(" ")) }

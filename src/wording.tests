@@ -1,7 +1,7 @@
 import ./samples { first_words, metro, metro_respelled, paywall, paywall_respelled, rain }
 
 fn wording(body: Str, headline: Str = "", min_words: MinWords = 1, listed: [Text] = []) -> Wording {
-  Wording.of_article(headline, body, samples.stock_bodies(listed), samples.arabic(), 3, min_words)
+  Reading(headline, body, samples.stock_bodies(listed), samples.arabic(), 3, min_words).wording
 }
 
 fn are_similar(first: Str, second: Str) -> Bool { wording(first).is_similar(wording(second), 50) }

@@ -15,7 +15,7 @@ import ./pauses { PauseEnds, Pauses }
 import ./spelling { Spelling }
 import ./state_folder
 import ./stories { Article, ArticleKey }
-import ./wording { MinWords, Percent, RunLength, Wording }
+import ./wording { MinWords, Percent, Reading, RunLength }
 
 pub data Setup {
   feeds: List<Path>,  // If there are none, standard input is read.
@@ -33,8 +33,9 @@ pub fn run(setup: Setup, take history: History, take journal: Journal?) -> Int {
   proved require history.page.stories.clusters.threshold == setup.similarity
 
   // The desk gets what earlier runs left, and the operator's own settings.
-  claim before DeskState.new(page, _, limits, pace, _) {
+  claim before DeskState.new(page, originals, _, limits, pace, _) {
     identical(page, (old history).page)
+      and identical(originals, (old history).originals)
       and page.stories.clusters.threshold == setup.similarity
       and pace == setup.pace
       and every name: Text { limits.get(name) == setup.outlets.get(name)?.max_fetches }
@@ -53,8 +54,10 @@ pub fn run(setup: Setup, take history: History, take journal: Journal?) -> Int {
   limits = Map.of_pairs(setup.outlets.map((name, outlet) => (copy name, outlet.max_fetches)))
   pause_ends = PauseEnds.restored(history.pause_ends, Clock.now(), Clock.monotonic())
   unfetched = history.unfinished_fetches()
+  originals = history.originals
   with Changes = ChangeQueue(keeps_changes: journal is not none),
-      Desk = DeskState(history.into_page(), unfetched, limits, setup.pace, Clock.monotonic()),
+      Desk =
+        DeskState(history.into_page(), originals, unfetched, limits, setup.pace, Clock.monotonic()),
       Pauses = take pause_ends {
     _ = tasks.all(
       () => if edit journal is some(open) { state_folder.save_changes(edit open) },
@@ -132,25 +135,25 @@ fn accept_line(line: [u8], setup: Setup) {
 
 // This is for an article that came with its body. Its feed waits until it's in a story.
 fn place_article(article: Article, body: Str, setup: Setup) {
-  claim before Desk.place(placed, wording) {
+  claim before Desk.place(placed, reading) {
     placed == article
       and last Outlet.carried_body(_, article.url, body) returned text
-      and last compute_wording(article, text, _) returned some(computed)
-      and wording == computed
+      and last compute_reading(article, text, _) returned some(computed)
+      and reading == computed
   }
 
   // It's only left out if it's a repeat, it's retracted, its url or its body is refused, or the
   // task is canceled.
   claim if succeeds {
-    Desk.is_wanted(article.key) returned false or compute_wording called
+    Desk.is_wanted(article.key) returned false or compute_reading called
   }
 
-  claim after compute_wording(_, _, _) returned some(_) { Desk.place called }
+  claim after compute_reading(_, _, _) returned some(_) { Desk.place called }
   claim never uses network
 
   if not Desk.is_wanted(article.key) { return }
   text = setup.outlets[article.key.outlet].carried_body(article.url, body)
-  if compute_wording(article, text, setup) is some(wording) { Desk.place(article, wording) }
+  if compute_reading(article, text, setup) is some(reading) { Desk.place(article, reading) }
 }
 
 fn fetch_articles(setup: Setup) {
@@ -162,20 +165,20 @@ fn fetch_articles(setup: Setup) {
 }
 
 fn fetch_article(article: Article, setup: Setup) {
-  // The slot is freed once, however the fetch ends, and the desk gets the wording that was fetched.
+  // The slot is freed once, however the fetch ends, and the desk gets the reading that was fetched.
   claim Desk.finish_fetch.calls.size == 1
-  claim before Desk.finish_fetch(key, wording) {
+  claim before Desk.finish_fetch(key, reading) {
     key == article.key
-      and (fetch_wording(article, _) returned wording or (wording is none and skip called))
+      and (fetch_reading(article, _) returned reading or (reading is none and skip called))
   }
 
   // The fetch has to be finished even after a panic, or its outlet would lose a slot for good.
-  wording = tasks.isolated(() => fetch_wording(article, setup)) catch e {
+  reading = tasks.isolated(() => fetch_reading(article, setup)) catch e {
     skip_article(article.key, "{e}")
     none
   }
 
-  Desk.finish_fetch(article.key, wording)
+  Desk.finish_fetch(article.key, reading)
 }
 
 fn wait_for_fetch() -> tasks.Next<Article> {
@@ -196,28 +199,28 @@ fn wait_for_fetch() -> tasks.Next<Article> {
 }
 
 // Returns none if the task is canceled, or the article is retracted before its first try.
-fn fetch_wording(article: Article, setup: Setup) -> Wording? {
+fn fetch_reading(article: Article, setup: Setup) -> Reading? {
   claim before Outlet.fetch_body(_, url) { url == article.url }
   claim Outlet.fetch_body.calls.size <= 1
   claim if succeeds {
-    compute_wording called
+    compute_reading called
       or pauses.wait_out returned false
       or Desk.is_retracted(article.key) returned true
   }
 
-  claim before compute_wording(fetched, body, settings) {
+  claim before compute_reading(fetched, body, settings) {
     Outlet.fetch_body returned body and fetched == article and identical(settings, setup)
   }
 
   if not pauses.wait_out(article.key.outlet) or Desk.is_retracted(article.key) { return none }
   body = setup.outlets[article.key.outlet].fetch_body(article.url)
-  compute_wording(article, body, setup)
+  compute_reading(article, body, setup)
 }
 
 // Returns none if the task is canceled. The text is worked on by another thread, so that a long
 // body doesn't delay a retraction.
-fn compute_wording(article: Article, body: Str, setup: Setup) -> Wording? {
-  claim before Wording.of_article(headline, text, stock, spelling, run_length, min_words) {
+fn compute_reading(article: Article, body: Str, setup: Setup) -> Reading? {
+  claim before Reading.new(headline, text, stock, spelling, run_length, min_words) {
     text == body
       and headline == article.headline
       and identical(stock, setup.outlets[article.key.outlet].stock_bodies)
@@ -228,9 +231,7 @@ fn compute_wording(article: Article, body: Str, setup: Setup) -> Wording? {
 
   stock_bodies = setup.outlets[article.key.outlet].stock_bodies
   cores.compute(() => {
-    Wording.of_article(
-      article.headline, body, stock_bodies, setup.spelling, setup.run_length, setup.min_words,
-    )
+    Reading(article.headline, body, stock_bodies, setup.spelling, setup.run_length, setup.min_words)
   })
 }
 
