@@ -6,6 +6,7 @@ import ./clusters { StoryId }
 import ./front_page { FrontPage }
 import ./journal { damaged }
 import ./originals { Originals }
+import ./spelling { Spelling }
 import ./stories { Article, ArticleKey, Rank }
 import ./wording { Fingerprint, Percent, Wording }
 
@@ -13,6 +14,7 @@ pub type History {
   pub readonly page: FrontPage,  // Its clock stands still, and its pace is zero.
   pub readonly originals: Originals,
   pub readonly pause_ends: Map<Text, Moment> = Map(),
+  spelling: Spelling,
   unconfirmed: StoryId? = none,
   unfetched: Map<ArticleKey, Announced> = Map(),
   announcement_count: Int = 0,
@@ -31,11 +33,11 @@ pub type History {
 
 data Announced { number: Int, article: Article }
 
-pub fn History.new(threshold: Percent, now: MonotonicTime) -> History {
+pub fn History.new(threshold: Percent, take spelling: Spelling, now: MonotonicTime) -> History {
   claim result.page.stories.is_blank() and result.page.shown.is_empty()
   claim result.page.stories.clusters.threshold == threshold
 
-  History { page: FrontPage(threshold, 0s, now), originals: Originals() }
+  History { page: FrontPage(threshold, 0s, now), originals: Originals(), spelling }
 }
 
 // Fails if no run could have made the change at this point.
@@ -60,7 +62,10 @@ pub fn History.apply(edit self, take change: Change) {
       @unfetched[article.key] = Announced { number: @announcement_count, article }
     }
     :dropped(key) => _ = @unfetched.swap_remove(key)
-    :placed(article, wording) => @add_article(article, wording, none)
+    :placed(article, wording) => {
+      fingerprint = wording.old_fingerprint(@spelling.normalize(article.headline.char_list()))
+      @add_article(article, wording, fingerprint)
+    }
     :added(article, wording, fingerprint) => @add_article(article, wording, fingerprint)
     :retracted(key) => @page.retract(key)
     :corrected(key, headline) => @page.correct(key, headline)
@@ -78,11 +83,11 @@ fn History.add_article(
   edit self,
   take article: Article,
   take wording: Wording,
-  fingerprint: Fingerprint?,
+  fingerprint: Fingerprint,
 ) {
   if @page.stories.story_of(article.key) is not none { fail damaged() }
   @unfetched.swap_remove(article.key)
-  if fingerprint is some(saved) { @originals.add(saved, @page.stories.members.size) }
+  @originals.add(fingerprint, @page.stories.members.size)
   @page.add(article, wording)
 }
 

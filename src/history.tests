@@ -15,7 +15,7 @@ fn start(rank: Rank = 1) -> Change {
 // The changes go by way of their saved form.
 fn replay(changes: [Change]) -> History {
   batch = bytes.try_decode<Batch>(bytes.encode(Batch { changes })) else panic("a batch reads back")
-  var history = History(50, Clock.monotonic())
+  var history = History(50, arabic(), Clock.monotonic())
   for change in batch.changes { history.apply(change) }
   history
 }

@@ -1355,6 +1355,25 @@ test "a copy follows its original when the list changes, and has its own complet
   })
 }
 
+// The program saved this before it had lists, with the table below. Story 1 is wam's flash a0, and
+// story 2 has gulf's paywall text twice: d1 under `closure`, and d2 under `cup`.
+const journal_before_lists: [u8] = embed "../test/before_lists.journal"
+
+test "a folder from before there were lists keeps its stories, and copies still join them" {
+  with_outlets(() => {
+    write_file("arabic.json", `{"variants": {"ا": "أإآ"}, "marks": "ـُ"}`)
+    write_file("saved/journal", journal_before_lists)
+    list_for_gulf([paywall])
+    expect carry_on(paid("d3", new_line) + paid("d4", quake), "--resend")
+      == ["1: a0 x1!", "2: d1 x2!", "3: d3 x1", "4: d4 x1"]
+    expect carry_on(paid("d5", "اغلاق مطار دبي بسبب الضباب الكثيف")) == ["2: d1 x3"]
+
+    // The same headline isn't enough, under another listed text.
+    list_for_gulf([paywall, rain])
+    expect carry_on(carry("gulf", "d6", rain, cup)) == ["5: d6 x1"]
+  })
+}
+
 table Headline | text: Str | has_words: Bool {
   closure      | closure   | true
   cup          | cup       | true

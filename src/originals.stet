@@ -12,9 +12,13 @@ pub fn Originals.add(edit self, fingerprint: Fingerprint, position: Size) {
   _ = @positions.get_or_insert(fingerprint, position)
 }
 
+pub fn Originals.find(self, reading: Reading) -> Size? {
+  @positions.get(reading.fingerprint) else @positions.get(try reading.old_fingerprint)
+}
+
 // A copy takes its original's runs. If it kept its own as well, a paywall text could tie the
 // stories of unrelated headlines together.
 pub fn Originals.wording_for(self, reading: Reading, stories: Stories) -> Wording {
-  original = @positions.get(reading.fingerprint) else return reading.wording
+  original = @find(reading) else return reading.wording
   reading.wording.with_runs_of(stories.clusters.wording(stories.members[original].wording))
 }

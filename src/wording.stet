@@ -44,7 +44,13 @@ spec fn StockBodies.lists(self, body: Str, spelling: Spelling) -> Bool {
 pub type Fingerprint = u64
 
 // What's worked out from an article's own text, before it's compared with any other.
-pub data Reading { wording: Wording, fingerprint: Fingerprint }
+pub data Reading {
+  wording: Wording,
+  fingerprint: Fingerprint,
+  // What an old folder would know a copy by. Only a listed body needs it, since any other still has
+  // the wording that was saved there.
+  old_fingerprint: Fingerprint?,
+}
 
 // A news flash may have no body yet, or a short one such as "details to follow", and a paid article
 // may have one of its outlet's stock bodies. Those are compared by their headlines.
@@ -66,19 +72,34 @@ pub fn Reading.new(
   normalized_body = spelling.normalize(body.char_list())
   fingerprint = fingerprint_of(normalized_headline, normalized_body)
   body_words = words_in(normalized_body)
-  wording = if body_words.size >= min_words and not stock.texts.has(body_words) {
+  is_listed = stock.texts.has(body_words)
+  wording = if body_words.size >= min_words and not is_listed {
     Wording.of_words(body_words, run_length)
   } else {
     Wording.of_headline(normalized_headline, fingerprint, run_length)
   }
 
-  Reading { wording, fingerprint }
+  old_fingerprint = if is_listed {
+    Wording.of_words(body_words, run_length).old_fingerprint(normalized_headline)
+  } else {
+    none
+  }
+
+  Reading { wording, fingerprint, old_fingerprint }
 }
 
 // No word has a colon, so this can't be taken for a run of words, and the size marks the headline's
 // end.
 fn fingerprint_of(headline: [Char], body: [Char]) -> Fingerprint {
   hash(["{headline.size}:", Text.from_chars(headline), Text.from_chars(body)])
+}
+
+// Stands in for the fingerprint of an article that was saved without one. Its runs are hashes
+// already, so their sum will do for them.
+pub fn Wording.old_fingerprint(self, normalized_headline: [Char]) -> Fingerprint {
+  var sum: u64 = 0
+  for run in @runs { sum = sum +% run }
+  hash(["{@word_count}/{sum}", Text.from_chars(normalized_headline)])
 }
 
 // With no words to go by, the whole article is one run, which only an exact copy has.
