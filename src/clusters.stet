@@ -221,9 +221,9 @@ fn Clusters.candidates(self, wording: Wording) -> Set<WordingId> {
   candidates
 }
 
-pub proof fn one_wording_has_one_story(clusters: Clusters, first: WordingId, second: WordingId) {
+pub proof fn the_same_runs_have_one_story(clusters: Clusters, first: WordingId, second: WordingId) {
   require first < clusters.size(), second < clusters.size()
-  require clusters.wording(first) == clusters.wording(second)
+  require clusters.wording(first).runs == clusters.wording(second).runs
 
   claim clusters.story(first) == clusters.story(second)
 }

@@ -2,7 +2,7 @@
 // Each records what it changes in that same step, so that a History can repeat it.
 import tasks
 import ./changes { Changes }
-import ./clusters { StoryId }
+import ./clusters { StoryId, the_same_runs_have_one_story }
 import ./fetch_queue { FetchQueue, Stage }
 import ./front_page { FrontPage, Update, is_outdated }
 import ./messages { Notice }
@@ -55,6 +55,7 @@ pub type DeskState {
   claim every method {
     @page.stories.clusters.has_kept_numbers_of(old @page.stories.clusters)
   }
+  claim every method { @originals.has_kept(old @originals) }
   // No story is joined, started or merged, except by an article that isn't retracted.
   claim every method {
     @page.stories.has_only_gained_live_articles(old @page.stories)
@@ -96,6 +97,7 @@ pub fn DeskState.new(
 ) -> DeskState {
   claim identical(result.page.stories, (old page).stories)
     and identical(result.page.shown, (old page).shown)
+  claim identical(result.originals, old originals)
   claim result.page.pace == pace and not result.has_input_ended
   claim every story: StoryId {
     result.released.has(story) == (result.page.shown.has(story) or result.page.in_doubt == story)
@@ -209,6 +211,11 @@ pub fn DeskState.place(edit self, article: Article, reading: Reading) {
     identical(self, old self)
   }
 
+  // A copy joins its original, whatever either outlet lists.
+  claim if (old self).is_wanted(article.key) {
+    @originals.has_kept_together(old @originals, reading, @page.stories)
+  }
+
   if not @is_wanted(article.key) { return }
   @fetches.add_fetched(article.key)
   add_article(edit @page, edit @originals, article, reading)
@@ -224,10 +231,18 @@ fn add_article(
 ) {
   proved require not page.stories.has_article(article.key)
 
+  spec original = originals.find(reading) else page.stories.members.size
   wording = originals.wording_for(reading, page.stories)
   Changes.record(:added(article, wording, reading.fingerprint))
   originals.add(reading.fingerprint, page.stories.members.size)
   page.add(article, wording)
+
+  spec members = page.stories.members
+  proof the_same_runs_have_one_story(
+    page.stories.clusters,
+    members[members.size - 1].wording,
+    members[original].wording,
+  )
 }
 
 pub fn DeskState.end_input(edit self) {
@@ -278,7 +293,7 @@ pub fn DeskState.finish_fetch(edit self, key: ArticleKey, take reading: Reading?
     if old reading is none or @is_retracted(key) { none } else { :fetched },
   )
 
-  // The article joins a story as it was announced, and under the wording that was fetched.
+  // The article joins a story as it was announced, and under its own wording or its original's.
   claim if old reading is some(fetched) and not @is_retracted(key) {
     @page.stories.members.size == old @page.stories.members.size + 1
       and @page.stories.members.last() is some(added)
@@ -288,6 +303,10 @@ pub fn DeskState.finish_fetch(edit self, key: ArticleKey, take reading: Reading?
       and added.word_count == fetched.wording.word_count
   } else {
     identical(@page, old @page)
+  }
+
+  claim if old reading is some(fetched) and not @is_retracted(key) {
+    @originals.has_kept_together(old @originals, fetched, @page.stories)
   }
 
   kept = if @is_retracted(key) { none } else { reading }

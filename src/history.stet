@@ -30,6 +30,7 @@ pub type History {
   claim every method {
     every member in old @page.stories.members { @page.stories.has_article(member.article.key) }
   }
+  claim every method { @originals.has_kept(old @originals) }
 
 data Announced { number: Int, article: Article }
 

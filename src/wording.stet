@@ -33,6 +33,11 @@ spec fn is_ascending(runs: [u64]) -> Bool {
 pub type StockBodies { texts: List<List<Text>> }
 
 pub fn StockBodies.new(listed: [Text], spelling: Spelling) -> StockBodies {
+  claim every words: List<Text> {
+    result.texts.has(words)
+      == any text in listed { words_in(spelling.normalize(text.char_list())) == words }
+  }
+
   StockBodies { texts: listed.map(text => words_in(spelling.normalize(text.char_list()))) }
 }
 
@@ -67,6 +72,11 @@ pub fn Reading.new(
   spec in_headline = count_words(spelling.normalize(headline.char_list()))
   claim result.wording.word_count
     == if in_body >= min_words and not stock.lists(body, spelling) { in_body } else { in_headline }
+
+  // A body that's long enough, and isn't listed, is compared as if there were no lists.
+  claim if in_body >= min_words and not stock.lists(body, spelling) {
+    result.wording == Wording.of_words(words_in(spelling.normalize(body.char_list())), run_length)
+  }
 
   normalized_headline = spelling.normalize(headline.char_list())
   normalized_body = spelling.normalize(body.char_list())
@@ -109,13 +119,15 @@ fn Wording.of_headline(headline: [Char], whole: Fingerprint, run_length: RunLeng
   Wording.of_words(words, run_length)
 }
 
-// Under one list of stock bodies, nothing but the normalized text decides a reading.
+// Nothing but the normalized text decides a fingerprint. Under one list, the same goes for a
+// wording.
 pub proof fn spelling_is_ignored(
   headline: Str,
   body: Str,
   other_headline: Str,
   other_body: Str,
   stock: StockBodies,
+  other_stock: StockBodies,
   spelling: Spelling,
   run_length: RunLength,
   min_words: MinWords,
@@ -125,10 +137,12 @@ pub proof fn spelling_is_ignored(
 
   claim Reading(headline, body, stock, spelling, run_length, min_words)
     == Reading(other_headline, other_body, stock, spelling, run_length, min_words)
+  claim Reading(headline, body, stock, spelling, run_length, min_words).fingerprint
+    == Reading(other_headline, other_body, other_stock, spelling, run_length, min_words).fingerprint
 }
 
-// A short body can't be what brings two flashes together, since it might as well be empty.
-pub proof fn a_short_body_is_ignored(
+// A short or listed body can't be what makes two articles similar, since it might as well be empty.
+pub proof fn a_short_or_listed_body_is_ignored(
   headline: Str,
   body: Str,
   stock: StockBodies,
@@ -137,6 +151,7 @@ pub proof fn a_short_body_is_ignored(
   min_words: MinWords,
 ) {
   require count_words(spelling.normalize(body.char_list())) < min_words
+    or stock.lists(body, spelling)
   require count_words(spelling.normalize(headline.char_list())) > 0
 
   claim Reading(headline, body, stock, spelling, run_length, min_words).wording
