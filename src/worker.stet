@@ -54,7 +54,7 @@ pub fn run(setup: Setup, take history: History, take journal: Journal?) -> Int {
   limits = Map.of_pairs(setup.outlets.map((name, outlet) => (copy name, outlet.max_fetches)))
   pause_ends = PauseEnds.restored(history.pause_ends, Clock.now(), Clock.monotonic())
   unfetched = history.unfinished_fetches()
-  originals = history.originals
+  originals = copy history.originals  // A borrow would make `into_page` copy every story.
   with Changes = ChangeQueue(keeps_changes: journal is not none),
       Desk =
         DeskState(history.into_page(), originals, unfetched, limits, setup.pace, Clock.monotonic()),
