@@ -75,3 +75,75 @@ Each of these was seen, and may be what's wanted. The first four hide headlines 
    address. Spaces and `«»` are accepted.
 
 A full standard error does hold up a retraction, as README.md says and the owner has accepted.
+
+## 2027-01-07, at 4ca7bf6
+
+A second look at the same code, where the review above didn't go. The setup and PAY are as there.
+
+**Tried, with nothing wrong.** 600 generated days of mostly fetched bodies, with a pace, 503s,
+pauses and changing ranks, each stopped four times by a kill or a failed save. Each ended with the
+right total of articles, the latest headlines, no retracted lead, and the page that `--resend`
+gives. A journal cut or changed at each of its 709 bytes was always refused and left alone. Also
+HTTPS, trusted and not; redirects and urls that try to leave the outlet; a Retry-After on a stalled
+or broken answer; three tries each for 1,000 articles; closed standard streams; the largest options;
+and a restart after a 40 MB headline and a million corrections.
+
+### Bugs
+
+**1. A feed that goes too far back after a kill loses an article.**
+- Input: with `--state`, announce an article whose url serves `text/html`, so that it's skipped.
+  Kill the worker two seconds later. The feed's next notice announces that article again, with its
+  `body`. Restart, and send both notices in order.
+- Right: the article is published, as it is with no kill, or if only the second notice is sent.
+  README.md says that "going too far back is safe".
+- Seen: no update, and `--resend` has no story either. Standard error only repeats the old complaint
+  about the web page, with exit code 1, and says nothing of the notice with the body. It's the same
+  if the first url gives a 404 and the second notice mends the url.
+
+**2. Two feeds that go back after a kill can undo a correction for good.**
+- Input: with `--state` and the named pipes `B A`, feed A carries an article and corrects its
+  headline to `50 قتيلا`. Half a second later B corrects it to `5 قتلى`, which is published. Kill
+  the worker over a second later. Restart with each feed's own lines, in order, in files `B A`.
+- Right: the page ends with `5 قتلى`. README.md says that an old correction only shows "until the
+  later one is read again", and doesn't say that the feeds have to keep in step with each other.
+- Seen: one urgent update that puts `50 قتيلا` back, and exit code 0 with no warning, five times in
+  five. With the feeds named as `A B` the page stayed right. NOTES.md's "the last one read wins"
+  allows this, so it and README.md's promise can't both stand.
+
+**3. One large story makes a day, and every restart after it, take minutes.**
+- Input: with `--state`, an outlet with no list carries PAY under 50,000 different headlines, which
+  rightly make one story. Each is sent after the last one's update, as when they trickle in over
+  weeks. Then restart with a retraction of the lead.
+- Right: seconds. README.md says that a notice costs no more on a long day, except for merges, and
+  there are none here. With PAY listed, the same notices took 11 s and the restart 0.12 s.
+- Seen: 134 s, and a restart of 109 s on a 12 MB journal to replace that lead. Restarts after 5,000,
+  10,000 and 20,000 articles took 0.5, 2.3 and 9.7 s. This isn't the input of bug 1 in the review
+  above, which has many stories and no two bodies alike.
+
+**4. A web page is taken for text if its content type has a byte that isn't UTF-8.**
+- Input: three unrelated pages, with 200 words of shared menus and 40 of their own. Each is served
+  as `Content-Type: text/html; name="خبر"`, with that name in Windows-1256 (CE C8 D1).
+- Right: all three are skipped, as with plain `text/html`. README.md only excepts a page that has no
+  content type.
+- Seen: one story with `"articles":3`, and exit code 0. Standard error has only a note from the HTTP
+  library about the header.
+
+### For the owner to decide
+
+Each of these was seen, and may be what's wanted. The first two can leave a retracted lead showing.
+
+1. **A restart's first line is joined to one that was cut short.** The output was appended to a
+   file, which reached a size limit during a removal (exit code 3). The restart exited with 0, and
+   left `{"type":"removed","s{"type":"removed","story":1,"urgent":true}`, which isn't JSON. That
+   removal isn't sent again.
+2. **A reader that dies loses the removals that were still in its pipe.** The restart only repeats
+   the line that failed, and sending an earlier retraction again prints nothing. Should README.md
+   say to empty the page and use `--resend` after an exit with 3? That would cover the first too.
+3. **A brief outage empties a saved backlog for good.** A restart had 20 unfinished fetches, and the
+   outlet answered 503 with no Retry-After. All were skipped in 2.4 s, and the next run didn't try
+   them. Refused connections use up a backlog as fast.
+4. **A Retry-After date goes by the worker's clock.** An outlet whose `Date` was 90 s behind asked
+   for 60 s. There was no pause, and its 20 articles were skipped in 2.4 s.
+5. **A slow outlet can use up the files that another needs.** With a hard limit of 1,024 open files
+   and `max_fetches` of 1,100, all ten articles of a healthy outlet were skipped without a request.
+6. **A url with a doubled slash, such as `/a//b` under `/a`, is skipped** as "outside the outlet's".
