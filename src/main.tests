@@ -38,6 +38,7 @@ data Fetch { outlet: Text, id: Text, start: Moment, end: Moment, refusal: Refusa
 
 // An article is at /ID/REPORT/DELAY, and takes that many milliseconds to come.
 // /ID/moved/COUNT leads to one by that many redirects, and /ID/busy/0 gives one at the third try.
+// /ID/page/DELAY is a web page.
 shared type Outlets {
   fetches: List<Fetch> = [],
   busy_tries: Map<Text, Int> = Map(),
@@ -69,8 +70,12 @@ Outlets is Peers {
       return response
     }
 
-    report = Report.from_name(name) else return FakeResponse { status: 404 }
     delay_ms = delay.to_int() else return FakeResponse { status: 400 }
+    if name == "page" {
+      return FakeResponse { headers: [("content-type", "text/html")], body: "<p>", delay_ms }
+    }
+
+    report = Report.from_name(name) else return FakeResponse { status: 404 }
     end = request.at + Duration.from_ms(delay_ms)
     @fetches.push(Fetch { outlet: request.peer, id, start: request.at, end })
     FakeResponse { headers: [("content-type", "text/plain")], body: report.body, delay_ms }
@@ -1417,5 +1422,46 @@ test "under any lists, an article goes by what its first copy did" (runs: PaidRu
     }
 
     expect page_after(output).map(card => Int(card.articles)) == stories.values()
+  })
+}
+
+// ## Notices that mend a failed fetch
+
+// Each update's lead and headline.
+fn leads(output: Str) -> List<Text> {
+  updates(output).map(update => if update is :story(it) { "{it.id} {it.headline}" } else { "" })
+}
+
+test "a notice with a body or another url takes effect if its article's fetch fails" {
+  with_outlets(() => {
+    input = announce("wam", "x1", each("page", "missing"), 1s, quake)
+      + each(carry("wam", "x1", metro, airport), announce("wam", "x1", "metro", 0s, airport))
+    run = run_command(command, input: input)
+    expect run.exit_code == 1 and run.stderr.count("skipped article x1") == 1
+    expect summary(run.stdout) == ["1: x1 x1"] and leads(run.stdout) == ["x1 {airport}"]
+  })
+}
+
+test "kept notices take effect in the order that they were read" {
+  with_outlets(() => {
+    input = announce("wam", "x1", "page", 1s, quake)
+      + announce("wam", "x1", "missing", 0s, cup)
+      + carry("wam", "x1", twenty_words(1), airport)
+      + carry("wam", "x1", "{twenty_words(101)} w121", new_line)
+    run = run_command(command, input: input)
+    expect run.exit_code == 1 and run.stderr.count("skipped article x1") == 2
+    expect updates(run.stdout) is [:story(only)]
+      and (only.headline, only.url) == (airport, "{peer_address("wam")}/x1")
+  })
+}
+
+test "a feed that goes back to a skipped article after a kill still mends it" {
+  with_outlets(() => {
+    page = announce("wam", "x1", "page", 1s)
+    start_command(saving).type_text(page)
+    wait(3s)
+    kill()
+    run = run_command(saving, input: page + carry("wam", "x1", metro))
+    expect run.exit_code == 1 and summary(run.stdout) == ["1: x1 x1"]
   })
 }
