@@ -1465,3 +1465,72 @@ test "a feed that goes back to a skipped article after a kill still mends it" {
     expect run.exit_code == 1 and summary(run.stdout) == ["1: x1 x1"]
   })
 }
+
+// A notice's headline is its number. A fetch takes three seconds, unless it's refused at once.
+table Offer   | is_good: Bool {
+  web_page    | false
+  missing     | false
+  outside_url | false  // It has a body.
+  working_url | true
+  body        | true
+}
+
+table Item | report: Report {
+  a        | :metro
+  b        | :rain
+  c        | :x
+}
+
+type Happening = offered(Item, Offer) | retracted(Item) | paused | killed(goes_back: Bool)
+type Happenings = List<Happening> where it.size <= 12
+
+fn Offer.line(self, item: Item, headline: Str) -> Text {
+  match self {
+    :web_page => announce("wam", item.name, "page", 3s, headline)
+    :missing => announce("wam", item.name, "missing", 0s, headline)
+    :outside_url =>
+      carry("wam", item.name, gold, headline).replace(peer_address("wam"), peer_address("gulf"))
+    :working_url => announce("wam", item.name, item.report.name, 3s, headline)
+    :body => carry("wam", item.name, item.report.body, headline)
+  }
+}
+
+test "whatever fails first, an article is published from its first good notice, unless retracted" (
+  day: Happenings,
+) {
+  with_outlets(() => {
+    var process = start_command("{saving} --pace 0s"), sent = "", output = ""
+    var first_good = Map<Item, Int>(), retracted = Set<Item>()
+    for number, happening in day {
+      var line = ""
+      match happening {
+        :offered(item, offer) => {
+          if offer.is_good { _ = first_good.get_or_insert(item, number) }
+          line = offer.line(item, "{number}")
+        }
+        :retracted(item) => {
+          retracted.add(item)
+          line = retract("wam", item.name)
+        }
+        :paused => wait(2s)
+        :killed(goes_back) => {
+          wait(1100ms)
+          kill()
+          output.add(process.stdout())
+          process = start_command("{saving} --pace 0s")
+          if goes_back { process.type_text(sent) }
+        }
+      }
+
+      process.type_text(line)
+      sent.add(line)
+    }
+
+    process.close_input()
+    expect process.wait_for_exit(10m) is some(0 | 1)
+    first_good.retain((item, _) => not retracted.has(item))
+    expect page_after(output + process.stdout()).map(it => "{it.id} {it.headline}").sorted()
+      == first_good.map((item, number) => "{item.name} {number}").sorted()
+    expect carry_on().is_empty()
+  })
+}
