@@ -29,6 +29,8 @@
     article's story. Rule 1 comes first where the headlines are equal too, even if they're empty.
 15. Lists change no answer where no outlet has ever had one. A folder that was saved before there
     were lists opens with the same stories.
+16. A failed fetch never loses an article that was also announced with its body or a working url,
+    unless it's retracted.
 
 ## Other rules
 - A headline that stands in for a short or listed body gives the article's completeness too. It's
@@ -58,13 +60,14 @@
   one follows it. One whose lead is retracted while it's still being saved is left out, and so is
   the removal that follows, if the page never had the story.
 - An article is known by its outlet and id. Announcing it again is ignored, even with another
-  headline, unless its fetch failed. That's what a correction is for.
+  headline, unless its fetch has failed or goes on to fail. That's what a correction is for.
+- A kept notice's url and size are only checked when it takes effect. A kept url goes to the back of
+  its outlet's line. The notices behind it stay kept, except those that only repeat that url.
 - A notice's `body` counts as fetched, so a byte-order mark is dropped from it too, and it can't be
   announced again. A repeat or a retracted article is ignored before its url is looked at. If two
   feeds announce one article at once, a notice with a `body` counts from when it takes its place.
-- A notice with a `body` is a repeat while its article is waiting or being fetched. A `body` of over
-  16 MiB is skipped. That's counted in UTF-8, after JSON's escapes are read, with any byte-order
-  mark.
+- A `body` of over 16 MiB is skipped. That's counted in UTF-8, after JSON's escapes are read, with
+  any byte-order mark.
 - A correction changes only the headline, and the last one read wins. For a new body, retract the
   article and announce it under a new id. Nothing undoes a retraction.
 - An article that's retracted before its first try isn't fetched, even if it was only waiting for a

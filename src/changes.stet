@@ -2,6 +2,7 @@
 import bytes { Bytes }
 import tasks
 import ./clusters { StoryId }
+import ./kept_notices { KeptNotice }
 import ./spelling { Spelling }
 import ./stories { Article, ArticleKey, Rank }
 import ./wording { Fingerprint, MinWords, Percent, RunLength, Wording }
@@ -9,6 +10,7 @@ import ./wording { Fingerprint, MinWords, Percent, RunLength, Wording }
 pub type Change =
   | started(Start)
   | announced(Article)
+  // The fetch failed, and so did any kept bodies before the first kept url, which is fetched next.
   | dropped(ArticleKey)
   // Folders from before there were fingerprints have this in place of `added`.
   | placed(Article, Wording)
@@ -20,6 +22,7 @@ pub type Change =
   | delivered
   | paused(outlet: Text, end: Moment)
   | added(Article, Wording, Fingerprint)
+  | kept(ArticleKey, KeptNotice)
 
 // What a run was started with.
 pub data Start { comparison: Comparison, ranks: Map<Text, Rank>, resends: Bool = false }

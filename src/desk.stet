@@ -5,6 +5,7 @@ import ./changes { Changes }
 import ./clusters { StoryId, the_same_runs_have_one_story }
 import ./fetch_queue { FetchQueue, Stage }
 import ./front_page { FrontPage, Update, is_outdated }
+import ./kept_notices { KeptNotice, KeptNotices }
 import ./messages { Notice }
 import ./originals { Originals }
 import ./outlets { FetchLimit }
@@ -15,11 +16,12 @@ pub const desk_changed = tasks.Notify.new()
 
 pub shared port Desk = DeskState {
   accept,
-  is_wanted,
+  offer_body,
   place,
   end_input,
   next_fetch,
   finish_fetch,
+  use_kept_body,
   next_update,
   release_update,
   waiting_until,
@@ -35,6 +37,7 @@ pub type DeskState {
   page: FrontPage,
   originals: Originals,
   fetches: FetchQueue,
+  kept: KeptNotices,
   released: Set<StoryId>,  // The stories that the reader may have a card for.
   has_caught_up: Bool,
   has_input_ended: Bool = false,
@@ -73,8 +76,11 @@ pub type DeskState {
   claim every method except [place, finish_fetch] {
     @page.stories.has_articles_of(old @page.stories)
   }
-  claim every method except [accept, place, next_fetch, finish_fetch] {
+  claim every method except [accept, place, next_fetch, finish_fetch, use_kept_body] {
     identical(@fetches, old @fetches)
+  }
+  claim every method except [accept, keep, offer_body, place, finish_fetch, use_kept_body] {
+    identical(@kept, old @kept)
   }
   claim every method except [next_update, release_update] {
     @page.has_sent_nothing_since(old @page)
@@ -86,18 +92,19 @@ pub type DeskState {
   claim every method except [next_update] { @has_caught_up == old @has_caught_up }
   claim every method except [end_input] { @has_input_ended == old @has_input_ended }
 
-// `page`, `originals` and `unfetched` are what earlier runs left, if there were any.
+// `page`, `originals`, `unfetched` and `kept` are what earlier runs left, if there were any.
 pub fn DeskState.new(
   take page: FrontPage,
   take originals: Originals,
   unfetched: [Article],
+  take kept: KeptNotices,
   limits: Map<Text, FetchLimit>,
   pace: Duration,
   now: MonotonicTime,
 ) -> DeskState {
   claim identical(result.page.stories, (old page).stories)
     and identical(result.page.shown, (old page).shown)
-  claim identical(result.originals, old originals)
+  claim identical(result.originals, old originals) and identical(result.kept, old kept)
   claim result.page.pace == pace and not result.has_input_ended
   claim every story: StoryId {
     result.released.has(story) == (result.page.shown.has(story) or result.page.in_doubt == story)
@@ -124,7 +131,7 @@ pub fn DeskState.new(
   var released = Set.of(page.shown.keys())
   if page.in_doubt is some(story) { released.add(story) }
   has_caught_up = not page.has_urgent()
-  DeskState { page, originals, fetches, released, has_caught_up }
+  DeskState { page, originals, fetches, kept, released, has_caught_up }
 }
 
 // `rank` is that of the notice's outlet.
@@ -157,6 +164,17 @@ pub fn DeskState.accept(edit self, notice: Notice, rank: Rank) {
     }
   }
 
+  // One that's announced again is kept, and only its own retraction takes away what's kept.
+  claim match notice {
+    :article(about) => @has_kept_if_needed(old self, notice.key(), KeptNotice {
+      url: about.url,
+      headline: about.headline,
+      body: none,
+    })
+    :retraction(_) => @kept.has_only_changed(old @kept, notice.key())
+    :correction(_) => identical(@kept, old @kept)
+  }
+
   // A retraction or a correction is recorded just as it came.
   claim if notice is :retraction(_) {
     last Changes.record(change) returned _ and change is :retracted(key) and key == notice.key()
@@ -173,10 +191,12 @@ pub fn DeskState.accept(edit self, notice: Notice, rank: Rank) {
     :article(announced) => {
       article = Article { key, url: announced.url, headline: announced.headline, rank }
       if @is_wanted(key) { Changes.record(:announced(article)) }
+      @keep(key, KeptNotice { url: article.url, headline: article.headline, body: none })
       @fetches.add(article)
     }
     :retraction(_) => {
       Changes.record(:retracted(key))
+      @kept.forget(key)
       @page.retract(key)
     }
     :correction(correction) => {
@@ -189,15 +209,57 @@ pub fn DeskState.accept(edit self, notice: Notice, rank: Rank) {
 }
 
 // Whether the article is neither a repeat nor retracted.
-pub fn DeskState.is_wanted(self, key: ArticleKey) -> Bool {
+fn DeskState.is_wanted(self, key: ArticleKey) -> Bool {
   claim result == not (@fetches.stages.has(key) or @page.stories.retracted.has(key))
 
   not @fetches.stages.has(key) and not @is_retracted(key)
 }
 
+// Keeps the notice if its article is waiting or being fetched, and it has something else to offer.
+fn DeskState.keep(edit self, key: ArticleKey, notice: KeptNotice) {
+  claim @has_kept_if_needed(old self, key, notice)
+  claim identical(self, DeskState { ..old self, kept: @kept })
+
+  some(:waiting(article) | :open(article)) = @fetches.stages.get(key) else return
+  if @is_retracted(key) or (notice.body is none and notice.url == article.url) { return }
+  if @kept.add(key, notice) { Changes.record(:kept(key, notice)) }
+}
+
+spec fn DeskState.has_kept_if_needed(
+  self,
+  before: DeskState,
+  key: ArticleKey,
+  notice: KeptNotice,
+) -> Bool {
+  if before.fetches.stages.get(key) is some(:waiting(article) | :open(article))
+      and not before.page.stories.retracted.has(key)
+      and (notice.body is not none or notice.url != article.url) {
+    @kept.has_gained(before.kept, key, notice)
+  } else {
+    identical(@kept, before.kept)
+  }
+}
+
+// Returns whether an article that came with its body is wanted now. If it's waiting or being
+// fetched, the notice is kept in this same step, before that fetch can fail.
+pub fn DeskState.offer_body(edit self, article: Article, body: Str) -> Bool {
+  claim result == (old self).is_wanted(article.key)
+  claim @has_kept_if_needed(old self, article.key, KeptNotice {
+    url: article.url,
+    headline: article.headline,
+    body,
+  })
+
+  claim identical(self, DeskState { ..old self, kept: @kept })
+
+  if @is_wanted(article.key) { return true }
+  @keep(article.key, KeptNotice { url: article.url, headline: article.headline, body })
+  false
+}
+
 // Takes an article that came with its body. Another feed may have announced or retracted it while
 // its reading was worked out.
-pub fn DeskState.place(edit self, article: Article, reading: Reading) {
+pub fn DeskState.place(edit self, article: Article, body: Str, reading: Reading) {
   // It joins a story at once, as it was announced, and no fetch is affected.
   claim if (old self).is_wanted(article.key) {
     @page.stories.has_gained(
@@ -208,15 +270,21 @@ pub fn DeskState.place(edit self, article: Article, reading: Reading) {
       and @fetches.has_only_changed(old @fetches, article.key, :fetched)
       and identical(@fetches.lanes, old @fetches.lanes)
   } else {
-    identical(self, old self)
+    identical(self, DeskState { ..old self, kept: @kept })
   }
+
+  claim @has_kept_if_needed(old self, article.key, KeptNotice {
+    url: article.url,
+    headline: article.headline,
+    body,
+  })
 
   // A copy joins its original, whatever either outlet lists.
   claim if (old self).is_wanted(article.key) {
     @originals.has_kept_together(old @originals, reading, @page.stories)
   }
 
-  if not @is_wanted(article.key) { return }
+  if not @offer_body(article, body) { return }
   @fetches.add_fetched(article.key)
   add_article(edit @page, edit @originals, article, reading)
   desk_changed.wake_all()
@@ -230,6 +298,9 @@ fn add_article(
   reading: Reading,
 ) {
   proved require not page.stories.has_article(article.key)
+  claim every key: ArticleKey {
+    if key == article.key or (old page).stories.has_article(key) { page.stories.has_article(key) }
+  }
 
   spec original = originals.find(reading) else page.stories.members.size
   wording = originals.wording_for(reading, page.stories)
@@ -286,12 +357,16 @@ spec fn DeskState.has_kept_or_dropped(self, before: DeskState, key: ArticleKey) 
 
 // `reading` is none if the body couldn't be fetched. An article that has been retracted meanwhile
 // is dropped too, or its wording could tie live stories together.
-pub fn DeskState.finish_fetch(edit self, key: ArticleKey, take reading: Reading?) {
-  claim @fetches.has_only_changed(
-    old @fetches,
-    key,
-    if old reading is none or @is_retracted(key) { none } else { :fetched },
-  )
+//
+// After a failure, the first kept notice takes effect. If that has a body, it's returned, and the
+// fetch stays open, to be finished again with that body's reading, after `use_kept_body`.
+pub fn DeskState.finish_fetch(edit self, key: ArticleKey, take reading: Reading?) -> KeptNotice? {
+  claim @kept.has_only_changed(old @kept, key)
+  claim if old reading is not none and not @is_retracted(key) {
+    result is none and @fetches.has_only_changed(old @fetches, key, :fetched)
+  } else {
+    @has_fallen_back(old @fetches, key, (old @kept).about(key), result)
+  }
 
   // The article joins a story as it was announced, and under its own wording or its original's.
   claim if old reading is some(fetched) and not @is_retracted(key) {
@@ -309,15 +384,68 @@ pub fn DeskState.finish_fetch(edit self, key: ArticleKey, take reading: Reading?
     @originals.has_kept_together(old @originals, fetched, @page.stories)
   }
 
-  kept = if @is_retracted(key) { none } else { reading }
-  article = @fetches.finish(key, was_fetched: kept is not none)
-  if kept is some(fetched) {
+  if reading is some(fetched) and not @is_retracted(key) {
+    article = @fetches.finish(key, was_fetched: true)
+    @kept.forget(key)
     add_article(edit @page, edit @originals, article, fetched)
+  } else if @kept.first(key) is some(notice) and notice.body is not none {
+    return notice
   } else {
     Changes.record(:dropped(key))
+    spec before = @fetches
+    fetch_instead(edit @fetches, key, @kept.take_first(key))
+    prove every other, stage in @fetches.stages {
+      if stage is :fetched { before.stages.get(other) is some(:fetched) }
+    }
   }
 
   desk_changed.wake_all()
+  none
+}
+
+fn fetch_instead(edit fetches: FetchQueue, key: ArticleKey, next: KeptNotice?) {
+  claim (old fetches).stages.get(key) is some(:open(failed))
+    and fetches.has_only_changed(old fetches, key, next.map(it => Stage.waiting(it.amend(failed))))
+
+  failed = fetches.finish(key, was_fetched: false)
+  if next is some(notice) { fetches.add(notice.amend(failed)) }
+}
+
+// Whether the first of these notices has taken the place of a failed fetch, and the rest are still
+// kept. The article is only dropped if there are none.
+spec fn DeskState.has_fallen_back(
+  self,
+  before: FetchQueue,
+  key: ArticleKey,
+  notices: [KeptNotice],
+  to_read: KeptNotice?,
+) -> Bool {
+  next =
+    notices.first() else return to_read is none and @fetches.has_only_changed(before, key, none)
+  if next.body is none {
+    to_read is none
+      and before.stages.get(key) is some(:open(failed))
+      and @fetches.has_only_changed(before, key, :waiting(next.amend(failed)))
+      and @kept.about(key) == notices[1..]
+  } else {
+    to_read == next and identical(@fetches, before) and @kept.about(key) == notices
+  }
+}
+
+// Uses up the notice that `finish_fetch` returned. Unless its body was refused, the article is now
+// as that notice announced it.
+pub fn DeskState.use_kept_body(edit self, key: ArticleKey, was_read: Bool) {
+  claim identical(self, DeskState { ..old self, kept: @kept, fetches: @fetches })
+  claim @kept.has_lost_first(old @kept, key)
+  claim if was_read and (old @kept).about(key).first() is some(notice) {
+    (old @fetches.stages).get(key) is some(:open(failed))
+      and @fetches.has_only_changed(old @fetches, key, :open(notice.amend(failed)))
+  } else {
+    identical(@fetches, old @fetches)
+  }
+
+  // There's none if the article has been retracted meanwhile.
+  if @kept.take_first(key) is some(notice) and was_read { @fetches.amend(key, notice) }
 }
 
 pub fn DeskState.next_update(edit self, now: MonotonicTime) -> Update? {

@@ -1,4 +1,5 @@
 // The articles that are waiting to be fetched, in a separate line for each outlet.
+import ./kept_notices { KeptNotice }
 import ./outlets { FetchLimit }
 import ./stories { Article, ArticleKey }
 
@@ -118,6 +119,17 @@ pub fn FetchQueue.start_next(edit self) -> Article? {
   }
 
   none
+}
+
+// The article's fetch has failed, and it will be finished with this notice's body.
+pub fn FetchQueue.amend(edit self, key: ArticleKey, notice: KeptNotice) {
+  require @stages.get(key) is some(:open(_))
+  claim (old @stages).get(key) is some(:open(failed))
+    and @has_only_changed(old self, key, :open(notice.amend(failed)))
+  claim identical(@lanes, old @lanes)
+
+  :open(failed) = @stages[key] else panic("only an open fetch is amended")
+  @stages[key] = :open(notice.amend(failed))
 }
 
 // Frees the article's slot, and returns the article as it was added. If the body wasn't fetched,

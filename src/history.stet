@@ -5,6 +5,7 @@ import ./changes { Change, Start }
 import ./clusters { StoryId }
 import ./front_page { FrontPage }
 import ./journal { damaged }
+import ./kept_notices { KeptNotices }
 import ./originals { Originals }
 import ./spelling { Spelling }
 import ./stories { Article, ArticleKey, Rank }
@@ -13,6 +14,7 @@ import ./wording { Fingerprint, Percent, Wording }
 pub type History {
   pub readonly page: FrontPage,  // Its clock stands still, and its pace is zero.
   pub readonly originals: Originals,
+  pub readonly kept: KeptNotices = KeptNotices(),
   pub readonly pause_ends: Map<Text, Moment> = Map(),
   spelling: Spelling,
   unconfirmed: StoryId? = none,
@@ -53,22 +55,23 @@ pub fn History.apply(edit self, take change: Change) {
       start.resends or old @unconfirmed is none or @page.in_doubt == old @unconfirmed
     :advanced(_, story) => fails or @unconfirmed == story
     :delivered => @unconfirmed is none
-    :announced(_) | :dropped(_) | :paused(_, _) => identical(@page, old @page)
+    :announced(_) | :kept(_, _) | :dropped(_) | :paused(_, _) => identical(@page, old @page)
   }
 
   match take change {
     :started(start) => @start_run(start)
-    :announced(article) => {
-      @announcement_count += 1
-      @unfetched[article.key] = Announced { number: @announcement_count, article }
-    }
-    :dropped(key) => _ = @unfetched.swap_remove(key)
+    :announced(article) => @announce(article)
+    :kept(key, notice) => _ = @kept.add(key, notice)
+    :dropped(key) => @drop_fetch(key)
     :placed(article, wording) => {
       fingerprint = wording.old_fingerprint(@spelling.normalize(article.headline.char_list()))
       @add_article(article, wording, fingerprint)
     }
     :added(article, wording, fingerprint) => @add_article(article, wording, fingerprint)
-    :retracted(key) => @page.retract(key)
+    :retracted(key) => {
+      @kept.forget(key)
+      @page.retract(key)
+    }
     :corrected(key, headline) => @page.correct(key, headline)
     :advanced(had_turn, story) => {
       now = if had_turn { @page.next_turn } else { @page.next_turn - 1s }
@@ -80,6 +83,18 @@ pub fn History.apply(edit self, take change: Change) {
   }
 }
 
+fn History.announce(edit self, take article: Article) {
+  @announcement_count += 1
+  @unfetched[article.key] = Announced { number: @announcement_count, article }
+}
+
+fn History.drop_fetch(edit self, key: ArticleKey) {
+  failed = @unfetched.swap_remove(key) else return
+  while @kept.take_first(key) is some(notice) {
+    if notice.body is none { return @announce(notice.amend(failed.article)) }
+  }
+}
+
 fn History.add_article(
   edit self,
   take article: Article,
@@ -88,6 +103,7 @@ fn History.add_article(
 ) {
   if @page.stories.story_of(article.key) is not none { fail damaged() }
   @unfetched.swap_remove(article.key)
+  @kept.forget(article.key)
   @originals.add(fingerprint, @page.stories.members.size)
   @page.add(article, wording)
 }

@@ -41,8 +41,8 @@ type Link = Int where 1 <= it <= 7
 
 type Step =
   | carried(Link)
-  | announced(Link)
-  | fetched(has_body: Bool)
+  | announced(Link, is_mended: Bool)
+  | fetched(has_body: Bool, accepts_kept: Bool)
   | retracted(Link)
   | corrected(Link, Bool)
   | published(is_later: Bool)
@@ -53,11 +53,13 @@ fn Run.new(take history: History) -> Run {
   now = Clock.monotonic()
   unfetched = history.unfinished_fetches()
   originals = history.originals
+  kept = history.kept
   Run {
     desk: DeskState(
       history.into_page(),
       originals,
       unfetched,
+      kept,
       Map.of_pairs([("wam", 1)]),
       10s,
       now,
@@ -69,14 +71,21 @@ fn Run.new(take history: History) -> Run {
 fn Run.take_steps(edit self, steps: [Step]) {
   for step in steps {
     match step {
-      :carried(link) => @desk.place(article("{link}"), reading_of(twenty_words(4 * link)))
-      :announced(link) => {
+      :carried(link) => {
+        body = twenty_words(4 * link)
+        @desk.place(article("{link}"), body, reading_of(body))
+      }
+      :announced(link, is_mended) => {
         // The url stands in for the body that's fetched from it.
-        url = twenty_words(4 * link)
+        url = twenty_words(4 * link + Int(is_mended))
         @desk.accept(:article(Announcement { outlet: "wam", id: "{link}", url, headline: "" }), 1)
       }
-      :fetched(has_body) => if @desk.next_fetch() is some(next) {
-        @desk.finish_fetch(next.key, if has_body { reading_of(next.url) } else { none })
+      :fetched(has_body, accepts_kept) => if @desk.next_fetch() is some(next) {
+        var reading = if has_body { reading_of(next.url) } else { none }
+        while @desk.finish_fetch(next.key, reading)?.body is some(body) {
+          reading = if accepts_kept { reading_of(body) } else { none }
+          @desk.use_kept_body(next.key, accepts_kept)
+        }
       }
       :retracted(link) => @desk.accept(:retraction(Retraction { outlet: "wam", id: "{link}" }), 1)
       :corrected(link, version) => @desk.accept(
@@ -105,7 +114,7 @@ test "a desk that's restarted publishes what one that never stopped does" (
 
   // The pace starts afresh, so both first get the time to send all that's waiting.
   rest = List.filled(16, Step.published(true))
-  ending = rest + after + List.filled(7, Step.fetched(true)) + rest
+  ending = rest + after + List.filled(7, Step.fetched(true, true)) + rest
   unstopped.updates = []
   unstopped.take_steps(ending)
   restarted.take_steps(ending)

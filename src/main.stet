@@ -31,9 +31,11 @@ claim never uses network except [outlets.Outlet.try_once]
 
 // Notices and fetches only pass through the functions whose claims cover them.
 claim never uses desk.Desk.accept except [worker.accept_line]
+claim never uses desk.Desk.offer_body except [worker.place_article]
 claim never uses desk.Desk.place except [worker.place_article]
 claim never uses desk.Desk.next_fetch except [worker.wait_for_fetch]
 claim never uses desk.Desk.finish_fetch except [worker.fetch_article]
+claim never uses desk.Desk.use_kept_body except [worker.read_kept_body]
 
 // Folds near-identical articles into stories, and prints updates for a front page.
 data Options {

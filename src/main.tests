@@ -1466,6 +1466,79 @@ test "a feed that goes back to a skipped article after a kill still mends it" {
   })
 }
 
+test "a kept notice is ignored if the fetch succeeds, even one that would be refused" {
+  with_outlets(() => {
+    again = each(announce("wam", "x1", "rain"), carry("wam", "x1", rain))
+    outside = again.replace(peer_address("wam"), peer_address("gulf"))
+    run = run_command(command, input: announce("wam", "x1", "metro", 1s, quake) + outside + again)
+    expect run.exit_code == 0 and leads(run.stdout) == ["x1 {quake}"] and Peers.fetches.size == 1
+  })
+}
+
+test "a url that's repeated while it waits is only tried once" {
+  with_outlets(() => {
+    lines = [announce("wam", "x1", "page", 1s), announce("wam", "x1", "page", 2s)]
+    run = run_command(command, input: lines.join("").repeat(3))
+    expect run.exit_code == 1 and run.stderr.count("skipped article x1") == 2
+  })
+}
+
+test "a kept body waits for no pause, and a kept url does" {
+  with_outlets(() => {
+    Peers.refuse("busy", [Refusal { retry_after: "60" }])
+    process = start_command(command)
+    process.type_text(announce("wam", "x1", "page", 1s) + announce("wam", "busy", "x"))
+    process.type_text(each(carry("wam", "x1", metro), announce("wam", "x1", "metro")))
+    process.close_input()
+    wait(2s)
+    early = summary(process.stdout())
+    expect process.wait_for_exit(2m) == 1 and process.stdout().lines().size == 2
+    expect early == if Peers.fetches.any(fetch => fetch.id == "x1") { [] } else { ["1: x1 x1"] }
+  })
+}
+
+test "a body is never lost to another feed's failed fetch, in any order of tasks" {
+  with_outlets(() => {
+    write_file("first", carry("wam", "w1", metro) + announce("wam", "w2", "missing"))
+    write_file("second", announce("wam", "w1", "missing") + carry("wam", "w2", metro))
+    run = simulate(only: [], () => run_command("{command} --pace 0s first second"))
+    expect page_after(run.stdout) is [only] and only.articles == 2
+  })
+}
+
+test "a saved kept body takes effect under the restart's lists and ranks" {
+  with_outlets(() => {
+    list_outlets([("wam", 2), ("gulf", 1)])
+    process = start_command(saving)
+    process.type_text(carry("wam", "a1", "", cup))
+    process.type_text(announce("gulf", "d1", "page", 9s) + paid("d1", "{cup} اليوم"))
+    wait(1s)
+    power_loss()
+    list_for_gulf([paywall])
+    run = run_command(saving)
+    expect run.exit_code == 1 and summary(run.stdout) == ["1: a1 x2"]
+  })
+}
+
+test "however a run is stopped as its fetches fail, what it had kept isn't lost" {
+  with_outlets(() => {
+    process = start_command(saving)
+    process.type_text(announce("wam", "x1", "page", 3s) + announce("wam", "x1", "missing"))
+    has_body = each(true, false)
+    process.type_text(
+      if has_body { carry("wam", "x1", metro) } else { announce("wam", "x1", "metro") }
+    )
+    wait(1s)
+    kill()
+    stopped = simulate(only: [:crash, :power_loss, :error], () => run_command(saving))
+    power_loss()
+    page = page_after(stopped.stdout + run_command(saving).stdout)
+
+    // The outlet's faults can break the third url too, and then all three are reported.
+    expect page.size == 1 or (not has_body and stopped.stderr.count("skipped article x1") == 3)
+  })
+}
+
 // A notice's headline is its number. A fetch takes three seconds, unless it's refused at once.
 table Offer   | is_good: Bool {
   web_page    | false

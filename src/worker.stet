@@ -9,6 +9,7 @@ import ./desk { Desk, DeskState, desk_changed }
 import ./front_page { Update }
 import ./history { History }
 import ./journal { Journal }
+import ./kept_notices { KeptNotice }
 import ./messages
 import ./outlets { Outlet }
 import ./pauses { PauseEnds, Pauses }
@@ -33,9 +34,10 @@ pub fn run(setup: Setup, take history: History, take journal: Journal?) -> Int {
   proved require history.page.stories.clusters.threshold == setup.similarity
 
   // The desk gets what earlier runs left, and the operator's own settings.
-  claim before DeskState.new(page, originals, _, limits, pace, _) {
+  claim before DeskState.new(page, originals, _, kept, limits, pace, _) {
     identical(page, (old history).page)
       and identical(originals, (old history).originals)
+      and identical(kept, (old history).kept)
       and page.stories.clusters.threshold == setup.similarity
       and pace == setup.pace
       and every name: Text { limits.get(name) == setup.outlets.get(name)?.max_fetches }
@@ -55,9 +57,17 @@ pub fn run(setup: Setup, take history: History, take journal: Journal?) -> Int {
   pause_ends = PauseEnds.restored(history.pause_ends, Clock.now(), Clock.monotonic())
   unfetched = history.unfinished_fetches()
   originals = copy history.originals  // A borrow would make `into_page` copy every story.
+  kept = copy history.kept
   with Changes = ChangeQueue(keeps_changes: journal is not none),
-      Desk =
-        DeskState(history.into_page(), originals, unfetched, limits, setup.pace, Clock.monotonic()),
+      Desk = DeskState(
+        history.into_page(),
+        originals,
+        unfetched,
+        kept,
+        limits,
+        setup.pace,
+        Clock.monotonic(),
+      ),
       Pauses = take pause_ends {
     _ = tasks.all(
       () => if edit journal is some(open) { state_folder.save_changes(edit open) },
@@ -133,27 +143,28 @@ fn accept_line(line: [u8], setup: Setup) {
   }
 }
 
-// This is for an article that came with its body. Its feed waits until it's in a story.
+// This is for an article that came with its body. Its feed waits until it's in a story, or is kept.
 fn place_article(article: Article, body: Str, setup: Setup) {
-  claim before Desk.place(placed, reading) {
+  claim before Desk.place(placed, carried, reading) {
     placed == article
+      and carried == body
       and last Outlet.carried_body(_, article.url, body) returned text
       and last compute_reading(article, text, _) returned some(computed)
       and reading == computed
   }
 
-  // It's only left out if it's a repeat, it's retracted, its url or its body is refused, or the
-  // task is canceled.
+  // It's only left out if it's a repeat, which the desk may keep, it's retracted, its url or its
+  // body is refused, or the task is canceled.
   claim if succeeds {
-    Desk.is_wanted(article.key) returned false or compute_reading called
+    Desk.offer_body(article, body) returned false or compute_reading called
   }
 
   claim after compute_reading(_, _, _) returned some(_) { Desk.place called }
   claim never uses network
 
-  if not Desk.is_wanted(article.key) { return }
+  if not Desk.offer_body(article, body) { return }
   text = setup.outlets[article.key.outlet].carried_body(article.url, body)
-  if compute_reading(article, text, setup) is some(reading) { Desk.place(article, reading) }
+  if compute_reading(article, text, setup) is some(reading) { Desk.place(article, body, reading) }
 }
 
 fn fetch_articles(setup: Setup) {
@@ -165,20 +176,54 @@ fn fetch_articles(setup: Setup) {
 }
 
 fn fetch_article(article: Article, setup: Setup) {
-  // The slot is freed once, however the fetch ends, and the desk gets the reading that was fetched.
-  claim Desk.finish_fetch.calls.size == 1
+  // The slot is freed once, however the fetch ends. The desk gets the reading that was fetched, and
+  // then that of each kept body that it asks for.
+  claim last Desk.finish_fetch returned none
   claim before Desk.finish_fetch(key, reading) {
     key == article.key
-      and (fetch_reading(article, _) returned reading or (reading is none and skip called))
+      and if Desk.finish_fetch never called {
+        fetch_reading(article, _) returned reading or (reading is none and skip called)
+      } else {
+        last Desk.finish_fetch returned some(notice)
+          and last read_kept_body(notice.amend(article), notice.body, _) returned reading
+      }
   }
 
   // The fetch has to be finished even after a panic, or its outlet would lose a slot for good.
-  reading = tasks.isolated(() => fetch_reading(article, setup)) catch e {
+  var reading = tasks.isolated(() => fetch_reading(article, setup)) catch e {
     skip_article(article.key, "{e}")
     none
   }
 
-  Desk.finish_fetch(article.key, reading)
+  while Desk.finish_fetch(article.key, reading) is some(notice) {
+    reading = read_kept_body(notice.amend(article), notice.body, setup)
+  }
+}
+
+// Reads a body as if its notice had just come. Returns none if it's refused, or the task is
+// canceled.
+fn read_kept_body(article: Article, body: Text?, setup: Setup) -> Reading? {
+  claim Desk.use_kept_body.calls.size == 1
+    and last Desk.use_kept_body(article.key, result is not none) returned _
+  claim if result is not none {
+    body is some(carried)
+      and last Outlet.carried_body(_, article.url, carried) returned text
+      and last compute_reading(article, text, _) returned computed
+      and result == computed
+  }
+
+  claim compute_reading called or skip called
+  claim never uses network
+
+  carried = body else panic("the desk only returns a notice that has a body")
+  outlet = setup.outlets[article.key.outlet]
+  reading = compute_reading(article, outlet.carried_body(article.url, carried), setup) catch e {
+    skip_article(article.key, "{e}")
+    none
+  }
+
+  Desk.use_kept_body(article.key, was_read: reading is not none)
+  reading
 }
 
 fn wait_for_fetch() -> tasks.Next<Article> {
