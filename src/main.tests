@@ -1290,14 +1290,30 @@ test "a first paragraph above the paywall text is compared as a body" {
   })
 }
 
-test "a text is only stock at the outlet that lists it" {
+test "a text that one outlet lists is stock at every outlet" {
   with_outlets(() => {
     list_for_gulf([paywall])
-    expect published_from([
-      paid("d1", new_line),
-      carry("wam", "a1", paywall, closure),
-      carry("wam", "a2", paywall, cup),
-    ]) == [("1: d1 x1", new_line), ("2: a1 x2", closure)]
+    var lines: List<Text> = [carry("wam", "a0", gold)]
+    for at, headline in [quake, airport, cup] {
+      lines += [carry("wam", "a{at + 1}", paywall, headline), paid("d{at + 1}", headline)]
+    }
+
+    expect published_from(lines)
+      == [("1: a0 x1", "خبر"), ("2: a1 x2", quake), ("3: a2 x2", airport), ("4: a3 x2", cup)]
+  })
+}
+
+test "another outlet's new list applies to new articles, and splits no saved story" {
+  with_outlets(() => {
+    first = [
+      carry("wam", "a0", gold),
+      carry("wam", "a1", paywall, quake),
+      carry("wam", "a2", paywall, airport),
+    ]
+    expect carry_on(first.join("")) == ["1: a0 x1", "2: a1 x2"]
+    list_for_gulf([paywall])
+    expect carry_on(carry("wam", "a3", paywall, cup) + carry("wam", "a4", paywall, new_line))
+      == ["3: a3 x1", "4: a4 x1"]
   })
 }
 
