@@ -1402,18 +1402,29 @@ table Headline | text: Str | has_words: Bool {
 }
 
 data PaidArticle { is_gulf: Bool, headline: Headline, is_respelled: Bool, is_punctuated: Bool }
-data PaidRun { is_listed: Bool, articles: PaidArticles }
+data PaidRun { wam_lists: Bool, gulf_lists: Bool, articles: PaidArticles }
 type PaidArticles = List<PaidArticle> where it.size <= 5
 type PaidRuns = List<PaidRun> where it.size <= 3
+
+// Each outlet lists a text of its own too.
+fn listing(name: Str, rank: Int, lists_paywall: Bool) -> Text {
+  texts: List<Text> = if lists_paywall { [name, paywall] } else { [name] }
+  """
+    "{name}": \{"url": "{peer_address(name)}", "rank": {rank}, "stock_bodies": {json.encode(texts)}\}
+    """
+}
 
 // Two articles share a story just if they went by the same thing.
 type Basis = body | headline(Headline) | whole(is_punctuated: Bool)
 
-test "under any lists, an article goes by what its first copy did" (runs: PaidRuns) {
+test "whoever lists a text, an article goes by what its first copy did" (runs: PaidRuns) {
   with_outlets(() => {
     var first_copies = Map<(Headline, Bool), Basis>(), stories = Map<Basis, Int>(), output = ""
     for number, run in runs {
-      list_for_gulf(if run.is_listed { [paywall] } else { [] })
+      write_file(
+        "outlets.json",
+        "\{{listing("wam", 1, run.wam_lists)}, {listing("gulf", 2, run.gulf_lists)}\}",
+      )
       var input = ""
       for at, article in run.articles {
         PaidArticle { is_gulf, headline, is_respelled, is_punctuated } = article
@@ -1421,7 +1432,7 @@ test "under any lists, an article goes by what its first copy did" (runs: PaidRu
         body = words + if is_punctuated { "!" } else { "" }
         input.add(carry(if is_gulf { "gulf" } else { "wam" }, "{number}-{at}", body, headline.text))
 
-        own: Basis = if not (is_gulf and run.is_listed) {
+        own: Basis = if not (run.wam_lists or run.gulf_lists) {
           :body
         } else if headline.has_words {
           :headline(headline)
