@@ -1,9 +1,7 @@
 # Notes
 
 ## Open questions
-- **Should a text that one outlet lists count for every outlet?** Today it doesn't, so two copies of
-  an article can fall under different lists, and rule 1 still keeps them together. If the first went
-  by its paywall text, the second joins it in that text's story, though its own outlet lists it.
+None.
 
 ## Rules that must always hold
 1. Articles that differ only in removable marks or listed variants are in the same story, even when
@@ -25,8 +23,8 @@
 12. No update is lost to a restart. When the worker finishes, the page shows every story as it
     stands, and nothing else.
 13. Once its retraction is saved, an article never leads in any later run on that folder.
-14. An outlet's listed text is never, by itself, what puts a new article of that outlet in another
-    article's story. Rule 1 comes first where the headlines are equal too, even if they're empty.
+14. A text that any outlet lists is never, by itself, what puts a new article in another article's
+    story. Rule 1 comes first where the headlines are equal too, even if they're empty.
 15. Lists change no answer where no outlet has ever had one. A folder that was saved before there
     were lists opens with the same stories.
 16. A failed fetch never loses an article that was also announced with its body or a working url,
@@ -39,7 +37,7 @@
   `stock_bodies` of `null` isn't a list, so it's refused.
 - An article whose normalized headline and body equal those of one in a story is compared as that
   one was, by its headline or by its body, and so merges no stories. Its completeness still goes by
-  its own outlet's list. Spaces and punctuation have to be equal too, except in a body that was
+  this run's lists. Spaces and punctuation have to be equal too, except in a body that was
   saved before there were lists, of which only the runs and the number of words are known.
 - Where a headline with no words has to be equal to another, spaces and punctuation count, in the
   body too.

@@ -279,7 +279,7 @@ pub fn DeskState.place(edit self, article: Article, body: Str, reading: Reading)
     body,
   })
 
-  // A copy joins its original, whatever either outlet lists.
+  // A copy joins its original, whatever is listed now.
   claim if (old self).is_wanted(article.key) {
     @originals.has_kept_together(old @originals, reading, @page.stories)
   }

@@ -71,7 +71,8 @@ fn load_setup(options: Options) -> worker.Setup {
   spelling = Spelling(settings.json_file<Table>(options.spelling.path()))
   worker.Setup {
     feeds: options.feeds.map(feed => feed.path()),
-    outlets: outlets.from_listings(listings, spelling, options.timeout),
+    outlets: outlets.from_listings(listings, options.timeout),
+    stock_bodies: outlets.stock_bodies(listings, spelling),
     spelling,
     run_length: options.run_length,
     min_words: options.min_words,

@@ -1,5 +1,5 @@
-// Keeps the copies of an article in one story. Outlets list different stock bodies, and the lists
-// change between runs, so one copy might otherwise go by its headline and another by its body.
+// Keeps the copies of an article in one story. The lists of stock bodies change between runs, so
+// one copy might otherwise go by its headline and another by its body.
 import ./stories { Stories }
 import ./wording { Fingerprint, Reading, Wording }
 

@@ -24,7 +24,6 @@ pub type Outlet {
   client: web.Client,
   pub readonly rank: Rank,
   pub readonly max_fetches: FetchLimit,
-  pub readonly stock_bodies: StockBodies,
 }
 
 const max_redirects = 5
@@ -37,33 +36,26 @@ pub fn Outlet.new(
   url: Url,
   rank: Rank,
   max_fetches: FetchLimit,
-  take stock_bodies: StockBodies,
   timeout: Duration,
 ) -> Outlet {
   // The client mustn't retry by itself, since it doesn't know of pauses.
-  Outlet {
-    name,
-    client: web.Client { site: web.site(url), timeout },
-    rank,
-    max_fetches,
-    stock_bodies,
-  }
+  Outlet { name, client: web.Client { site: web.site(url), timeout }, rank, max_fetches }
 }
 
-pub fn from_listings(
-  listings: Map<Text, Listing>,
-  spelling: Spelling,
-  timeout: Duration,
-) -> Map<Text, Outlet> {
+pub fn from_listings(listings: Map<Text, Listing>, timeout: Duration) -> Map<Text, Outlet> {
   var outlets = Map<Text, Outlet>()
   for name, listing in listings {
     url = settings.parse_url(listing.url) else fail error.other("{name} needs an http or https url")
-    texts = listing.stock_bodies.map(text => copy text.trim_prefix(byte_order_mark))
-    stock_bodies = StockBodies(texts, spelling)
-    outlets[name] = Outlet(name, url, listing.rank, listing.max_fetches, stock_bodies, timeout)
+    outlets[name] = Outlet(name, url, listing.rank, listing.max_fetches, timeout)
   }
 
   outlets
+}
+
+// A text that any outlet lists counts for every outlet.
+pub fn stock_bodies(listings: Map<Text, Listing>, spelling: Spelling) -> StockBodies {
+  listed = listings.values().flat_map(listing => copy listing.stock_bodies)
+  StockBodies(listed.map(text => copy text.trim_prefix(byte_order_mark)), spelling)
 }
 
 // A feed chooses `url`, so it's only followed or published if it's within the outlet's own address.

@@ -1,10 +1,7 @@
 import ./changes { ChangeQueue, Changes }
 import ./pauses { Pauses }
-import ./samples
 
-fn wam() -> Outlet {
-  Outlet("wam", "https://wam.example/ar", 1, 2, samples.stock_bodies([]), 10s)
-}
+fn wam() -> Outlet { Outlet("wam", "https://wam.example/ar", 1, 2, 10s) }
 
 with Http = web.FakeHttp {},
   Pauses = pauses.PauseEnds(),

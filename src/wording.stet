@@ -29,8 +29,8 @@ spec fn is_ascending(runs: [u64]) -> Bool {
   }
 }
 
-// The texts that an outlet gives in place of its articles, each as its normalized words.
-pub type StockBodies { texts: List<List<Text>> }
+// The texts that outlets give in place of their articles, each as its normalized words.
+pub type StockBodies { texts: Set<List<Text>> }
 
 pub fn StockBodies.new(listed: [Text], spelling: Spelling) -> StockBodies {
   claim every words: List<Text> {
@@ -38,7 +38,7 @@ pub fn StockBodies.new(listed: [Text], spelling: Spelling) -> StockBodies {
       == any text in listed { words_in(spelling.normalize(text.char_list())) == words }
   }
 
-  StockBodies { texts: listed.map(text => words_in(spelling.normalize(text.char_list()))) }
+  StockBodies { texts: Set.of(listed.map(text => words_in(spelling.normalize(text.char_list())))) }
 }
 
 spec fn StockBodies.lists(self, body: Str, spelling: Spelling) -> Bool {
@@ -58,7 +58,7 @@ pub data Reading {
 }
 
 // A news flash may have no body yet, or a short one such as "details to follow", and a paid article
-// may have one of its outlet's stock bodies. Those are compared by their headlines.
+// may have a stock body. Those are compared by their headlines.
 pub fn Reading.new(
   headline: Str,
   body: Str,

@@ -16,11 +16,12 @@ import ./pauses { PauseEnds, Pauses }
 import ./spelling { Spelling }
 import ./state_folder
 import ./stories { Article, ArticleKey }
-import ./wording { MinWords, Percent, Reading, RunLength }
+import ./wording { MinWords, Percent, Reading, RunLength, StockBodies }
 
 pub data Setup {
   feeds: List<Path>,  // If there are none, standard input is read.
   outlets: Map<Text, Outlet>,
+  stock_bodies: StockBodies,
   spelling: Spelling,
   run_length: RunLength,
   min_words: MinWords,
@@ -268,15 +269,16 @@ fn compute_reading(article: Article, body: Str, setup: Setup) -> Reading? {
   claim before Reading.new(headline, text, stock, spelling, run_length, min_words) {
     text == body
       and headline == article.headline
-      and identical(stock, setup.outlets[article.key.outlet].stock_bodies)
+      and identical(stock, setup.stock_bodies)
       and identical(spelling, setup.spelling)
       and run_length == setup.run_length
       and min_words == setup.min_words
   }
 
-  stock_bodies = setup.outlets[article.key.outlet].stock_bodies
   cores.compute(() => {
-    Reading(article.headline, body, stock_bodies, setup.spelling, setup.run_length, setup.min_words)
+    Reading(
+      article.headline, body, setup.stock_bodies, setup.spelling, setup.run_length, setup.min_words,
+    )
   })
 }
 
