@@ -1634,3 +1634,53 @@ test "whatever fails first, an article is published from its first good notice, 
     expect carry_on().is_empty()
   })
 }
+
+// ## Invisible characters
+
+const warning = "⚠\u{fe0f}"
+const football = "⚽\u{fe0f}"
+
+test "flashes headed by colored emoji, or emoji between direction marks, only join their equals" {
+  with_outlets(() => {
+    (red, ball) = ("\u{202b}🔴\u{202c}", "\u{202b}⚽\u{202c}")
+    expect published_from([
+      carry("gulf", "d1", stock, warning),
+      carry("gulf", "d2", stock, football),
+      carry("gulf", "d3", stock, red),
+      carry("gulf", "d4", stock, ball),
+      carry("gulf", "d5", "التفاصيل لاحقا", football),
+    ]) == [("1: d1 x1", warning), ("2: d2 x2", football), ("3: d3 x1", red), ("4: d4 x1", ball)]
+  })
+}
+
+test "a colored emoji doesn't hide a listed text, or a headline's first word" {
+  with_outlets(() => {
+    list_for_gulf([paywall])
+    expect published_from([
+      carry("wam", "a0", gold),
+      carry("gulf", "d1", "{warning} {paywall}", airport),
+      carry("gulf", "d2", "{warning} {paywall}", cup),
+      carry("gulf", "d3", "", quake),
+      carry("wam", "a1", "", "{warning}{quake}"),
+    ])
+      == [
+        ("1: a0 x1", "خبر"),
+        ("2: d1 x1", airport),
+        ("3: d2 x1", cup),
+        ("4: a1 x2", "{warning}{quake}"),
+      ]
+  })
+}
+
+test "an invisible character doesn't make a short body long enough, and does separate words" {
+  with_outlets(() => {
+    short = "{first_words(twenty_words(1), 9)} {warning}"
+    expect published_from([
+      carry("wam", "a0", gold),
+      carry("gulf", "d1", short, airport),
+      carry("gulf", "d2", short, cup),
+      carry("gulf", "d3", twenty_words(101).replace(" ", "\u{2060}"), new_line),
+      carry("gulf", "d4", twenty_words(101), quake),
+    ]) == [("1: a0 x1", "خبر"), ("2: d1 x1", airport), ("3: d2 x1", cup), ("4: d3 x2", new_line)]
+  })
+}
