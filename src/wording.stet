@@ -158,6 +158,13 @@ pub proof fn a_short_or_listed_body_is_ignored(
     == Reading(headline, "", stock, spelling, run_length, min_words).wording
 }
 
+// However many invisible characters an article has, they alone give it no words to be compared by.
+pub proof fn invisible_text_has_no_words(text: [Char]) {
+  require every c in text { unicode.is_default_ignorable(c) }
+
+  claim words_in(text).is_empty()
+}
+
 // A text that's shorter than a run counts as one run.
 pub fn Wording.of_words(words: [Text], run_length: RunLength) -> Wording {
   claim result.word_count == words.size
@@ -187,7 +194,9 @@ spec fn starts_word(text: [Char], at: Int) -> Bool {
   text.get(at) is some(c) and not is_separator(c) and is_separator(text.get(at - 1) else ' ')
 }
 
-spec fn is_separator(c: Char) -> Bool { c.is_space() or unicode.is_punctuation_or_symbol(c) }
+spec fn is_separator(c: Char) -> Bool {
+  c.is_space() or unicode.is_punctuation_or_symbol(c) or unicode.is_default_ignorable(c)
+}
 
 fn words_in(text: [Char]) -> List<Text> {
   claim result.size == count_words(text)

@@ -29,6 +29,21 @@ test "punctuation and spacing only separate words" {
   expect wording("قال الوزير نعم") != wording("قا لالوزير نعم")
 }
 
+test "every invisible character that the table leaves is read as a symbol is" {
+  ranges = unicode.property_ranges("Default_Ignorable_Code_Point") else panic("it's a property")
+  plain = Spelling(spelling.Table { variants: Map(), marks: "" })
+  stock = StockBodies(["قال الوزير"], plain)
+  for range in ranges.chunks(2) {
+    for code in range[0]..=range[1] {
+      c = Char.of(u32(code)) else panic("no surrogate is invisible")
+      for (headline, body) in [("+خبر+عاجل +", "+"), ("خبر", "قال+الوزير +"), ("", "لا+ + نعم+")] {
+        hidden = Reading(headline.replace("+", "{c}"), body.replace("+", "{c}"), stock, plain, 3, 2)
+        expect hidden.wording == Reading(headline, body, stock, plain, 3, 2).wording
+      }
+    }
+  }
+}
+
 test "an edited or shortened copy is similar, and another report isn't" {
   expect are_similar(metro, "دبي (وام) {metro.replace("اليوم", "الخميس")}")
   expect are_similar(metro, first_words(metro, 13))
@@ -132,14 +147,15 @@ test "similarity matches a count by sets" (
     == (in_both * 100 > in_either * threshold)
 }
 
-table Piece | text: Str | is_separator: Bool {
-  letter    | "ب"       | false
-  latin     | "B"       | false
-  digit     | "7"       | false
-  space     | " "       | true
-  no_break  | "\u{a0}"  | true
-  comma     | "،"       | true
-  symbol    | "+"       | true
+table Piece | text: Str  | is_separator: Bool {
+  letter    | "ب"        | false
+  latin     | "B"        | false
+  digit     | "7"        | false
+  space     | " "        | true
+  no_break  | "\u{a0}"   | true
+  comma     | "،"        | true
+  symbol    | "+"        | true
+  selector  | "\u{fe0f}" | true
 }
 
 test "the words are what's between the separators" (pieces: List<Piece>) {
