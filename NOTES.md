@@ -29,6 +29,8 @@ None.
     were lists opens with the same stories.
 16. A failed fetch never loses an article that was also announced with its body or a working url,
     unless it's retracted.
+17. An invisible character never counts as a word. Rule 1 comes first for a copy of an article that
+    was saved when it did.
 
 ## Other rules
 - A headline that stands in for a short or listed body gives the article's completeness too. It's
@@ -38,11 +40,14 @@ None.
 - An article whose normalized headline and body equal those of one in a story is compared as that
   one was, by its headline or by its body, and so merges no stories. Its completeness still goes by
   this run's lists. Spaces and punctuation have to be equal too, except in a body that was
-  saved before there were lists, of which only the runs and the number of words are known.
-- Where a headline with no words has to be equal to another, spaces and punctuation count, in the
-  body too.
-- Spaces, punctuation and symbols separate words. Only the table normalizes, so Latin case matters.
-  A byte-order mark at the start of a body is dropped, whatever the table says.
+  saved before there were lists, of which only the runs and the number of words are known,
+  or nothing if it was short.
+- Where a headline with no words has to be equal to another, spaces, punctuation and invisible
+  characters count, in the body too. So ⚠ with U+FE0F doesn't join ⚠ without it.
+- Only the table normalizes, so Latin case matters. A byte-order mark at the start of a body is
+  dropped, whatever the table says.
+- A saved article keeps the runs and the completeness that it was given, even if an invisible
+  character counted as a word then. Its copies take those runs, as rule 1 needs.
 - A table is refused if it lists a character twice, or uses a listed one in a standard spelling.
 - An article that's similar to several stories merges them into the oldest. Stories never split,
   even if the article that linked them is retracted.

@@ -1684,3 +1684,34 @@ test "an invisible character doesn't make a short body long enough, and does sep
     ]) == [("1: a0 x1", "خبر"), ("2: d1 x1", airport), ("3: d2 x1", cup), ("4: d3 x2", new_line)]
   })
 }
+
+// Two earlier versions saved this, with the table below, and `flashes_before_invisibles` as gulf's
+// d1 to d6. The first four are from before there were lists.
+const journal_before_invisibles: [u8] = embed "../test/before_invisibles.journal"
+
+fn flashes_before_invisibles() -> List<(Text, Text)> {
+  [
+    (warning, ""),
+    (football, ""),
+    ("{warning}{quake}", ""),
+    ("خبر", "{first_words(twenty_words(1), 9)} {warning}"),
+    ("☀\u{fe0f}", ""),
+    ("خبر", "{first_words(twenty_words(101), 9)} {warning}"),
+  ]
+}
+
+test "a folder from when invisible characters were words keeps its stories, and their copies" {
+  with_outlets(() => {
+    write_file("arabic.json", `{"variants": {"ا": "أإآ"}, "marks": "ـُ"}`)
+    write_file("saved/journal", journal_before_invisibles)
+    expect carry_on(options: "--resend") == ["1: d1 x3!", "2: d3 x1!", "3: d4 x1!", "4: d6 x1!"]
+
+    var copies = List<Text>()
+    for at, (headline, body) in flashes_before_invisibles() {
+      copies += carry_on(carry("gulf", "copy {at}", body, "{headline}ـ"))
+    }
+
+    expect copies == ["1: d1 x4", "1: d1 x5", "2: d3 x2", "3: d4 x2", "1: d1 x6", "4: d6 x2"]
+    expect carry_on(carry("gulf", "new", "", "✈\u{fe0f}")) == ["5: new x1"]
+  })
+}

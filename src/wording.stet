@@ -52,8 +52,8 @@ pub type Fingerprint = u64
 pub data Reading {
   wording: Wording,
   fingerprint: Fingerprint,
-  // What an old folder would know a copy by. Only a listed body needs it, since any other still has
-  // the wording that was saved there.
+  // What a folder from before there were lists would know a copy by. Only an article with a listed
+  // body or an invisible character needs it, since any other still has the wording that was saved.
   old_fingerprint: Fingerprint?,
 }
 
@@ -86,11 +86,14 @@ pub fn Reading.new(
   wording = if body_words.size >= min_words and not is_listed {
     Wording.of_words(body_words, run_length)
   } else {
-    Wording.of_headline(normalized_headline, fingerprint, run_length)
+    Wording.of_headline(words_in(normalized_headline), fingerprint, run_length)
   }
 
-  old_fingerprint = if is_listed {
-    Wording.of_words(body_words, run_length).old_fingerprint(normalized_headline)
+  old_fingerprint = if is_listed
+      or has_invisible(normalized_headline)
+      or has_invisible(normalized_body) {
+    old_wording(normalized_headline, normalized_body, run_length, min_words)
+      .old_fingerprint(normalized_headline)
   } else {
     none
   }
@@ -112,9 +115,30 @@ pub fn Wording.old_fingerprint(self, normalized_headline: [Char]) -> Fingerprint
   hash(["{@word_count}/{sum}", Text.from_chars(normalized_headline)])
 }
 
+fn has_invisible(text: [Char]) -> Bool { text.any(c => unicode.is_default_ignorable(c)) }
+
+// The wording that such an article was saved with. No text was listed then, and an invisible
+// character was part of a word.
+fn old_wording(
+  headline: [Char],
+  body: [Char],
+  run_length: RunLength,
+  min_words: MinWords,
+) -> Wording {
+  body_words = old_words_in(body)
+  if body_words.size >= min_words { return Wording.of_words(body_words, run_length) }
+  Wording.of_headline(old_words_in(headline), fingerprint_of(headline, body), run_length)
+}
+
+fn old_words_in(text: [Char]) -> List<Text> {
+  text
+    .split_where(c => c.is_space() or unicode.is_punctuation_or_symbol(c))
+    .filter(word => not word.is_empty())
+    .map(word => Text.from_chars(word))
+}
+
 // With no words to go by, the whole article is one run, which only an exact copy has.
-fn Wording.of_headline(headline: [Char], whole: Fingerprint, run_length: RunLength) -> Wording {
-  words = words_in(headline)
+fn Wording.of_headline(words: [Text], whole: Fingerprint, run_length: RunLength) -> Wording {
   if words.is_empty() { return Wording { runs: [whole], word_count: 0 } }
   Wording.of_words(words, run_length)
 }
@@ -207,7 +231,9 @@ fn words_in(text: [Char]) -> List<Text> {
     invariant words.size + Int(not word.is_empty())
       == range_list(0, at).count(i => starts_word(text, i))
 
-    if not (c.is_space() or unicode.is_punctuation_or_symbol(c)) {
+    if not (c.is_space()
+        or unicode.is_punctuation_or_symbol(c)
+        or unicode.is_default_ignorable(c)) {
       word.push_char(c)
     } else if not word.is_empty() {
       words.push(replace(edit word, ""))
