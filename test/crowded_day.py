@@ -1,0 +1,97 @@
+#!/usr/bin/env python3
+"""Checks that the built program, $PROGRAM, keeps up when a day's articles have text in common.
+
+Each article is sent after the last one's update, and then a restart has to act on a retraction. This
+compares the CPU time of a short day and a long one, so the machine's speed makes no difference. To
+measure other days, pass their two sizes.
+"""
+import contextlib, json, os, resource, shutil, subprocess, sys, threading
+
+SIZES = [int(size) for size in sys.argv[1:]] or [1_500, 12_000]
+SITE = f"http://127.0.0.1:{os.environ['PORT']}"
+SPELLING = os.path.join(os.path.dirname(os.path.abspath(__file__)), "..", "example", "arabic.json")
+OPTIONS = ["--outlets", "outlets.json", "--spelling", SPELLING, "--pace", "0s", "--state", "state"]
+PAY = "هذا المحتوى متاح للمشتركين فقط اشترك الآن لقراءة المقال كاملا أو سجل الدخول إلى حسابك"
+
+
+class Worker:
+    def __init__(self, process, page):
+        self.process, self.page = process, page
+
+    def send(self, kind, number, **fields):
+        """Sends a notice, and returns its last update. Any merged stories are removed first."""
+        notice = {"type": kind, "outlet": "wam", "id": str(number), **fields}
+        print(json.dumps(notice), file=self.process.stdin, flush=True)
+        while True:
+            update = json.loads(self.process.stdout.readline())
+            if update["type"] == "story":
+                self.page[update["story"]] = update["articles"]
+                return update
+            del self.page[update["story"]]
+            if update["urgent"]:
+                return update
+
+    def carry(self, number, body):
+        return self.send("article", number, url=SITE, headline=f"خبر {number}", body=body)
+
+
+@contextlib.contextmanager
+def running(page, listed, rank):
+    with open("outlets.json", "w") as file:
+        json.dump({"wam": {"url": SITE, "rank": rank, "stock_bodies": listed}}, file)
+
+    pipes = {"stdin": subprocess.PIPE, "stdout": subprocess.PIPE, "encoding": "utf-8"}
+    with subprocess.Popen([os.environ["PROGRAM"], *OPTIONS], **pipes) as process:
+        watchdog = threading.Timer(240, process.kill)
+        watchdog.start()
+        try:
+            yield Worker(process, page)
+            process.stdin.close()
+            assert process.stdout.read() == "" and process.wait() == 0
+        finally:
+            watchdog.cancel()
+            process.kill()
+
+
+def cpu_time():
+    usage = resource.getrusage(resource.RUSAGE_CHILDREN)
+    return usage.ru_utime + usage.ru_stime
+
+
+def measure(day, listed, size):
+    """Returns the CPU time of the day, and of a restart that has a new rank."""
+    shutil.rmtree("state", ignore_errors=True)
+    page, began = {}, cpu_time()
+    with running(page, listed, rank=1) as worker:
+        lead = day(worker, size)
+
+    restarted = cpu_time()
+    with running(page, listed, rank=2) as worker:
+        update = worker.send("retraction", lead)
+        assert update["urgent"] and update.get("id") != str(lead)
+
+    return restarted - began, cpu_time() - restarted
+
+
+# Each day checks its stories, and returns an article that leads one.
+
+
+def one_story(worker, size):
+    for n in range(size):
+        worker.carry(n, PAY)
+    assert worker.page == {1: size}
+    return 0
+
+
+DAYS = [
+    (one_story, []),
+]
+
+slow = []
+for day, listed in DAYS:
+    for part, short, long in zip(["day", "restart"], *(measure(day, listed, n) for n in SIZES)):
+        print(f"{day.__name__}: the {part} took {short:.2f} s, and {long:.2f} s when it was long.")
+        if long / SIZES[1] > 2.5 * short / SIZES[0]:
+            slow.append(f"{day.__name__}'s {part}")
+
+assert not slow, f"An article costs more on the long day in {', '.join(slow)}."
