@@ -83,8 +83,29 @@ def one_story(worker, size):
     return 0
 
 
+def one_story_losing_its_leads(worker, size):
+    """Every kind of notice reaches a story that's full of standing articles, or retracted ones."""
+    one_story(worker, size // 3)
+    last = size // 3 - 1
+    for n in range(last):
+        assert worker.send("correction", n, headline="تصحيح")["headline"] == "تصحيح"
+        assert worker.send("retraction", n)["id"] == str(n + 1)
+    assert worker.page == {1: 1}
+    return last
+
+
+def one_story_losing_each_copy(worker, size):
+    worker.carry(0, PAY)
+    for n in range(1, size // 2):
+        assert worker.carry(n, PAY)["articles"] == 2
+        assert worker.send("retraction", n)["articles"] == 1
+    return 0
+
+
 DAYS = [
     (one_story, []),
+    (one_story_losing_its_leads, []),
+    (one_story_losing_each_copy, []),
 ]
 
 slow = []
