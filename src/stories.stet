@@ -2,6 +2,7 @@
 part proofs/stories
 
 import ./clusters { Clusters, Placement, StoryId, WordingId }
+import ./lineup { Lineup, Precedence }
 import ./wording { Percent, Wording }
 
 // An id is its outlet's own, so two outlets may use the same one.
@@ -17,8 +18,13 @@ pub data Card { lead: ArticleKey, url: Text, headline: Text, article_count: Size
 
 pub data Member { article: Article, wording: WordingId, word_count: Size }
 
-// The positions in `Stories.members` of each story's articles.
-type StoryIndex = Map<StoryId, Set<Size>>
+// `position` is the member's in `Stories.members`.
+fn Member.precedence(self, position: Size) -> Precedence {
+  Precedence { rank: @article.rank, minus_words: -@word_count, position }
+}
+
+// Each story that hasn't been absorbed has one, even if it's empty.
+type Lineups = Map<StoryId, Lineup>
 
 // Retractions and corrections are kept by key, beside the articles, so that they work the same way
 // whether they come before, during or after an article's fetch.
@@ -28,7 +34,7 @@ pub type Stories {
   pub readonly retracted: Set<ArticleKey> = Set(),
   pub readonly corrected: Map<ArticleKey, Text> = Map(),
   positions: Map<ArticleKey, Size> = Map(),
-  positions_by_story: StoryIndex = Map(),
+  lineups: Lineups = Map(),
 }
   claim every member in @members { member.wording < @clusters.size() }
   // No article is counted twice.
@@ -37,22 +43,39 @@ pub type Stories {
   claim every id in 0..@clusters.size() {
     any member in @members { member.wording == id }
   }
-  // The indexes list each article under its own key and its own story, and list nothing else.
+  // The indexes list each article under its own key, and in its own story's lineup unless it's
+  // retracted. They list nothing else.
   claim every at, member in @members { @positions.get(member.article.key) == at }
   claim every key, at in @positions { at < @members.size and @members[at].article.key == key }
-  claim every at, member in @members {
-    is_listed(@positions_by_story, @clusters.story(member.wording), at)
-  }
-  claim every story: StoryId {
-    every at: Size {
-      if is_listed(@positions_by_story, story, at) {
-        at < @members.size and @clusters.story(@members[at].wording) == story
+  claim are_lined_up(@lineups, @members, @clusters, @retracted)
+
+spec fn are_lined_up(
+  lineups: Lineups,
+  members: [Member],
+  clusters: Clusters,
+  retracted: Set<ArticleKey>,
+) -> Bool {
+  opaque
+  (every at, member in members {
+    member.wording < clusters.size()
+      and lineups.has(clusters.story(member.wording))
+      and (retracted.has(member.article.key)
+        or is_listed(lineups, clusters.story(member.wording), member.precedence(at)))
+  })
+    and every story: StoryId {
+      every article: Precedence {
+        if is_listed(lineups, story, article) {
+          members.get(article.position) is some(member)
+            and member.precedence(article.position) == article
+            and clusters.story(member.wording) == story
+            and not retracted.has(member.article.key)
+        }
       }
     }
-  }
+}
 
-spec fn is_listed(index: StoryIndex, story: StoryId, at: Size) -> Bool {
-  index.get(story) is some(positions) and positions.has(at)
+spec fn is_listed(lineups: Lineups, story: StoryId, article: Precedence) -> Bool {
+  lineups.get(story) is some(lineup) and lineup.has(article)
 }
 
 pub fn Stories.new(threshold: Percent) -> Stories { Stories { clusters: Clusters(threshold) } }
@@ -140,47 +163,66 @@ pub fn Stories.add(edit self, take article: Article, take wording: Wording) -> P
 
   word_count = wording.word_count
   placement = @clusters.add(wording)
-  @positions[article.key] = @members.size
-  list_article(edit @positions_by_story, @members.size, placement)
-  @members.push(Member { article, wording: placement.wording, word_count })
+  member = Member { article, wording: placement.wording, word_count }
+  @positions[member.article.key] = @members.size
+  merge_lineups(edit @lineups, placement)
+  list_article(edit @lineups, placement.story, member, @members.size, @retracted)
+  @members.push(member)
   placement
 }
 
-// Lists the new article under its story, along with those of the stories that it absorbed.
-fn list_article(edit index: StoryIndex, position: Size, placement: Placement) {
+fn list_article(
+  edit lineups: Lineups,
+  story: StoryId,
+  member: Member,
+  position: Size,
+  retracted: Set<ArticleKey>,
+) {
+  claim every other: StoryId {
+    lineups.has(other) == (other == story or (old lineups).has(other))
+  }
+
+  claim every other: StoryId {
+    every article: Precedence {
+      is_listed(lineups, other, article)
+        == (is_listed(old lineups, other, article)
+          or (other == story
+            and article == member.precedence(position)
+            and not retracted.has(member.article.key)))
+    }
+  }
+
+  edit lineup = lineups.get_or_insert(story, Lineup())
+  if not retracted.has(member.article.key) { lineup.add(member.precedence(position)) }
+}
+
+// Moves the articles of the absorbed stories to the one that absorbed them.
+fn merge_lineups(edit lineups: Lineups, placement: Placement) {
   proved require not placement.absorbed.has(placement.story)
-  claim every story: StoryId {
-    every at: Size {
-      is_listed(index, story, at)
-        == if story == placement.story {
-          at == position
-            or is_listed(old index, story, at)
-            or any absorbed in placement.absorbed { is_listed(old index, absorbed, at) }
-        } else {
-          is_listed(old index, story, at) and not placement.absorbed.has(story)
-        }
-    }
-  }
+  claim has_merged(lineups, old lineups, placement.absorbed, placement.story)
 
-  var joining = Set.of([position])
   for done, story in placement.absorbed {
-    invariant every other: StoryId {
-      every at: Size {
-        is_listed(index, other, at)
-          == (is_listed(old index, other, at) and not placement.absorbed[..done].has(other))
-      }
-    }
+    invariant has_merged(lineups, old lineups, placement.absorbed[..done], placement.story)
 
-    invariant every at: Size {
-      joining.has(at)
-        == (at == position
-          or any absorbed in placement.absorbed[..done] { is_listed(old index, absorbed, at) })
+    if lineups.swap_remove(story) is some(lineup) {
+      lineups.get_or_insert(placement.story, Lineup()).add_all(lineup)
     }
-
-    if index.swap_remove(story) is some(positions) { joining.add_all(positions) }
   }
+}
 
-  index.get_or_insert(placement.story, Set()).add_all(joining)
+spec fn has_merged(after: Lineups, before: Lineups, absorbed: [StoryId], into: StoryId) -> Bool {
+  every story: StoryId {
+    (after.has(story) or absorbed.has(story) or not before.has(story))
+      and every article: Precedence {
+        is_listed(after, story, article)
+          == if story == into {
+            is_listed(before, story, article)
+              or any other in absorbed { is_listed(before, other, article) }
+          } else {
+            is_listed(before, story, article) and not absorbed.has(story)
+          }
+      }
+  }
 }
 
 pub fn Stories.retract(edit self, key: ArticleKey) {
@@ -188,6 +230,8 @@ pub fn Stories.retract(edit self, key: ArticleKey) {
   claim every story: StoryId { @story_of(key) == story or @has_same_story(old self, story) }
 
   @retracted.add(key)
+  at = @positions.get(key) else return
+  @lineups[@clusters.story(@members[at].wording)].remove(@members[at].precedence(at))
 }
 
 pub fn Stories.correct(edit self, key: ArticleKey, headline: Str) { @corrected[key] = headline }
@@ -199,6 +243,22 @@ pub fn Stories.rerank(edit self, ranks: Map<Text, Rank>) {
   for edit member in @members {
     if ranks.get(member.article.key.outlet) is some(rank) { member.article.rank = rank }
   }
+
+  @lineups = line_up(@members, @clusters, @retracted)
+}
+
+fn line_up(members: [Member], clusters: Clusters, retracted: Set<ArticleKey>) -> Lineups {
+  proved require every member in members { member.wording < clusters.size() }
+  claim are_lined_up(result, members, clusters, retracted)
+
+  var lineups: Lineups = Map()
+  for at, member in members {
+    invariant are_lined_up(lineups, members[..at], clusters, retracted)
+
+    list_article(edit lineups, clusters.story(member.wording), member, at, retracted)
+  }
+
+  lineups
 }
 
 // Whether the articles have their outlets' new ranks, and nothing else has changed.
@@ -217,22 +277,12 @@ pub fn Stories.numbers(self) -> List<StoryId> {
   claim result.is_sorted()
   claim every member in @members { result.has(@clusters.story(member.wording)) }
 
-  @positions_by_story.keys().sorted()
+  @lineups.keys().sorted()
 }
 
 // Returns none if the article hasn't been added.
 pub fn Stories.story_of(self, key: ArticleKey) -> StoryId? {
   @clusters.story(@members[try @positions.get(key)].wording)
-}
-
-// The story's articles that aren't retracted, in the order that they were added.
-fn Stories.standing_in(self, story: StoryId) -> List<Member> {
-  claim result == @members.filter(member => @stands_in(member, story))
-
-  listed = @positions_by_story.get(story) else return []
-  positions = listed.keys().sorted()
-  proof picking_is_filtering(self, story, positions, @members.size)
-  positions.filter(at => not @retracted.has(@members[at].article.key)).map(at => @members[at])
 }
 
 // Returns none if the story has been absorbed, or all of its articles are retracted. In a tie the
@@ -257,13 +307,15 @@ pub fn Stories.card(self, story: StoryId) -> Card? {
         and not (other is some(card) and @has_old_headline(card)))
   }
 
-  standing = @standing_in(story)
-  lead = (try standing.min_by(member => (member.article.rank, -member.word_count))).article
+  lineup = try @lineups.get(story)
+  lead = @members[(try lineup.first()).position].article
+  article_count = lineup.size()
+  proof a_lineup_is_counted(self, story, lineup.articles(), @members.size)
   Card {
     lead: lead.key,
     url: lead.url,
     headline: @corrected.get(lead.key) else lead.headline,
-    article_count: standing.size,
+    article_count,
   }
 }
 

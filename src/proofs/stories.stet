@@ -1,29 +1,24 @@
-// Why `Stories.standing_in` can use its index, in place of a search of every article.
+// Why `Stories.card` can use a story's lineup, in place of a count of every article.
 part of stories
 
-// Among the first `count` articles, picking a story's positions in order is the same as a search.
-proof fn picking_is_filtering(stories: Stories, story: StoryId, positions: [Size], count: Size) {
+// Among the first `count` articles, those in a story's lineup are those that stand in it.
+proof fn a_lineup_is_counted(stories: Stories, story: StoryId, lineup: [Precedence], count: Size) {
   decreases count
   require count <= stories.members.size
-  require every later in 0..positions.size {
-    every earlier in 0..later { positions[earlier] < positions[later] }
+  require lineup.all_distinct(article => article)
+  require every article: Precedence {
+    lineup.has(article) == is_listed(stories.lineups, story, article)
   }
 
-  require every at in positions {
-    at < count and stories.clusters.story(stories.members[at].wording) == story
-  }
-
-  require every at in 0..count {
-    if stories.clusters.story(stories.members[at].wording) == story { positions.has(at) }
-  }
-
-  claim positions
-      .filter(at => not stories.retracted.has(stories.members[at].article.key))
-      .map(at => stories.members[at])
-    == stories.members[..count].filter(member => stories.stands_in(member, story))
+  claim lineup.count(article => article.position < count)
+    == stories.members[..count].count(member => stories.stands_in(member, story))
 
   if count > 0 {
-    is_in_story = stories.clusters.story(stories.members[count - 1].wording) == story
-    picking_is_filtering(stories, story, positions[..positions.size - Int(is_in_story)], count - 1)
+    a_lineup_is_counted(stories, story, lineup, count - 1)
+    if lineup.find(stories.members[count - 1].precedence(count - 1)) is some(at) {
+      count_differs_at(lineup, at, it => it.position < count, it => it.position < count - 1)
+    } else {
+      count_same(lineup, it => it.position < count, it => it.position < count - 1)
+    }
   }
 }
