@@ -102,10 +102,31 @@ def one_story_losing_each_copy(worker, size):
     return 0
 
 
+def words(owner, count):
+    return " ".join(f"ك{owner}x{at}" for at in range(count))
+
+
+def separate_stories(worker, bodies):
+    for n, body in enumerate(bodies):
+        worker.carry(n, body)
+    assert list(worker.page.values()) == [1] * len(bodies)
+    return 0
+
+
+def paragraphs_above_a_paywall(worker, size):
+    return separate_stories(worker, [f"{words(n, 12)}\n{PAY}" for n in range(size)])
+
+
+def paragraphs_above_a_footer(worker, size):
+    return separate_stories(worker, [f"{words(n, 30)}\n{words('all', 40)}" for n in range(size)])
+
+
 DAYS = [
     (one_story, []),
     (one_story_losing_its_leads, []),
     (one_story_losing_each_copy, []),
+    (paragraphs_above_a_paywall, [PAY]),
+    (paragraphs_above_a_footer, []),
 ]
 
 slow = []
