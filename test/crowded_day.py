@@ -121,12 +121,44 @@ def paragraphs_above_a_footer(worker, size):
     return separate_stories(worker, [f"{words(n, 30)}\n{words('all', 40)}" for n in range(size)])
 
 
+def paragraphs_of_every_length(worker, size):
+    """Those under 12 words share a story, by way of the shortest. Some have just half of PAY."""
+    halves = [" ".join(PAY.split()[:8]), " ".join(PAY.split()[7:])]
+    lengths = [1 + n % 30 for n in range(size)]
+    for n, length in enumerate(lengths):
+        worker.carry(n, f"{words(n, length)} {PAY}")
+        if n < 20:
+            worker.carry(f"half {n}", f"{words(f'h{n}', 10 + n // 2)} {halves[n % 2]}")
+    short = sum(length < 12 for length in lengths)
+    assert list(worker.page.values()) == [short] + [1] * (size - short + 20)
+    return 11
+
+
+def paragraphs_that_come_together(worker, size):
+    """The first short one merges all of the stories, and the rest join them."""
+    for n in range(size):
+        worker.carry(n, f"{words(n, 10 if n < size // 2 else 1)} {PAY}")
+    assert worker.page == {1: size}
+    return 0
+
+
+def paragraphs_with_copies(worker, size):
+    """A copy differs in its first word, so nearly all of its runs are known."""
+    for n in range(size):
+        worker.carry(n, f"{n} {words(n // 2, 11)} {PAY}")
+    assert list(worker.page.values()) == [2] * (size // 2)
+    return 0
+
+
 DAYS = [
     (one_story, []),
     (one_story_losing_its_leads, []),
     (one_story_losing_each_copy, []),
     (paragraphs_above_a_paywall, [PAY]),
     (paragraphs_above_a_footer, []),
+    (paragraphs_of_every_length, [PAY]),
+    (paragraphs_that_come_together, [PAY]),
+    (paragraphs_with_copies, [PAY]),
 ]
 
 slow = []
