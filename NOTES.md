@@ -31,6 +31,8 @@ None.
     unless it's retracted.
 17. An invisible character never counts as a word. Rule 1 comes first for a copy of an article that
     was saved when it did.
+18. Twice the articles take about twice the time, and so does the restart, even if they're all in
+    one story, or are all first paragraphs above one text.
 
 ## Other rules
 - A headline that stands in for a short or listed body gives the article's completeness too. It's

@@ -2,6 +2,7 @@
 // through others, so the order in which they arrive makes no difference.
 part proofs/clusters
 
+import ./run_index { RunIndex, Shelf }
 import ./wording { Percent, Wording, are_similar, shared_runs, similarity_is_mutual }
 
 pub type StoryId = Int
@@ -9,12 +10,18 @@ pub type StoryId = Int
 // A wording's position in `Clusters.stories`, which never changes.
 pub type WordingId = Size
 
-type RunIndex = Map<u64, List<WordingId>>
+// The wordings on a shelf from one position up to another, which are known to share a story.
+// Stories never split, so that stays true.
+type Stretches = Map<(Shelf, Size), Size>
+
+// A shelf that's shorter than this is quicker to walk through than to look up its stretches.
+const long_shelf = 48
 
 pub type Clusters {
   pub readonly threshold: Percent,
   stories: Map<Wording, StoryId> = Map(),
-  wordings_by_run: RunIndex = Map(),
+  index: RunIndex,
+  stretches: Stretches = Map(),
   newest_story: StoryId = 0,
 }
   // Similar wordings are never in two stories.
@@ -26,24 +33,38 @@ pub type Clusters {
   claim every _, story in @stories { story <= @newest_story }
   // The index lists each wording under all of its runs, and lists nothing but wordings.
   claim every id, entry in @stories.entry_list() {
-    every run in entry.key.runs { is_listed(@wordings_by_run, run, id) }
+    every run in entry.key.runs { @index.lists(run, entry.key.runs.size, id) }
   }
-  claim every _, ids in @wordings_by_run {
-    every id in ids { id < @stories.size }
+  claim every shelf: Shelf {
+    every id in @index.on(shelf) { id < @stories.size }
   }
+  claim are_stretches(@stretches, @index, @stories)
   claim every method { @threshold == old @threshold }
 
-spec fn is_listed(index: RunIndex, run: u64, id: WordingId) -> Bool {
-  index.get(run) is some(ids) and ids.has(id)
+spec fn are_stretches(
+  stretches: Stretches,
+  index: RunIndex,
+  stories: Map<Wording, StoryId>,
+) -> Bool {
+  every from, end in stretches { is_stretch(index.on(from.0), from.1, end, stories) }
+}
+
+spec fn is_stretch(ids: [WordingId], start: Int, end: Int, stories: Map<Wording, StoryId>) -> Bool {
+  0 <= start < end <= ids.size and every at in start..end {
+    ids[at] < stories.size
+      and ids[start] < stories.size
+      and stories.value_at(ids[at]) == stories.value_at(ids[start])
+  }
 }
 
 // `absorbed` has the stories that turned out to be the same as `story`, and are now part of it.
 pub data Placement { wording: WordingId, story: StoryId, absorbed: List<StoryId> = [] }
 
-pub fn Clusters.new(threshold: Percent) -> Clusters {
+// A run is common once more than `few` wordings have it. That only affects speed and memory.
+pub fn Clusters.new(threshold: Percent, few: Size = 256) -> Clusters {
   claim result.threshold == threshold and result.size() == 0
 
-  Clusters { threshold }
+  Clusters { threshold, index: RunIndex(few) }
 }
 
 pub fn Clusters.size(self) -> Size { @stories.size }
@@ -113,7 +134,7 @@ pub fn Clusters.add(edit self, take wording: Wording) -> Placement {
   if not absorbed.is_empty() { merge_stories(edit @stories, absorbed, story) }
 
   id = @stories.size
-  list_runs(edit @wordings_by_run, wording.runs, id)
+  @index.add(wording.runs, id)
   prove every other in 0..id {
     if are_similar(wording, before.wording(other), @threshold) { @stories.value_at(other) == story }
   }
@@ -141,19 +162,6 @@ fn merge_stories(edit stories: Map<Wording, StoryId>, absorbed: [StoryId], into:
   }
 }
 
-fn list_runs(edit index: RunIndex, runs: [u64], id: WordingId) {
-  claim every run in runs { is_listed(index, run, id) }
-  claim every run, ids in old index {
-    every other in ids { is_listed(index, run, other) }
-  }
-
-  claim every run, ids in index {
-    every other in ids { other == id or is_listed(old index, run, other) }
-  }
-
-  for run in runs { index.get_or_insert(run, []).push(id) }
-}
-
 // Whether any of the story's wordings is similar to this one.
 pub spec fn Clusters.has_similar(self, wording: Wording, story: StoryId) -> Bool {
   any id in 0..@size() {
@@ -161,8 +169,40 @@ pub spec fn Clusters.has_similar(self, wording: Wording, story: StoryId) -> Bool
   }
 }
 
+// What a search has learned so far. `unlike` has the wordings that turned out not to be similar.
+type Search { found: Set<StoryId> = Set(), unlike: Set<WordingId> = Set(), stretches: Stretches }
+
+spec fn Clusters.is_right(self, search: Search, wording: Wording) -> Bool {
+  are_stretches(search.stretches, @index, @stories)
+    and (every story in search.found { @has_similar(wording, story) })
+    and every id in search.unlike {
+      id < @size() and not are_similar(wording, @wording(id), @threshold)
+    }
+}
+
+// Whether the search has this wording's story, if it's similar and shares at most `most_shared`
+// runs.
+spec fn Clusters.is_covered(
+  self,
+  search: Search,
+  wording: Wording,
+  id: WordingId,
+  most_shared: Int,
+) -> Bool {
+  id >= @size()
+    or search.found.has(@story(id))
+    or not are_similar(wording, @wording(id), @threshold)
+    or shared_runs(wording.runs, @wording(id).runs) > most_shared
+}
+
 // Returns the oldest story first.
-fn Clusters.similar_stories(self, wording: Wording) -> List<StoryId> {
+//
+// With its known runs in order from the commonest, a wording that has the run at `rank`, and no
+// rarer one, shares at most `rank + 1`. Any other is found under a rarer run. So a text that's in
+// every article, such as a paywall's, only leads to the wordings that it could make similar by
+// itself.
+fn Clusters.similar_stories(edit self, wording: Wording) -> List<StoryId> {
+  claim identical(self, Clusters { ..old self, stretches: @stretches })
   claim every story in result { @has_similar(wording, story) }
   claim every id in 0..@size() {
     if are_similar(wording, @wording(id), @threshold) { result.has(@story(id)) }
@@ -170,55 +210,129 @@ fn Clusters.similar_stories(self, wording: Wording) -> List<StoryId> {
 
   claim every at in 1..result.size { result[0] < result[at] }
 
-  var found = Set<StoryId>()
-  candidates = @candidates(wording)
-  for id in candidates {
-    invariant every story in found { @has_similar(wording, story) }
-    invariant every done in candidates {
-      if not _rest.has(done) and are_similar(wording, @wording(done), @threshold) {
-        found.has(@story(done))
+  var known = wording.runs.filter(run => @index.has(run))
+  known.sort_by_int(run => -@index.count(run))
+
+  var search = Search { stretches: replace(edit @stretches, Map()) }
+  for rank, run in known {
+    invariant @is_right(search, wording)
+    invariant every done in 0..rank {
+      every id in 0..@size() {
+        if @index.lists(known[done], @wording(id).runs.size, id) {
+          @is_covered(search, wording, id, done + 1)
+        }
       }
     }
 
-    if not found.has(@story(id)) and wording.is_similar(@wording(id), @threshold) {
-      found.add(@story(id))
-    }
-  }
-
-  found.keys().sorted()
-}
-
-// A similar wording has more than `threshold` percent of this one's runs, so that many can be left
-// out of the search and it's still found. Leaving out the commonest keeps a phrase that's in every
-// article, such as a copyright line, from making every article a candidate.
-fn Clusters.candidates(self, wording: Wording) -> Set<WordingId> {
-  claim every id in result { id < @size() }
-  claim every id in 0..@size() {
-    if are_similar(wording, @wording(id), @threshold) { result.has(id) }
-  }
-
-  left_out = wording.runs.size * @threshold / 100
-  var known = wording.runs.filter_map(run => @wordings_by_run.position(run))
-  known.sort_by_int(at => -@wordings_by_run.value_at(at).size)
-
-  var candidates = Set<WordingId>()
-  for rank, at in known {
-    invariant every id in candidates { id < @size() }
-    invariant every done in left_out..rank {
-      every id in @wordings_by_run.value_at(known[done]) { candidates.has(id) }
-    }
-
-    if rank >= left_out { candidates.extend(@wordings_by_run.value_at(at)) }
+    @search_run(edit search, wording, run, rank + 1)
   }
 
   prove every id in 0..@size() {
-    if are_similar(wording, @wording(id), @threshold) { candidates.has(id) }
+    if are_similar(wording, @wording(id), @threshold) { search.found.has(@story(id)) }
   } by {
-    enough_runs_are_shared(wording, @wording(id), @threshold)
-    a_shared_run_is_searched(@wordings_by_run, wording.runs, @wording(id).runs, id, known, left_out)
+    the_rarest_shared_run_is_searched(@index, wording, @wording(id), @threshold, id, known)
   }
 
-  candidates
+  Search { found, stretches, .. } = take search
+  @stretches = stretches
+  found.keys().sorted()
+}
+
+fn Clusters.search_run(self, edit search: Search, wording: Wording, run: u64, most_shared: Size) {
+  proved require @is_right(search, wording)
+  claim @is_right(search, wording) and search.found.has_all(old search.found)
+  claim every id in 0..@size() {
+    if @index.lists(run, @wording(id).runs.size, id) {
+      @is_covered(search, wording, id, most_shared)
+    }
+  }
+
+  if not wording.may_be_similar(most_shared, most_shared, @threshold) { return }
+
+  shelves = @index.shelves(run)
+  for at, shelf in shelves {
+    invariant @is_right(search, wording) and search.found.has_all(old search.found)
+    invariant every id in 0..@size() {
+      every done in shelves[..at] {
+        if @index.on(done).has(id) and (done.size is none or done.size == @wording(id).runs.size) {
+          @is_covered(search, wording, id, most_shared)
+        }
+      }
+    }
+
+    if shelf.size is some(size) and not wording.may_be_similar(size, most_shared, @threshold) {
+      continue
+    }
+
+    @search_shelf(edit search, wording, shelf, most_shared)
+  }
+}
+
+fn Clusters.search_shelf(
+  self,
+  edit search: Search,
+  wording: Wording,
+  shelf: Shelf,
+  most_shared: Size,
+) {
+  proved require @is_right(search, wording)
+  claim @is_right(search, wording) and search.found.has_all(old search.found)
+  claim every id in @index.on(shelf) { @is_covered(search, wording, id, most_shared) }
+
+  ids = @index.on(shelf)
+  var at = 0
+  while at < ids.size {
+    invariant @is_right(search, wording) and search.found.has_all(old search.found)
+    invariant every done in 0..at { @is_covered(search, wording, ids[done], most_shared) }
+
+    if @compare(edit search, wording, ids[at], most_shared) and ids.size >= long_shelf {
+      at = @pass_story(edit search.stretches, shelf, at)
+    } else {
+      at += 1
+    }
+  }
+}
+
+// Returns whether the story of wording `id` has been found, by that wording or by an earlier one.
+fn Clusters.compare(
+  self,
+  edit search: Search,
+  wording: Wording,
+  id: WordingId,
+  most_shared: Size,
+) -> Bool {
+  proved require id < @size() and @is_right(search, wording)
+  claim @is_right(search, wording) and search.found.has_all(old search.found)
+  claim @is_covered(search, wording, id, most_shared) and result == search.found.has(@story(id))
+
+  if search.found.has(@story(id)) { return true }
+  other = @wording(id)
+  if not wording.may_be_similar(other.runs.size, most_shared, @threshold) or search.unlike.has(id) {
+    return false
+  }
+
+  is_similar = wording.is_similar(other, @threshold)
+  if is_similar { search.found.add(@story(id)) } else { search.unlike.add(id) }
+  is_similar
+}
+
+// Returns the position of the next wording on the shelf that's in another story. That's remembered,
+// so that a large story isn't walked through again by each article that joins it.
+fn Clusters.pass_story(self, edit stretches: Stretches, shelf: Shelf, start: Size) -> Size {
+  proved require start < @index.on(shelf).size and are_stretches(stretches, @index, @stories)
+  claim is_stretch(@index.on(shelf), start, result, @stories)
+  claim are_stretches(stretches, @index, @stories)
+
+  ids = @index.on(shelf)
+  var end = stretches.get((shelf, start)) else start + 1
+  while end < ids.size and @story(ids[end]) == @story(ids[start]) {
+    invariant is_stretch(ids, start, end, @stories)
+
+    end = stretches.get((shelf, end)) else end + 1
+  }
+
+  if end > start + 1 { stretches[(shelf, start)] = end }
+  end
 }
 
 pub proof fn the_same_runs_have_one_story(clusters: Clusters, first: WordingId, second: WordingId) {

@@ -1,3 +1,4 @@
+import random
 import ./samples { first_words, metro, metro_respelled, rain, wording_of }
 
 test "copies share a story, and another report starts its own" {
@@ -19,11 +20,14 @@ test "a copy that's similar to two stories merges them into the older one" {
 }
 
 type Word = a | b | c | d | e | f
+type Few = Int where 0 <= it <= 20
 
 // Compares every pair, and spreads the lowest index through each group.
 fn plain_groups(wordings: [Wording], threshold: Percent) -> List<Int> {
   var groups = List.filled_by(wordings.size, i => Int(i))
-  for _ in wordings {
+  var before = List<Int>()
+  while groups != before {
+    before = groups
     for i, first in wordings {
       for j, second in wordings {
         if first.is_similar(second, threshold) { groups[i] = min(groups[i], groups[j]) }
@@ -34,12 +38,9 @@ fn plain_groups(wordings: [Wording], threshold: Percent) -> List<Int> {
   groups
 }
 
-test "the stories are the groups that comparing every pair finds" (
-  texts: List<List<Word>>,
-  threshold: Percent,
-) {
-  wordings = texts.map(words => Wording.of_words(words.map(word => "{word.name}"), 1))
-  var clusters = Clusters(threshold), ids = List<WordingId>()
+fn expect_plain_groups(texts: [List<Text>], threshold: Percent, few: Few) {
+  wordings = texts.map(words => Wording.of_words(words, 1))
+  var clusters = Clusters(threshold, few), ids = List<WordingId>()
   for wording in wordings { ids.push(clusters.add(wording).wording) }
 
   groups = plain_groups(wordings, threshold)
@@ -48,4 +49,26 @@ test "the stories are the groups that comparing every pair finds" (
       expect (clusters.story(first) == clusters.story(second)) == (groups[i] == groups[j])
     }
   }
+}
+
+test "the stories are the groups that comparing every pair finds" (
+  texts: List<List<Word>>,
+  threshold: Percent,
+  few: Few,
+) {
+  expect_plain_groups(texts.map(words => words.map(word => "{word.name}")), threshold, few)
+}
+
+test "so they are for many paragraphs above parts of one text" (
+  seed: Int,
+  threshold: Percent,
+  few: Few,
+) {
+  var rng = random.new(seed)
+  texts = List.filled_by(120, number => {
+    own = List.filled_by(1 + rng.below(2), at => "{number} {at}")
+    own + ["a", "b", "c", "d", "e"].filter(_ => rng.below(8) > 0).map(word => "{word}")
+  })
+
+  expect_plain_groups(texts, threshold, few)
 }

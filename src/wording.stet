@@ -255,6 +255,30 @@ pub fn Wording.is_similar(self, other: Wording, threshold: Percent) -> Bool {
   in_both * 100 > in_either * threshold
 }
 
+// Whether a wording that has `size` runs, and at most `most_shared` of this one's, could be
+// similar.
+// No size has a better chance than `most_shared` itself.
+pub fn Wording.may_be_similar(self, size: Size, most_shared: Size, threshold: Percent) -> Bool {
+  claim every other: Wording {
+    if are_similar(self, other, threshold)
+        and shared_runs(@runs, other.runs) <= most_shared
+        and (size == other.runs.size or size == most_shared) {
+      result
+    }
+  } by {
+    no_more_runs_are_shared(self, other)
+  }
+
+  in_both = min(most_shared, size)
+  in_both * 100 > (@runs.size + size - in_both) * threshold
+}
+
+proof fn no_more_runs_are_shared(wording: Wording, other: Wording) {
+  claim shared_runs(wording.runs, other.runs) <= other.runs.size
+
+  pigeonhole(wording.runs.filter(run => other.runs.has(run)), run => run, other.runs)
+}
+
 pub spec fn are_similar(first: Wording, second: Wording, threshold: Percent) -> Bool {
   in_both = shared_runs(first.runs, second.runs)
   only_in_first = first.runs.size - in_both

@@ -1,49 +1,40 @@
-// Why `Clusters.candidates` can leave the commonest runs out of its search.
+// Why `Clusters.similar_stories` can leave most wordings out of its search.
 part of clusters
 
-proof fn enough_runs_are_shared(wording: Wording, other: Wording, threshold: Percent) {
+// In any order of the known runs, the last that leads to wording `id` comes after all that it
+// shares.
+proof fn the_rarest_shared_run_is_searched(
+  index: RunIndex,
+  wording: Wording,
+  other: Wording,
+  threshold: Percent,
+  id: WordingId,
+  known: [u64],
+) {
+  require every run in other.runs { index.lists(run, other.runs.size, id) }
+  require is_permutation(known, wording.runs.filter(run => index.has(run)))
   require are_similar(wording, other, threshold)
 
-  claim shared_runs(wording.runs, other.runs) > wording.runs.size * threshold / 100
-
-  prove shared_runs(wording.runs, other.runs) <= other.runs.size by {
-    pigeonhole(wording.runs.filter(run => other.runs.has(run)), run => run, other.runs)
+  claim any rank in 0..known.size {
+    index.lists(known[rank], other.runs.size, id)
+      and shared_runs(wording.runs, other.runs) <= rank + 1
   }
-}
 
-// If more runs are shared than are left out, one of the rest leads to wording `id`, in any order.
-proof fn a_shared_run_is_searched(
-  index: RunIndex,
-  runs: [u64],
-  other_runs: [u64],
-  id: WordingId,
-  known: [Int],
-  left_out: Size,
-) {
-  require every run in other_runs { is_listed(index, run, id) }
-  require is_permutation(known, runs.filter_map(run => index.position(run)))
-  require shared_runs(runs, other_runs) > left_out
+  spec shared = shared_runs(wording.runs, other.runs)
+  shared_runs_are_known(index, wording.runs, other.runs, id)
 
-  claim any rank in left_out..known.size { is_listed_at(index, known[rank], id) }
-
-  shared_runs_are_known(index, runs, other_runs, id)
-
-  // The runs that lead to it can't all be among those that are left out.
-  prove known.count(at => is_listed_at(index, at, id)) > left_out
-  count_join(known[..left_out], known[left_out..], at => is_listed_at(index, at, id))
+  // The shared runs can't all be among fewer than that.
+  prove known.count(run => other.runs.has(run)) == shared
+  count_join(known[..shared - 1], known[shared - 1..], run => other.runs.has(run))
 }
 
 proof fn shared_runs_are_known(index: RunIndex, runs: [u64], other_runs: [u64], id: WordingId) {
-  require every run in other_runs { is_listed(index, run, id) }
+  require every run in other_runs { index.lists(run, other_runs.size, id) }
 
-  claim runs.filter_map(run => index.position(run)).count(at => is_listed_at(index, at, id))
-    >= shared_runs(runs, other_runs)
+  claim runs.filter(run => index.has(run)).count(run => other_runs.has(run))
+    == shared_runs(runs, other_runs)
 
   if runs.size > 0 {
     shared_runs_are_known(index, runs[..runs.size - 1], other_runs, id)
   }
-}
-
-spec fn is_listed_at(index: RunIndex, at: Int, id: WordingId) -> Bool {
-  0 <= at < index.size and index.value_at(at).has(id)
 }

@@ -1,0 +1,81 @@
+// Which wordings have each run.
+import ./clusters { WordingId }
+
+// Some of the wordings that have `run`, in the order that they were added. The first few are on the
+// shelf with no size. A common run has more, which are shelved by how many runs they have, so that
+// a search can pass over all those that are too long or too short at once.
+pub data Shelf { run: u64, size: Size? }
+
+type Crowd { count: Size = 0, by_size: Map<Size, List<WordingId>> = Map() }
+
+pub type RunIndex {
+  few: Size,
+  first: Map<u64, List<WordingId>> = Map(),
+  crowds: Map<u64, Crowd> = Map(),
+}
+  claim every run, _ in @crowds { @first.has(run) }
+
+pub fn RunIndex.new(few: Size) -> RunIndex {
+  claim every shelf: Shelf { result.on(shelf).is_empty() }
+
+  RunIndex { few }
+}
+
+pub fn RunIndex.on(self, shelf: Shelf) -> [WordingId] {
+  size = shelf.size else return @first.get(shelf.run) else []
+  @crowds.get(shelf.run)?.by_size.get(size) else []
+}
+
+pub fn RunIndex.has(self, run: u64) -> Bool { @first.has(run) }
+
+// Whether the wording, which has `size` runs, is listed under this one.
+pub spec fn RunIndex.lists(self, run: u64, size: Size, id: WordingId) -> Bool {
+  @on(Shelf { run, size: none }).has(id) or @on(Shelf { run, size }).has(id)
+}
+
+// How many wordings have the run.
+pub fn RunIndex.count(self, run: u64) -> Int {
+  first = @on(Shelf { run, size: none }).size
+  if first < @few { first } else { first + (@crowds.get(run)?.count else 0) }
+}
+
+pub fn RunIndex.shelves(self, run: u64) -> List<Shelf> {
+  claim every size: Size? {
+    @on(Shelf { run, size }).is_empty() or result.has(Shelf { run, size })
+  }
+
+  var shelves: List<Shelf> = [Shelf { run, size: none }]
+  crowd = @crowds.get(run) else return shelves
+  for size, _ in crowd.by_size { shelves.push(Shelf { run, size }) }
+  shelves
+}
+
+pub fn RunIndex.add(edit self, runs: [u64], id: WordingId) {
+  claim every run in runs { @lists(run, runs.size, id) }
+  claim @has_only_gained(old self, id)
+
+  for at, run in runs {
+    invariant every done in runs[..at] { @lists(done, runs.size, id) }
+    invariant @has_only_gained(old self, id)
+
+    @shelve(run, runs.size, id)
+  }
+}
+
+fn RunIndex.shelve(edit self, run: u64, size: Size, id: WordingId) {
+  claim @lists(run, size, id) and @has_only_gained(old self, id)
+
+  edit first = @first.get_or_insert(run, [])
+  if first.size < @few { return first.push(id) }
+  edit crowd = @crowds.get_or_insert(run, Crowd {})
+  crowd.count += 1
+  crowd.by_size.get_or_insert(size, []).push(id)
+}
+
+// Whether each shelf is as it was, but for this wording at its end.
+pub spec fn RunIndex.has_only_gained(self, before: RunIndex, id: WordingId) -> Bool {
+  every shelf: Shelf {
+    before.on(shelf).is_prefix_of(@on(shelf))
+      and every at in before.on(shelf).size..@on(shelf).size { @on(shelf)[at] == id }
+  }
+}
