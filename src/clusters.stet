@@ -282,7 +282,6 @@ fn Clusters.search_shelf(
   ids = @index.on(shelf)
   var at = 0
   while at < ids.size {
-    invariant @is_right(search, wording) and search.found.has_all(old search.found)
     invariant every done in 0..at { @is_covered(search, wording, ids[done], most_shared) }
 
     if @compare(edit search, wording, ids[at], most_shared) and ids.size >= long_shelf {

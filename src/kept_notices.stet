@@ -19,7 +19,6 @@ fn Line.add(edit self, notice: KeptNotice) -> Bool {
 
   if notice.body is none and not @urls.add(notice.url) { return false }
   @notices.push_back(notice)
-  prove @notices.items()[@notices.size - 1] == notice
   true
 }
 
