@@ -8,6 +8,7 @@ measure other days, pass their two sizes.
 import contextlib, json, os, resource, shutil, subprocess, sys, threading
 
 SIZES = [int(size) for size in sys.argv[1:]] or [1_500, 12_000]
+LEAST_SECONDS = 0.03  # A time that's any shorter is mostly noise.
 SITE = f"http://127.0.0.1:{os.environ['PORT']}"
 SPELLING = os.path.join(os.path.dirname(os.path.abspath(__file__)), "..", "example", "arabic.json")
 OPTIONS = ["--outlets", "outlets.json", "--spelling", SPELLING, "--pace", "0s", "--state", "state"]
@@ -165,7 +166,7 @@ slow = []
 for day, listed in DAYS:
     for part, short, long in zip(["day", "restart"], *(measure(day, listed, n) for n in SIZES)):
         print(f"{day.__name__}: the {part} took {short:.2f} s, and {long:.2f} s when it was long.")
-        if long / SIZES[1] > 2.5 * short / SIZES[0]:
+        if long / SIZES[1] > 2.5 * max(short, LEAST_SECONDS) / SIZES[0]:
             slow.append(f"{day.__name__}'s {part}")
 
 assert not slow, f"An article costs more on the long day in {', '.join(slow)}."
