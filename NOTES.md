@@ -1,7 +1,8 @@
 # Notes
 
 ## Open questions
-None.
+- **Should a keycap's frame separate words too?** U+20E3 is visible, and isn't a symbol, so it still
+  counts as a word. Flashes headed only #️⃣ and *️⃣ share a story, unless the table lists it as a mark.
 
 ## Rules that must always hold
 1. Articles that differ only in removable marks or listed variants are in the same story, even when
@@ -41,9 +42,9 @@ None.
   `stock_bodies` of `null` isn't a list, so it's refused.
 - An article whose normalized headline and body equal those of one in a story is compared as that
   one was, by its headline or by its body, and so merges no stories. Its completeness still goes by
-  this run's lists. Spaces and punctuation have to be equal too, except in a body that was
-  saved before there were lists, of which only the runs and the number of words are known,
-  or nothing if it was short.
+  this run's lists. Spaces and punctuation have to be equal too, except in a body that was saved
+  before there were lists, of which only the runs and the number of words are known, or nothing if
+  it was short.
 - Where a headline with no words has to be equal to another, spaces, punctuation and invisible
   characters count, in the body too. So ⚠ with U+FE0F doesn't join ⚠ without it.
 - Only the table normalizes, so Latin case matters. A byte-order mark at the start of a body is
@@ -67,7 +68,8 @@ None.
 - An article is known by its outlet and id. Announcing it again is ignored, even with another
   headline, unless its fetch has failed or goes on to fail. That's what a correction is for.
 - A kept notice's url and size are only checked when it takes effect. A kept url goes to the back of
-  its outlet's line. The notices behind it stay kept, except those that only repeat that url.
+  its outlet's line. The notices behind it stay kept, except those that only repeat that url. A kept
+  body is read at once, before its failed fetch gives up its slot.
 - A notice's `body` counts as fetched, so a byte-order mark is dropped from it too, and it can't be
   announced again. A repeat or a retracted article is ignored before its url is looked at. If two
   feeds announce one article at once, a notice with a `body` counts from when it takes its place.
