@@ -1,38 +1,32 @@
 # Notes
 
-## Open questions
-- **Should a keycap's frame separate words too?** U+20E3 is visible, and isn't a symbol, so it still
-  counts as a word. Flashes headed only #️⃣ and *️⃣ share a story, unless the table lists it as a mark.
-
 ## Rules that must always hold
 1. Articles that differ only in removable marks or listed variants are in the same story, even when
-   they're processed at the same time, and whatever their outlets list or have listed.
+   they're processed at the same time, and whatever texts are listed or have been.
 2. A published headline has exactly the characters that its outlet sent.
 3. Once an article is retracted it's never published as a lead, even if it was being fetched, or
-   hadn't been announced yet.
+   hadn't been announced yet. Once the retraction is saved, that goes for every later run on the
+   folder.
 4. A lead on the front page that's retracted or corrected is replaced or removed at once, ahead of
    every paced update, and of urgent ones that came later.
 5. All other updates leave no faster than the pace, except a story that follows the removal of one
-   that it absorbed, one that's sent again after a kill, and `--resend`. No story's update is lost.
-6. A story is led by its best-ranked source, and among equals by the most complete article.
-7. No outlet has more fetches open than its limit, and a slow outlet doesn't hold up the others.
-8. Unrelated flashes never share a story because of a short stock body.
-9. No try begins at an outlet during its pause.
-10. A merge never leaves a published, live story off the page while paced updates go out.
-11. However the worker is stopped, a restart forgets nothing that an update has shown, and never
-    gives a published number to another story.
-12. No update is lost to a restart. When the worker finishes, the page shows every story as it
-    stands, and nothing else.
-13. Once its retraction is saved, an article never leads in any later run on that folder.
-14. A text that any outlet lists is never, by itself, what puts a new article in another article's
-    story. Rule 1 comes first where the headlines are equal too, even if they're empty.
-15. Lists change no answer where no outlet has ever had one. A folder that was saved before there
-    were lists opens with the same stories.
-16. A failed fetch never loses an article that was also announced with its body or a working url,
-    unless it's retracted.
-17. An invisible character never counts as a word. Rule 1 comes first for a copy of an article that
+   that it absorbed, one that's sent again after a kill, and `--resend`.
+6. No update is lost, even to a restart. When the worker finishes, the page shows every story as it
+   stands, and nothing else.
+7. A merge never leaves a published, live story off the page while paced updates go out.
+8. A story is led by its best-ranked source, and among equals by the most complete article.
+9. A short body, or a text that any outlet lists, is never by itself what puts a new article in
+   another article's story. Rule 1 comes first where the headlines are equal too, even if they're
+   empty.
+10. An invisible character never counts as a word. Rule 1 comes first for a copy of an article that
     was saved when it did.
-18. Twice the articles take about twice the time, and so does the restart, even if they're all in
+11. No outlet has more fetches open than its limit, no try begins there during its pause, and a slow
+    outlet doesn't hold up the others.
+12. A failed fetch never loses an article that was also announced with its body or a working url,
+    unless it's retracted.
+13. However the worker is stopped, a restart forgets nothing that an update has shown, and never
+    gives a published number to another story.
+14. Twice the articles take about twice the time, and so does the restart, even if they're all in
     one story, or are all first paragraphs above one text.
 
 ## Other rules
@@ -80,11 +74,10 @@
 - An article that's retracted before its first try isn't fetched, even if it was only waiting for a
   pause to end. A fetch under way runs on, with its remaining tries.
 - A fetch gets three tries after a timeout, a lost connection, a 429, 500, 502, 503 or 504, and
-  keeps its slot between them. So does one that gets a 507 with a Retry-After. It follows five
-  redirects within its outlet, and takes a body of up to 16 MiB, which is also the library's limit.
+  keeps its slot between them. So does one that gets a 507 with a Retry-After. README.md's limits
+  give the exception, for damaged gzip. A fetch follows five redirects within its outlet.
 - A Retry-After is a number of seconds or a date, and any other is ignored. Its pause counts from
-  when the whole answer has been read. A try that has begun goes on, with its redirects. The HTTP
-  library hides the Retry-After of an answer whose gzip is damaged, so that one pauses nothing.
+  when the whole answer has been read. A try that has begun goes on, with its redirects.
 - Outlets are paused by name, even if two share a server. A pause only keeps the worker from ending
   if an article was waiting for it.
 - A body has to come with a 200, 203 or 204. One that's labeled UTF-16 or UTF-32 is refused, and any
