@@ -10,8 +10,8 @@ import ./wording { Fingerprint, MinWords, Percent, RunLength, Wording }
 pub type Change =
   | started(Start)
   | announced(Article)
-  // The fetch failed, and so did any kept bodies before the first kept url, which is fetched next.
-  | dropped(ArticleKey)
+  // A fetch gave up its slot with no body to show for it. A kept url may be fetched next.
+  | fetch_abandoned(ArticleKey)
   // Folders from before there were fingerprints have this in place of `added`.
   | placed(Article, Wording)
   | retracted(ArticleKey)
@@ -23,6 +23,8 @@ pub type Change =
   | paused(outlet: Text, end: Moment)
   | added(Article, Wording, Fingerprint)
   | kept(ArticleKey, KeptNotice)
+
+pub Change is Bytes { fetch_abandoned as "dropped" }
 
 // What a run was started with.
 pub data Start { comparison: Comparison, ranks: Map<Text, Rank>, resends: Bool = false }

@@ -5,7 +5,7 @@ import ./changes { Changes }
 import ./clusters { StoryId, the_same_runs_have_one_story }
 import ./fetch_queue { FetchQueue, Stage }
 import ./front_page { FrontPage, Update, is_outdated }
-import ./kept_notices { KeptNotice, KeptNotices }
+import ./kept_notices { Fallback, KeptNotice, KeptNotices }
 import ./messages { Notice }
 import ./originals { Originals }
 import ./outlets { FetchLimit }
@@ -21,7 +21,8 @@ pub shared port Desk = DeskState {
   end_input,
   next_fetch,
   finish_fetch,
-  use_kept_body,
+  finish_fetch_as,
+  fall_back,
   next_update,
   release_update,
   waiting_until,
@@ -73,15 +74,21 @@ pub type DeskState {
   }
   // Each part has its own methods, and any other leaves it alone.
   claim every method except [accept] { @page.stories.has_notices_of(old @page.stories) }
-  claim every method except [place, finish_fetch] {
+  claim every method except [place, finish_fetch, finish_fetch_as] {
     @page.stories.has_articles_of(old @page.stories)
   }
-  claim every method except [accept, place, next_fetch, finish_fetch, use_kept_body] {
+  claim every method except [accept, place, next_fetch, finish_fetch, finish_fetch_as, fall_back] {
     identical(@fetches, old @fetches)
   }
-  claim every method except [accept, keep, offer_body, place, finish_fetch, use_kept_body] {
-    identical(@kept, old @kept)
-  }
+  claim every method except [
+    accept,
+    keep,
+    offer_body,
+    place,
+    finish_fetch,
+    finish_fetch_as,
+    fall_back,
+  ] { identical(@kept, old @kept) }
   claim every method except [next_update, release_update] {
     @page.has_sent_nothing_since(old @page)
   }
@@ -166,11 +173,7 @@ pub fn DeskState.accept(edit self, notice: Notice, rank: Rank) {
 
   // One that's announced again is kept, and only its own retraction takes away what's kept.
   claim match notice {
-    :article(about) => @has_kept_if_needed(old self, notice.key(), KeptNotice {
-      url: about.url,
-      headline: about.headline,
-      body: none,
-    })
+    :article(about) => @has_kept_if_needed(old self, notice.key(), about.url, about.headline, none)
     :retraction(_) => @kept.has_only_changed(old @kept, notice.key())
     :correction(_) => identical(@kept, old @kept)
   }
@@ -191,7 +194,7 @@ pub fn DeskState.accept(edit self, notice: Notice, rank: Rank) {
     :article(announced) => {
       article = Article { key, url: announced.url, headline: announced.headline, rank }
       if @is_wanted(key) { Changes.record(:announced(article)) }
-      @keep(key, KeptNotice { url: article.url, headline: article.headline, body: none })
+      @keep(article, body: none)
       @fetches.add(article)
     }
     :retraction(_) => {
@@ -215,26 +218,30 @@ fn DeskState.is_wanted(self, key: ArticleKey) -> Bool {
   not @fetches.stages.has(key) and not @is_retracted(key)
 }
 
-// Keeps the notice if its article is waiting or being fetched, and it has something else to offer.
-fn DeskState.keep(edit self, key: ArticleKey, notice: KeptNotice) {
-  claim @has_kept_if_needed(old self, key, notice)
+// Keeps the article's notice if it's already waiting or being fetched, and the notice has a body or
+// another url to offer.
+fn DeskState.keep(edit self, article: Article, body: Str?) {
+  claim @has_kept_if_needed(old self, article.key, article.url, article.headline, body)
   claim identical(self, DeskState { ..old self, kept: @kept })
 
-  some(:waiting(article) | :open(article)) = @fetches.stages.get(key) else return
-  if @is_retracted(key) or (notice.body is none and notice.url == article.url) { return }
-  if @kept.add(key, notice) { Changes.record(:kept(key, notice)) }
+  some(:waiting(first) | :open(first)) = @fetches.stages.get(article.key) else return
+  if @is_retracted(article.key) or (body is none and article.url == first.url) { return }
+  notice = KeptNotice { url: article.url, headline: article.headline, body }
+  if @kept.add(article.key, notice) { Changes.record(:kept(article.key, notice)) }
 }
 
 spec fn DeskState.has_kept_if_needed(
   self,
   before: DeskState,
   key: ArticleKey,
-  notice: KeptNotice,
+  url: Text,
+  headline: Text,
+  body: Str?,
 ) -> Bool {
-  if before.fetches.stages.get(key) is some(:waiting(article) | :open(article))
+  if before.fetches.stages.get(key) is some(:waiting(first) | :open(first))
       and not before.page.stories.retracted.has(key)
-      and (notice.body is not none or notice.url != article.url) {
-    @kept.has_gained(before.kept, key, notice)
+      and (body is not none or url != first.url) {
+    @kept.has_gained(before.kept, key, KeptNotice { url, headline, body })
   } else {
     identical(@kept, before.kept)
   }
@@ -244,16 +251,11 @@ spec fn DeskState.has_kept_if_needed(
 // fetched, the notice is kept in this same step, before that fetch can fail.
 pub fn DeskState.offer_body(edit self, article: Article, body: Str) -> Bool {
   claim result == (old self).is_wanted(article.key)
-  claim @has_kept_if_needed(old self, article.key, KeptNotice {
-    url: article.url,
-    headline: article.headline,
-    body,
-  })
-
+  claim @has_kept_if_needed(old self, article.key, article.url, article.headline, body)
   claim identical(self, DeskState { ..old self, kept: @kept })
 
   if @is_wanted(article.key) { return true }
-  @keep(article.key, KeptNotice { url: article.url, headline: article.headline, body })
+  @keep(article, body)
   false
 }
 
@@ -273,11 +275,7 @@ pub fn DeskState.place(edit self, article: Article, body: Str, reading: Reading)
     identical(self, DeskState { ..old self, kept: @kept })
   }
 
-  claim @has_kept_if_needed(old self, article.key, KeptNotice {
-    url: article.url,
-    headline: article.headline,
-    body,
-  })
+  claim @has_kept_if_needed(old self, article.key, article.url, article.headline, body)
 
   // A copy joins its original, whatever is listed now.
   claim if (old self).is_wanted(article.key) {
@@ -355,97 +353,78 @@ spec fn DeskState.has_kept_or_dropped(self, before: DeskState, key: ArticleKey) 
       and not @fetches.stages.has(key))
 }
 
-// `reading` is none if the body couldn't be fetched. An article that has been retracted meanwhile
-// is dropped too, or its wording could tie live stories together.
-//
-// After a failure, the first kept notice takes effect. If that has a body, it's returned, and the
-// fetch stays open, to be finished again with that body's reading, after `use_kept_body`.
-pub fn DeskState.finish_fetch(edit self, key: ArticleKey, take reading: Reading?) -> KeptNotice? {
-  claim @kept.has_only_changed(old @kept, key)
-  claim if old reading is not none and not @is_retracted(key) {
-    result is none and @fetches.has_only_changed(old @fetches, key, :fetched)
-  } else {
-    @has_fallen_back(old @fetches, key, (old @kept).about(key), result)
-  }
+// Ends a fetch that got its body.
+pub fn DeskState.finish_fetch(edit self, key: ArticleKey, reading: Reading) {
+  // The article is as it was announced, whatever the task that fetched it does.
+  claim (old @fetches.stages).get(key) is some(:open(article))
+    and @has_finished(old self, article, reading)
 
-  // The article joins a story as it was announced, and under its own wording or its original's.
-  claim if old reading is some(fetched) and not @is_retracted(key) {
-    @page.stories.members.size == old @page.stories.members.size + 1
-      and @page.stories.members.last() is some(added)
-      and (old @fetches.stages).get(key) == Stage.open(added.article)
-      and @page.stories.clusters.wording(added.wording)
-        == (old @originals).wording_for(fetched, old @page.stories)
-      and added.word_count == fetched.wording.word_count
-  } else {
-    identical(@page, old @page)
-  }
+  @finish_fetch_as(@fetches.open_article(key), reading)
+}
 
-  claim if old reading is some(fetched) and not @is_retracted(key) {
-    @originals.has_kept_together(old @originals, fetched, @page.stories)
-  }
+// Ends a fetch with this url and headline, which for a kept body are those of its own notice. An
+// article that has been retracted meanwhile is left out, or its wording could tie live stories
+// together.
+pub fn DeskState.finish_fetch_as(edit self, article: Article, reading: Reading) {
+  claim @has_finished(old self, article, reading)
 
-  if reading is some(fetched) and not @is_retracted(key) {
-    article = @fetches.finish(key, was_fetched: true)
-    @kept.forget(key)
-    add_article(edit @page, edit @originals, article, fetched)
-  } else if @kept.first(key) is some(notice) and notice.body is not none {
-    return notice
+  @kept.forget(article.key)
+  if @is_retracted(article.key) {
+    abandon_fetch(edit @fetches, article.key)
   } else {
-    Changes.record(:dropped(key))
-    spec before = @fetches
-    fetch_instead(edit @fetches, key, @kept.take_first(key))
-    prove every other, stage in @fetches.stages {
-      if stage is :fetched { before.stages.get(other) is some(:fetched) }
-    }
+    _ = @fetches.finish(article.key, was_fetched: true)
+    add_article(edit @page, edit @originals, article, reading)
   }
 
   desk_changed.wake_all()
-  none
 }
 
-fn fetch_instead(edit fetches: FetchQueue, key: ArticleKey, next: KeptNotice?) {
-  claim (old fetches).stages.get(key) is some(:open(failed))
-    and fetches.has_only_changed(old fetches, key, next.map(it => Stage.waiting(it.amend(failed))))
-
-  failed = fetches.finish(key, was_fetched: false)
-  if next is some(notice) { fetches.add(notice.amend(failed)) }
-}
-
-// Whether the first of these notices has taken the place of a failed fetch, and the rest are still
-// kept. The article is only dropped if there are none.
-spec fn DeskState.has_fallen_back(
+// Whether the fetch is over, and unless the article is retracted, it has joined a story under its
+// own wording or its original's.
+spec fn DeskState.has_finished(
   self,
-  before: FetchQueue,
-  key: ArticleKey,
-  notices: [KeptNotice],
-  to_read: KeptNotice?,
+  before: DeskState,
+  article: Article,
+  reading: Reading,
 ) -> Bool {
-  next =
-    notices.first() else return to_read is none and @fetches.has_only_changed(before, key, none)
-  if next.body is none {
-    to_read is none
-      and before.stages.get(key) is some(:open(failed))
-      and @fetches.has_only_changed(before, key, :waiting(next.amend(failed)))
-      and @kept.about(key) == notices[1..]
-  } else {
-    to_read == next and identical(@fetches, before) and @kept.about(key) == notices
-  }
+  @kept.has_only_changed(before.kept, article.key)
+    and if @page.stories.retracted.has(article.key) {
+      @fetches.has_only_changed(before.fetches, article.key, none) and identical(@page, before.page)
+    } else {
+      @fetches.has_only_changed(before.fetches, article.key, :fetched)
+        and @page.stories.has_gained(
+          before.page.stories,
+          article,
+          before.originals.wording_for(reading, before.page.stories),
+        )
+        and @originals.has_kept_together(before.originals, reading, @page.stories)
+    }
 }
 
-// Uses up the notice that `finish_fetch` returned. Unless its body was refused, the article is now
-// as that notice announced it.
-pub fn DeskState.use_kept_body(edit self, key: ArticleKey, was_read: Bool) {
+// Puts the first kept notice in the place of a fetch that failed, or of a kept body that was
+// refused. A body holds on to the slot while it's read, and anything else frees it.
+pub fn DeskState.fall_back(edit self, key: ArticleKey) -> Fallback {
   claim identical(self, DeskState { ..old self, kept: @kept, fetches: @fetches })
-  claim @kept.has_lost_first(old @kept, key)
-  claim if was_read and (old @kept).about(key).first() is some(notice) {
-    (old @fetches.stages).get(key) is some(:open(failed))
-      and @fetches.has_only_changed(old @fetches, key, :open(notice.amend(failed)))
-  } else {
-    identical(@fetches, old @fetches)
+  claim (old @fetches.stages).get(key) is some(:open(failed))
+    and @kept.has_given(old @kept, failed, result)
+  claim match result {
+    :read_body(_, _) => identical(@fetches, old @fetches)
+    :fetch_url(article) => @fetches.has_only_changed(old @fetches, key, :waiting(article))
+    :give_up => @fetches.has_only_changed(old @fetches, key, none)
   }
 
-  // There's none if the article has been retracted meanwhile.
-  if @kept.take_first(key) is some(notice) and was_read { @fetches.amend(key, notice) }
+  fallback = @kept.take_fallback(@fetches.open_article(key))
+  if fallback is :read_body(_, _) { return fallback }
+
+  abandon_fetch(edit @fetches, key)
+  if fallback is :fetch_url(article) { @fetches.add(article) }
+  desk_changed.wake_all()
+  fallback
+}
+
+fn abandon_fetch(edit fetches: FetchQueue, key: ArticleKey) {
+  Changes.record(:fetch_abandoned(key))
+  _ = fetches.finish(key, was_fetched: false)
 }
 
 pub fn DeskState.next_update(edit self, now: MonotonicTime) -> Update? {

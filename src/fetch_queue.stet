@@ -1,5 +1,4 @@
 // The articles that are waiting to be fetched, in a separate line for each outlet.
-import ./kept_notices { KeptNotice }
 import ./outlets { FetchLimit }
 import ./stories { Article, ArticleKey }
 
@@ -121,15 +120,12 @@ pub fn FetchQueue.start_next(edit self) -> Article? {
   none
 }
 
-// The article's fetch has failed, and it will be finished with this notice's body.
-pub fn FetchQueue.amend(edit self, key: ArticleKey, notice: KeptNotice) {
-  require @stages.get(key) is some(:open(_))
-  claim (old @stages).get(key) is some(:open(failed))
-    and @has_only_changed(old self, key, :open(notice.amend(failed)))
-  claim identical(@lanes, old @lanes)
+// The article that's being fetched, as it was added.
+pub fn FetchQueue.open_article(self, key: ArticleKey) -> Article {
+  claim @stages.get(key) == Stage.open(result)
 
-  :open(failed) = @stages[key] else panic("only an open fetch is amended")
-  @stages[key] = :open(notice.amend(failed))
+  some(:open(article)) = @stages.get(key) else panic("the fetch is open")
+  article
 }
 
 // Frees the article's slot, and returns the article as it was added. If the body wasn't fetched,
@@ -144,7 +140,7 @@ pub fn FetchQueue.finish(edit self, key: ArticleKey, was_fetched: Bool) -> Artic
     @lanes.has(outlet) and @lanes[outlet].open.size == lane.open.size - Int(outlet == key.outlet)
   }
 
-  :open(article) = copy @stages[key] else panic("only an open fetch is finished")
+  article = @open_article(key)
   @lanes[key.outlet].open.swap_remove(key)
   if was_fetched { @stages[key] = :fetched } else { @stages.swap_remove(key) }
   article

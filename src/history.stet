@@ -55,14 +55,14 @@ pub fn History.apply(edit self, take change: Change) {
       start.resends or old @unconfirmed is none or @page.in_doubt == old @unconfirmed
     :advanced(_, story) => fails or @unconfirmed == story
     :delivered => @unconfirmed is none
-    :announced(_) | :kept(_, _) | :dropped(_) | :paused(_, _) => identical(@page, old @page)
+    :announced(_) | :kept(_, _) | :fetch_abandoned(_) | :paused(_, _) => identical(@page, old @page)
   }
 
   match take change {
     :started(start) => @start_run(start)
     :announced(article) => @announce(article)
     :kept(key, notice) => _ = @kept.add(key, notice)
-    :dropped(key) => @drop_fetch(key)
+    :fetch_abandoned(key) => @abandon_fetch(key)
     :placed(article, wording) => {
       fingerprint = wording.old_fingerprint(@spelling.normalize(article.headline.char_list()))
       @add_article(article, wording, fingerprint)
@@ -88,10 +88,14 @@ fn History.announce(edit self, take article: Article) {
   @unfetched[article.key] = Announced { number: @announcement_count, article }
 }
 
-fn History.drop_fetch(edit self, key: ArticleKey) {
+fn History.abandon_fetch(edit self, key: ArticleKey) {
   failed = @unfetched.swap_remove(key) else return
-  while @kept.take_first(key) is some(notice) {
-    if notice.body is none { return @announce(notice.amend(failed.article)) }
+  loop {
+    match @kept.take_fallback(failed.article) {
+      :read_body(_, _) => {}  // It was refused, or the fetch wouldn't have been abandoned.
+      :fetch_url(article) => return @announce(article)
+      :give_up => return
+    }
   }
 }
 

@@ -24,7 +24,7 @@ fn placed(id: Str) -> Change { :placed(article(id), wording_of(id)) }
 
 test "unfinished fetches come back in their order, with the new rank" {
   announced = ["a", "b", "c", "d", "e"].map(id => Change.announced(article(id)))
-  later = [placed("a"), :dropped(key("b")), :retracted(key("c")), :announced(article("b"))]
+  later = [placed("a"), :fetch_abandoned(key("b")), :retracted(key("c")), :announced(article("b"))]
   expect replay([start()] + announced + later + [start(7)]).unfinished_fetches()
     == ["d", "e", "b"].map(id => article(id, 7))
 }
@@ -81,10 +81,10 @@ fn Run.take_steps(edit self, steps: [Step]) {
         @desk.accept(:article(Announcement { outlet: "wam", id: "{link}", url, headline: "" }), 1)
       }
       :fetched(has_body, accepts_kept) => if @desk.next_fetch() is some(next) {
-        var reading = if has_body { reading_of(next.url) } else { none }
-        while @desk.finish_fetch(next.key, reading)?.body is some(body) {
-          reading = if accepts_kept { reading_of(body) } else { none }
-          @desk.use_kept_body(next.key, accepts_kept)
+        if has_body {
+          @desk.finish_fetch(next.key, reading_of(next.url))
+        } else {
+          @fail_fetch(next.key, accepts_kept)
         }
       }
       :retracted(link) => @desk.accept(:retraction(Retraction { outlet: "wam", id: "{link}" }), 1)
@@ -100,6 +100,12 @@ fn Run.take_steps(edit self, steps: [Step]) {
         }
       }
     }
+  }
+}
+
+fn Run.fail_fetch(edit self, failed: ArticleKey, accepts_kept: Bool) {
+  while @desk.fall_back(failed) is :read_body(mended, body) {
+    if accepts_kept { return @desk.finish_fetch_as(mended, reading_of(body)) }
   }
 }
 

@@ -1,13 +1,11 @@
 // The notices that announced an article again while it was waiting or being fetched, in case that
-// fetch fails.
+// fetch fails, and the rule for what then takes its place.
 import ./stories { Article, ArticleKey }
 
 pub data KeptNotice { url: Text, headline: Text, body: Text? }
 
-// The article as this notice announced it.
-pub fn KeptNotice.amend(self, article: Article) -> Article {
-  Article { ..article, url: @url, headline: @headline }
-}
+// What follows a failed fetch. The article is as its kept notice announced it.
+pub type Fallback = read_body(Article, body: Text) | fetch_url(Article) | give_up
 
 // `urls` has those that are there to be fetched.
 type Line { notices: Deque<KeptNotice> = Deque(), urls: Set<Text> = Set() }
@@ -54,9 +52,29 @@ pub spec fn KeptNotices.has_gained(
         and gives_url(before.about(key), notice.url)))
 }
 
-pub spec fn KeptNotices.has_lost_first(self, before: KeptNotices, key: ArticleKey) -> Bool {
-  notices = before.about(key)
-  @has_only_changed(before, key) and @about(key) == notices[min(1, notices.size)..]
+// Whether the fallback is the first notice's, and the rest are still kept. The article is only
+// given up if there were none.
+pub spec fn KeptNotices.has_given(
+  self,
+  before: KeptNotices,
+  failed: Article,
+  fallback: Fallback,
+) -> Bool {
+  notices = before.about(failed.key)
+  @has_only_changed(before, failed.key)
+    and @about(failed.key) == notices[min(1, notices.size)..]
+    and match fallback {
+      :read_body(article, body) =>
+        notices.first() is some(first) and first.body == body and first.announces(article, failed)
+      :fetch_url(article) =>
+        notices.first() is some(first) and first.body is none and first.announces(article, failed)
+      :give_up => notices.is_empty()
+    }
+}
+
+spec fn KeptNotice.announces(self, article: Article, failed: Article) -> Bool {
+  (article.key, article.rank) == (failed.key, failed.rank)
+    and (article.url, article.headline) == (@url, @headline)
 }
 
 // Returns false for a url that's already kept. That notice would be a repeat when its turn came.
@@ -67,14 +85,17 @@ pub fn KeptNotices.add(edit self, key: ArticleKey, notice: KeptNotice) -> Bool {
   @lines.get_or_insert(key, Line {}).add(notice)
 }
 
-pub fn KeptNotices.first(self, key: ArticleKey) -> read KeptNotice? {
-  (try @lines.get(key)).notices.first()
+// Uses up the failed article's first notice. If that has a body which is then refused, call this
+// again. A run and a restart both go by it.
+pub fn KeptNotices.take_fallback(edit self, failed: Article) -> Fallback {
+  claim @has_given(old self, failed, result)
+
+  KeptNotice { url, headline, body } = @take_first(failed.key) else return :give_up
+  article = Article { ..failed, url, headline }
+  if take body is some(text) { :read_body(article, text) } else { :fetch_url(article) }
 }
 
-pub fn KeptNotices.take_first(edit self, key: ArticleKey) -> KeptNotice? {
-  claim result == (old self).about(key).first()
-  claim @has_lost_first(old self, key)
-
+fn KeptNotices.take_first(edit self, key: ArticleKey) -> KeptNotice? {
   edit line = @lines.get(key) else return none
   notice = try line.notices.pop_front()
   if notice.body is none { line.urls.swap_remove(notice.url) }

@@ -35,7 +35,12 @@ claim never uses desk.Desk.offer_body except [worker.place_article]
 claim never uses desk.Desk.place except [worker.place_article]
 claim never uses desk.Desk.next_fetch except [worker.wait_for_fetch]
 claim never uses desk.Desk.finish_fetch except [worker.fetch_article]
-claim never uses desk.Desk.use_kept_body except [worker.read_kept_body]
+claim never uses desk.Desk.fall_back except [worker.use_kept_notices]
+
+claim never uses desk.Desk.finish_fetch_as except [
+  worker.use_kept_notices,
+  desk.DeskState.finish_fetch,
+]
 
 // Folds near-identical articles into stories, and prints updates for a front page.
 data Options {

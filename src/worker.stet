@@ -9,7 +9,6 @@ import ./desk { Desk, DeskState, desk_changed }
 import ./front_page { Update }
 import ./history { History }
 import ./journal { Journal }
-import ./kept_notices { KeptNotice }
 import ./messages
 import ./outlets { Outlet }
 import ./pauses { PauseEnds, Pauses }
@@ -177,38 +176,65 @@ fn fetch_articles(setup: Setup) {
 }
 
 fn fetch_article(article: Article, setup: Setup) {
-  // The slot is freed once, however the fetch ends. The desk gets the reading that was fetched, and
-  // then that of each kept body that it asks for.
-  claim last Desk.finish_fetch returned none
+  // However the fetch ends, the desk is told once, and gets the reading that was fetched.
+  claim Desk.finish_fetch.calls.size + use_kept_notices.calls.size == 1
   claim before Desk.finish_fetch(key, reading) {
     key == article.key
-      and if Desk.finish_fetch never called {
-        fetch_reading(article, _) returned reading or (reading is none and skip called)
-      } else {
-        last Desk.finish_fetch returned some(notice)
-          and last read_kept_body(notice.amend(article), notice.body, _) returned reading
-      }
+      and last fetch_reading(article, _) returned some(fetched)
+      and reading == fetched
   }
 
-  // The fetch has to be finished even after a panic, or its outlet would lose a slot for good.
-  var reading = tasks.isolated(() => fetch_reading(article, setup)) catch e {
+  claim before use_kept_notices(key, _) {
+    key == article.key and (fetch_reading(article, _) returned none or skip called)
+  }
+
+  // The desk has to be told even after a panic, or the outlet would lose a slot for good.
+  reading = tasks.isolated(() => fetch_reading(article, setup)) catch e {
     skip_article(article.key, "{e}")
     none
   }
 
-  while Desk.finish_fetch(article.key, reading) is some(notice) {
-    reading = read_kept_body(notice.amend(article), notice.body, setup)
+  if reading is some(fetched) {
+    Desk.finish_fetch(article.key, fetched)
+  } else {
+    use_kept_notices(article.key, setup)
+  }
+}
+
+// Ends a fetch that got no body. Its kept bodies are tried in turn, until one is accepted or the
+// desk frees the slot.
+fn use_kept_notices(key: ArticleKey, setup: Setup) {
+  // The slot is freed once.
+  claim last Desk.fall_back returned fallback
+    and Desk.finish_fetch_as.calls.size == Int(fallback is :read_body(_, _))
+
+  // The desk gets each kept body's own article and reading, and one is only passed over if it
+  // couldn't be read.
+  claim before Desk.finish_fetch_as(article, reading) {
+    last Desk.fall_back returned :read_body(mended, body)
+      and last read_kept_body(mended, body, _) returned some(computed)
+      and (article, reading) == (mended, computed)
+  }
+
+  claim before Desk.fall_back(failed) {
+    failed == key
+      and (Desk.fall_back never called
+        or (last Desk.fall_back returned :read_body(mended, body)
+          and last read_kept_body(mended, body, _) returned none))
+  }
+
+  while Desk.fall_back(key) is :read_body(article, body) {
+    if read_kept_body(article, body, setup) is some(reading) {
+      return Desk.finish_fetch_as(article, reading)
+    }
   }
 }
 
 // Reads a body as if its notice had just come. Returns none if it's refused, or the task is
 // canceled.
-fn read_kept_body(article: Article, body: Text?, setup: Setup) -> Reading? {
-  claim Desk.use_kept_body.calls.size == 1
-    and last Desk.use_kept_body(article.key, result is not none) returned _
+fn read_kept_body(article: Article, body: Str, setup: Setup) -> Reading? {
   claim if result is not none {
-    body is some(carried)
-      and last Outlet.carried_body(_, article.url, carried) returned text
+    last Outlet.carried_body(_, article.url, body) returned text
       and last compute_reading(article, text, _) returned computed
       and result == computed
   }
@@ -216,15 +242,11 @@ fn read_kept_body(article: Article, body: Text?, setup: Setup) -> Reading? {
   claim compute_reading called or skip called
   claim never uses network
 
-  carried = body else panic("the desk only returns a notice that has a body")
   outlet = setup.outlets[article.key.outlet]
-  reading = compute_reading(article, outlet.carried_body(article.url, carried), setup) catch e {
+  compute_reading(article, outlet.carried_body(article.url, body), setup) catch e {
     skip_article(article.key, "{e}")
     none
   }
-
-  Desk.use_kept_body(article.key, was_read: reading is not none)
-  reading
 }
 
 fn wait_for_fetch() -> tasks.Next<Article> {
