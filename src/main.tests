@@ -8,7 +8,9 @@ import server/scenarios {
 }
 import ./messages { Published }
 import ./samples {
-  first_words, metro, metro_respelled, paywall, paywall_respelled, rain, twenty_words,
+  airport, closure, cup, first_words, fog, fog_respelled, football, forecast, gold, gold_respelled,
+  metro, metro_respelled, new_line, paywall, paywall_respelled, quake, rain, stock, ten_words,
+  twenty_words, warning,
 }
 
 with scenarios
@@ -26,7 +28,7 @@ table Report | body: Str {
   x          | twenty_words(1)
   y          | twenty_words(9)
   z          | twenty_words(5)  // similar to both x and y, which aren't similar to each other
-  stock      | "التفاصيل لاحقاً"
+  stock      | stock
   paywall    | paywall_respelled
   empty      | ""
 }
@@ -623,12 +625,6 @@ fn published_from(lines: [Text], options: Str = "") -> List<(Text, Text)> {
   List.filled_by(headlines.size, at => (copy summary(run.stdout)[at], copy headlines[at]))
 }
 
-const quake = "زلزال يضرب جنوب إيران"
-const airport = "إغلاق مطار دبي بسبب الضباب"
-const forecast = "أمطار غزيرة غداً"
-const stock = "التفاصيل لاحقاً"
-const ten_words = "أعلنت هيئة الطرق والمواصلات اليوم افتتاح خط جديد لمترو دبي"
-
 test "flashes in notices go by their headlines, however those are spelled" {
   with_outlets(() => {
     respelled = "اغلاقُ مطار دبـي بسبب الضباب"
@@ -1098,11 +1094,6 @@ test "a slow save doesn't bring two updates closer than the pace" {
   })
 }
 
-const fog = "أعلنت إدارة مطار دبي إغلاق المدرج الشمالي صباح اليوم بسبب الضباب الكثيف"
-const fog_respelled = "اعلنتْ اداره مطار دبـي اغلاقَ المدرج الشمالي صباح اليوم بسبب الضباب الكثيف"
-const gold = "ارتفعت أسعار الذهب في أسواق الإمارات إلى أعلى مستوى لها منذ بداية العام"
-const gold_respelled = "ارتفعت اسعار الذهبِ في اسواق الامارات الى اعلى مستوى لها منذ بدايه العام"
-
 test "one folder lasts through a day of restarts" {
   with_outlets(() => {
     (closed, fogged) = ("إغلاقُ مطار دبـي", "الضباب يغلق مطار دبي")
@@ -1207,10 +1198,6 @@ test "a resend that's cut short is finished by the next run" {
 }
 
 // ## Stock bodies
-
-const closure = "إغلاقُ مطار دبـي بسبب الضباب الكثيف"
-const cup = "فوز العين بكأس رئيس الدولة"
-const new_line = "افتتاح خط جديد للمترو"
 
 // Gives gulf this JSON as its `stock_bodies`, and wam none.
 fn write_stock_bodies(value: Str) {
@@ -1636,9 +1623,6 @@ test "whatever fails first, an article is published from its first good notice, 
 }
 
 // ## Invisible characters
-
-const warning = "⚠\u{fe0f}"
-const football = "⚽\u{fe0f}"
 
 test "flashes headed by colored emoji, or emoji between direction marks, only join their equals" {
   with_outlets(() => {

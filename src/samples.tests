@@ -15,6 +15,30 @@ pub const rain = "توقع المركز الوطني للأرصاد هطول أ�
 // The first report again, with other letter variants and with marks.
 pub const metro_respelled = "اعلنَت هييه الطُّرق والمواصـــلات فى دُبَيّ اليوم إفتتاح خطٍّ جديد للمترو يربط المطار بوسط المدينه ويضمّ ١٤ محطه علي إمتداد ث\u{fefb}ثين كيلومتراً"
 
+// Shorter reports, which are just long enough to be compared by default.
+pub const ten_words = "أعلنت هيئة الطرق والمواصلات اليوم افتتاح خط جديد لمترو دبي"
+pub const fog = "أعلنت إدارة مطار دبي إغلاق المدرج الشمالي صباح اليوم بسبب الضباب الكثيف"
+pub const fog_respelled = "اعلنتْ اداره مطار دبـي اغلاقَ المدرج الشمالي صباح اليوم بسبب الضباب الكثيف"
+pub const gold = "ارتفعت أسعار الذهب في أسواق الإمارات إلى أعلى مستوى لها منذ بداية العام"
+pub const gold_respelled = "ارتفعت اسعار الذهبِ في اسواق الامارات الى اعلى مستوى لها منذ بدايه العام"
+
+// Headlines that have nothing to do with each other.
+pub const quake = "زلزال يضرب جنوب إيران"
+pub const airport = "إغلاق مطار دبي بسبب الضباب"
+pub const forecast = "أمطار غزيرة غداً"
+pub const cup = "فوز العين بكأس رئيس الدولة"
+pub const new_line = "افتتاح خط جديد للمترو"
+
+// `airport` again, with marks and one more word.
+pub const closure = "إغلاقُ مطار دبـي بسبب الضباب الكثيف"
+
+// Emoji as phones write them, with an invisible character that asks for color.
+pub const warning = "⚠\u{fe0f}"
+pub const football = "⚽\u{fe0f}"
+
+// The body of a flash: "details to follow".
+pub const stock = "التفاصيل لاحقاً"
+
 // What an outlet gives in place of a paid article, and the same with other variants and marks.
 pub const paywall =
   "هذا المحتوى متاح للمشتركين فقط اشترك الآن لقراءة المقال كاملا أو سجل الدخول إلى حسابك"
