@@ -1,5 +1,5 @@
 // These tests run the real main against fake outlets, on a simulated network and clock.
-import json
+import json { Json }
 import sim
 import server/scenarios {
   CommandResult, FakeResponse, HostProcess, PeerRequest, Peers, kill, move_clock, peer_address,
@@ -95,11 +95,26 @@ with Peers = Outlets {}
 
 const command = "--outlets outlets.json --spelling arabic.json"
 
+// An outlet in the operator's file. A field that's none is left out.
+data Listing is Json { url: Text, rank: Int, max_fetches: Int?, stock_bodies: List<Text>? }
+
+type Listed = (Text, Listing)
+
+fn wam(rank: Int = 1, max_fetches: Int? = none, stock_bodies: List<Text>? = none) -> Listed {
+  ("wam", Listing { url: peer_address("wam"), rank, max_fetches, stock_bodies })
+}
+
+fn gulf(rank: Int = 2, max_fetches: Int? = none, stock_bodies: List<Text>? = none) -> Listed {
+  ("gulf", Listing { url: peer_address("gulf"), rank, max_fetches, stock_bodies })
+}
+
+fn outlets_file(listed: List<Listed>) -> Text { json.encode(Map.of_pairs(listed)) }
+
+fn write_outlets(listed: List<Listed>) { write_file("outlets.json", outlets_file(listed)) }
+
+// Runs the scene on a machine that has the program and the operator's two files.
 fn with_outlets(scene: fn()) {
-  listings = """
-    \{"wam": \{"url": "{peer_address("wam")}", "rank": 1, "max_fetches": 2\},
-     "gulf": \{"url": "{peer_address("gulf")}", "rank": 2, "max_fetches": 3\}\}
-    """
+  listings = outlets_file([wam(max_fetches: 2), gulf(max_fetches: 3)])
   files: [(Str, [u8])] = [("outlets.json", listings), ("arabic.json", samples.arabic_table)]
   scenarios.run(main, autostart: false, files: files, scene)
 }
@@ -226,12 +241,7 @@ test "an article that's retracted before its fetch begins isn't fetched" {
 
 test "the worker ends when the last article in line turns out to be retracted" {
   with_outlets(() => {
-    write_file(
-      "outlets.json",
-      """
-        \{"wam": \{"url": "{peer_address("wam")}", "rank": 1, "max_fetches": 1\}\}
-        """,
-    )
+    write_outlets([wam(max_fetches: 1)])
     simulate(only: [], () => {
       process = start_command(command)
       process.type_text(announce("wam", "gone", "missing") + announce("wam", "queued", "metro", 5s))
@@ -368,10 +378,7 @@ test "a mistake in the operator's files stops the worker from starting" {
       stderr: "storyfold: the spelling table lists U+0062 twice\n",
     }
 
-    write_file(
-      "outlets.json",
-      `{"wam": {"url": "https://wam.example", "rank": 1, "max_fetches": 0}}`,
-    )
+    write_outlets([wam(max_fetches: 0)])
     expect run_command(command) == CommandResult {
       exit_code: 2,
       stderr: "storyfold: \"outlets.json\":1: max_fetches must be at least 1\n",
@@ -471,13 +478,7 @@ test "a try at a fetch has ten seconds, unless --timeout gives it more" {
 
 test "a slow outlet with a high limit doesn't hold up one that has the default of two" {
   with_outlets(() => {
-    write_file(
-      "outlets.json",
-      """
-        \{"wam": \{"url": "{peer_address("wam")}", "rank": 1, "max_fetches": 100\},
-         "gulf": \{"url": "{peer_address("gulf")}", "rank": 2\}\}
-        """,
-    )
+    write_outlets([wam(max_fetches: 100), gulf()])
     process = start_command("{command} --pace 0s")
     for i in 0..120 { process.type_text(announce("wam", "w{i}", "metro", 9s)) }
     for i in 0..4 {
@@ -530,13 +531,7 @@ test "a backlog waits for as long as its outlet asks" {
 
 test "a last try pauses its outlet too, and everything else goes on meanwhile" {
   with_outlets(() => {
-    write_file(
-      "outlets.json",
-      """
-        \{"wam": \{"url": "{peer_address("wam")}", "rank": 1, "max_fetches": 1\},
-         "gulf": \{"url": "{peer_address("gulf")}", "rank": 2\}\}
-        """,
-    )
+    write_outlets([wam(max_fetches: 1), gulf()])
     Peers.refuse(
       "lost",
       List.filled(2, Refusal { retry_after: none }) + [Refusal { retry_after: "60" }],
@@ -869,16 +864,6 @@ fn carry_on(input: Str = "", options: Str = "") -> List<Text> {
   summary(run.stdout)
 }
 
-fn list_outlets(ranks: [(Str, Int)]) {
-  listed = ranks.map(((name, rank)) => {
-    """
-      "{name}": \{"url": "{peer_address(name)}", "rank": {rank}\}
-      """
-  })
-
-  write_file("outlets.json", "\{{listed.join(", ")}\}")
-}
-
 fn expect_refusal(options: Str, cause: Str) {
   before = read_file_bytes("saved/journal")
   expect run_command("{saving} {options}", input: carry("wam", "new", rain))
@@ -995,12 +980,12 @@ test "an outlet has to stay listed just if it has an article in a story, or one 
     wait(1s)
     kill()
 
-    list_outlets([("wam", 1)])
+    write_outlets([wam()])
     if has_article {
       expect_refusal("", "the outlet gulf has saved articles, but isn't listed")
     } else {
       expect carry_on().is_empty()
-      list_outlets([("wam", 1), ("gulf", 2)])
+      write_outlets([wam(), gulf()])
       expect carry_on(carry("gulf", "g1", metro)).is_empty()
     }
   })
@@ -1013,7 +998,7 @@ test "new ranks apply to saved articles, and to those that are still to fetch" {
     process.type_text(carry("gulf", "g2", rain) + announce("gulf", "g1", "metro", 9s))
     wait(5s)
     kill()
-    list_outlets([("wam", 2), ("gulf", 1)])
+    write_outlets([wam(rank: 2), gulf(rank: 1)])
     expect carry_on() == ["2: g2 x2", "1: g1 x2"]
     expect carry_on().is_empty()
   })
@@ -1052,7 +1037,7 @@ test "a resend has the new ranks, replaces what was waiting, and comes before an
       .type_text(carry("wam", "w1", metro) + carry("wam", "w2", rain) + carry("gulf", "g1", metro))
     wait(1s)
     kill()
-    list_outlets([("wam", 2), ("gulf", 1)])
+    write_outlets([wam(rank: 2), gulf(rank: 1)])
     expect carry_on(retract("wam", "w2"), "--resend --pace 1h")
       == ["1: g1 x2!", "2: w2 x1!", "2: removed!"]
     expect carry_on().is_empty()
@@ -1132,10 +1117,10 @@ test "one folder lasts through a day of restarts" {
       == [("4: d4 x2!", highest), ("6: removed!", ""), ("3: removed", ""), ("2: a2 x3", "Z")]
 
     expect_refusal("--similarity 60", "--similarity differs from what was saved")
-    list_outlets([("wam", 1)])
+    write_outlets([wam()])
     expect_refusal("", "the outlet gulf has saved articles, but isn't listed")
 
-    list_outlets([("wam", 3), ("gulf", 2)])
+    write_outlets([wam(rank: 3), gulf(rank: 2)])
     expect published_from([], "--state saved") == [("1: d1 x2", closed), ("2: d2 x3", "X")]
     expect published_from([retract("gulf", "d1")], "--state saved --resend")
       == [("1: d1 x2!", closed), ("2: d2 x3!", "X"), ("4: d4 x2!", highest), ("1: a1 x1!", fogged)]
@@ -1199,24 +1184,11 @@ test "a resend that's cut short is finished by the next run" {
 
 // ## Stock bodies
 
-// Gives gulf this JSON as its `stock_bodies`, and wam none.
-fn write_stock_bodies(value: Str) {
-  write_file(
-    "outlets.json",
-    """
-      \{"wam": \{"url": "{peer_address("wam")}", "rank": 1\},
-       "gulf": \{"url": "{peer_address("gulf")}", "rank": 2, "stock_bodies": {value}\}\}
-      """,
-  )
-}
-
-fn list_for_gulf(texts: List<Text>) { write_stock_bodies(json.encode(texts)) }
-
 fn paid(id: Str, headline: Str) -> Text { carry("gulf", id, paywall, headline) }
 
 test "articles with their outlet's paywall text are stories of their own, fetched or carried" {
   with_outlets(() => {
-    list_for_gulf([paywall])
+    write_outlets([wam(), gulf(stock_bodies: [paywall])])
     lines = [
       paid("d1", closure),
       paid("d2", cup),
@@ -1233,7 +1205,7 @@ test "an outlet may list several texts, and their spaces and punctuation don't c
     cookies =
       "نستخدم ملفات تعريف الارتباط لتحسين تجربتك على موقعنا يرجى الموافقة عليها لمتابعة القراءة"
     punctuated = "  {paywall.replace("فقط ", "فقط.\n\n").replace("كاملا", "كاملا،")}!\n"
-    list_for_gulf([paywall, "«{cookies}»."])
+    write_outlets([wam(), gulf(stock_bodies: [paywall, "«{cookies}»."])])
     expect published_from([
       carry("gulf", "d1", punctuated, closure),
       carry("gulf", "d2", punctuated, cup),
@@ -1246,7 +1218,7 @@ test "an outlet may list several texts, and their spaces and punctuation don't c
 test "a listed text loses its byte-order mark as a body does, whatever the table says" {
   with_outlets(() => {
     write_file("arabic.json", `{"variants": {}, "marks": ""}`)
-    list_for_gulf(["\u{feff}{paywall}"])
+    write_outlets([wam(), gulf(stock_bodies: ["\u{feff}{paywall}"])])
     expect published_from([paid("d1", closure), paid("d2", cup)])
       == [("1: d1 x1", closure), ("2: d2 x1", cup)]
   })
@@ -1254,7 +1226,7 @@ test "a listed text loses its byte-order mark as a body does, whatever the table
 
 test "a paid article joins a flash by its headline, which is also its completeness" {
   with_outlets(() => {
-    list_for_gulf([paywall])
+    write_outlets([wam(), gulf(stock_bodies: [paywall])])
     (outlet, body) = each(("wam", ""), ("gulf", stock))
     expect published_from([
       carry("wam", "a0", gold),
@@ -1267,7 +1239,7 @@ test "a paid article joins a flash by its headline, which is also its completene
 
 test "a first paragraph above the paywall text is compared as a body" {
   with_outlets(() => {
-    list_for_gulf([paywall])
+    write_outlets([wam(), gulf(stock_bodies: [paywall])])
     expect published_from([
       carry("wam", "a0", gold),
       carry("gulf", "d1", "{twenty_words(1)} {paywall}", closure),
@@ -1279,7 +1251,7 @@ test "a first paragraph above the paywall text is compared as a body" {
 
 test "a text that one outlet lists is stock at every outlet" {
   with_outlets(() => {
-    list_for_gulf([paywall])
+    write_outlets([wam(), gulf(stock_bodies: [paywall])])
     var lines: List<Text> = [carry("wam", "a0", gold)]
     for at, headline in [quake, airport, cup] {
       lines += [carry("wam", "a{at + 1}", paywall, headline), paid("d{at + 1}", headline)]
@@ -1298,7 +1270,7 @@ test "another outlet's new list applies to new articles, and splits no saved sto
       carry("wam", "a2", paywall, airport),
     ]
     expect carry_on(first.join("")) == ["1: a0 x1", "2: a1 x2"]
-    list_for_gulf([paywall])
+    write_outlets([wam(), gulf(stock_bodies: [paywall])])
     expect carry_on(carry("wam", "a3", paywall, cup) + carry("wam", "a4", paywall, new_line))
       == ["3: a3 x1", "4: a4 x1"]
   })
@@ -1306,7 +1278,8 @@ test "another outlet's new list applies to new articles, and splits no saved sto
 
 test "stock_bodies has to be a list of strings" {
   with_outlets(() => {
-    write_stock_bodies(each("\"{paywall}\"", "null", "7", `{}`, "[7]", `["a", null]`, `[["a"]]`))
+    value = each("\"{paywall}\"", "null", "7", `{}`, "[7]", `["a", null]`, `[["a"]]`)
+    write_file("outlets.json", outlets_file([wam(), gulf(stock_bodies: [])]).replace("[]", value))
     run = run_command(command, input: paid("d1", closure))
     expect run.exit_code == 2 and run.stdout == "" and run.stderr.contains("stock_bodies")
   })
@@ -1321,18 +1294,18 @@ test "a new list applies to new articles and unfinished fetches, and splits no s
     expect summary(process.stdout()) == ["1: a0 x1", "2: d1 x2"]
     kill()
 
-    list_for_gulf([paywall])
+    write_outlets([wam(), gulf(stock_bodies: [paywall])])
     expect carry_on(paid("d3", new_line) + paid("d4", quake), "--resend")
       == ["1: a0 x1!", "2: d1 x2!", "3: d3 x1", "4: d4 x1", "5: d5 x1"]
 
-    list_for_gulf([])
+    write_outlets([wam(), gulf(stock_bodies: [])])
     expect carry_on(paid("d6", "خبر")) == ["2: d1 x3"]
   })
 }
 
 test "copies share a story though only one outlet lists their body, in any order of tasks" {
   with_outlets(() => {
-    list_for_gulf([paywall])
+    write_outlets([wam(), gulf(stock_bodies: [paywall])])
     (headline, respelled) = each((closure, "اغلاق مطار دبي بسبب الضباب الكثيف"), ("🔴", "🔴ـ"))
     write_file("first", paid("d1", headline) + announce("gulf", "d2", "paywall", 0s, respelled))
     write_file(
@@ -1346,7 +1319,7 @@ test "copies share a story though only one outlet lists their body, in any order
 
 test "copies from an outlet with no list don't tie paid articles together" {
   with_outlets(() => {
-    list_for_gulf([paywall])
+    write_outlets([wam(), gulf(stock_bodies: [paywall])])
     expect carry_on(paid("d1", closure) + paid("d2", cup)) == ["1: d1 x1", "2: d2 x1"]
     expect carry_on(carry("wam", "a1", paywall, closure) + carry("wam", "a2", paywall, cup))
       == ["1: a1 x2", "2: a2 x2"]
@@ -1356,9 +1329,9 @@ test "copies from an outlet with no list don't tie paid articles together" {
 test "a copy follows its original when the list changes, and has its own completeness" {
   with_outlets(() => {
     expect carry_on(paid("d1", closure)) == ["1: d1 x1"]
-    list_for_gulf([paywall])
+    write_outlets([wam(), gulf(stock_bodies: [paywall])])
     expect carry_on(paid("d2", closure) + paid("d3", cup)) == ["1: d1 x2", "2: d3 x1"]
-    list_for_gulf([])
+    write_outlets([wam(), gulf(stock_bodies: [])])
     expect carry_on(paid("d4", cup)) == ["2: d4 x2"]
   })
 }
@@ -1371,13 +1344,13 @@ test "a folder from before there were lists keeps its stories, and copies still 
   with_outlets(() => {
     write_file("arabic.json", `{"variants": {"ا": "أإآ"}, "marks": "ـُ"}`)
     write_file("saved/journal", journal_before_lists)
-    list_for_gulf([paywall])
+    write_outlets([wam(), gulf(stock_bodies: [paywall])])
     expect carry_on(paid("d3", new_line) + paid("d4", quake), "--resend")
       == ["1: a0 x1!", "2: d1 x2!", "3: d3 x1", "4: d4 x1"]
     expect carry_on(paid("d5", "اغلاق مطار دبي بسبب الضباب الكثيف")) == ["2: d1 x3"]
 
     // The same headline isn't enough, under another listed text.
-    list_for_gulf([paywall, rain])
+    write_outlets([wam(), gulf(stock_bodies: [paywall, rain])])
     expect carry_on(carry("gulf", "d6", rain, cup)) == ["5: d6 x1"]
   })
 }
@@ -1394,11 +1367,8 @@ type PaidArticles = List<PaidArticle> where it.size <= 5
 type PaidRuns = List<PaidRun> where it.size <= 3
 
 // Each outlet lists a text of its own too.
-fn listing(name: Str, rank: Int, lists_paywall: Bool) -> Text {
-  texts: List<Text> = if lists_paywall { [name, paywall] } else { [name] }
-  """
-    "{name}": \{"url": "{peer_address(name)}", "rank": {rank}, "stock_bodies": {json.encode(texts)}\}
-    """
+fn texts_of(outlet: Str, lists_paywall: Bool) -> List<Text> {
+  if lists_paywall { [outlet, paywall] } else { [outlet] }
 }
 
 // Two articles share a story just if they went by the same thing.
@@ -1408,10 +1378,10 @@ test "whoever lists a text, an article goes by what its first copy did" (runs: P
   with_outlets(() => {
     var first_copies = Map<(Headline, Bool), Basis>(), stories = Map<Basis, Int>(), output = ""
     for number, run in runs {
-      write_file(
-        "outlets.json",
-        "\{{listing("wam", 1, run.wam_lists)}, {listing("gulf", 2, run.gulf_lists)}\}",
-      )
+      write_outlets([
+        wam(stock_bodies: texts_of("wam", run.wam_lists)),
+        gulf(stock_bodies: texts_of("gulf", run.gulf_lists)),
+      ])
       var input = ""
       for at, article in run.articles {
         PaidArticle { is_gulf, headline, is_respelled, is_punctuated } = article
@@ -1522,13 +1492,13 @@ test "a body is never lost to another feed's failed fetch, in any order of tasks
 
 test "a saved kept body takes effect under the restart's lists and ranks" {
   with_outlets(() => {
-    list_outlets([("wam", 2), ("gulf", 1)])
+    write_outlets([wam(rank: 2), gulf(rank: 1)])
     process = start_command(saving)
     process.type_text(carry("wam", "a1", "", cup))
     process.type_text(announce("gulf", "d1", "page", 9s) + paid("d1", "{cup} اليوم"))
     wait(1s)
     power_loss()
-    list_for_gulf([paywall])
+    write_outlets([wam(), gulf(stock_bodies: [paywall])])
     run = run_command(saving)
     expect run.exit_code == 1 and summary(run.stdout) == ["1: a1 x2"]
   })
@@ -1639,7 +1609,7 @@ test "flashes headed by colored emoji, or emoji between direction marks, only jo
 
 test "a colored emoji doesn't hide a listed text, or a headline's first word" {
   with_outlets(() => {
-    list_for_gulf([paywall])
+    write_outlets([wam(), gulf(stock_bodies: [paywall])])
     expect published_from([
       carry("wam", "a0", gold),
       carry("gulf", "d1", "{warning} {paywall}", airport),
