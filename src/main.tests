@@ -94,6 +94,7 @@ with Peers = Outlets {}
 // ## Running the worker
 
 const command = "--outlets outlets.json --spelling arabic.json"
+const saving = "{command} --state saved"
 
 // An outlet in the operator's file. A field that's none is left out.
 data Listing is Json { url: Text, rank: Int, max_fetches: Int?, stock_bodies: List<Text>? }
@@ -119,6 +120,13 @@ fn with_outlets(scene: fn()) {
   scenarios.run(main, autostart: false, files: files, scene)
 }
 
+// The output of a run that has to go well.
+fn output_of(arguments: Str, lines: [Text] = []) -> Text {
+  run = run_command(arguments, input: lines.join(""))
+  expect run.exit_code == 0 and run.stderr == ""
+  run.stdout
+}
+
 fn notice(kind: Str, outlet: Str, id: Str) -> json.Writer {
   json.object().put("type", kind).put("outlet", outlet).put("id", id)
 }
@@ -140,6 +148,9 @@ fn carry(outlet: Str, id: Str, body: Str, headline: Str = "خبر") -> Text {
     + "\n"
 }
 
+// Gives one of wam's notices a url at gulf.
+fn with_outside_url(line: Str) -> Text { line.replace(peer_address("wam"), peer_address("gulf")) }
+
 fn retract(outlet: Str, id: Str) -> Text { notice("retraction", outlet, id).finish() + "\n" }
 
 fn correct(outlet: Str, id: Str, headline: Str) -> Text {
@@ -150,11 +161,20 @@ fn updates(output: Str) -> List<Published> {
   output.lines().map(line => json.decode<Published>(line))
 }
 
-// Each update as "STORY: LEAD xARTICLES", with a "!" if it's urgent.
-fn summary(output: Str) -> List<Text> {
-  updates(output).map(update => match update {
+// The update as "STORY: LEAD xARTICLES", with a "!" if it's urgent.
+fn describe(update: Published) -> Text {
+  match update {
     :story(it) => "{it.story}: {it.id} x{it.articles}{if it.urgent { "!" } else { "" }}"
     :removed(it) => "{it.story}: removed{if it.urgent { "!" } else { "" }}"
+  }
+}
+
+fn summary(output: Str) -> List<Text> { updates(output).map(describe) }
+
+// Each update's description, with its headline.
+fn headlined(output: Str) -> List<(Text, Text)> {
+  updates(output).map(update => {
+    (describe(update), if update is :story(it) { copy it.headline } else { "" })
   })
 }
 
@@ -611,36 +631,30 @@ test "tries stop for just their own outlet's pauses, and no article loses one" (
 
 // ## Bodies that come in notices
 
-// Each update as `summary` gives it, with its headline.
-fn published_from(lines: [Text], options: Str = "") -> List<(Text, Text)> {
-  run = run_command("{command} --pace 500ms {options}", input: lines.join(""))
-  expect run.exit_code == 0
-  headlines =
-    updates(run.stdout).map(update => if update is :story(it) { copy it.headline } else { "" })
-  List.filled_by(headlines.size, at => (copy summary(run.stdout)[at], copy headlines[at]))
-}
-
 test "flashes in notices go by their headlines, however those are spelled" {
   with_outlets(() => {
     respelled = "اغلاقُ مطار دبـي بسبب الضباب"
-    expect published_from([
+    output = output_of(command, [
       carry("wam", "a1", stock, quake),
       carry("gulf", "d1", stock, airport),
       carry("wam", "a2", "يتبع", respelled),
-    ]) == [("1: a1 x1", quake), ("2: a2 x2", respelled)]
+    ])
+    expect headlined(output) == [("1: a1 x1", quake), ("2: a2 x2", respelled)]
   })
 }
 
 test "a fuller headline leads its flash, and a body of ten words outweighs its headline" {
   with_outlets(() => {
     nine_words = "هذا خبر عاجل وسنوافيكم بالمزيد من التفاصيل فور ورودها"
-    expect published_from([
+    output = output_of(command, [
       carry("gulf", "d1", nine_words, quake),
       carry("gulf", "d2", nine_words, airport),
       carry("gulf", "d3", "يتبع", "{airport} الكثيف"),
       carry("gulf", "d4", ten_words, "خط جديد للمترو"),
       carry("gulf", "d5", ten_words, "دبي توسع شبكة النقل العام"),
-    ]) == [("1: d1 x1", quake), ("2: d3 x2", "{airport} الكثيف"), ("3: d4 x2", "خط جديد للمترو")]
+    ])
+    expect headlined(output)
+      == [("1: d1 x1", quake), ("2: d3 x2", "{airport} الكثيف"), ("3: d4 x2", "خط جديد للمترو")]
   })
 }
 
@@ -651,19 +665,22 @@ test "with --min-words 1, a stock body is compared like any other" {
       carry("wam", "a1", stock, quake),
       carry("gulf", "d1", stock, airport),
     ]
-    expect published_from(lines, "--min-words 1") == [("1: a0 x1", forecast), ("2: a1 x2", quake)]
+    expect headlined(output_of("{command} --min-words 1", lines))
+      == [("1: a0 x1", forecast), ("2: a1 x2", quake)]
   })
 }
 
 test "a flash whose headline has no words only joins its equals" {
   with_outlets(() => {
-    expect published_from([
+    output = output_of(command, [
       carry("wam", "a0", "", forecast),
       carry("gulf", "d1", "", "🔴"),
       carry("gulf", "d2", "", "⚽"),
       carry("wam", "a1", "ـ", "🔴"),
       carry("gulf", "d3", "يتبع", "🔴"),
-    ]) == [("1: a0 x1", forecast), ("2: a1 x2", "🔴"), ("3: d2 x1", "⚽"), ("4: d3 x1", "🔴")]
+    ])
+    expect headlined(output)
+      == [("1: a0 x1", forecast), ("2: a1 x2", "🔴"), ("3: d2 x1", "⚽"), ("4: d3 x1", "🔴")]
   })
 }
 
@@ -673,16 +690,16 @@ test "a retraction just before a body stops its merge, and one just after doesn'
     y = carry("gulf", "y", twenty_words(9), "Y")
     z = carry("wam", "z", twenty_words(5), "Z")
     other = carry("wam", "a0", "", forecast)
-    expect published_from([x, y, retract("wam", "z"), z, other])
+    expect headlined(output_of(command, [x, y, retract("wam", "z"), z, other]))
       == [("1: x x1", "X"), ("2: y x1", "Y"), ("3: a0 x1", forecast)]
-    expect published_from([other, x, y, z, retract("wam", "z")])
+    expect headlined(output_of(command, [other, x, y, z, retract("wam", "z")]))
       == [("1: a0 x1", forecast), ("2: x x2", "X")]
   })
 }
 
 test "a notice with an outside url or a body that isn't text is skipped, and the rest goes on" {
   with_outlets(() => {
-    input = carry("wam", "a1", ten_words).replace(peer_address("wam"), peer_address("gulf"))
+    input = with_outside_url(carry("wam", "a1", ten_words))
       + carry("wam", "a2", "seven").replace(`"seven"`, "7")
       + carry("gulf", "d4", ten_words)
     run = run_command(command, input: input)
@@ -722,7 +739,7 @@ test "a url outside the outlet's is treated the same, with or without a body" {
   with_outlets(() => {
     earlier = each("", retract("wam", "w1"), carry("wam", "w1", rain))
     runs = [announce("wam", "w1", "metro"), carry("wam", "w1", metro)].map(line => {
-      outside = line.replace(peer_address("wam"), peer_address("gulf"))
+      outside = with_outside_url(line)
       run_command(command, input: earlier + outside)
     })
 
@@ -855,15 +872,6 @@ test "a reader is never left with a retracted lead or an old headline, and ends 
 
 // ## Restarts
 
-const saving = "{command} --state saved"
-
-// The updates of a run that goes well.
-fn carry_on(input: Str = "", options: Str = "") -> List<Text> {
-  run = run_command("{saving} {options}", input: input)
-  expect run.exit_code == 0 and run.stderr == ""
-  summary(run.stdout)
-}
-
 fn expect_refusal(options: Str, cause: Str) {
   before = read_file_bytes("saved/journal")
   expect run_command("{saving} {options}", input: carry("wam", "new", rain))
@@ -877,11 +885,16 @@ test "a restart keeps stories, numbers and notices, and doesn't count the last r
       + announce("gulf", "gone", "missing")
       + retract("wam", "withdrawn")
     expect run_command(saving, input: first).exit_code == 1
-    expect carry_on().is_empty()
-    expect carry_on(announce("gulf", "g1", "rain") + carry("wam", "withdrawn", metro)).is_empty()
+    expect summary(output_of(saving)).is_empty()
+    expect summary(output_of(saving, [
+      announce("gulf", "g1", "rain"),
+      carry("wam", "withdrawn", metro),
+    ])).is_empty()
     expect Peers.fetches.map(fetch => fetch.id) == ["g1"]
-    expect carry_on(carry("wam", "w1", metro_respelled) + announce("gulf", "gone", "rain"))
-      == ["1: w1 x2", "2: gone x1"]
+    expect summary(output_of(saving, [
+      carry("wam", "w1", metro_respelled),
+      announce("gulf", "gone", "rain"),
+    ])) == ["1: w1 x2", "2: gone x1"]
   })
 }
 
@@ -910,14 +923,14 @@ test "an update that couldn't be written is sent first, and a fetch that it stop
     process.close_output()
     process.type_text(announce("wam", "w1", "metro") + announce("wam", "w2", "rain", 9s))
     expect process.wait_for_exit(5s) == 3
-    expect carry_on() == ["1: w1 x1!", "2: w2 x1"]
-    expect carry_on().is_empty()
+    expect summary(output_of(saving)) == ["1: w1 x1!", "2: w2 x1"]
+    expect summary(output_of(saving)).is_empty()
   })
 }
 
 test "if saving fails, the worker says why, and writes no update that it couldn't save" {
   with_outlets(() => {
-    expect carry_on(carry("wam", "w1", metro)) == ["1: w1 x1"]
+    expect summary(output_of(saving, [carry("wam", "w1", metro)])) == ["1: w1 x1"]
     is_running = each(true, false)
     if not is_running { set_disk_fault(:full) }
     process = start_command(saving)
@@ -930,7 +943,7 @@ test "if saving fails, the worker says why, and writes no update that it couldn'
     expect process.wait_for_exit(1s) == 4 and process.stdout() == ""
     expect process.stderr() == "storyfold: saving failed: \"saved/journal\": the disk is full\n"
     set_disk_fault(:ok)
-    expect carry_on(carry("wam", "w2", rain)) == ["2: w2 x1"]
+    expect summary(output_of(saving, [carry("wam", "w2", rain)])) == ["2: w2 x1"]
   })
 }
 
@@ -955,7 +968,7 @@ test "a folder is refused if it's in use, is damaged or isn't a folder" {
 test "the settings that compare articles can't change, but a table's layout can" {
   with_outlets(() => {
     write_file("arabic.json", `{"variants": {"a": "bc", "d": "e"}, "marks": "xy"}`)
-    expect carry_on().is_empty()
+    expect summary(output_of(saving)).is_empty()
     for option in ["--run-length", "--similarity", "--min-words"] {
       expect_refusal("{option} 5", "{option} differs from what was saved")
     }
@@ -963,7 +976,7 @@ test "the settings that compare articles can't change, but a table's layout can"
     write_file("arabic.json", `{"variants": {"a": "b", "d": "ce"}, "marks": "xy"}`)
     expect_refusal("", "the --spelling table differs from what was saved")
     write_file("arabic.json", `{"marks":"yx","variants":{"d":"e","a":"c\u0062"}}`)
-    expect carry_on(options: "--similarity 50 --timeout 1s").is_empty()
+    expect summary(output_of("{saving} --similarity 50 --timeout 1s")).is_empty()
   })
 }
 
@@ -984,9 +997,9 @@ test "an outlet has to stay listed just if it has an article in a story, or one 
     if has_article {
       expect_refusal("", "the outlet gulf has saved articles, but isn't listed")
     } else {
-      expect carry_on().is_empty()
+      expect summary(output_of(saving)).is_empty()
       write_outlets([wam(), gulf()])
-      expect carry_on(carry("gulf", "g1", metro)).is_empty()
+      expect summary(output_of(saving, [carry("gulf", "g1", metro)])).is_empty()
     }
   })
 }
@@ -999,8 +1012,8 @@ test "new ranks apply to saved articles, and to those that are still to fetch" {
     wait(5s)
     kill()
     write_outlets([wam(rank: 2), gulf(rank: 1)])
-    expect carry_on() == ["2: g2 x2", "1: g1 x2"]
-    expect carry_on().is_empty()
+    expect summary(output_of(saving)) == ["2: g2 x2", "1: g1 x2"]
+    expect summary(output_of(saving)).is_empty()
   })
 }
 
@@ -1038,9 +1051,9 @@ test "a resend has the new ranks, replaces what was waiting, and comes before an
     wait(1s)
     kill()
     write_outlets([wam(rank: 2), gulf(rank: 1)])
-    expect carry_on(retract("wam", "w2"), "--resend --pace 1h")
+    expect summary(output_of("{saving} --resend --pace 1h", [retract("wam", "w2")]))
       == ["1: g1 x2!", "2: w2 x1!", "2: removed!"]
-    expect carry_on().is_empty()
+    expect summary(output_of(saving)).is_empty()
   })
 }
 
@@ -1051,7 +1064,7 @@ test "an article that's retracted while its update is being saved never leads" {
       ("", carry("gulf", "g1", metro), "1: g1 x1!"),
       (carry("gulf", "g1", metro), retract("gulf", "g1"), "1: removed!"),
     )
-    _ = carry_on(earlier)
+    _ = output_of(saving, [earlier])
     process = start_command(saving)
     wait(1s)
     set_disk_fault(:slow(2s))
@@ -1061,7 +1074,7 @@ test "an article that's retracted while its update is being saved never leads" {
     process.close_input()
     expect process.wait_for_exit(1m) == 0 and summary(process.stdout()).join(", ") == expected
     set_disk_fault(:ok)
-    expect carry_on().is_empty()
+    expect summary(output_of(saving)).is_empty()
   })
 }
 
@@ -1094,7 +1107,7 @@ test "one folder lasts through a day of restarts" {
       retract("wam", "a9"),
       correct("wam", "a8", milder),
     ]
-    expect published_from(morning, "--state saved")
+    expect headlined(output_of(saving, morning))
       == [("1: d1 x1", closed), ("2: d2 x1", "X"), ("3: d3 x1", "Y"), ("4: d4 x1", rising)]
 
     noon = [
@@ -1105,7 +1118,7 @@ test "one folder lasts through a day of restarts" {
       carry("wam", "a8", twenty_words(201), "زلزال بقوة ٧ درجات"),
       carry("gulf", "d6", gold_respelled, "صعود الذهب"),
     ]
-    expect published_from(noon, "--state saved")
+    expect headlined(output_of(saving, noon))
       == [("1: a1 x2", fogged), ("6: a8 x1", milder), ("4: d4 x2", rising)]
 
     evening = [
@@ -1113,7 +1126,7 @@ test "one folder lasts through a day of restarts" {
       retract("wam", "a8"),
       carry("wam", "a2", twenty_words(5), "Z"),
     ]
-    expect published_from(evening, "--state saved")
+    expect headlined(output_of(saving, evening))
       == [("4: d4 x2!", highest), ("6: removed!", ""), ("3: removed", ""), ("2: a2 x3", "Z")]
 
     expect_refusal("--similarity 60", "--similarity differs from what was saved")
@@ -1121,8 +1134,8 @@ test "one folder lasts through a day of restarts" {
     expect_refusal("", "the outlet gulf has saved articles, but isn't listed")
 
     write_outlets([wam(rank: 3), gulf(rank: 2)])
-    expect published_from([], "--state saved") == [("1: d1 x2", closed), ("2: d2 x3", "X")]
-    expect published_from([retract("gulf", "d1")], "--state saved --resend")
+    expect headlined(output_of(saving)) == [("1: d1 x2", closed), ("2: d2 x3", "X")]
+    expect headlined(output_of("{saving} --resend", [retract("gulf", "d1")]))
       == [("1: d1 x2!", closed), ("2: d2 x3!", "X"), ("4: d4 x2!", highest), ("1: a1 x1!", fogged)]
   })
 }
@@ -1174,9 +1187,13 @@ test "however a run is stopped, the next forgets nothing that was shown, and end
 
 test "a resend that's cut short is finished by the next run" {
   with_outlets(() => {
-    _ = carry_on(carry("wam", "w1", metro) + carry("wam", "w2", rain) + carry("wam", "w3", gold))
+    _ = output_of(saving, [
+      carry("wam", "w1", metro),
+      carry("wam", "w2", rain),
+      carry("wam", "w3", gold),
+    ])
     stopped = simulate(only: [:crash, :power_loss, :error], () => run_command("{saving} --resend"))
-    sent = summary(stopped.stdout) + carry_on()
+    sent = summary(stopped.stdout) + summary(output_of(saving))
     expect Set.of(sent).keys() == ["1: w1 x1!", "2: w2 x1!", "3: w3 x1!"]
       or (sent.is_empty() and stopped.exit_code != 0)
   })
@@ -1195,7 +1212,7 @@ test "articles with their outlet's paywall text are stories of their own, fetche
       each(paid("d3", new_line), announce("gulf", "d3", "paywall", 1s, new_line)),
       announce("gulf", "d4", "paywall", 2s, quake),
     ]
-    expect published_from(lines)
+    expect headlined(output_of(command, lines))
       == [("1: d1 x1", closure), ("2: d2 x1", cup), ("3: d3 x1", new_line), ("4: d4 x1", quake)]
   })
 }
@@ -1206,12 +1223,14 @@ test "an outlet may list several texts, and their spaces and punctuation don't c
       "نستخدم ملفات تعريف الارتباط لتحسين تجربتك على موقعنا يرجى الموافقة عليها لمتابعة القراءة"
     punctuated = "  {paywall.replace("فقط ", "فقط.\n\n").replace("كاملا", "كاملا،")}!\n"
     write_outlets([wam(), gulf(stock_bodies: [paywall, "«{cookies}»."])])
-    expect published_from([
+    output = output_of(command, [
       carry("gulf", "d1", punctuated, closure),
       carry("gulf", "d2", punctuated, cup),
       carry("gulf", "d3", cookies, new_line),
       carry("gulf", "d4", cookies, quake),
-    ]) == [("1: d1 x1", closure), ("2: d2 x1", cup), ("3: d3 x1", new_line), ("4: d4 x1", quake)]
+    ])
+    expect headlined(output)
+      == [("1: d1 x1", closure), ("2: d2 x1", cup), ("3: d3 x1", new_line), ("4: d4 x1", quake)]
   })
 }
 
@@ -1219,7 +1238,7 @@ test "a listed text loses its byte-order mark as a body does, whatever the table
   with_outlets(() => {
     write_file("arabic.json", `{"variants": {}, "marks": ""}`)
     write_outlets([wam(), gulf(stock_bodies: ["\u{feff}{paywall}"])])
-    expect published_from([paid("d1", closure), paid("d2", cup)])
+    expect headlined(output_of(command, [paid("d1", closure), paid("d2", cup)]))
       == [("1: d1 x1", closure), ("2: d2 x1", cup)]
   })
 }
@@ -1228,24 +1247,27 @@ test "a paid article joins a flash by its headline, which is also its completene
   with_outlets(() => {
     write_outlets([wam(), gulf(stock_bodies: [paywall])])
     (outlet, body) = each(("wam", ""), ("gulf", stock))
-    expect published_from([
+    output = output_of(command, [
       carry("wam", "a0", gold),
       paid("d1", closure),
       carry(outlet, "flash", body, "{closure} اليوم"),
       paid("d2", cup),
-    ]) == [("1: a0 x1", "خبر"), ("2: flash x2", "{closure} اليوم"), ("3: d2 x1", cup)]
+    ])
+    expect headlined(output)
+      == [("1: a0 x1", "خبر"), ("2: flash x2", "{closure} اليوم"), ("3: d2 x1", cup)]
   })
 }
 
 test "a first paragraph above the paywall text is compared as a body" {
   with_outlets(() => {
     write_outlets([wam(), gulf(stock_bodies: [paywall])])
-    expect published_from([
+    output = output_of(command, [
       carry("wam", "a0", gold),
       carry("gulf", "d1", "{twenty_words(1)} {paywall}", closure),
       carry("gulf", "d2", "{twenty_words(1)} w21 w22 {paywall}", cup),
       paid("d3", new_line),
-    ]) == [("1: a0 x1", "خبر"), ("2: d2 x2", cup), ("3: d3 x1", new_line)]
+    ])
+    expect headlined(output) == [("1: a0 x1", "خبر"), ("2: d2 x2", cup), ("3: d3 x1", new_line)]
   })
 }
 
@@ -1257,7 +1279,7 @@ test "a text that one outlet lists is stock at every outlet" {
       lines += [carry("wam", "a{at + 1}", paywall, headline), paid("d{at + 1}", headline)]
     }
 
-    expect published_from(lines)
+    expect headlined(output_of(command, lines))
       == [("1: a0 x1", "خبر"), ("2: a1 x2", quake), ("3: a2 x2", airport), ("4: a3 x2", cup)]
   })
 }
@@ -1269,10 +1291,12 @@ test "another outlet's new list applies to new articles, and splits no saved sto
       carry("wam", "a1", paywall, quake),
       carry("wam", "a2", paywall, airport),
     ]
-    expect carry_on(first.join("")) == ["1: a0 x1", "2: a1 x2"]
+    expect summary(output_of(saving, first)) == ["1: a0 x1", "2: a1 x2"]
     write_outlets([wam(), gulf(stock_bodies: [paywall])])
-    expect carry_on(carry("wam", "a3", paywall, cup) + carry("wam", "a4", paywall, new_line))
-      == ["3: a3 x1", "4: a4 x1"]
+    expect summary(output_of(saving, [
+      carry("wam", "a3", paywall, cup),
+      carry("wam", "a4", paywall, new_line),
+    ])) == ["3: a3 x1", "4: a4 x1"]
   })
 }
 
@@ -1295,11 +1319,11 @@ test "a new list applies to new articles and unfinished fetches, and splits no s
     kill()
 
     write_outlets([wam(), gulf(stock_bodies: [paywall])])
-    expect carry_on(paid("d3", new_line) + paid("d4", quake), "--resend")
+    expect summary(output_of("{saving} --resend", [paid("d3", new_line), paid("d4", quake)]))
       == ["1: a0 x1!", "2: d1 x2!", "3: d3 x1", "4: d4 x1", "5: d5 x1"]
 
     write_outlets([wam(), gulf(stock_bodies: [])])
-    expect carry_on(paid("d6", "خبر")) == ["2: d1 x3"]
+    expect summary(output_of(saving, [paid("d6", "خبر")])) == ["2: d1 x3"]
   })
 }
 
@@ -1320,19 +1344,23 @@ test "copies share a story though only one outlet lists their body, in any order
 test "copies from an outlet with no list don't tie paid articles together" {
   with_outlets(() => {
     write_outlets([wam(), gulf(stock_bodies: [paywall])])
-    expect carry_on(paid("d1", closure) + paid("d2", cup)) == ["1: d1 x1", "2: d2 x1"]
-    expect carry_on(carry("wam", "a1", paywall, closure) + carry("wam", "a2", paywall, cup))
-      == ["1: a1 x2", "2: a2 x2"]
+    expect summary(output_of(saving, [paid("d1", closure), paid("d2", cup)]))
+      == ["1: d1 x1", "2: d2 x1"]
+    expect summary(output_of(saving, [
+      carry("wam", "a1", paywall, closure),
+      carry("wam", "a2", paywall, cup),
+    ])) == ["1: a1 x2", "2: a2 x2"]
   })
 }
 
 test "a copy follows its original when the list changes, and has its own completeness" {
   with_outlets(() => {
-    expect carry_on(paid("d1", closure)) == ["1: d1 x1"]
+    expect summary(output_of(saving, [paid("d1", closure)])) == ["1: d1 x1"]
     write_outlets([wam(), gulf(stock_bodies: [paywall])])
-    expect carry_on(paid("d2", closure) + paid("d3", cup)) == ["1: d1 x2", "2: d3 x1"]
+    expect summary(output_of(saving, [paid("d2", closure), paid("d3", cup)]))
+      == ["1: d1 x2", "2: d3 x1"]
     write_outlets([wam(), gulf(stock_bodies: [])])
-    expect carry_on(paid("d4", cup)) == ["2: d4 x2"]
+    expect summary(output_of(saving, [paid("d4", cup)])) == ["2: d4 x2"]
   })
 }
 
@@ -1345,13 +1373,14 @@ test "a folder from before there were lists keeps its stories, and copies still 
     write_file("arabic.json", `{"variants": {"ا": "أإآ"}, "marks": "ـُ"}`)
     write_file("saved/journal", journal_before_lists)
     write_outlets([wam(), gulf(stock_bodies: [paywall])])
-    expect carry_on(paid("d3", new_line) + paid("d4", quake), "--resend")
+    expect summary(output_of("{saving} --resend", [paid("d3", new_line), paid("d4", quake)]))
       == ["1: a0 x1!", "2: d1 x2!", "3: d3 x1", "4: d4 x1"]
-    expect carry_on(paid("d5", "اغلاق مطار دبي بسبب الضباب الكثيف")) == ["2: d1 x3"]
+    expect summary(output_of(saving, [paid("d5", "اغلاق مطار دبي بسبب الضباب الكثيف")]))
+      == ["2: d1 x3"]
 
     // The same headline isn't enough, under another listed text.
     write_outlets([wam(), gulf(stock_bodies: [paywall, rain])])
-    expect carry_on(carry("gulf", "d6", rain, cup)) == ["5: d6 x1"]
+    expect summary(output_of(saving, [carry("gulf", "d6", rain, cup)])) == ["5: d6 x1"]
   })
 }
 
@@ -1411,18 +1440,13 @@ test "whoever lists a text, an article goes by what its first copy did" (runs: P
 
 // ## Notices that mend a failed fetch
 
-// Each update's lead and headline.
-fn leads(output: Str) -> List<Text> {
-  updates(output).map(update => if update is :story(it) { "{it.id} {it.headline}" } else { "" })
-}
-
 test "a notice with a body or another url takes effect if its article's fetch fails" {
   with_outlets(() => {
     input = announce("wam", "x1", each("page", "missing"), 1s, quake)
       + each(carry("wam", "x1", metro, airport), announce("wam", "x1", "metro", 0s, airport))
     run = run_command(command, input: input)
     expect run.exit_code == 1 and run.stderr.count("skipped article x1") == 1
-    expect summary(run.stdout) == ["1: x1 x1"] and leads(run.stdout) == ["x1 {airport}"]
+    expect headlined(run.stdout) == [("1: x1 x1", airport)]
   })
 }
 
@@ -1453,9 +1477,10 @@ test "a feed that goes back to a skipped article after a kill still mends it" {
 test "a kept notice is ignored if the fetch succeeds, even one that would be refused" {
   with_outlets(() => {
     again = each(announce("wam", "x1", "rain"), carry("wam", "x1", rain))
-    outside = again.replace(peer_address("wam"), peer_address("gulf"))
+    outside = with_outside_url(again)
     run = run_command(command, input: announce("wam", "x1", "metro", 1s, quake) + outside + again)
-    expect run.exit_code == 0 and leads(run.stdout) == ["x1 {quake}"] and Peers.fetches.size == 1
+    expect run.exit_code == 0 and Peers.fetches.size == 1
+    expect headlined(run.stdout) == [("1: x1 x1", quake)]
   })
 }
 
@@ -1545,8 +1570,7 @@ fn Offer.line(self, item: Item, headline: Str) -> Text {
   match self {
     :web_page => announce("wam", item.name, "page", 3s, headline)
     :missing => announce("wam", item.name, "missing", 0s, headline)
-    :outside_url =>
-      carry("wam", item.name, gold, headline).replace(peer_address("wam"), peer_address("gulf"))
+    :outside_url => with_outside_url(carry("wam", item.name, gold, headline))
     :working_url => announce("wam", item.name, item.report.name, 3s, headline)
     :body => carry("wam", item.name, item.report.body, headline)
   }
@@ -1588,7 +1612,7 @@ test "whatever fails first, an article is published from its first good notice, 
     first_good.retain((item, _) => not retracted.has(item))
     expect page_after(output + process.stdout()).map(it => "{it.id} {it.headline}").sorted()
       == first_good.map((item, number) => "{item.name} {number}").sorted()
-    expect carry_on().is_empty()
+    expect summary(output_of(saving)).is_empty()
   })
 }
 
@@ -1597,45 +1621,49 @@ test "whatever fails first, an article is published from its first good notice, 
 test "flashes headed by colored emoji, or emoji between direction marks, only join their equals" {
   with_outlets(() => {
     (red, ball) = ("\u{202b}🔴\u{202c}", "\u{202b}⚽\u{202c}")
-    expect published_from([
+    output = output_of(command, [
       carry("gulf", "d1", stock, warning),
       carry("gulf", "d2", stock, football),
       carry("gulf", "d3", stock, red),
       carry("gulf", "d4", stock, ball),
       carry("gulf", "d5", "التفاصيل لاحقا", football),
-    ]) == [("1: d1 x1", warning), ("2: d2 x2", football), ("3: d3 x1", red), ("4: d4 x1", ball)]
+    ])
+    expect headlined(output)
+      == [("1: d1 x1", warning), ("2: d2 x2", football), ("3: d3 x1", red), ("4: d4 x1", ball)]
   })
 }
 
 test "a colored emoji doesn't hide a listed text, or a headline's first word" {
   with_outlets(() => {
     write_outlets([wam(), gulf(stock_bodies: [paywall])])
-    expect published_from([
+    output = output_of(command, [
       carry("wam", "a0", gold),
       carry("gulf", "d1", "{warning} {paywall}", airport),
       carry("gulf", "d2", "{warning} {paywall}", cup),
       carry("gulf", "d3", "", quake),
       carry("wam", "a1", "", "{warning}{quake}"),
     ])
-      == [
-        ("1: a0 x1", "خبر"),
-        ("2: d1 x1", airport),
-        ("3: d2 x1", cup),
-        ("4: a1 x2", "{warning}{quake}"),
-      ]
+    expect headlined(output) == [
+      ("1: a0 x1", "خبر"),
+      ("2: d1 x1", airport),
+      ("3: d2 x1", cup),
+      ("4: a1 x2", "{warning}{quake}"),
+    ]
   })
 }
 
 test "an invisible character doesn't make a short body long enough, and does separate words" {
   with_outlets(() => {
     short = "{first_words(twenty_words(1), 9)} {warning}"
-    expect published_from([
+    output = output_of(command, [
       carry("wam", "a0", gold),
       carry("gulf", "d1", short, airport),
       carry("gulf", "d2", short, cup),
       carry("gulf", "d3", twenty_words(101).replace(" ", "\u{2060}"), new_line),
       carry("gulf", "d4", twenty_words(101), quake),
-    ]) == [("1: a0 x1", "خبر"), ("2: d1 x1", airport), ("3: d2 x1", cup), ("4: d3 x2", new_line)]
+    ])
+    expect headlined(output)
+      == [("1: a0 x1", "خبر"), ("2: d1 x1", airport), ("3: d2 x1", cup), ("4: d3 x2", new_line)]
   })
 }
 
@@ -1658,14 +1686,15 @@ test "a folder from when invisible characters were words keeps its stories, and 
   with_outlets(() => {
     write_file("arabic.json", `{"variants": {"ا": "أإآ"}, "marks": "ـُ"}`)
     write_file("saved/journal", journal_before_invisibles)
-    expect carry_on(options: "--resend") == ["1: d1 x3!", "2: d3 x1!", "3: d4 x1!", "4: d6 x1!"]
+    expect summary(output_of("{saving} --resend"))
+      == ["1: d1 x3!", "2: d3 x1!", "3: d4 x1!", "4: d6 x1!"]
 
     var copies = List<Text>()
     for at, (headline, body) in flashes_before_invisibles() {
-      copies += carry_on(carry("gulf", "copy {at}", body, "{headline}ـ"))
+      copies += summary(output_of(saving, [carry("gulf", "copy {at}", body, "{headline}ـ")]))
     }
 
     expect copies == ["1: d1 x4", "1: d1 x5", "2: d3 x2", "3: d4 x2", "1: d1 x6", "4: d6 x2"]
-    expect carry_on(carry("gulf", "new", "", "✈\u{fe0f}")) == ["5: new x1"]
+    expect summary(output_of(saving, [carry("gulf", "new", "", "✈\u{fe0f}")])) == ["5: new x1"]
   })
 }
