@@ -103,7 +103,7 @@ fn report_failed_save(failure: SaveFailed) -> u8 {
   io.report(4, "storyfold: saving failed: {failure.cause}")
 }
 
-fn main() -> u8 {
+pub fn main() -> u8 {
   options = cli.read<Options>("storyfold") catch e { return cli.report(e) }
   setup = load_setup(options) catch e { return io.report(2, "storyfold: {e}") }
   start = start_of(setup, options.resend)

@@ -1,188 +1,23 @@
 // These tests run the real main against fake outlets, on a simulated network and clock.
-import json { Json }
-import sim
 import server/scenarios {
-  CommandResult, FakeResponse, HostProcess, PeerRequest, Peers, kill, move_clock, peer_address,
-  power_loss, read_file_bytes, run_command, set_disk_fault, start_command, wait, write_file,
-  becomes_true, consistently, set_peer,
+  CommandResult, Peers, becomes_true, consistently, kill, move_clock, peer_address, power_loss,
+  read_file_bytes, run_command, set_disk_fault, set_peer, start_command, wait, write_file,
 }
-import ./messages { Published }
 import ./samples {
   airport, closure, cup, first_words, fog, fog_respelled, football, forecast, gold, gold_respelled,
   metro, metro_respelled, new_line, paywall, paywall_respelled, quake, rain, stock, ten_words,
   twenty_words, warning,
 }
+import ./scenes/helpers/fake_outlets { Fetch, Outlets, Refusal, Report }
+import ./scenes/helpers/feed { announce, carry, correct, paid, retract, with_outside_url }
+import ./scenes/helpers/machine {
+  command, gulf, outlets_file, output_of, saving, wam, with_outlets, write_outlets,
+}
+import ./scenes/helpers/printed { headlined, page_after, prints_within, summary, updates }
+import ./messages
 
 with scenarios
-
-// ## The fake outlets
-
-table Report | body: Str {
-  metro      | metro
-  respelled  | metro_respelled
-  rain       | rain
-  half       | first_words(metro, 12)  // exactly half of metro's runs of three words
-  over_half  | first_words(metro, 13)
-  nine       | first_words(rain, 9)
-  ten        | first_words(rain, 10)
-  x          | twenty_words(1)
-  y          | twenty_words(9)
-  z          | twenty_words(5)  // similar to both x and y, which aren't similar to each other
-  stock      | stock
-  paywall    | paywall_respelled
-  empty      | ""
-}
-
-// An answer that's given in place of an article.
-data Refusal { status: Int = 429, retry_after: Text?, delay: Duration = 0s }
-
-data Fetch { outlet: Text, id: Text, start: Moment, end: Moment, refusal: Refusal? = none }
-
-// An article is at /ID/REPORT/DELAY, and takes that many milliseconds to come.
-// /ID/moved/COUNT leads to one by that many redirects, and /ID/busy/0 gives one at the third try.
-// /ID/page/DELAY is a web page.
-shared type Outlets {
-  fetches: List<Fetch> = [],
-  busy_tries: Map<Text, Int> = Map(),
-  refusals: Map<Text, List<Refusal>> = Map(),
-}
-
-// Sets the answers to an article's first tries.
-fn Outlets.refuse(edit self, id: Str, refusals: [Refusal]) { @refusals[id] = refusals.reversed() }
-
-Outlets is Peers {
-  fn respond(edit self, request: PeerRequest) -> FakeResponse {
-    if request.route is ["GET", _, "moved", count] and count.to_int() is some(hops) {
-      location = if hops > 1 { "/a/moved/{hops - 1}" } else { "/a/metro/0" }
-      return FakeResponse { status: 302, headers: [("location", location)] }
-    }
-
-    if request.route is ["GET", id, "busy", _] {
-      @busy_tries.increment(id)
-      if @busy_tries[id] < 3 { return FakeResponse { status: 503 } }
-      return FakeResponse { headers: [("content-type", "text/plain")], body: metro }
-    }
-
-    ["GET", id, name, delay] = request.route else return FakeResponse { status: 400 }
-    if @refusals.get_or_insert(id, []).pop() is some(refusal) {
-      end = request.at + refusal.delay
-      @fetches.push(Fetch { outlet: request.peer, id, start: request.at, end, refusal })
-      var response = FakeResponse { status: refusal.status, delay_ms: refusal.delay.ms() }
-      if refusal.retry_after is some(value) { response.headers.push(("retry-after", value)) }
-      return response
-    }
-
-    delay_ms = delay.to_int() else return FakeResponse { status: 400 }
-    if name == "page" {
-      return FakeResponse { headers: [("content-type", "text/html")], body: "<p>", delay_ms }
-    }
-
-    report = Report.from_name(name) else return FakeResponse { status: 404 }
-    end = request.at + Duration.from_ms(delay_ms)
-    @fetches.push(Fetch { outlet: request.peer, id, start: request.at, end })
-    FakeResponse { headers: [("content-type", "text/plain")], body: report.body, delay_ms }
-  }
-}
-
-fn Outlets.most_at_once(self, outlet: Str) -> Int? {
-  own = @fetches.filter(fetch => fetch.outlet == outlet)
-  own.map(fetch => own.count(other => other.start <= fetch.start < other.end)).max()
-}
-
-with Peers = Outlets {}
-
-// ## Running the worker
-
-const command = "--outlets outlets.json --spelling arabic.json"
-const saving = "{command} --state saved"
-
-// An outlet in the operator's file. A field that's none is left out.
-data Listing is Json { url: Text, rank: Int, max_fetches: Int?, stock_bodies: List<Text>? }
-
-type Listed = (Text, Listing)
-
-fn wam(rank: Int = 1, max_fetches: Int? = none, stock_bodies: List<Text>? = none) -> Listed {
-  ("wam", Listing { url: peer_address("wam"), rank, max_fetches, stock_bodies })
-}
-
-fn gulf(rank: Int = 2, max_fetches: Int? = none, stock_bodies: List<Text>? = none) -> Listed {
-  ("gulf", Listing { url: peer_address("gulf"), rank, max_fetches, stock_bodies })
-}
-
-fn outlets_file(listed: List<Listed>) -> Text { json.encode(Map.of_pairs(listed)) }
-
-fn write_outlets(listed: List<Listed>) { write_file("outlets.json", outlets_file(listed)) }
-
-// Runs the scene on a machine that has the program and the operator's two files.
-fn with_outlets(scene: fn()) {
-  listings = outlets_file([wam(max_fetches: 2), gulf(max_fetches: 3)])
-  files: [(Str, [u8])] = [("outlets.json", listings), ("arabic.json", samples.arabic_table)]
-  scenarios.run(main, autostart: false, files: files, scene)
-}
-
-// The output of a run that has to go well.
-fn output_of(arguments: Str, lines: [Text] = []) -> Text {
-  run = run_command(arguments, input: lines.join(""))
-  expect run.exit_code == 0 and run.stderr == ""
-  run.stdout
-}
-
-fn notice(kind: Str, outlet: Str, id: Str) -> json.Writer {
-  json.object().put("type", kind).put("outlet", outlet).put("id", id)
-}
-
-fn announce(
-  outlet: Str,
-  id: Str,
-  report: Str,
-  delay: Duration = 0s,
-  headline: Str = "خبر",
-) -> Text {
-  url = "{peer_address(outlet)}/{id}/{report}/{delay.ms()}"
-  notice("article", outlet, id).put("url", url).put("headline", headline).finish() + "\n"
-}
-
-fn carry(outlet: Str, id: Str, body: Str, headline: Str = "خبر") -> Text {
-  url = "{peer_address(outlet)}/{id}"
-  notice("article", outlet, id).put("url", url).put("headline", headline).put("body", body).finish()
-    + "\n"
-}
-
-// Gives one of wam's notices a url at gulf.
-fn with_outside_url(line: Str) -> Text { line.replace(peer_address("wam"), peer_address("gulf")) }
-
-fn retract(outlet: Str, id: Str) -> Text { notice("retraction", outlet, id).finish() + "\n" }
-
-fn correct(outlet: Str, id: Str, headline: Str) -> Text {
-  notice("correction", outlet, id).put("headline", headline).finish() + "\n"
-}
-
-fn updates(output: Str) -> List<Published> {
-  output.lines().map(line => json.decode<Published>(line))
-}
-
-// The update as "STORY: LEAD xARTICLES", with a "!" if it's urgent.
-fn describe(update: Published) -> Text {
-  match update {
-    :story(it) => "{it.story}: {it.id} x{it.articles}{if it.urgent { "!" } else { "" }}"
-    :removed(it) => "{it.story}: removed{if it.urgent { "!" } else { "" }}"
-  }
-}
-
-fn summary(output: Str) -> List<Text> { updates(output).map(describe) }
-
-// Each update's description, with its headline.
-fn headlined(output: Str) -> List<(Text, Text)> {
-  updates(output).map(update => {
-    (describe(update), if update is :story(it) { copy it.headline } else { "" })
-  })
-}
-
-fn prints_within(process: HostProcess, time: Duration, expected: List<Text>) -> Bool {
-  becomes_true(time, () => summary(process.stdout()) == expected)
-}
-
-// ## Tests
+with Peers = Outlets()
 
 test "copies from several outlets become one story, with its headline untouched" {
   with_outlets(() => {
@@ -428,8 +263,6 @@ test "several feeds are read together, and one that's missing doesn't stop the o
   })
 }
 
-// ## The operator's settings
-
 // The last update, once the whole report and one other have been read.
 fn second_update(other: Str, options: Str) -> Text {
   input = announce("wam", "w1", "metro") + announce("wam", "w2", other, 1s)
@@ -534,8 +367,6 @@ test "a fetch follows five redirects, and no more" {
   })
 }
 
-// ## Busy outlets
-
 test "a backlog waits for as long as its outlet asks" {
   with_outlets(() => {
     for id in ["w0", "w1"] { Peers.refuse(id, [Refusal { retry_after: "60" }]) }
@@ -594,8 +425,8 @@ data Unlucky { is_wam: Bool, is_slow: Bool, troubles: Troubles }
 type Troubles = List<Trouble> where it.size <= 3
 type Backlog = List<Unlucky> where it.size <= 8
 
-fn Fetch.pause_end(self) -> Moment {
-  @end + (Trouble.all.first_where(trouble => trouble.refusal == @refusal)?.pause else 0s)
+fn pause_end(fetch: Fetch) -> Moment {
+  fetch.end + (Trouble.all.first_where(trouble => trouble.refusal == fetch.refusal)?.pause else 0s)
 }
 
 test "tries stop for just their own outlet's pauses, and no article loses one" (backlog: Backlog) {
@@ -620,16 +451,14 @@ test "tries stop for just their own outlet's pauses, and no article loses one" (
       own = Peers.fetches.filter(other => other.outlet == fetch.outlet)
 
       // A try may begin in the moment that it takes a refusal to arrive.
-      expect not own.any(other => other.end + 10ms < fetch.start < other.pause_end())
+      expect not own.any(other => other.end + 10ms < fetch.start < pause_end(other))
 
       // Each try follows closely on the start, an answer or the end of a pause.
-      causes = [began] + own.map(other => other.end) + own.map(other => other.pause_end())
+      causes = [began] + own.map(other => other.end) + own.map(other => pause_end(other))
       expect causes.any(cause => cause <= fetch.start < cause + 500ms)
     }
   })
 }
-
-// ## Bodies that come in notices
 
 test "flashes in notices go by their headlines, however those are spelled" {
   with_outlets(() => {
@@ -769,8 +598,6 @@ test "feeds that carry the same articles at once place each one once, in any ord
   })
 }
 
-// ## Any day's notices
-
 // The sources of the metro story are in order of preference. Two outlets use the same id.
 table Source | outlet: Str | id: Str | report: Str | is_metro: Bool {
   best       | "wam"       | "a"     | "respelled" | true
@@ -809,18 +636,6 @@ fn Told.expected_page(self) -> List<(Text, Text, Int)> {
     lead = try standing.first()
     (copy lead.outlet, copy lead.id, Int(standing.size))
   })
-}
-
-fn page_after(output: Str) -> List<messages.Story> {
-  var page = Map<Int, messages.Story>()
-  for update in updates(output) {
-    match update {
-      :story(it) => page[it.story] = it
-      :removed(it) => expect page.swap_remove(it.story) is not none
-    }
-  }
-
-  page.values()
 }
 
 test "a reader is never left with a retracted lead or an old headline, and ends with the right page" (
@@ -869,8 +684,6 @@ test "a reader is never left with a retracted lead or an old headline, and ends 
     expect page.sorted() == told.expected_page().sorted()
   })
 }
-
-// ## Restarts
 
 fn expect_refusal(options: Str, cause: Str) {
   before = read_file_bytes("saved/journal")
@@ -1199,10 +1012,6 @@ test "a resend that's cut short is finished by the next run" {
   })
 }
 
-// ## Stock bodies
-
-fn paid(id: Str, headline: Str) -> Text { carry("gulf", id, paywall, headline) }
-
 test "articles with their outlet's paywall text are stories of their own, fetched or carried" {
   with_outlets(() => {
     write_outlets([wam(), gulf(stock_bodies: [paywall])])
@@ -1438,8 +1247,6 @@ test "whoever lists a text, an article goes by what its first copy did" (runs: P
   })
 }
 
-// ## Notices that mend a failed fetch
-
 test "a notice with a body or another url takes effect if its article's fetch fails" {
   with_outlets(() => {
     input = announce("wam", "x1", each("page", "missing"), 1s, quake)
@@ -1615,8 +1422,6 @@ test "whatever fails first, an article is published from its first good notice, 
     expect summary(output_of(saving)).is_empty()
   })
 }
-
-// ## Invisible characters
 
 test "flashes headed by colored emoji, or emoji between direction marks, only join their equals" {
   with_outlets(() => {
