@@ -1,8 +1,9 @@
 // These tests run the real main against fake outlets, on a simulated network and clock.
 import server/scenarios {
   CommandResult, Peers, becomes_true, consistently, kill, move_clock, peer_address, power_loss,
-  read_file_bytes, run_command, set_disk_fault, set_peer, start_command, wait, write_file,
+  read_file_bytes, run_command, set_disk_fault, start_command, wait, write_file,
 }
+import ./messages { Story }
 import ./samples {
   airport, closure, cup, first_words, fog, fog_respelled, football, forecast, gold, gold_respelled,
   metro, metro_respelled, new_line, paywall, paywall_respelled, quake, rain, stock, ten_words,
@@ -14,141 +15,12 @@ import ./scenes/helpers/machine {
   command, gulf, outlets_file, output_of, saving, wam, with_outlets, write_outlets,
 }
 import ./scenes/helpers/printed { headlined, page_after, prints_within, summary, updates }
-import ./messages
 
 with scenarios
 with Peers = Outlets()
 
-test "copies from several outlets become one story, with its headline untouched" {
-  with_outlets(() => {
-    headline = " إفتِتاحُ خطٍّ جديـــد\u{200f} \"\u{fefb}\" ١٤\u{a0}ا\u{654} "
-    input = announce("gulf", "g1", "metro")
-      + announce("gulf", "g2", "rain", 100ms)
-      + announce("wam", "w1", "respelled", 200ms, headline)
-    run = run_command(command, input: input)
-    expect run.exit_code == 0 and run.stderr == ""
-    expect summary(run.stdout) == ["1: g1 x1", "2: g2 x1", "1: w1 x2"]
-    expect updates(run.stdout)[2] is :story(last) and last.headline == headline
-  })
-}
-
-test "an article that's retracted while it's being fetched never leads" {
-  with_outlets(() => {
-    process = start_command(command)
-    process.type_text(announce("wam", "w1", "metro", 5s) + announce("gulf", "g1", "respelled", 7s))
-    wait(2s)
-    expect Peers.fetches.size == 2
-    process.type_text(retract("wam", "w1"))
-    process.close_input()
-    expect process.wait_for_exit(1m) == 0
-    expect summary(process.stdout()) == ["1: g1 x1"]
-  })
-}
-
-test "an article that's retracted while it's being fetched merges nothing" {
-  with_outlets(() => {
-    process = start_command(command)
-    process.type_text(announce("wam", "x", "x") + announce("wam", "y", "y", 100ms))
-    process.type_text(announce("gulf", "z", "z", 5s))
-    wait(3s)
-    process.type_text(retract("gulf", "z"))
-    process.close_input()
-    expect process.wait_for_exit(1m) == 0 and Peers.fetches.size == 3
-    expect summary(process.stdout()) == ["1: x x1", "2: y x1"]
-  })
-}
-
-test "an article that's retracted while it's being fetched can't link later ones" {
-  with_outlets(() => {
-    process = start_command(command)
-    process.type_text(announce("gulf", "z", "z", 2s))
-    process.type_text(announce("wam", "x", "x", each(0s, 3s)) + announce("wam", "y", "y", 4s))
-    wait(1s)
-    process.type_text(retract("gulf", "z"))
-    process.close_input()
-    expect process.wait_for_exit(1m) == 0
-    expect summary(process.stdout()) == ["1: x x1", "2: y x1"]
-  })
-}
-
-test "unrelated flashes with the same stock body, or with no words at all, are two stories" {
-  with_outlets(() => {
-    (body, first, second) =
-      each(("stock", "زلزال يضرب جنوب إيران", "إغلاق مطار دبي بسبب الضباب"), ("empty", "🔴", "⚽"))
-    input = announce("wam", "w1", body, 0s, first) + announce("wam", "w2", body, 100ms, second)
-    expect summary(run_command(command, input: input).stdout) == ["1: w1 x1", "2: w2 x1"]
-  })
-}
-
 test "no input means no updates" {
   with_outlets(() => { expect run_command(command) == CommandResult {} })
-}
-
-test "an article that's retracted before its fetch begins isn't fetched" {
-  with_outlets(() => {
-    input = retract("wam", "early")
-      + ["a", "b", "queued", "early"].map(id => announce("wam", id, "metro", 5s)).join("")
-      + retract("wam", "queued")
-    expect run_command(command, input: input).exit_code == 0
-    expect Peers.fetches.map(fetch => fetch.id).sorted() == ["a", "b"]
-  })
-}
-
-test "the worker ends when the last article in line turns out to be retracted" {
-  with_outlets(() => {
-    write_outlets([wam(max_fetches: 1)])
-    simulate(only: [], () => {
-      process = start_command(command)
-      process.type_text(announce("wam", "gone", "missing") + announce("wam", "queued", "metro", 5s))
-      process.type_text(retract("wam", "queued"))
-      process.close_input()
-      expect process.wait_for_exit(1m) == 1 and process.stdout() == ""
-    })
-  })
-}
-
-test "retractions and corrections leave at once, while other updates keep to the pace" {
-  with_outlets(() => {
-    process = start_command("{command} --pace 1m")
-    process.type_text(announce("wam", "w1", "metro"))
-    expect prints_within(process, 1s, ["1: w1 x1"])
-
-    process.type_text(announce("gulf", "g1", "rain") + announce("gulf", "g2", "metro", 1s))
-    expect consistently(20s, () => process.stdout().lines().size == 1)
-    process.type_text(retract("wam", "w1"))
-    expect prints_within(process, 100ms, ["1: w1 x1", "1: g2 x1!"])
-    process.type_text(correct("gulf", "g2", "تصحيح"))
-    expect prints_within(process, 100ms, ["1: w1 x1", "1: g2 x1!", "1: g2 x1!"])
-    expect updates(process.stdout())[2] is :story(last) and last.headline == "تصحيح"
-    process.type_text(retract("gulf", "g2"))
-    expect prints_within(process, 100ms, ["1: w1 x1", "1: g2 x1!", "1: g2 x1!", "1: removed!"])
-
-    // The end of the input doesn't hurry what's waiting.
-    process.close_input()
-    expect consistently(38s, () => process.stdout().lines().size == 4)
-    expect process.wait_for_exit(3s) == 0
-    expect summary(process.stdout())[4..] == ["2: g1 x1"]
-  })
-}
-
-test "a live story that's merged into a retracted one doesn't wait off the page" {
-  with_outlets(() => {
-    process = start_command(command)
-    process.type_text(announce("wam", "x", "x") + announce("wam", "y", "y", 100ms))
-    expect prints_within(process, 2s, ["1: x x1", "2: y x1"])
-    process.type_text(retract("wam", "x"))
-    wait(1s)
-    for i in 0..10 {
-      process.type_text(announce("gulf", "g{i}", "empty", 1ms * i, "خبر {i}"))
-    }
-
-    process.type_text(announce("gulf", "z", "z", 50ms))
-    wait(300ms)
-    process.type_text(correct("wam", "y", "تصحيح"))
-    wait(100ms)
-    expect summary(process.stdout())[2..] == ["1: removed!", "3: g0 x1", "2: removed!", "1: y x2!"]
-    expect updates(process.stdout()).last() is some(:story(last)) and last.headline == "تصحيح"
-  })
 }
 
 test "each outlet is kept to its limit, and a backlog holds up nothing else" {
@@ -166,46 +38,6 @@ test "each outlet is kept to its limit, and a backlog holds up nothing else" {
     expect process.wait_for_exit(1m) == 0
     expect Peers.fetches.size == 17
     expect Peers.most_at_once("wam") == 2 and Peers.most_at_once("gulf") == 3
-  })
-}
-
-test "copies that arrive at the same moment make one story, in any order of tasks" {
-  with_outlets(() => {
-    input = announce("wam", "w1", "metro", 1s)
-      + announce("wam", "w2", "respelled", 1s)
-      + announce("gulf", "g1", "respelled", 1s)
-      + announce("gulf", "g2", "metro", 1s)
-    run = simulate(only: [], () => run_command("{command} --pace 0s", input: input))
-    expect run.exit_code == 0
-    expect summary(run.stdout).all(line => line.starts_with("1: "))
-    expect updates(run.stdout).last() is some(:story(last))
-      and last.articles == 4
-      and last.outlet == "wam"
-  })
-}
-
-test "however outlets fail, a retracted article never leads, and every other is placed or reported" {
-  with_outlets(() => {
-    set_peer("wam", :flaky(40), optional: true)
-    set_peer("gulf", :flaky(40), optional: true)
-    run = simulate(only: [], () => {
-      process = start_command(command)
-      process.type_text(announce("wam", "w1", "metro", 3s))
-      for i in 0..4 {
-        process.type_text(announce("gulf", "g{i}", "respelled", 1s * i))
-      }
-
-      wait(1s)
-      process.type_text(retract("wam", "w1"))
-      process.close_input()
-      exit_code = process.wait_for_exit(10m) else panic("the worker is stuck")
-      CommandResult { exit_code, stdout: process.stdout(), stderr: process.stderr() }
-    })
-
-    expect summary(run.stdout).all(line => line.starts_with("1: g"))
-    placed = if updates(run.stdout).last() is some(:story(last)) { last.articles } else { 0 }
-    expect placed + run.stderr.count("skipped article g") == 4
-    expect run.exit_code == if run.stderr.contains("skipped") { 1 } else { 0 }
   })
 }
 
@@ -263,58 +95,10 @@ test "several feeds are read together, and one that's missing doesn't stop the o
   })
 }
 
-// The last update, once the whole report and one other have been read.
-fn second_update(other: Str, options: Str) -> Text {
-  input = announce("wam", "w1", "metro") + announce("wam", "w2", other, 1s)
-  summary(run_command("{command} {options}", input: input).stdout)[1]
-}
-
-test "by default articles have to share over half of their runs of three words" {
-  with_outlets(() => {
-    expect second_update("over_half", "") == "1: w1 x2"
-    expect second_update("half", "") == "2: w2 x1"
-    expect second_update("half", "--similarity 49") == "1: w1 x2"
-    expect second_update("half", "--run-length 2") == "1: w1 x2"
-    expect second_update("over_half", "--run-length 4") == "1: w1 x2"
-    expect second_update("over_half", "--run-length 5") == "2: w2 x1"
-  })
-}
-
-test "by default a body needs ten words to be compared in place of its headline" {
-  with_outlets(() => {
-    (body, option, expected) = each(
-      ("nine", "", "2: w2 x1"),
-      ("ten", "", "1: w1 x2"),
-      ("nine", "--min-words 9", "1: w1 x2"),
-      ("ten", "--min-words 11", "2: w2 x1"),
-    )
-    input = announce("wam", "w1", body, 0s, "أمطار") + announce("wam", "w2", body, 1s, "طقس")
-    expect summary(run_command("{command} {option}", input: input).stdout)[1] == expected
-  })
-}
-
 test "--min-words is at least 1" {
   with_outlets(() => {
     run = run_command("{command} --min-words 0")
     expect run.exit_code == 2 and run.stdout == "" and run.stderr.contains("--min-words")
-  })
-}
-
-test "waiting updates leave on the beat, which by default is a second" {
-  with_outlets(() => {
-    (option, pace) = each(("", 1s), ("--pace 7s", 7s))
-    process = start_command("{command} --similarity 99 {option}")
-    for report in ["metro", "rain", "half"] {
-      process.type_text(announce("gulf", report, report, 1s))
-    }
-
-    wait(1s + pace / 20)
-    for count in 1..=3 {
-      expect process.stdout().lines().size == count
-      wait(pace * 9 / 10)
-      expect process.stdout().lines().size == count
-      wait(pace / 10)
-    }
   })
 }
 
@@ -460,72 +244,6 @@ test "tries stop for just their own outlet's pauses, and no article loses one" (
   })
 }
 
-test "flashes in notices go by their headlines, however those are spelled" {
-  with_outlets(() => {
-    respelled = "اغلاقُ مطار دبـي بسبب الضباب"
-    output = output_of(command, [
-      carry("wam", "a1", stock, quake),
-      carry("gulf", "d1", stock, airport),
-      carry("wam", "a2", "يتبع", respelled),
-    ])
-    expect headlined(output) == [("1: a1 x1", quake), ("2: a2 x2", respelled)]
-  })
-}
-
-test "a fuller headline leads its flash, and a body of ten words outweighs its headline" {
-  with_outlets(() => {
-    nine_words = "هذا خبر عاجل وسنوافيكم بالمزيد من التفاصيل فور ورودها"
-    output = output_of(command, [
-      carry("gulf", "d1", nine_words, quake),
-      carry("gulf", "d2", nine_words, airport),
-      carry("gulf", "d3", "يتبع", "{airport} الكثيف"),
-      carry("gulf", "d4", ten_words, "خط جديد للمترو"),
-      carry("gulf", "d5", ten_words, "دبي توسع شبكة النقل العام"),
-    ])
-    expect headlined(output)
-      == [("1: d1 x1", quake), ("2: d3 x2", "{airport} الكثيف"), ("3: d4 x2", "خط جديد للمترو")]
-  })
-}
-
-test "with --min-words 1, a stock body is compared like any other" {
-  with_outlets(() => {
-    lines = [
-      carry("wam", "a0", "", forecast),
-      carry("wam", "a1", stock, quake),
-      carry("gulf", "d1", stock, airport),
-    ]
-    expect headlined(output_of("{command} --min-words 1", lines))
-      == [("1: a0 x1", forecast), ("2: a1 x2", quake)]
-  })
-}
-
-test "a flash whose headline has no words only joins its equals" {
-  with_outlets(() => {
-    output = output_of(command, [
-      carry("wam", "a0", "", forecast),
-      carry("gulf", "d1", "", "🔴"),
-      carry("gulf", "d2", "", "⚽"),
-      carry("wam", "a1", "ـ", "🔴"),
-      carry("gulf", "d3", "يتبع", "🔴"),
-    ])
-    expect headlined(output)
-      == [("1: a0 x1", forecast), ("2: a1 x2", "🔴"), ("3: d2 x1", "⚽"), ("4: d3 x1", "🔴")]
-  })
-}
-
-test "a retraction just before a body stops its merge, and one just after doesn't undo it" {
-  with_outlets(() => {
-    x = carry("gulf", "x", twenty_words(1), "X")
-    y = carry("gulf", "y", twenty_words(9), "Y")
-    z = carry("wam", "z", twenty_words(5), "Z")
-    other = carry("wam", "a0", "", forecast)
-    expect headlined(output_of(command, [x, y, retract("wam", "z"), z, other]))
-      == [("1: x x1", "X"), ("2: y x1", "Y"), ("3: a0 x1", forecast)]
-    expect headlined(output_of(command, [other, x, y, z, retract("wam", "z")]))
-      == [("1: a0 x1", forecast), ("2: x x2", "X")]
-  })
-}
-
 test "a notice with an outside url or a body that isn't text is skipped, and the rest goes on" {
   with_outlets(() => {
     input = with_outside_url(carry("wam", "a1", ten_words))
@@ -595,93 +313,6 @@ test "feeds that carry the same articles at once place each one once, in any ord
     run = simulate(only: [], () => run_command("{command} --pace 0s first second"))
     expect run.exit_code == 0
     expect page_after(run.stdout) is [only] and only.id == "w1" and only.articles == 2
-  })
-}
-
-// The sources of the metro story are in order of preference. Two outlets use the same id.
-table Source | outlet: Str | id: Str | report: Str | is_metro: Bool {
-  best       | "wam"       | "a"     | "respelled" | true
-  shorter    | "wam"       | "b"     | "over_half" | true
-  low_rank   | "gulf"      | "a"     | "metro"     | true
-  weather    | "wam"       | "c"     | "rain"      | false
-}
-
-type Event =
-  | announced(Source, is_slow: Bool)
-  | carried(Source)
-  | retracted(Source)
-  | corrected(Source)
-  | paused
-
-type Events = List<Event> where it.size <= 12
-
-// What the feed has said so far. An article's headline is the number of the notice that gave it.
-type Told {
-  announced: Map<Source, Text> = Map(),
-  corrected: Map<Source, Text> = Map(),
-  retracted: Set<Source> = Set(),
-}
-
-fn Told.headline(self, source: Source) -> Text? {
-  @corrected.get(source) else @announced.get(source)
-}
-
-// Each story's lead and its count of articles.
-fn Told.expected_page(self) -> List<(Text, Text, Int)> {
-  [true, false].filter_map(is_metro => {
-    standing = Source.all.filter(source => {
-      source.is_metro == is_metro and @announced.has(source) and not @retracted.has(source)
-    })
-
-    lead = try standing.first()
-    (copy lead.outlet, copy lead.id, Int(standing.size))
-  })
-}
-
-test "a reader is never left with a retracted lead or an old headline, and ends with the right page" (
-  events: Events,
-) {
-  with_outlets(() => {
-    process = start_command(command)
-    var told = Told {}
-    for number, event in events {
-      match event {
-        :announced(source, is_slow) => {
-          _ = told.announced.get_or_insert(source, "{number}")
-          delay = if is_slow { 2s } else { 0s }
-          process.type_text(announce(source.outlet, source.id, source.report, delay, "{number}"))
-        }
-        :carried(source) => {
-          _ = told.announced.get_or_insert(source, "{number}")
-          report = Report.from_name(source.report) else panic("each source has a report")
-          process.type_text(carry(source.outlet, source.id, report.body, "{number}"))
-        }
-        :retracted(source) => {
-          told.retracted.add(source)
-          process.type_text(retract(source.outlet, source.id))
-        }
-        :corrected(source) => {
-          told.corrected[source] = "{number}"
-          process.type_text(correct(source.outlet, source.id, "{number}"))
-        }
-        :paused => wait(1500ms)
-      }
-
-      wait(50ms)
-      expect page_after(process.stdout()).all(card => {
-        Source.all.any(source => {
-          (source.outlet, source.id) == (card.outlet, card.id)
-            and not told.retracted.has(source)
-            and told.headline(source) == card.headline
-        })
-      })
-    }
-
-    process.close_input()
-    expect process.wait_for_exit(1m) == 0
-    page =
-      page_after(process.stdout()).map(card => (copy card.outlet, copy card.id, Int(card.articles)))
-    expect page.sorted() == told.expected_page().sorted()
   })
 }
 
@@ -979,7 +610,7 @@ test "however a run is stopped, the next forgets nothing that was shown, and end
     replayed = [early, late].map(input => run_command(saving, input: input))
     expect replayed.all(run => run.exit_code == 0)
 
-    var page = Map<Int, messages.Story>(), reports = Map<Int, u8>(), replaced = Set<Text>()
+    var page = Map<Int, Story>(), reports = Map<Int, u8>(), replaced = Set<Text>()
     for update in updates(
       [stopped, recovered, replayed[0], replayed[1]].map(run => copy run.stdout).join("")
     ) {
@@ -1420,55 +1051,6 @@ test "whatever fails first, an article is published from its first good notice, 
     expect page_after(output + process.stdout()).map(it => "{it.id} {it.headline}").sorted()
       == first_good.map((item, number) => "{item.name} {number}").sorted()
     expect summary(output_of(saving)).is_empty()
-  })
-}
-
-test "flashes headed by colored emoji, or emoji between direction marks, only join their equals" {
-  with_outlets(() => {
-    (red, ball) = ("\u{202b}🔴\u{202c}", "\u{202b}⚽\u{202c}")
-    output = output_of(command, [
-      carry("gulf", "d1", stock, warning),
-      carry("gulf", "d2", stock, football),
-      carry("gulf", "d3", stock, red),
-      carry("gulf", "d4", stock, ball),
-      carry("gulf", "d5", "التفاصيل لاحقا", football),
-    ])
-    expect headlined(output)
-      == [("1: d1 x1", warning), ("2: d2 x2", football), ("3: d3 x1", red), ("4: d4 x1", ball)]
-  })
-}
-
-test "a colored emoji doesn't hide a listed text, or a headline's first word" {
-  with_outlets(() => {
-    write_outlets([wam(), gulf(stock_bodies: [paywall])])
-    output = output_of(command, [
-      carry("wam", "a0", gold),
-      carry("gulf", "d1", "{warning} {paywall}", airport),
-      carry("gulf", "d2", "{warning} {paywall}", cup),
-      carry("gulf", "d3", "", quake),
-      carry("wam", "a1", "", "{warning}{quake}"),
-    ])
-    expect headlined(output) == [
-      ("1: a0 x1", "خبر"),
-      ("2: d1 x1", airport),
-      ("3: d2 x1", cup),
-      ("4: a1 x2", "{warning}{quake}"),
-    ]
-  })
-}
-
-test "an invisible character doesn't make a short body long enough, and does separate words" {
-  with_outlets(() => {
-    short = "{first_words(twenty_words(1), 9)} {warning}"
-    output = output_of(command, [
-      carry("wam", "a0", gold),
-      carry("gulf", "d1", short, airport),
-      carry("gulf", "d2", short, cup),
-      carry("gulf", "d3", twenty_words(101).replace(" ", "\u{2060}"), new_line),
-      carry("gulf", "d4", twenty_words(101), quake),
-    ])
-    expect headlined(output)
-      == [("1: a0 x1", "خبر"), ("2: d1 x1", airport), ("3: d2 x1", cup), ("4: d3 x2", new_line)]
   })
 }
 

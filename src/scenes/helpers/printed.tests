@@ -1,7 +1,7 @@
 // Reads the updates that the worker has printed.
 import json
 import server/scenarios { HostProcess, becomes_true }
-import /src/messages { Published }
+import /src/messages { Published, Story }
 
 pub fn updates(output: Str) -> List<Published> {
   output.lines().map(line => json.decode<Published>(line))
@@ -29,8 +29,8 @@ pub fn prints_within(process: HostProcess, time: Duration, expected: List<Text>)
 }
 
 // The stories that a reader of these updates is left with.
-pub fn page_after(output: Str) -> List<messages.Story> {
-  var page = Map<Int, messages.Story>()
+pub fn page_after(output: Str) -> List<Story> {
+  var page = Map<Int, Story>()
   for update in updates(output) {
     match update {
       :story(it) => page[it.story] = it
