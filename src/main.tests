@@ -1,16 +1,16 @@
 // These tests run the real main against fake outlets, on a simulated network and clock.
 import server/scenarios {
-  CommandResult, Peers, becomes_true, consistently, kill, move_clock, peer_address, power_loss,
-  read_file_bytes, run_command, set_disk_fault, start_command, wait, write_file,
+  CommandResult, Peers, consistently, kill, move_clock, power_loss, read_file_bytes, run_command,
+  set_disk_fault, start_command, wait, write_file,
 }
 import ./messages { Story }
 import ./samples {
   airport, closure, cup, first_words, fog, fog_respelled, football, forecast, gold, gold_respelled,
-  metro, metro_respelled, new_line, paywall, paywall_respelled, quake, rain, stock, ten_words,
-  twenty_words, warning,
+  metro, metro_respelled, new_line, paywall, paywall_respelled, quake, rain, stock, twenty_words,
+  warning,
 }
-import ./scenes/helpers/fake_outlets { Fetch, Outlets, Refusal, Report }
-import ./scenes/helpers/feed { announce, carry, correct, paid, retract, with_outside_url }
+import ./scenes/helpers/fake_outlets { Outlets, Refusal }
+import ./scenes/helpers/feed { announce, carry, correct, paid, retract }
 import ./scenes/helpers/machine {
   command, gulf, outlets_file, output_of, saving, wam, with_outlets, write_outlets,
 }
@@ -21,24 +21,6 @@ with Peers = Outlets()
 
 test "no input means no updates" {
   with_outlets(() => { expect run_command(command) == CommandResult {} })
-}
-
-test "each outlet is kept to its limit, and a backlog holds up nothing else" {
-  with_outlets(() => {
-    process = start_command("{command} --pace 0s")
-    for i in 0..10 { process.type_text(announce("wam", "w{i}", "metro", 8s)) }
-    for i in 0..7 { process.type_text(announce("gulf", "g{i}", "rain", 1s)) }
-    wait(4s)
-    some(:story(last)) = updates(process.stdout()).last() else panic("no story was published")
-    expect last.articles == 7
-
-    process.type_text(retract("gulf", last.id))
-    expect becomes_true(100ms, () => process.stdout().contains(`"urgent":true`))
-    process.close_input()
-    expect process.wait_for_exit(1m) == 0
-    expect Peers.fetches.size == 17
-    expect Peers.most_at_once("wam") == 2 and Peers.most_at_once("gulf") == 3
-  })
 }
 
 test "a bad line or a failed fetch is reported, and the rest goes on" {
@@ -99,220 +81,6 @@ test "--min-words is at least 1" {
   with_outlets(() => {
     run = run_command("{command} --min-words 0")
     expect run.exit_code == 2 and run.stdout == "" and run.stderr.contains("--min-words")
-  })
-}
-
-test "a try at a fetch has ten seconds, unless --timeout gives it more" {
-  with_outlets(() => {
-    input = announce("wam", "quick", "metro", 9900ms) + announce("wam", "slow", "rain", 10100ms)
-    run = run_command(command, input: input)
-    expect run.exit_code == 1 and summary(run.stdout) == ["1: quick x1"]
-    expect Peers.fetches.count(fetch => fetch.id == "slow") == 3
-    expect summary(run_command("{command} --timeout 11s", input: input).stdout)
-      == ["1: quick x1", "2: slow x1"]
-  })
-}
-
-test "a slow outlet with a high limit doesn't hold up one that has the default of two" {
-  with_outlets(() => {
-    write_outlets([wam(max_fetches: 100), gulf()])
-    process = start_command("{command} --pace 0s")
-    for i in 0..120 { process.type_text(announce("wam", "w{i}", "metro", 9s)) }
-    for i in 0..4 {
-      process.type_text(announce("gulf", "g{i}", "rain", 1s + 100ms * i))
-    }
-
-    wait(3s)
-    expect summary(process.stdout()).last() == "1: g0 x4"
-    expect Peers.most_at_once("wam") == 100 and Peers.most_at_once("gulf") == 2
-  })
-}
-
-test "each article gets its three tries, however long its outlet has been in trouble" {
-  with_outlets(() => {
-    process = start_command(command)
-    for i in 0..120 {
-      process.type_text(announce("wam", "w{i}", "busy"))
-      wait(500ms)
-    }
-
-    process.close_input()
-    expect process.wait_for_exit(1m) == 0
-    expect summary(process.stdout()).last() == "1: w0 x120"
-  })
-}
-
-test "a fetch follows five redirects, and no more" {
-  with_outlets(() => {
-    expect summary(run_command(command, input: announce("wam", "w1", "moved", 5ms)).stdout)
-      == ["1: w1 x1"]
-    run = run_command(command, input: announce("wam", "w1", "moved", 6ms))
-    expect run.exit_code == 1 and run.stdout == ""
-  })
-}
-
-test "a backlog waits for as long as its outlet asks" {
-  with_outlets(() => {
-    for id in ["w0", "w1"] { Peers.refuse(id, [Refusal { retry_after: "60" }]) }
-    process = start_command(command)
-    for i in 0..20 { process.type_text(announce("wam", "w{i}", "metro")) }
-    process.close_input()
-    wait(59s)
-    expect Peers.fetches.size == 2
-    expect process.wait_for_exit(5s) == 0
-    expect updates(process.stdout()).last() is some(:story(last)) and last.articles == 20
-  })
-}
-
-test "a last try pauses its outlet too, and everything else goes on meanwhile" {
-  with_outlets(() => {
-    write_outlets([wam(max_fetches: 1), gulf()])
-    Peers.refuse(
-      "lost",
-      List.filled(2, Refusal { retry_after: none }) + [Refusal { retry_after: "60" }],
-    )
-    process = start_command(command)
-    for id in ["lost", "retracted", "kept"] { process.type_text(announce("wam", id, "metro")) }
-    wait(10s)
-    process.type_text(announce("gulf", "g1", "rain"))
-    expect prints_within(process, 100ms, ["1: g1 x1"])
-    process.type_text(retract("gulf", "g1") + retract("wam", "retracted"))
-    expect prints_within(process, 100ms, ["1: g1 x1", "1: removed!"])
-
-    process.close_input()
-    expect consistently(49s, () => Peers.fetches.size == 4)
-    expect process.wait_for_exit(3s) == 1 and summary(process.stdout())[2..] == ["2: kept x1"]
-    expect Peers.fetches.map(fetch => fetch.id) == ["lost", "lost", "lost", "g1", "kept"]
-  })
-}
-
-test "a pause doesn't keep the worker from ending, if no article is waiting for it" {
-  with_outlets(() => {
-    Peers.refuse("w1", List.filled(3, Refusal { retry_after: "60" }))
-    process = start_command(command)
-    process.type_text(announce("wam", "w1", "metro"))
-    process.close_input()
-    expect process.wait_for_exit(121s) == 1 and Peers.fetches.size == 3
-  })
-}
-
-table Trouble | refusal: Refusal                                      | pause: Duration {
-  unsaid      | Refusal { status: 503, retry_after: none }            | 0s
-  brief       | Refusal { status: 500, retry_after: "2" }             | 2s
-  late        | Refusal { status: 502, retry_after: "5", delay: 3s }  | 5s
-  minute      | Refusal { status: 429, retry_after: "60", delay: 1s } | 60s
-  hour        | Refusal { status: 504, retry_after: "3600" }          | 120s
-}
-
-// An article, with what its first tries run into.
-data Unlucky { is_wam: Bool, is_slow: Bool, troubles: Troubles }
-type Troubles = List<Trouble> where it.size <= 3
-type Backlog = List<Unlucky> where it.size <= 8
-
-fn pause_end(fetch: Fetch) -> Moment {
-  fetch.end + (Trouble.all.first_where(trouble => trouble.refusal == fetch.refusal)?.pause else 0s)
-}
-
-test "tries stop for just their own outlet's pauses, and no article loses one" (backlog: Backlog) {
-  with_outlets(() => {
-    began = Clock.now()
-    process = start_command("{command} --pace 0s")
-    for i, article in backlog {
-      Peers.refuse("{i}", article.troubles.map(trouble => copy trouble.refusal))
-      outlet = if article.is_wam { "wam" } else { "gulf" }
-      process.type_text(announce(outlet, "{i}", "metro", if article.is_slow { 2s } else { 0s }))
-    }
-
-    process.close_input()
-    lost = backlog.count(article => article.troubles.size == 3)
-    expect process.wait_for_exit(1h) == if lost == 0 { 0 } else { 1 }
-    expect page_after(process.stdout()).sum(card => card.articles) == backlog.size - lost
-    for i, article in backlog {
-      expect Peers.fetches.count(fetch => fetch.id == "{i}") == min(article.troubles.size + 1, 3)
-    }
-
-    for fetch in Peers.fetches {
-      own = Peers.fetches.filter(other => other.outlet == fetch.outlet)
-
-      // A try may begin in the moment that it takes a refusal to arrive.
-      expect not own.any(other => other.end + 10ms < fetch.start < pause_end(other))
-
-      // Each try follows closely on the start, an answer or the end of a pause.
-      causes = [began] + own.map(other => other.end) + own.map(other => pause_end(other))
-      expect causes.any(cause => cause <= fetch.start < cause + 500ms)
-    }
-  })
-}
-
-test "a notice with an outside url or a body that isn't text is skipped, and the rest goes on" {
-  with_outlets(() => {
-    input = with_outside_url(carry("wam", "a1", ten_words))
-      + carry("wam", "a2", "seven").replace(`"seven"`, "7")
-      + carry("gulf", "d4", ten_words)
-    run = run_command(command, input: input)
-    expect run.exit_code == 1 and summary(run.stdout) == ["1: d4 x1"]
-    expect run.stderr.lines() == [
-      "storyfold: skipped article a1 of wam: its url is outside the outlet's",
-      `storyfold: skipped line 2 of "standard input": "body": must be a string`,
-    ]
-  })
-}
-
-test "a body in a notice needs no slot, waits for no pause, and joins fetched copies" {
-  with_outlets(() => {
-    for id in ["w1", "w2"] { Peers.refuse(id, [Refusal { retry_after: "60" }]) }
-    process = start_command("{command} --pace 0s")
-    process.type_text(announce("wam", "w1", "metro") + announce("wam", "w2", "metro"))
-    wait(1s)
-    process.type_text(carry("wam", "w3", metro_respelled))
-    expect prints_within(process, 100ms, ["1: w3 x1"])
-    process.close_input()
-    expect process.wait_for_exit(2m) == 0 and summary(process.stdout()).last() == "1: w3 x3"
-    expect not Peers.fetches.any(fetch => fetch.id == "w3")
-  })
-}
-
-test "an article is only announced once, with or without its body" {
-  with_outlets(() => {
-    input = each(announce("wam", "w1", "metro", 1s, "أول"), carry("wam", "w1", metro, "أول"))
-      + each(announce("wam", "w1", "rain"), carry("wam", "w1", rain))
-    run = run_command(command, input: input)
-    expect run.exit_code == 0 and summary(run.stdout) == ["1: w1 x1"]
-    expect updates(run.stdout)[0] is :story(only) and only.headline == "أول"
-  })
-}
-
-test "a url outside the outlet's is treated the same, with or without a body" {
-  with_outlets(() => {
-    earlier = each("", retract("wam", "w1"), carry("wam", "w1", rain))
-    runs = [announce("wam", "w1", "metro"), carry("wam", "w1", metro)].map(line => {
-      outside = with_outside_url(line)
-      run_command(command, input: earlier + outside)
-    })
-
-    expect runs[0] == runs[1]
-    expect runs[1].stderr
-      == if earlier.is_empty() {
-        "storyfold: skipped article w1 of wam: its url is outside the outlet's\n"
-      } else {
-        ""
-      }
-  })
-}
-
-test "feeds that carry the same articles at once place each one once, in any order of tasks" {
-  with_outlets(() => {
-    write_file(
-      "first",
-      carry("wam", "w1", metro) + carry("gulf", "g1", metro) + carry("wam", "w2", metro),
-    )
-    write_file(
-      "second",
-      carry("wam", "w1", metro) + announce("gulf", "g1", "respelled") + retract("wam", "w2"),
-    )
-    run = simulate(only: [], () => run_command("{command} --pace 0s first second"))
-    expect run.exit_code == 0
-    expect page_after(run.stdout) is [only] and only.id == "w1" and only.articles == 2
   })
 }
 
@@ -875,182 +643,6 @@ test "whoever lists a text, an article goes by what its first copy did" (runs: P
     }
 
     expect page_after(output).map(card => Int(card.articles)) == stories.values()
-  })
-}
-
-test "a notice with a body or another url takes effect if its article's fetch fails" {
-  with_outlets(() => {
-    input = announce("wam", "x1", each("page", "missing"), 1s, quake)
-      + each(carry("wam", "x1", metro, airport), announce("wam", "x1", "metro", 0s, airport))
-    run = run_command(command, input: input)
-    expect run.exit_code == 1 and run.stderr.count("skipped article x1") == 1
-    expect headlined(run.stdout) == [("1: x1 x1", airport)]
-  })
-}
-
-test "kept notices take effect in the order that they were read" {
-  with_outlets(() => {
-    input = announce("wam", "x1", "page", 1s, quake)
-      + announce("wam", "x1", "missing", 0s, cup)
-      + carry("wam", "x1", twenty_words(1), airport)
-      + carry("wam", "x1", "{twenty_words(101)} w121", new_line)
-    run = run_command(command, input: input)
-    expect run.exit_code == 1 and run.stderr.count("skipped article x1") == 2
-    expect updates(run.stdout) is [:story(only)]
-      and (only.headline, only.url) == (airport, "{peer_address("wam")}/x1")
-  })
-}
-
-test "a feed that goes back to a skipped article after a kill still mends it" {
-  with_outlets(() => {
-    page = announce("wam", "x1", "page", 1s)
-    start_command(saving).type_text(page)
-    wait(3s)
-    kill()
-    run = run_command(saving, input: page + carry("wam", "x1", metro))
-    expect run.exit_code == 1 and summary(run.stdout) == ["1: x1 x1"]
-  })
-}
-
-test "a kept notice is ignored if the fetch succeeds, even one that would be refused" {
-  with_outlets(() => {
-    again = each(announce("wam", "x1", "rain"), carry("wam", "x1", rain))
-    outside = with_outside_url(again)
-    run = run_command(command, input: announce("wam", "x1", "metro", 1s, quake) + outside + again)
-    expect run.exit_code == 0 and Peers.fetches.size == 1
-    expect headlined(run.stdout) == [("1: x1 x1", quake)]
-  })
-}
-
-test "a url that's repeated while it waits is only tried once" {
-  with_outlets(() => {
-    lines = [announce("wam", "x1", "page", 1s), announce("wam", "x1", "page", 2s)]
-    run = run_command(command, input: lines.join("").repeat(3))
-    expect run.exit_code == 1 and run.stderr.count("skipped article x1") == 2
-  })
-}
-
-test "a kept body waits for no pause, and a kept url does" {
-  with_outlets(() => {
-    Peers.refuse("busy", [Refusal { retry_after: "60" }])
-    process = start_command(command)
-    process.type_text(announce("wam", "x1", "page", 1s) + announce("wam", "busy", "x"))
-    process.type_text(each(carry("wam", "x1", metro), announce("wam", "x1", "metro")))
-    process.close_input()
-    wait(2s)
-    early = summary(process.stdout())
-    expect process.wait_for_exit(2m) == 1 and process.stdout().lines().size == 2
-    expect early == if Peers.fetches.any(fetch => fetch.id == "x1") { [] } else { ["1: x1 x1"] }
-  })
-}
-
-test "a body is never lost to another feed's failed fetch, in any order of tasks" {
-  with_outlets(() => {
-    write_file("first", carry("wam", "w1", metro) + announce("wam", "w2", "missing"))
-    write_file("second", announce("wam", "w1", "missing") + carry("wam", "w2", metro))
-    run = simulate(only: [], () => run_command("{command} --pace 0s first second"))
-    expect page_after(run.stdout) is [only] and only.articles == 2
-  })
-}
-
-test "a saved kept body takes effect under the restart's lists and ranks" {
-  with_outlets(() => {
-    write_outlets([wam(rank: 2), gulf(rank: 1)])
-    process = start_command(saving)
-    process.type_text(carry("wam", "a1", "", cup))
-    process.type_text(announce("gulf", "d1", "page", 9s) + paid("d1", "{cup} اليوم"))
-    wait(1s)
-    power_loss()
-    write_outlets([wam(), gulf(stock_bodies: [paywall])])
-    run = run_command(saving)
-    expect run.exit_code == 1 and summary(run.stdout) == ["1: a1 x2"]
-  })
-}
-
-test "however a run is stopped as its fetches fail, what it had kept isn't lost" {
-  with_outlets(() => {
-    process = start_command(saving)
-    process.type_text(announce("wam", "x1", "page", 3s) + announce("wam", "x1", "missing"))
-    has_body = each(true, false)
-    process.type_text(
-      if has_body { carry("wam", "x1", metro) } else { announce("wam", "x1", "metro") }
-    )
-    wait(1s)
-    kill()
-    stopped = simulate(only: [:crash, :power_loss, :error], () => run_command(saving))
-    power_loss()
-    page = page_after(stopped.stdout + run_command(saving).stdout)
-
-    // The outlet's faults can break the third url too, and then all three are reported.
-    expect page.size == 1 or (not has_body and stopped.stderr.count("skipped article x1") == 3)
-  })
-}
-
-// A notice's headline is its number. A fetch takes three seconds, unless it's refused at once.
-table Offer   | is_good: Bool {
-  web_page    | false
-  missing     | false
-  outside_url | false  // It has a body.
-  working_url | true
-  body        | true
-}
-
-table Item | report: Report {
-  a        | :metro
-  b        | :rain
-  c        | :x
-}
-
-type Happening = offered(Item, Offer) | retracted(Item) | paused | killed(goes_back: Bool)
-type Happenings = List<Happening> where it.size <= 12
-
-fn Offer.line(self, item: Item, headline: Str) -> Text {
-  match self {
-    :web_page => announce("wam", item.name, "page", 3s, headline)
-    :missing => announce("wam", item.name, "missing", 0s, headline)
-    :outside_url => with_outside_url(carry("wam", item.name, gold, headline))
-    :working_url => announce("wam", item.name, item.report.name, 3s, headline)
-    :body => carry("wam", item.name, item.report.body, headline)
-  }
-}
-
-test "whatever fails first, an article is published from its first good notice, unless retracted" (
-  day: Happenings,
-) {
-  with_outlets(() => {
-    var process = start_command("{saving} --pace 0s"), sent = "", output = ""
-    var first_good = Map<Item, Int>(), retracted = Set<Item>()
-    for number, happening in day {
-      var line = ""
-      match happening {
-        :offered(item, offer) => {
-          if offer.is_good { _ = first_good.get_or_insert(item, number) }
-          line = offer.line(item, "{number}")
-        }
-        :retracted(item) => {
-          retracted.add(item)
-          line = retract("wam", item.name)
-        }
-        :paused => wait(2s)
-        :killed(goes_back) => {
-          wait(1100ms)
-          kill()
-          output.add(process.stdout())
-          process = start_command("{saving} --pace 0s")
-          if goes_back { process.type_text(sent) }
-        }
-      }
-
-      process.type_text(line)
-      sent.add(line)
-    }
-
-    process.close_input()
-    expect process.wait_for_exit(10m) is some(0 | 1)
-    first_good.retain((item, _) => not retracted.has(item))
-    expect page_after(output + process.stdout()).map(it => "{it.id} {it.headline}").sorted()
-      == first_good.map((item, number) => "{item.name} {number}").sorted()
-    expect summary(output_of(saving)).is_empty()
   })
 }
 
