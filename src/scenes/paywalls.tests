@@ -14,7 +14,7 @@ import ./helpers/printed { headlined, page_after, summary }
 with scenarios
 with Peers = Outlets()
 
-test "articles with their outlet's paywall text are stories of their own, fetched or carried" {
+test "articles with a listed paywall text are stories of their own, fetched or carried" {
   with_outlets(() => {
     write_outlets([wam(), gulf(stock_bodies: [paywall])])
     lines = [
@@ -124,7 +124,7 @@ test "a new list applies to new articles and unfinished fetches, and splits no s
   })
 }
 
-test "another outlet's new list applies to new articles, and splits no saved story" {
+test "a new list applies to every outlet's new articles, and splits no saved story" {
   with_outlets(() => {
     first = [
       carry("wam", "a0", gold),
@@ -142,7 +142,7 @@ test "another outlet's new list applies to new articles, and splits no saved sto
 
 // ## Copies
 
-test "copies share a story though only one outlet lists their body, in any order of tasks" {
+test "copies with a listed body share a story across outlets, in any order of tasks" {
   with_outlets(() => {
     write_outlets([wam(), gulf(stock_bodies: [paywall])])
     (headline, respelled) = each((closure, "اغلاق مطار دبي بسبب الضباب الكثيف"), ("🔴", "🔴ـ"))
@@ -156,7 +156,7 @@ test "copies share a story though only one outlet lists their body, in any order
   })
 }
 
-test "copies from an outlet with no list don't tie paid articles together" {
+test "another outlet's copies of paid articles don't tie their stories together" {
   with_outlets(() => {
     write_outlets([wam(), gulf(stock_bodies: [paywall])])
     expect summary(output_of(saving, [paid("d1", closure), paid("d2", cup)]))

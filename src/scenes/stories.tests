@@ -59,7 +59,7 @@ test "by default articles have to share over half of their runs of three words" 
 
 // ## Flashes, which go by their headlines
 
-test "unrelated flashes with the same stock body, or with no words at all, are two stories" {
+test "unrelated flashes with the same short body, or with no words at all, are two stories" {
   with_outlets(() => {
     (body, first, second) =
       each(("stock", "زلزال يضرب جنوب إيران", "إغلاق مطار دبي بسبب الضباب"), ("empty", "🔴", "⚽"))
@@ -108,7 +108,7 @@ test "a fuller headline leads its flash, and a body of ten words outweighs its h
   })
 }
 
-test "with --min-words 1, a stock body is compared like any other" {
+test "with --min-words 1, a short body is compared like any other" {
   with_outlets(() => {
     lines = [
       carry("wam", "a0", "", forecast),
