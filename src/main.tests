@@ -1,10 +1,10 @@
 // The command itself: its feeds, settings and exit codes. scenes/ tests what the worker does.
 import server/scenarios { CommandResult, Peers, run_command, start_command, write_file }
-import ./samples { metro }
+import ./samples { cup, forecast, metro, quake }
 import ./scenes/helpers/fake_outlets { Outlets }
 import ./scenes/helpers/feed { announce, carry, retract }
 import ./scenes/helpers/machine { command, wam, with_outlets, write_outlets }
-import ./scenes/helpers/printed { summary }
+import ./scenes/helpers/printed { headlined, summary }
 
 with scenarios
 with Peers = Outlets()
@@ -22,6 +22,16 @@ test "several feeds are read together, and one that's missing doesn't stop the o
 
     run = run_command("{command} {each("first second", "second first")}")
     expect run.exit_code == 0 and summary(run.stdout) == ["1: g1 x1"]
+  })
+}
+
+test "a named feed is read in place of standard input, without its blank lines or unknown fields" {
+  with_outlets(() => {
+    with_language = carry("gulf", "d1", "", quake).replace(`}`, `,"lang":"ar"}`)
+    write_file("feed", carry("wam", "a0", "", forecast) + "\n" + with_language)
+    run = run_command("{command} feed missing", input: carry("gulf", "d9", "", cup))
+    expect run.exit_code == 1 and run.stderr.contains("missing")
+    expect headlined(run.stdout) == [("1: a0 x1", forecast), ("2: d1 x1", quake)]
   })
 }
 
@@ -66,6 +76,14 @@ test "a mistake in the operator's files stops the worker from starting" {
       exit_code: 2,
       stderr: "storyfold: \"outlets.json\":1: max_fetches must be at least 1\n",
     }
+  })
+}
+
+test "an Arabic letter can't be both a variant and a mark" {
+  with_outlets(() => {
+    write_file("arabic.json", `{"variants": {"ا": "أإآ"}, "marks": "ـأ"}`)
+    run = run_command(command, input: carry("wam", "a0", "", forecast))
+    expect run.exit_code == 2 and run.stdout == "" and run.stderr.contains("U+0623")
   })
 }
 

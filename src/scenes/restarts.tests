@@ -5,10 +5,11 @@ import server/scenarios {
 }
 import /src/messages { Story }
 import /src/samples {
-  fog, fog_respelled, gold, gold_respelled, metro, metro_respelled, rain, twenty_words,
+  airport, cup, fog, fog_respelled, forecast, gold, gold_respelled, metro, metro_respelled, paywall,
+  quake, rain, twenty_words,
 }
 import ./helpers/fake_outlets { Outlets, Refusal }
-import ./helpers/feed { announce, carry, correct, retract }
+import ./helpers/feed { announce, carry, correct, paid, retract }
 import ./helpers/machine { command, gulf, output_of, saving, wam, with_outlets, write_outlets }
 import ./helpers/printed { headlined, prints_within, summary, updates }
 
@@ -149,6 +150,31 @@ test "one folder lasts through a day of restarts" {
     expect headlined(output_of(saving)) == [("1: d1 x2", closed), ("2: d2 x3", "X")]
     expect headlined(output_of("{saving} --resend", [retract("gulf", "d1")]))
       == [("1: d1 x2!", closed), ("2: d2 x3!", "X"), ("4: d4 x2!", highest), ("1: a1 x1!", fogged)]
+  })
+}
+
+test "a folder lasts through a new list, and a merge into a story that was removed" {
+  with_outlets(() => {
+    first = output_of(saving, [
+      carry("wam", "a0", "", forecast),
+      paid("d1", quake),
+      paid("d2", airport),
+      carry("gulf", "x", twenty_words(1), "X"),
+      carry("gulf", "y", twenty_words(9), "Y"),
+    ])
+    expect summary(first) == ["1: a0 x1", "2: d1 x2", "3: x x1", "4: y x1"]
+
+    write_outlets([wam(), gulf(stock_bodies: [paywall])])
+    respelled = "اغلاقُ مطار دبـي بسبب الضباب"
+    second = output_of(saving, [
+      retract("gulf", "x"),
+      carry("wam", "a1", paywall, respelled),
+      paid("d3", cup),
+    ])
+    expect headlined(second) == [("3: removed!", ""), ("2: a1 x3", respelled), ("5: d3 x1", cup)]
+
+    third = output_of(saving, [carry("gulf", "z", twenty_words(5), "Z")])
+    expect headlined(third) == [("4: removed", ""), ("3: y x2!", "Y")]
   })
 }
 

@@ -1,11 +1,11 @@
 // Which articles share a story, and which of them leads it.
-import server/scenarios { Peers, run_command }
+import server/scenarios { Peers, run_command, write_file }
 import /src/samples {
   airport, cup, first_words, football, forecast, gold, new_line, paywall, quake, stock, ten_words,
   twenty_words, warning,
 }
 import ./helpers/fake_outlets { Outlets }
-import ./helpers/feed { announce, carry }
+import ./helpers/feed { announce, carry, correct }
 import ./helpers/machine { command, gulf, output_of, wam, with_outlets, write_outlets }
 import ./helpers/printed { headlined, summary, updates }
 
@@ -54,6 +54,19 @@ test "by default articles have to share over half of their runs of three words" 
     expect second_update("half", "--run-length 2") == "1: w1 x2"
     expect second_update("over_half", "--run-length 4") == "1: w1 x2"
     expect second_update("over_half", "--run-length 5") == "2: w2 x1"
+  })
+}
+
+test "--run-length and --similarity work together, and exactly that share isn't enough" {
+  with_outlets(() => {
+    output = output_of("{command} --run-length 2 --similarity 60", [
+      carry("wam", "a0", "", forecast),
+      carry("gulf", "d1", "{twenty_words(1)} w21"),
+      carry("gulf", "d2", first_words(twenty_words(1), 13)),
+      carry("gulf", "d3", first_words(twenty_words(101), 14)),
+      carry("gulf", "d4", "{twenty_words(101)} w121"),
+    ])
+    expect summary(output) == ["1: a0 x1", "2: d1 x1", "3: d2 x1", "4: d4 x2"]
   })
 }
 
@@ -134,6 +147,21 @@ test "a flash whose headline has no words only joins its equals" {
   })
 }
 
+test "a flash goes by the headline that it was announced with, whatever corrections come" {
+  with_outlets(() => {
+    output = output_of(command, [
+      carry("wam", "a0", "", forecast),
+      correct("gulf", "d1", cup),
+      carry("gulf", "d1", "", quake),
+      correct("gulf", "d1", airport),
+      carry("gulf", "d2", "", airport),
+      carry("gulf", "d3", "", quake),
+    ])
+    expect headlined(output)
+      == [("1: a0 x1", forecast), ("2: d1 x2", airport), ("3: d2 x1", airport)]
+  })
+}
+
 // ## Invisible characters
 
 test "flashes headed by colored emoji, or emoji between direction marks, only join their equals" {
@@ -182,5 +210,18 @@ test "an invisible character doesn't make a short body long enough, and does sep
     ])
     expect headlined(output)
       == [("1: a0 x1", "خبر"), ("2: d1 x1", airport), ("3: d2 x1", cup), ("4: d3 x2", new_line)]
+  })
+}
+
+test "a keycap's frame is a word, unless the table lists it as a mark" {
+  with_outlets(() => {
+    lines = [
+      carry("wam", "a0", "", forecast),
+      carry("gulf", "d1", "", "#\u{fe0f}\u{20e3}"),
+      carry("gulf", "d2", "", "*\u{fe0f}\u{20e3}"),
+    ]
+    expect summary(output_of(command, lines)) == ["1: a0 x1", "2: d1 x2"]
+    write_file("arabic.json", `{"variants": {}, "marks": "\u20e3"}`)
+    expect summary(output_of(command, lines)) == ["1: a0 x1", "2: d1 x1", "3: d2 x1"]
   })
 }
