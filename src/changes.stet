@@ -3,9 +3,10 @@ import bytes { Bytes }
 import tasks
 import ./clusters { StoryId }
 import ./kept_notices { KeptNotice }
+import ./similarity { Percent }
 import ./spelling { Spelling }
 import ./stories { Article, ArticleKey, Rank }
-import ./wording { Fingerprint, MinWords, Percent, RunLength, Wording }
+import ./wording { Fingerprint, MinWords, RunLength, Wording }
 
 pub type Change =
   | started(Start)

@@ -3,7 +3,10 @@
 part proofs/clusters
 
 import ./run_index { RunIndex, Shelf }
-import ./wording { Percent, Wording, are_similar, shared_runs, similarity_is_mutual }
+import ./similarity {
+  Percent, are_similar, is_similar, may_be_similar, shared_runs, similarity_is_mutual,
+}
+import ./wording { Wording }
 
 pub type StoryId = Int
 
@@ -247,7 +250,7 @@ fn Clusters.search_run(self, edit search: Search, wording: Wording, run: u64, mo
     }
   }
 
-  if not wording.may_be_similar(most_shared, most_shared, @threshold) { return }
+  if not may_be_similar(wording, most_shared, most_shared, @threshold) { return }
 
   shelves = @index.shelves(run)
   for at, shelf in shelves {
@@ -260,7 +263,7 @@ fn Clusters.search_run(self, edit search: Search, wording: Wording, run: u64, mo
       }
     }
 
-    if shelf.size is some(size) and not wording.may_be_similar(size, most_shared, @threshold) {
+    if shelf.size is some(size) and not may_be_similar(wording, size, most_shared, @threshold) {
       continue
     }
 
@@ -306,13 +309,14 @@ fn Clusters.compare(
 
   if search.found.has(@story(id)) { return true }
   other = @wording(id)
-  if not wording.may_be_similar(other.runs.size, most_shared, @threshold) or search.unlike.has(id) {
+  if not may_be_similar(wording, other.runs.size, most_shared, @threshold)
+      or search.unlike.has(id) {
     return false
   }
 
-  is_similar = wording.is_similar(other, @threshold)
-  if is_similar { search.found.add(@story(id)) } else { search.unlike.add(id) }
-  is_similar
+  matches = is_similar(wording, other, @threshold)
+  if matches { search.found.add(@story(id)) } else { search.unlike.add(id) }
+  matches
 }
 
 // Returns the position of the next wording on the shelf that's in another story. That's remembered,

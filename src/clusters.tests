@@ -30,7 +30,7 @@ fn plain_groups(wordings: [Wording], threshold: Percent) -> List<Int> {
     before = groups
     for i, first in wordings {
       for j, second in wordings {
-        if first.is_similar(second, threshold) { groups[i] = min(groups[i], groups[j]) }
+        if is_similar(first, second, threshold) { groups[i] = min(groups[i], groups[j]) }
       }
     }
   }

@@ -1,8 +1,9 @@
 // What the front page shows, and the updates that it's waiting for. The queues hold stories, and an
 // update is only made as it leaves, so it can't have gone stale while it waited.
 import ./clusters { StoryId }
+import ./similarity { Percent }
 import ./stories { Article, ArticleKey, Card, Rank, Stories, an_untouched_story_keeps_its_card }
-import ./wording { Percent, Wording }
+import ./wording { Wording }
 
 // A card of none removes the story from the page.
 pub data Update { story: StoryId, card: Card?, is_urgent: Bool }

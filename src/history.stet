@@ -7,9 +7,10 @@ import ./front_page { FrontPage }
 import ./journal { damaged }
 import ./kept_notices { KeptNotices }
 import ./originals { Originals }
+import ./similarity { Percent }
 import ./spelling { Spelling }
 import ./stories { Article, ArticleKey, Rank }
-import ./wording { Fingerprint, Percent, Wording }
+import ./wording { Fingerprint, Wording }
 
 pub type History {
   pub readonly page: FrontPage,  // Its clock stands still, and its pace is zero.

@@ -8,9 +8,10 @@ import ./changes { Comparison, Start }
 import ./desk
 import ./journal
 import ./outlets
+import ./similarity { Percent }
 import ./spelling { Spelling, Table }
 import ./state_folder { SaveFailed }
-import ./wording { MinWords, Percent, RunLength }
+import ./wording { MinWords, RunLength }
 import ./worker
 
 // The desk takes every update that it makes to be on the page, so one task has to write them all.

@@ -3,7 +3,8 @@ part proofs/stories
 
 import ./clusters { Clusters, Placement, StoryId, WordingId }
 import ./lineup { Lineup, Precedence }
-import ./wording { Percent, Wording }
+import ./wording { Wording }
+import ./similarity { Percent }
 
 // An id is its outlet's own, so two outlets may use the same one.
 pub data ArticleKey { outlet: Text, id: Text }
@@ -78,7 +79,9 @@ spec fn is_listed(lineups: Lineups, story: StoryId, article: Precedence) -> Bool
   lineups.get(story) is some(lineup) and lineup.has(article)
 }
 
-pub fn Stories.new(threshold: Percent) -> Stories { Stories { clusters: Clusters(threshold) } }
+pub fn Stories.new(threshold: Percent) -> Stories {
+  Stories { clusters: Clusters(threshold) }
+}
 
 pub spec fn Stories.is_blank(self) -> Bool {
   @members.is_empty() and @clusters.size() == 0 and @retracted.is_empty() and @corrected.is_empty()

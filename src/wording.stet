@@ -2,10 +2,10 @@
 import unicode
 import xxh
 import ./spelling { Spelling }
+import ./words { count_words, words_in }
 
 pub type RunLength = Int where it >= 1
 pub type MinWords = Int where it >= 1
-pub type Percent = Int where 0 <= it < 100
 
 // `runs` has the hash of each different run, in ascending order.
 pub type Wording { pub readonly runs: List<u64>, pub readonly word_count: Size }
@@ -23,7 +23,7 @@ pub Wording is StandIn {
 
 pub data SavedWording { runs: List<u64>, word_count: Size }
 
-spec fn is_ascending(runs: [u64]) -> Bool {
+pub spec fn is_ascending(runs: [u64]) -> Bool {
   every later in 0..runs.size {
     every earlier in 0..later { runs[earlier] < runs[later] }
   }
@@ -182,13 +182,6 @@ pub proof fn a_short_or_listed_body_is_ignored(
     == Reading(headline, "", stock, spelling, run_length, min_words).wording
 }
 
-// However many invisible characters an article has, they alone give it no words to be compared by.
-pub proof fn invisible_text_has_no_words(text: [Char]) {
-  require every c in text { unicode.is_default_ignorable(c) }
-
-  claim words_in(text).is_empty()
-}
-
 // A text that's shorter than a run counts as one run.
 pub fn Wording.of_words(words: [Text], run_length: RunLength) -> Wording {
   claim result.word_count == words.size
@@ -209,126 +202,3 @@ pub fn Wording.with_runs_of(self, other: Wording) -> Wording {
 }
 
 fn hash(run: [Text]) -> u64 { xxh.xxh64(run.join(" ")) }
-
-spec fn count_words(text: [Char]) -> Int {
-  range_list(0, text.size).count(at => starts_word(text, at))
-}
-
-spec fn starts_word(text: [Char], at: Int) -> Bool {
-  text.get(at) is some(c) and not is_separator(c) and is_separator(text.get(at - 1) else ' ')
-}
-
-spec fn is_separator(c: Char) -> Bool {
-  c.is_space() or unicode.is_punctuation_or_symbol(c) or unicode.is_default_ignorable(c)
-}
-
-fn words_in(text: [Char]) -> List<Text> {
-  claim result.size == count_words(text)
-
-  var words = List<Text>(), word = ""
-  for at, c in text {
-    invariant word.is_empty() == (at == 0 or is_separator(text[at - 1]))
-    invariant words.size + Int(not word.is_empty())
-      == range_list(0, at).count(i => starts_word(text, i))
-
-    if not (c.is_space()
-        or unicode.is_punctuation_or_symbol(c)
-        or unicode.is_default_ignorable(c)) {
-      word.push_char(c)
-    } else if not word.is_empty() {
-      words.push(replace(edit word, ""))
-    }
-  }
-
-  if not word.is_empty() { words.push(word) }
-  words
-}
-
-// Whether both have more than `threshold` percent of the runs that either has. At 50 or more, a
-// roundup of two unrelated reports can't be similar to both, and so can't tie their stories
-// together.
-pub fn Wording.is_similar(self, other: Wording, threshold: Percent) -> Bool {
-  claim result == are_similar(self, other, threshold)
-
-  in_both = count_common(@runs, other.runs)
-  in_either = @runs.size + other.runs.size - in_both
-  in_both * 100 > in_either * threshold
-}
-
-// Whether a wording that has `size` runs, and at most `most_shared` of this one's, could be
-// similar.
-// No size has a better chance than `most_shared` itself.
-pub fn Wording.may_be_similar(self, size: Size, most_shared: Size, threshold: Percent) -> Bool {
-  claim every other: Wording {
-    if are_similar(self, other, threshold)
-        and shared_runs(@runs, other.runs) <= most_shared
-        and (size == other.runs.size or size == most_shared) {
-      result
-    }
-  } by {
-    no_more_runs_are_shared(self, other)
-  }
-
-  in_both = min(most_shared, size)
-  in_both * 100 > (@runs.size + size - in_both) * threshold
-}
-
-proof fn no_more_runs_are_shared(wording: Wording, other: Wording) {
-  claim shared_runs(wording.runs, other.runs) <= other.runs.size
-
-  pigeonhole(wording.runs.filter(run => other.runs.has(run)), run => run, other.runs)
-}
-
-pub spec fn are_similar(first: Wording, second: Wording, threshold: Percent) -> Bool {
-  in_both = shared_runs(first.runs, second.runs)
-  only_in_first = first.runs.size - in_both
-  only_in_second = second.runs.size - in_both
-  in_both * 100 > (in_both + only_in_first + only_in_second) * threshold
-}
-
-pub spec fn shared_runs(first: [u64], second: [u64]) -> Int { first.count(run => second.has(run)) }
-
-// It makes no difference which of two articles came first.
-pub proof fn similarity_is_mutual(first: Wording, second: Wording, threshold: Percent) {
-  claim are_similar(first, second, threshold) == are_similar(second, first, threshold)
-
-  pigeonhole(
-    first.runs.filter(run => second.runs.has(run)),
-    run => run,
-    second.runs.filter(run => first.runs.has(run)),
-  )
-  pigeonhole(
-    second.runs.filter(run => first.runs.has(run)),
-    run => run,
-    first.runs.filter(run => second.runs.has(run)),
-  )
-}
-
-pub proof fn a_copy_is_similar(wording: Wording, threshold: Percent) {
-  claim are_similar(wording, wording, threshold)
-}
-
-// Whatever the threshold, articles with no run of words in common aren't similar.
-pub proof fn similar_wordings_share_a_run(first: Wording, second: Wording, threshold: Percent) {
-  require are_similar(first, second, threshold)
-
-  claim any run in first.runs { second.runs.has(run) }
-}
-
-fn count_common(first: [u64], second: [u64]) -> Int {
-  proved require is_ascending(first) and is_ascending(second)
-  claim result == shared_runs(first, second)
-
-  var common = 0, at = 0
-  for run in first {
-    while at < second.size and second[at] < run {
-      invariant every i in 0..at { second[i] < run }
-
-      at += 1
-    }
-
-    if at < second.size and second[at] == run { common += 1 }
-  }
-
-  common
-}

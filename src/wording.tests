@@ -1,10 +1,9 @@
 import ./samples { first_words, metro, metro_respelled, paywall, paywall_respelled, rain }
+import ./similarity { is_similar }
 
 fn wording(body: Str, headline: Str = "", min_words: MinWords = 1, listed: [Text] = []) -> Wording {
   Reading(headline, body, samples.stock_bodies(listed), samples.arabic(), 3, min_words).wording
 }
-
-fn are_similar(first: Str, second: Str) -> Bool { wording(first).is_similar(wording(second), 50) }
 
 test "marks and variants don't change a wording" {
   expect wording(metro_respelled) == wording(metro)
@@ -44,27 +43,6 @@ test "every invisible character that the table leaves is read as a symbol is" {
   }
 }
 
-test "an edited or shortened copy is similar, and another report isn't" {
-  expect are_similar(metro, "دبي (وام) {metro.replace("اليوم", "الخميس")}")
-  expect are_similar(metro, first_words(metro, 13))
-  expect not are_similar(metro, first_words(metro, 12))  // It has exactly half of the runs.
-  expect not are_similar(metro, rain)
-}
-
-test "the same words in another order aren't similar" {
-  expect not are_similar(metro, metro.words().list().reversed().join(" "))
-}
-
-test "a roundup doesn't match both of its reports" {
-  roundup = "{metro} {rain}"
-  expect not (are_similar(roundup, metro) and are_similar(roundup, rain))
-}
-
-test "a text that's shorter than a run only matches itself" {
-  expect are_similar("خبر عاجل", "خَبَر عاجل")
-  expect not are_similar("خبر عاجل", "خبر")
-}
-
 test "an article with no words in its body is compared by its headline" {
   expect wording(each("", " … ", "\u{64e}"), headline: metro) == wording(metro)
   expect wording(rain, headline: metro) == wording(rain)
@@ -96,8 +74,8 @@ test "a body with more words than a listed text, or fewer, or in another order, 
 test "a listed body under a headline with no words only matches its equal" {
   red = wording(paywall, "🔴", listed: [paywall])
   expect red.word_count == 0 and red == wording(paywall_respelled, "🔴", listed: [paywall])
-  expect not red.is_similar(wording(paywall, "⚽", listed: [paywall]), 0)
-  expect not red.is_similar(wording("{paywall}!", "🔴", listed: [paywall]), 0)
+  expect not is_similar(red, wording(paywall, "⚽", listed: [paywall]), 0)
+  expect not is_similar(red, wording("{paywall}!", "🔴", listed: [paywall]), 0)
 }
 
 // Texts that only differ in their spelling have the same number.
@@ -120,46 +98,9 @@ test "flashes match by their headlines, and by their bodies too if the headlines
   flash = wording(body.text, headline.text, min_words: 10)
   for other_headline in Short.all {
     for other_body in Short.all {
-      expect flash.is_similar(wording(other_body.text, other_headline.text, min_words: 10), 0)
+      expect is_similar(flash, wording(other_body.text, other_headline.text, min_words: 10), 0)
         == (headline.number == other_headline.number
           and (headline.has_words or body.number == other_body.number))
     }
   }
-}
-
-type Word = a | b | c
-
-fn plain_runs(words: [Word]) -> Set<List<Word>> {
-  if words.size < 2 { return Set.of([copy words]) }
-  Set.of(List.filled_by(words.size - 1, i => copy words[i..i + 2]))
-}
-
-fn wording_of(words: [Word]) -> Wording { Wording.of_words(words.map(word => "{word.name}"), 2) }
-
-test "similarity matches a count by sets" (
-  first: List<Word>,
-  second: List<Word>,
-  threshold: Percent,
-) {
-  in_both = plain_runs(first).intersection(plain_runs(second)).size
-  in_either = plain_runs(first).union(plain_runs(second)).size
-  expect wording_of(first).is_similar(wording_of(second), threshold)
-    == (in_both * 100 > in_either * threshold)
-}
-
-table Piece | text: Str  | is_separator: Bool {
-  letter    | "ب"        | false
-  latin     | "B"        | false
-  digit     | "7"        | false
-  space     | " "        | true
-  no_break  | "\u{a0}"   | true
-  comma     | "،"        | true
-  symbol    | "+"        | true
-  selector  | "\u{fe0f}" | true
-}
-
-test "the words are what's between the separators" (pieces: List<Piece>) {
-  words = pieces.split_where(piece => piece.is_separator).filter(word => not word.is_empty())
-  expect words_in(pieces.map(piece => piece.text).join("").char_list())
-    == words.map(word => word.map(piece => piece.text).join(""))
 }

@@ -12,10 +12,11 @@ import ./journal { Journal }
 import ./messages
 import ./outlets { Outlet }
 import ./pauses { PauseEnds, Pauses }
+import ./similarity { Percent }
 import ./spelling { Spelling }
 import ./state_folder
 import ./stories { Article, ArticleKey }
-import ./wording { MinWords, Percent, Reading, RunLength, StockBodies }
+import ./wording { MinWords, Reading, RunLength, StockBodies }
 
 pub data Setup {
   feeds: List<Path>,  // If there are none, standard input is read.
