@@ -2,11 +2,10 @@
 import bytes { Bytes }
 import tasks
 import ./clusters { StoryId }
+import ./comparison { Comparison }
 import ./kept_notices { KeptNotice }
-import ./similarity { Percent }
-import ./spelling { Spelling }
 import ./stories { Article, ArticleKey, Rank }
-import ./wording { Fingerprint, MinWords, RunLength, Wording }
+import ./wording { Fingerprint, Wording }
 
 pub type Change =
   | started(Start)
@@ -29,14 +28,6 @@ pub Change is Bytes { fetch_abandoned as "dropped" }
 
 // What a run was started with.
 pub data Start { comparison: Comparison, ranks: Map<Text, Rank>, resends: Bool = false }
-
-// The settings that decide which articles share a story.
-pub data Comparison {
-  run_length: RunLength,
-  similarity: Percent,
-  min_words: MinWords,
-  spelling: Spelling,
-}
 
 // The changes that are saved together, as one record of the journal.
 pub data Batch { changes: List<Change> }

@@ -3,11 +3,11 @@
 // break.
 import ./changes { Change, Start }
 import ./clusters { StoryId }
+import ./comparison { Comparison }
 import ./front_page { FrontPage }
 import ./journal { damaged }
 import ./kept_notices { KeptNotices }
 import ./originals { Originals }
-import ./similarity { Percent }
 import ./spelling { Spelling }
 import ./stories { Article, ArticleKey, Rank }
 import ./wording { Fingerprint, Wording }
@@ -37,11 +37,12 @@ pub type History {
 
 data Announced { number: Int, article: Article }
 
-pub fn History.new(threshold: Percent, take spelling: Spelling, now: MonotonicTime) -> History {
+pub fn History.new(comparison: Comparison, now: MonotonicTime) -> History {
   claim result.page.stories.is_blank() and result.page.shown.is_empty()
-  claim result.page.stories.clusters.threshold == threshold
+  claim result.page.stories.clusters.threshold == comparison.similarity
 
-  History { page: FrontPage(threshold, 0s, now), originals: Originals(), spelling }
+  page = FrontPage(comparison.similarity, 0s, now)
+  History { page, originals: Originals(), spelling: comparison.spelling }
 }
 
 // Fails if no run could have made the change at this point.

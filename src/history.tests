@@ -1,21 +1,20 @@
 import bytes
-import ./changes { Batch, ChangeQueue, Changes, Comparison }
+import ./changes { Batch, ChangeQueue, Changes }
 import ./desk { DeskState }
 import ./front_page { Update }
 import ./messages { Announcement, Correction, Retraction }
-import ./samples { arabic, article, key, reading_of, twenty_words, wording_of }
+import ./samples { arabic_comparison, article, key, reading_of, twenty_words, wording_of }
 
 with Changes = ChangeQueue(keeps_changes: true)
 
 fn start(rank: Rank = 1) -> Change {
-  comparison = Comparison { run_length: 3, similarity: 50, min_words: 1, spelling: arabic() }
-  :started(Start { comparison, ranks: Map.of_pairs([("wam", rank)]) })
+  :started(Start { comparison: arabic_comparison(), ranks: Map.of_pairs([("wam", rank)]) })
 }
 
 // The changes go by way of their saved form.
 fn replay(changes: [Change]) -> History {
   batch = bytes.try_decode<Batch>(bytes.encode(Batch { changes })) else panic("a batch reads back")
-  var history = History(50, arabic(), Clock.monotonic())
+  var history = History(arabic_comparison(), Clock.monotonic())
   for change in batch.changes { history.apply(change) }
   history
 }

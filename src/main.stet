@@ -4,14 +4,15 @@
 import cli
 import io
 import settings
-import ./changes { Comparison, Start }
+import ./changes { Start }
+import ./comparison { Comparison, MinWords }
 import ./desk
 import ./journal
 import ./outlets
 import ./similarity { Percent }
 import ./spelling { Spelling, Table }
 import ./state_folder { SaveFailed }
-import ./wording { MinWords, RunLength }
+import ./wording { RunLength }
 import ./worker
 
 // The desk takes every update that it makes to be on the page, so one task has to write them all.
@@ -79,22 +80,19 @@ fn load_setup(options: Options) -> worker.Setup {
     feeds: options.feeds.map(feed => feed.path()),
     outlets: outlets.from_listings(listings, options.timeout),
     stock_bodies: outlets.stock_bodies(listings, spelling),
-    spelling,
-    run_length: options.run_length,
-    min_words: options.min_words,
-    similarity: options.similarity,
+    comparison: Comparison {
+      run_length: options.run_length,
+      similarity: options.similarity,
+      min_words: options.min_words,
+      spelling,
+    },
     pace: options.pace,
   }
 }
 
 fn start_of(setup: worker.Setup, resends: Bool) -> Start {
   Start {
-    comparison: Comparison {
-      run_length: setup.run_length,
-      similarity: setup.similarity,
-      min_words: setup.min_words,
-      spelling: setup.spelling,
-    },
+    comparison: setup.comparison,
     ranks: Map.of_pairs(setup.outlets.map((name, outlet) => (copy name, outlet.rank))),
     resends,
   }

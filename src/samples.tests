@@ -1,5 +1,6 @@
 // Data that the tests of several modules share.
 import json
+import ./comparison { Comparison, MinWords }
 import ./spelling { Spelling }
 import ./stories { Article, ArticleKey, Rank }
 import ./wording { Reading, StockBodies, Wording }
@@ -7,6 +8,10 @@ import ./wording { Reading, StockBodies, Wording }
 pub const arabic_table: [u8] = embed "../example/arabic.json"
 
 pub fn arabic() -> Spelling { Spelling(json.decode<spelling.Table>(arabic_table)) }
+
+pub fn arabic_comparison(min_words: MinWords = 1) -> Comparison {
+  Comparison { run_length: 3, similarity: 50, min_words, spelling: arabic() }
+}
 
 // Two agency reports that have nothing to do with each other.
 pub const metro = "أعلنت هيئة الطرق والمواصلات في دبي اليوم افتتاح خط جديد للمترو يربط المطار بوسط المدينة ويضم 14 محطة على امتداد ثلاثين كيلومترا"
@@ -55,9 +60,7 @@ pub fn first_words(text: Str, count: Size) -> Text {
 // The twenty words from w`first` on. Two of these are similar if they start at most five apart.
 pub fn twenty_words(first: Int) -> Text { List.filled_by(20, i => "w{first + i}").join(" ") }
 
-pub fn reading_of(body: Str) -> Reading {
-  Reading("", body, stock_bodies([]), arabic(), 3, min_words: 1)
-}
+pub fn reading_of(body: Str) -> Reading { Reading("", body, stock_bodies([]), arabic_comparison()) }
 
 pub fn wording_of(body: Str) -> Wording { reading_of(body).wording }
 

@@ -3,7 +3,8 @@ import bytes
 import error
 import io
 import tasks
-import ./changes { Batch, Changes, Comparison, Start, changes_moved }
+import ./changes { Batch, Changes, Start, changes_moved }
+import ./comparison { Comparison }
 import ./history { History }
 import ./journal { Journal, damaged }
 
@@ -15,7 +16,7 @@ pub fn restore(folder: Path?, start: Start) -> (History, Journal?) {
   claim if fails { save never called or save failed }
   claim if folder is none { Journal.open never called }
 
-  var history = History(start.comparison.similarity, start.comparison.spelling, Clock.monotonic())
+  var history = History(start.comparison, Clock.monotonic())
   var journal = Journal.open(folder else return (history, none))
   journal.each_record(record => {
     batch = bytes.try_decode<Batch>(record) else fail damaged()

@@ -79,9 +79,7 @@ spec fn is_listed(lineups: Lineups, story: StoryId, article: Precedence) -> Bool
   lineups.get(story) is some(lineup) and lineup.has(article)
 }
 
-pub fn Stories.new(threshold: Percent) -> Stories {
-  Stories { clusters: Clusters(threshold) }
-}
+pub fn Stories.new(threshold: Percent) -> Stories { Stories { clusters: Clusters(threshold) } }
 
 pub spec fn Stories.is_blank(self) -> Bool {
   @members.is_empty() and @clusters.size() == 0 and @retracted.is_empty() and @corrected.is_empty()

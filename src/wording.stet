@@ -1,11 +1,11 @@
 // What's compared of an article: the overlapping runs of words in its normalized text.
 import unicode
 import xxh
+import ./comparison { Comparison }
 import ./spelling { Spelling }
 import ./words { count_words, words_in }
 
 pub type RunLength = Int where it >= 1
-pub type MinWords = Int where it >= 1
 
 // `runs` has the hash of each different run, in ascending order.
 pub type Wording { pub readonly runs: List<u64>, pub readonly word_count: Size }
@@ -63,36 +63,37 @@ pub fn Reading.new(
   headline: Str,
   body: Str,
   stock: StockBodies,
-  spelling: Spelling,
-  run_length: RunLength,
-  min_words: MinWords,
+  comparison: Comparison,
 ) -> Reading {
+  spec plain_headline = comparison.spelling.normalize(headline.char_list())
+  spec plain_body = comparison.spelling.normalize(body.char_list())
+  spec has_own_body =
+    count_words(plain_body) >= comparison.min_words and not stock.lists(body, comparison.spelling)
+
   // Completeness is the number of words in the body, or else in the headline.
-  spec in_body = count_words(spelling.normalize(body.char_list()))
-  spec in_headline = count_words(spelling.normalize(headline.char_list()))
   claim result.wording.word_count
-    == if in_body >= min_words and not stock.lists(body, spelling) { in_body } else { in_headline }
+    == if has_own_body { count_words(plain_body) } else { count_words(plain_headline) }
 
   // A body that's long enough, and isn't listed, is compared as if there were no lists.
-  claim if in_body >= min_words and not stock.lists(body, spelling) {
-    result.wording == Wording.of_words(words_in(spelling.normalize(body.char_list())), run_length)
+  claim if has_own_body {
+    result.wording == Wording.of_words(words_in(plain_body), comparison.run_length)
   }
 
-  normalized_headline = spelling.normalize(headline.char_list())
-  normalized_body = spelling.normalize(body.char_list())
+  normalized_headline = comparison.spelling.normalize(headline.char_list())
+  normalized_body = comparison.spelling.normalize(body.char_list())
   fingerprint = fingerprint_of(normalized_headline, normalized_body)
   body_words = words_in(normalized_body)
   is_listed = stock.texts.has(body_words)
-  wording = if body_words.size >= min_words and not is_listed {
-    Wording.of_words(body_words, run_length)
+  wording = if body_words.size >= comparison.min_words and not is_listed {
+    Wording.of_words(body_words, comparison.run_length)
   } else {
-    Wording.of_headline(words_in(normalized_headline), fingerprint, run_length)
+    Wording.of_headline(words_in(normalized_headline), fingerprint, comparison.run_length)
   }
 
   old_fingerprint = if is_listed
       or has_invisible(normalized_headline)
       or has_invisible(normalized_body) {
-    old_wording(normalized_headline, normalized_body, run_length, min_words)
+    old_wording(normalized_headline, normalized_body, comparison)
       .old_fingerprint(normalized_headline)
   } else {
     none
@@ -119,12 +120,8 @@ fn has_invisible(text: [Char]) -> Bool { text.any(c => unicode.is_default_ignora
 
 // The wording that such an article was saved with. No text was listed then, and an invisible
 // character was part of a word.
-fn old_wording(
-  headline: [Char],
-  body: [Char],
-  run_length: RunLength,
-  min_words: MinWords,
-) -> Wording {
+fn old_wording(headline: [Char], body: [Char], comparison: Comparison) -> Wording {
+  Comparison { min_words, run_length, .. } = comparison
   body_words = old_words_in(body)
   if body_words.size >= min_words { return Wording.of_words(body_words, run_length) }
   Wording.of_headline(old_words_in(headline), fingerprint_of(headline, body), run_length)
@@ -152,17 +149,17 @@ pub proof fn spelling_is_ignored(
   other_body: Str,
   stock: StockBodies,
   other_stock: StockBodies,
-  spelling: Spelling,
-  run_length: RunLength,
-  min_words: MinWords,
+  comparison: Comparison,
 ) {
-  require spelling.normalize(headline.char_list()) == spelling.normalize(other_headline.char_list())
-  require spelling.normalize(body.char_list()) == spelling.normalize(other_body.char_list())
+  require comparison.spelling.normalize(headline.char_list())
+    == comparison.spelling.normalize(other_headline.char_list())
+  require comparison.spelling.normalize(body.char_list())
+    == comparison.spelling.normalize(other_body.char_list())
 
-  claim Reading(headline, body, stock, spelling, run_length, min_words)
-    == Reading(other_headline, other_body, stock, spelling, run_length, min_words)
-  claim Reading(headline, body, stock, spelling, run_length, min_words).fingerprint
-    == Reading(other_headline, other_body, other_stock, spelling, run_length, min_words).fingerprint
+  claim Reading(headline, body, stock, comparison)
+    == Reading(other_headline, other_body, stock, comparison)
+  claim Reading(headline, body, stock, comparison).fingerprint
+    == Reading(other_headline, other_body, other_stock, comparison).fingerprint
 }
 
 // A short or listed body can't be what makes two articles similar, since it might as well be empty.
@@ -170,16 +167,14 @@ pub proof fn a_short_or_listed_body_is_ignored(
   headline: Str,
   body: Str,
   stock: StockBodies,
-  spelling: Spelling,
-  run_length: RunLength,
-  min_words: MinWords,
+  comparison: Comparison,
 ) {
-  require count_words(spelling.normalize(body.char_list())) < min_words
-    or stock.lists(body, spelling)
-  require count_words(spelling.normalize(headline.char_list())) > 0
+  require count_words(comparison.spelling.normalize(body.char_list())) < comparison.min_words
+    or stock.lists(body, comparison.spelling)
+  require count_words(comparison.spelling.normalize(headline.char_list())) > 0
 
-  claim Reading(headline, body, stock, spelling, run_length, min_words).wording
-    == Reading(headline, "", stock, spelling, run_length, min_words).wording
+  claim Reading(headline, body, stock, comparison).wording
+    == Reading(headline, "", stock, comparison).wording
 }
 
 // A text that's shorter than a run counts as one run.

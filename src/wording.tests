@@ -1,8 +1,14 @@
+import ./comparison { MinWords }
 import ./samples { first_words, metro, metro_respelled, paywall, paywall_respelled, rain }
 import ./similarity { is_similar }
 
 fn wording(body: Str, headline: Str = "", min_words: MinWords = 1, listed: [Text] = []) -> Wording {
-  Reading(headline, body, samples.stock_bodies(listed), samples.arabic(), 3, min_words).wording
+  Reading(
+    headline,
+    body,
+    samples.stock_bodies(listed),
+    samples.arabic_comparison(min_words),
+  ).wording
 }
 
 test "marks and variants don't change a wording" {
@@ -32,12 +38,13 @@ test "every invisible character that the table leaves is read as a symbol is" {
   ranges = unicode.property_ranges("Default_Ignorable_Code_Point") else panic("it's a property")
   plain = Spelling(spelling.Table { variants: Map(), marks: "" })
   stock = StockBodies(["قال الوزير"], plain)
+  comparison = Comparison { run_length: 3, similarity: 50, min_words: 2, spelling: plain }
   for range in ranges.chunks(2) {
     for code in range[0]..=range[1] {
       c = Char.of(u32(code)) else panic("no surrogate is invisible")
       for (headline, body) in [("+خبر+عاجل +", "+"), ("خبر", "قال+الوزير +"), ("", "لا+ + نعم+")] {
-        hidden = Reading(headline.replace("+", "{c}"), body.replace("+", "{c}"), stock, plain, 3, 2)
-        expect hidden.wording == Reading(headline, body, stock, plain, 3, 2).wording
+        hidden = Reading(headline.replace("+", "{c}"), body.replace("+", "{c}"), stock, comparison)
+        expect hidden.wording == Reading(headline, body, stock, comparison).wording
       }
     }
   }

@@ -5,6 +5,7 @@ import error
 import io
 import tasks
 import ./changes { ChangeQueue, Changes }
+import ./comparison { Comparison }
 import ./desk { Desk, DeskState, desk_changed }
 import ./front_page { Update }
 import ./history { History }
@@ -12,34 +13,29 @@ import ./journal { Journal }
 import ./messages
 import ./outlets { Outlet }
 import ./pauses { PauseEnds, Pauses }
-import ./similarity { Percent }
-import ./spelling { Spelling }
 import ./state_folder
 import ./stories { Article, ArticleKey }
-import ./wording { MinWords, Reading, RunLength, StockBodies }
+import ./wording { Reading, StockBodies }
 
 pub data Setup {
   feeds: List<Path>,  // If there are none, standard input is read.
   outlets: Map<Text, Outlet>,
   stock_bodies: StockBodies,
-  spelling: Spelling,
-  run_length: RunLength,
-  min_words: MinWords,
-  similarity: Percent,
+  comparison: Comparison,
   pace: Duration,
 }
 
 // Returns once the feeds have ended and every update has left, with the number of things that had
 // to be skipped. Fails if an update can't be written, or a change can't be saved.
 pub fn run(setup: Setup, take history: History, take journal: Journal?) -> Int {
-  proved require history.page.stories.clusters.threshold == setup.similarity
+  proved require history.page.stories.clusters.threshold == setup.comparison.similarity
 
   // The desk gets what earlier runs left, and the operator's own settings.
   claim before DeskState.new(page, originals, _, kept, limits, pace, _) {
     identical(page, (old history).page)
       and identical(originals, (old history).originals)
       and identical(kept, (old history).kept)
-      and page.stories.clusters.threshold == setup.similarity
+      and page.stories.clusters.threshold == setup.comparison.similarity
       and pace == setup.pace
       and every name: Text { limits.get(name) == setup.outlets.get(name)?.max_fetches }
   }
@@ -289,20 +285,14 @@ fn fetch_reading(article: Article, setup: Setup) -> Reading? {
 // Returns none if the task is canceled. The text is worked on by another thread, so that a long
 // body doesn't delay a retraction.
 fn compute_reading(article: Article, body: Str, setup: Setup) -> Reading? {
-  claim before Reading.new(headline, text, stock, spelling, run_length, min_words) {
+  claim before Reading.new(headline, text, stock, comparison) {
     text == body
       and headline == article.headline
       and identical(stock, setup.stock_bodies)
-      and identical(spelling, setup.spelling)
-      and run_length == setup.run_length
-      and min_words == setup.min_words
+      and identical(comparison, setup.comparison)
   }
 
-  cores.compute(() => {
-    Reading(
-      article.headline, body, setup.stock_bodies, setup.spelling, setup.run_length, setup.min_words,
-    )
-  })
+  cores.compute(() => Reading(article.headline, body, setup.stock_bodies, setup.comparison))
 }
 
 fn publish_updates() {
