@@ -3,9 +3,10 @@ import bytes { Bytes }
 import tasks
 import ./clusters { StoryId }
 import ./comparison { Comparison }
+import ./fingerprints { Fingerprint }
 import ./kept_notices { KeptNotice }
 import ./stories { Article, ArticleKey, Rank }
-import ./wording { Fingerprint, Wording }
+import ./wording { Wording }
 
 pub type Change =
   | started(Start)

@@ -9,8 +9,8 @@ import ./kept_notices { Fallback, KeptNotice, KeptNotices }
 import ./messages { Notice }
 import ./originals { Originals }
 import ./outlets { FetchLimit }
+import ./reading { Reading }
 import ./stories { Article, ArticleKey, Rank }
-import ./wording { Reading }
 
 pub const desk_changed = tasks.Notify.new()
 

@@ -4,13 +4,15 @@
 import ./changes { Change, Start }
 import ./clusters { StoryId }
 import ./comparison { Comparison }
+import ./fingerprints { Fingerprint }
 import ./front_page { FrontPage }
 import ./journal { damaged }
 import ./kept_notices { KeptNotices }
 import ./originals { Originals }
+import ./reading
 import ./spelling { Spelling }
 import ./stories { Article, ArticleKey, Rank }
-import ./wording { Fingerprint, Wording }
+import ./wording { Wording }
 
 pub type History {
   pub readonly page: FrontPage,  // Its clock stands still, and its pace is zero.
@@ -66,8 +68,8 @@ pub fn History.apply(edit self, take change: Change) {
     :kept(key, notice) => _ = @kept.add(key, notice)
     :fetch_abandoned(key) => @abandon_fetch(key)
     :placed(article, wording) => {
-      fingerprint = wording.old_fingerprint(@spelling.normalize(article.headline.char_list()))
-      @add_article(article, wording, fingerprint)
+      headline = @spelling.normalize(article.headline.char_list())
+      @add_article(article, wording, reading.fingerprint_of_saved(wording, headline))
     }
     :added(article, wording, fingerprint) => @add_article(article, wording, fingerprint)
     :retracted(key) => {

@@ -1,7 +1,9 @@
 // Keeps the copies of an article in one story. The lists of stock bodies change between runs, so
 // one copy might otherwise go by its headline and another by its body.
+import ./fingerprints { Fingerprint }
+import ./reading { Reading }
 import ./stories { Stories }
-import ./wording { Fingerprint, Reading, Wording }
+import ./wording { Wording }
 
 // The position in `Stories.members` of the first article that had each fingerprint.
 pub type Originals { pub readonly positions: Map<Fingerprint, Size> = Map() }

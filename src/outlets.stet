@@ -6,8 +6,8 @@ import system { Setting }
 import web
 import ./pauses
 import ./spelling { Spelling }
+import ./stock_bodies { StockBodies }
 import ./stories { Rank }
-import ./wording { StockBodies }
 
 pub type FetchLimit = Int where it >= 1
 

@@ -1,9 +1,11 @@
 // Data that the tests of several modules share.
 import json
 import ./comparison { Comparison, MinWords }
+import ./reading { Reading }
 import ./spelling { Spelling }
+import ./stock_bodies { StockBodies }
 import ./stories { Article, ArticleKey, Rank }
-import ./wording { Reading, StockBodies, Wording }
+import ./wording { Wording }
 
 pub const arabic_table: [u8] = embed "../example/arabic.json"
 

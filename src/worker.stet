@@ -13,9 +13,10 @@ import ./journal { Journal }
 import ./messages
 import ./outlets { Outlet }
 import ./pauses { PauseEnds, Pauses }
+import ./reading { Reading }
 import ./state_folder
+import ./stock_bodies { StockBodies }
 import ./stories { Article, ArticleKey }
-import ./wording { Reading, StockBodies }
 
 pub data Setup {
   feeds: List<Path>,  // If there are none, standard input is read.

@@ -1,6 +1,7 @@
 import ./comparison { MinWords }
 import ./samples { first_words, metro, metro_respelled, paywall, paywall_respelled, rain }
 import ./similarity { is_similar }
+import ./spelling { Spelling }
 
 fn wording(body: Str, headline: Str = "", min_words: MinWords = 1, listed: [Text] = []) -> Wording {
   Reading(
