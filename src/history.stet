@@ -8,8 +8,8 @@ import ./fingerprints { Fingerprint }
 import ./front_page { FrontPage }
 import ./journal { damaged }
 import ./kept_notices { KeptNotices }
+import ./old_folders
 import ./originals { Originals }
-import ./reading
 import ./spelling { Spelling }
 import ./stories { Article, ArticleKey, Rank }
 import ./wording { Wording }
@@ -69,7 +69,7 @@ pub fn History.apply(edit self, take change: Change) {
     :fetch_abandoned(key) => @abandon_fetch(key)
     :placed(article, wording) => {
       headline = @spelling.normalize(article.headline.char_list())
-      @add_article(article, wording, reading.fingerprint_of_saved(wording, headline))
+      @add_article(article, wording, old_folders.fingerprint_of_saved(wording, headline))
     }
     :added(article, wording, fingerprint) => @add_article(article, wording, fingerprint)
     :retracted(key) => {

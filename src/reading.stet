@@ -1,7 +1,7 @@
 // Decides whether an article is compared by its body or by its headline.
-import unicode
 import ./comparison { Comparison }
-import ./fingerprints { Fingerprint, fingerprint_of, hash_texts }
+import ./fingerprints { Fingerprint, fingerprint_of }
+import ./old_folders
 import ./stock_bodies { StockBodies }
 import ./wording { Wording }
 import ./words { count_words, words_in }
@@ -10,9 +10,7 @@ import ./words { count_words, words_in }
 pub data Reading {
   wording: Wording,
   fingerprint: Fingerprint,
-  // What a folder from before there were lists would know a copy by. Only an article with a listed
-  // body or an invisible character needs it, since any other still has the wording that was saved.
-  old_fingerprint: Fingerprint?,
+  old_fingerprint: Fingerprint?,  // See old_folders.stet.
 }
 
 // A news flash may have no body yet, or a short one such as "details to follow", and a paid article
@@ -48,44 +46,9 @@ pub fn Reading.new(
     Wording.of_headline(words_in(normalized_headline), fingerprint, comparison.run_length)
   }
 
-  old_fingerprint = if is_listed
-      or has_invisible(normalized_headline)
-      or has_invisible(normalized_body) {
-    fingerprint_of_saved(
-      old_wording(normalized_headline, normalized_body, comparison),
-      normalized_headline,
-    )
-  } else {
-    none
-  }
-
+  old_fingerprint =
+    old_folders.fingerprint_to_look_for(normalized_headline, normalized_body, is_listed, comparison)
   Reading { wording, fingerprint, old_fingerprint }
-}
-
-// Stands in for the fingerprint of an article that was saved without one. Its runs are hashes
-// already, so their sum will do for them.
-pub fn fingerprint_of_saved(wording: Wording, normalized_headline: [Char]) -> Fingerprint {
-  var sum: u64 = 0
-  for run in wording.runs { sum = sum +% run }
-  hash_texts(["{wording.word_count}/{sum}", Text.from_chars(normalized_headline)])
-}
-
-fn has_invisible(text: [Char]) -> Bool { text.any(c => unicode.is_default_ignorable(c)) }
-
-// The wording that such an article was saved with. No text was listed then, and an invisible
-// character was part of a word.
-fn old_wording(headline: [Char], body: [Char], comparison: Comparison) -> Wording {
-  Comparison { min_words, run_length, .. } = comparison
-  body_words = old_words_in(body)
-  if body_words.size >= min_words { return Wording.of_words(body_words, run_length) }
-  Wording.of_headline(old_words_in(headline), fingerprint_of(headline, body), run_length)
-}
-
-fn old_words_in(text: [Char]) -> List<Text> {
-  text
-    .split_where(c => c.is_space() or unicode.is_punctuation_or_symbol(c))
-    .filter(word => not word.is_empty())
-    .map(word => Text.from_chars(word))
 }
 
 // Nothing but the normalized text decides a fingerprint. Under one list, the same goes for a

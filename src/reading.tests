@@ -1,3 +1,4 @@
+import unicode
 import ./comparison { MinWords }
 import ./samples { first_words, metro, metro_respelled, paywall, paywall_respelled, rain }
 import ./similarity { is_similar }
