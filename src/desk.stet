@@ -4,10 +4,11 @@ import tasks
 import ./changes { Changes }
 import ./clusters { StoryId, the_same_runs_have_one_story }
 import ./fetch_queue { FetchQueue, Stage }
-import ./front_page { FrontPage, Update, is_outdated }
-import ./kept_notices { Fallback, KeptNotice, KeptNotices }
+import ./front_page { Update, is_outdated }
+import ./history { History }
+import ./kept_notices { Fallback, KeptNotice }
+import ./ledger { Ledger }
 import ./messages { Notice }
-import ./originals { Originals }
 import ./outlets { FetchLimit }
 import ./reading { Reading }
 import ./stories { Article, ArticleKey, Rank }
@@ -35,47 +36,49 @@ pub shared port Desk = DeskState {
 }
 
 pub type DeskState {
-  page: FrontPage,
-  originals: Originals,
+  ledger: Ledger,
   fetches: FetchQueue,
-  kept: KeptNotices,
   released: Set<StoryId>,  // The stories that the reader may have a card for.
   has_caught_up: Bool,
   has_input_ended: Bool = false,
   skipped: Int = 0,
 }
   // An article is in a story just if it has been fetched, or came with its body.
-  claim every member in @page.stories.members {
+  claim every member in @ledger.page.stories.members {
     @fetches.stages.get(member.article.key) is some(:fetched)
   }
   claim every key, stage in @fetches.stages {
-    if stage is :fetched { @page.stories.has_article(key) }
+    if stage is :fetched { @ledger.page.stories.has_article(key) }
   }
   // A retraction is final, a fetched article is never changed or dropped, and no story is split.
   claim every method {
-    every key in old @page.stories.retracted { @page.stories.retracted.has(key) }
+    every key in old @ledger.page.stories.retracted { @ledger.page.stories.retracted.has(key) }
   }
-  claim every method { @page.stories.has_grown_from(old @page.stories) }
   claim every method {
-    @page.stories.clusters.has_kept_numbers_of(old @page.stories.clusters)
+    @ledger.page.stories.has_grown_from(old @ledger.page.stories)
   }
-  claim every method { @originals.has_kept(old @originals) }
+  claim every method {
+    @ledger.page.stories.clusters.has_kept_numbers_of(old @ledger.page.stories.clusters)
+  }
+  claim every method { @ledger.originals.has_kept(old @ledger.originals) }
   // No story is joined, started or merged, except by an article that isn't retracted.
   claim every method {
-    @page.stories.has_only_gained_live_articles(old @page.stories)
+    @ledger.page.stories.has_only_gained_live_articles(old @ledger.page.stories)
   }
   // A published, live story stays on the page through any merge, or is about to return to it.
-  claim every method { @page.has_kept_live_news_of(old @page) }
+  claim every method { @ledger.page.has_kept_live_news_of(old @ledger.page) }
   // The operator's settings last for the whole run.
   claim every method {
-    @page.pace == old @page.pace
-      and @page.stories.clusters.threshold == old @page.stories.clusters.threshold
+    @ledger.page.pace == old @ledger.page.pace
+      and @ledger.page.stories.clusters.threshold == old @ledger.page.stories.clusters.threshold
       and @fetches.has_limits_of(old @fetches)
   }
   // Each part has its own methods, and any other leaves it alone.
-  claim every method except [accept] { @page.stories.has_notices_of(old @page.stories) }
+  claim every method except [accept] {
+    @ledger.page.stories.has_notices_of(old @ledger.page.stories)
+  }
   claim every method except [place, finish_fetch, finish_fetch_as] {
-    @page.stories.has_articles_of(old @page.stories)
+    @ledger.page.stories.has_articles_of(old @ledger.page.stories)
   }
   claim every method except [accept, place, next_fetch, finish_fetch, finish_fetch_as, fall_back] {
     identical(@fetches, old @fetches)
@@ -88,42 +91,45 @@ pub type DeskState {
     finish_fetch,
     finish_fetch_as,
     fall_back,
-  ] { identical(@kept, old @kept) }
+  ] { identical(@ledger.kept, old @ledger.kept) }
   claim every method except [next_update, release_update] {
-    @page.has_sent_nothing_since(old @page)
+    @ledger.page.has_sent_nothing_since(old @ledger.page)
   }
   claim every method except [release_update] { identical(@released, old @released) }
   claim every method except [next_update] {
-    @page.has_kept_places_of(old @page) and @page.has_no_new_returns_since(old @page)
+    @ledger.page.has_kept_places_of(old @ledger.page)
+      and @ledger.page.has_no_new_returns_since(old @ledger.page)
   }
   claim every method except [next_update] { @has_caught_up == old @has_caught_up }
   claim every method except [end_input] { @has_input_ended == old @has_input_ended }
 
-// `page`, `originals`, `unfetched` and `kept` are what earlier runs left, if there were any.
+// Carries on from what earlier runs left, if there were any.
 pub fn DeskState.new(
-  take page: FrontPage,
-  take originals: Originals,
-  unfetched: [Article],
-  take kept: KeptNotices,
+  take history: History,
   limits: Map<Text, FetchLimit>,
   pace: Duration,
   now: MonotonicTime,
 ) -> DeskState {
-  claim identical(result.page.stories, (old page).stories)
-    and identical(result.page.shown, (old page).shown)
-  claim identical(result.originals, old originals) and identical(result.kept, old kept)
-  claim result.page.pace == pace and not result.has_input_ended
+  spec left = (old history).ledger
+  spec unfinished = (old history).unfinished_fetches()
+  claim identical(result.ledger.page.stories, left.page.stories)
+    and identical(result.ledger.page.shown, left.page.shown)
+  claim identical(result.ledger.originals, left.originals)
+    and identical(result.ledger.kept, left.kept)
+  claim result.ledger.page.pace == pace and not result.has_input_ended
   claim every story: StoryId {
-    result.released.has(story) == (result.page.shown.has(story) or result.page.in_doubt == story)
+    result.released.has(story)
+      == (result.ledger.page.shown.has(story) or result.ledger.page.in_doubt == story)
   }
 
   claim if result.has_caught_up {
-    every story: StoryId { not result.page.is_urgent(story) }
+    every story: StoryId { not result.ledger.page.is_urgent(story) }
   }
 
   claim every key: ArticleKey {
     result.fetches.stages.has(key)
-      == (result.page.stories.has_article(key) or any article in unfetched { article.key == key })
+      == (result.ledger.page.stories.has_article(key)
+        or any article in unfinished { article.key == key })
   }
 
   claim every outlet: Text {
@@ -131,31 +137,32 @@ pub fn DeskState.new(
   }
 
   var fetches = FetchQueue(limits)
-  for member in page.stories.members { fetches.add_fetched(member.article.key) }
-  for article in unfetched { fetches.add(article) }
+  for member in history.ledger.page.stories.members { fetches.add_fetched(member.article.key) }
+  for article in history.unfinished_fetches() { fetches.add(article) }
 
-  page.start_pace(pace, now)
-  var released = Set.of(page.shown.keys())
-  if page.in_doubt is some(story) { released.add(story) }
-  has_caught_up = not page.has_urgent()
-  DeskState { page, originals, fetches, kept, released, has_caught_up }
+  var ledger = history.into_ledger()
+  ledger.page.start_pace(pace, now)
+  var released = Set.of(ledger.page.shown.keys())
+  if ledger.page.in_doubt is some(story) { released.add(story) }
+  has_caught_up = not ledger.page.has_urgent()
+  DeskState { ledger, fetches, released, has_caught_up }
 }
 
 // `rank` is that of the notice's outlet.
 pub fn DeskState.accept(edit self, notice: Notice, rank: Rank) {
   // A retraction takes effect at once, whatever stage its article is at, and on no other article.
   claim every key: ArticleKey {
-    @page.stories.retracted.has(key)
-      == ((old @page.stories.retracted).has(key)
+    @ledger.page.stories.retracted.has(key)
+      == ((old @ledger.page.stories.retracted).has(key)
         or (notice is :retraction(about) and (about.outlet, about.id) == (key.outlet, key.id)))
   }
 
   // So does a correction, with exactly its headline.
   claim every key: ArticleKey {
     if notice is :correction(about) and (about.outlet, about.id) == (key.outlet, key.id) {
-      @page.stories.corrected.get(key) == about.headline
+      @ledger.page.stories.corrected.get(key) == about.headline
     } else {
-      @page.stories.corrected.get(key) == (old @page.stories.corrected).get(key)
+      @ledger.page.stories.corrected.get(key) == (old @ledger.page.stories.corrected).get(key)
     }
   }
 
@@ -174,8 +181,8 @@ pub fn DeskState.accept(edit self, notice: Notice, rank: Rank) {
   // One that's announced again is kept, and only its own retraction takes away what's kept.
   claim match notice {
     :article(about) => @has_kept_if_needed(old self, notice.key(), about.url, about.headline, none)
-    :retraction(_) => @kept.has_only_changed(old @kept, notice.key())
-    :correction(_) => identical(@kept, old @kept)
+    :retraction(_) => @ledger.kept.has_only_changed(old @ledger.kept, notice.key())
+    :correction(_) => identical(@ledger.kept, old @ledger.kept)
   }
 
   // A retraction or a correction is recorded just as it came.
@@ -199,12 +206,11 @@ pub fn DeskState.accept(edit self, notice: Notice, rank: Rank) {
     }
     :retraction(_) => {
       Changes.record(:retracted(key))
-      @kept.forget(key)
-      @page.retract(key)
+      @ledger.retract(key)
     }
     :correction(correction) => {
       Changes.record(:corrected(key, correction.headline))
-      @page.correct(key, correction.headline)
+      @ledger.page.correct(key, correction.headline)
     }
   }
 
@@ -213,7 +219,7 @@ pub fn DeskState.accept(edit self, notice: Notice, rank: Rank) {
 
 // Whether the article is neither a repeat nor retracted.
 fn DeskState.is_wanted(self, key: ArticleKey) -> Bool {
-  claim result == not (@fetches.stages.has(key) or @page.stories.retracted.has(key))
+  claim result == not (@fetches.stages.has(key) or @ledger.page.stories.retracted.has(key))
 
   not @fetches.stages.has(key) and not @is_retracted(key)
 }
@@ -222,12 +228,16 @@ fn DeskState.is_wanted(self, key: ArticleKey) -> Bool {
 // another url to offer.
 fn DeskState.keep(edit self, article: Article, body: Str?) {
   claim @has_kept_if_needed(old self, article.key, article.url, article.headline, body)
-  claim identical(self, DeskState { ..old self, kept: @kept })
+  claim @has_only_changed_kept(old self)
 
   some(:waiting(first) | :open(first)) = @fetches.stages.get(article.key) else return
   if @is_retracted(article.key) or (body is none and article.url == first.url) { return }
   notice = KeptNotice { url: article.url, headline: article.headline, body }
-  if @kept.add(article.key, notice) { Changes.record(:kept(article.key, notice)) }
+  if @ledger.kept.add(article.key, notice) { Changes.record(:kept(article.key, notice)) }
+}
+
+spec fn DeskState.has_only_changed_kept(self, before: DeskState) -> Bool {
+  identical(self, DeskState { ..before, ledger: Ledger { ..before.ledger, kept: @ledger.kept } })
 }
 
 spec fn DeskState.has_kept_if_needed(
@@ -239,11 +249,11 @@ spec fn DeskState.has_kept_if_needed(
   body: Str?,
 ) -> Bool {
   if before.fetches.stages.get(key) is some(:waiting(first) | :open(first))
-      and not before.page.stories.retracted.has(key)
+      and not before.ledger.page.stories.retracted.has(key)
       and (body is not none or url != first.url) {
-    @kept.has_gained(before.kept, key, KeptNotice { url, headline, body })
+    @ledger.kept.has_gained(before.ledger.kept, key, KeptNotice { url, headline, body })
   } else {
-    identical(@kept, before.kept)
+    identical(@ledger.kept, before.ledger.kept)
   }
 }
 
@@ -252,7 +262,7 @@ spec fn DeskState.has_kept_if_needed(
 pub fn DeskState.offer_body(edit self, article: Article, body: Str) -> Bool {
   claim result == (old self).is_wanted(article.key)
   claim @has_kept_if_needed(old self, article.key, article.url, article.headline, body)
-  claim identical(self, DeskState { ..old self, kept: @kept })
+  claim @has_only_changed_kept(old self)
 
   if @is_wanted(article.key) { return true }
   @keep(article, body)
@@ -264,51 +274,47 @@ pub fn DeskState.offer_body(edit self, article: Article, body: Str) -> Bool {
 pub fn DeskState.place(edit self, article: Article, body: Str, reading: Reading) {
   // It joins a story at once, as it was announced, and no fetch is affected.
   claim if (old self).is_wanted(article.key) {
-    @page.stories.has_gained(
-      old @page.stories,
+    @ledger.page.stories.has_gained(
+      old @ledger.page.stories,
       article,
-      (old @originals).wording_for(reading, old @page.stories),
+      (old @ledger.originals).wording_for(reading, old @ledger.page.stories),
     )
       and @fetches.has_only_changed(old @fetches, article.key, :fetched)
       and identical(@fetches.lanes, old @fetches.lanes)
   } else {
-    identical(self, DeskState { ..old self, kept: @kept })
+    @has_only_changed_kept(old self)
   }
 
   claim @has_kept_if_needed(old self, article.key, article.url, article.headline, body)
 
   // A copy joins its original, whatever is listed now.
   claim if (old self).is_wanted(article.key) {
-    @originals.has_kept_together(old @originals, reading, @page.stories)
+    @ledger.originals.has_kept_together(old @ledger.originals, reading, @ledger.page.stories)
   }
 
   if not @offer_body(article, body) { return }
   @fetches.add_fetched(article.key)
-  add_article(edit @page, edit @originals, article, reading)
+  join_story(edit @ledger, article, reading)
   desk_changed.wake_all()
 }
 
 // What's recorded is the wording that was used, so a restart doesn't have to choose it again.
-fn add_article(
-  edit page: FrontPage,
-  edit originals: Originals,
-  article: Article,
-  reading: Reading,
-) {
-  proved require not page.stories.has_article(article.key)
+fn join_story(edit ledger: Ledger, article: Article, reading: Reading) {
+  proved require not ledger.page.stories.has_article(article.key)
   claim every key: ArticleKey {
-    if key == article.key or (old page).stories.has_article(key) { page.stories.has_article(key) }
+    if key == article.key or (old ledger).page.stories.has_article(key) {
+      ledger.page.stories.has_article(key)
+    }
   }
 
-  spec original = originals.find(reading) else page.stories.members.size
-  wording = originals.wording_for(reading, page.stories)
+  spec original = ledger.originals.find(reading) else ledger.page.stories.members.size
+  wording = ledger.originals.wording_for(reading, ledger.page.stories)
   Changes.record(:added(article, wording, reading.fingerprint))
-  originals.add(reading.fingerprint, page.stories.members.size)
-  page.add(article, wording)
+  ledger.add_article(article, wording, reading.fingerprint)
 
-  spec members = page.stories.members
+  spec members = ledger.page.stories.members
   proof the_same_runs_have_one_story(
-    page.stories.clusters,
+    ledger.page.stories.clusters,
     members[members.size - 1].wording,
     members[original].wording,
   )
@@ -326,7 +332,7 @@ pub fn DeskState.next_fetch(edit self) -> Article? {
   claim if result is some(article) {
     (old @fetches.stages).get(article.key) == Stage.waiting(article)
       and @fetches.stages.get(article.key) == Stage.open(article)
-      and not @page.stories.retracted.has(article.key)
+      and not @ledger.page.stories.retracted.has(article.key)
   }
 
   // Any other article is left alone, unless it's dropped from the line because it's retracted.
@@ -338,7 +344,7 @@ pub fn DeskState.next_fetch(edit self) -> Article? {
   }
 
   while @fetches.start_next() is some(article) {
-    if not @page.stories.retracted.has(article.key) { return article }
+    if not @ledger.page.stories.retracted.has(article.key) { return article }
     _ = @fetches.finish(article.key, was_fetched: false)
     desk_changed.wake_all()  // That may have been the last article that the publisher waited for.
   }
@@ -348,7 +354,7 @@ pub fn DeskState.next_fetch(edit self) -> Article? {
 
 spec fn DeskState.has_kept_or_dropped(self, before: DeskState, key: ArticleKey) -> Bool {
   @fetches.stages.get(key) == before.fetches.stages.get(key)
-    or (@page.stories.retracted.has(key)
+    or (@ledger.page.stories.retracted.has(key)
       and before.fetches.stages.get(key) is some(:waiting(_))
       and not @fetches.stages.has(key))
 }
@@ -368,12 +374,12 @@ pub fn DeskState.finish_fetch(edit self, key: ArticleKey, reading: Reading) {
 pub fn DeskState.finish_fetch_as(edit self, article: Article, reading: Reading) {
   claim @has_finished(old self, article, reading)
 
-  @kept.forget(article.key)
+  @ledger.kept.forget(article.key)
   if @is_retracted(article.key) {
     abandon_fetch(edit @fetches, article.key)
   } else {
     _ = @fetches.finish(article.key, was_fetched: true)
-    add_article(edit @page, edit @originals, article, reading)
+    join_story(edit @ledger, article, reading)
   }
 
   desk_changed.wake_all()
@@ -387,33 +393,41 @@ spec fn DeskState.has_finished(
   article: Article,
   reading: Reading,
 ) -> Bool {
-  @kept.has_only_changed(before.kept, article.key)
-    and if @page.stories.retracted.has(article.key) {
-      @fetches.has_only_changed(before.fetches, article.key, none) and identical(@page, before.page)
+  @ledger.kept.has_only_changed(before.ledger.kept, article.key)
+    and if @ledger.page.stories.retracted.has(article.key) {
+      @fetches.has_only_changed(before.fetches, article.key, none)
+        and identical(@ledger.page, before.ledger.page)
     } else {
       @fetches.has_only_changed(before.fetches, article.key, :fetched)
-        and @page.stories.has_gained(
-          before.page.stories,
+        and @ledger.page.stories.has_gained(
+          before.ledger.page.stories,
           article,
-          before.originals.wording_for(reading, before.page.stories),
+          before.ledger.originals.wording_for(reading, before.ledger.page.stories),
         )
-        and @originals.has_kept_together(before.originals, reading, @page.stories)
+        and @ledger.originals.has_kept_together(
+          before.ledger.originals, reading, @ledger.page.stories,
+        )
     }
 }
 
 // Puts the first kept notice in the place of a fetch that failed, or of a kept body that was
 // refused. A body holds on to the slot while it's read, and anything else frees it.
 pub fn DeskState.fall_back(edit self, key: ArticleKey) -> Fallback {
-  claim identical(self, DeskState { ..old self, kept: @kept, fetches: @fetches })
+  claim identical(self, DeskState {
+    ..old self,
+    ledger: Ledger { ..old @ledger, kept: @ledger.kept },
+    fetches: @fetches,
+  })
+
   claim (old @fetches.stages).get(key) is some(:open(failed))
-    and @kept.has_given(old @kept, failed, result)
+    and @ledger.kept.has_given(old @ledger.kept, failed, result)
   claim match result {
     :read_body(_, _) => identical(@fetches, old @fetches)
     :fetch_url(article) => @fetches.has_only_changed(old @fetches, key, :waiting(article))
     :give_up => @fetches.has_only_changed(old @fetches, key, none)
   }
 
-  fallback = @kept.take_fallback(@fetches.open_article(key))
+  fallback = @ledger.kept.take_fallback(@fetches.open_article(key))
   if fallback is :read_body(_, _) { return fallback }
 
   abandon_fetch(edit @fetches, key)
@@ -429,51 +443,51 @@ fn abandon_fetch(edit fetches: FetchQueue, key: ArticleKey) {
 
 pub fn DeskState.next_update(edit self, now: MonotonicTime) -> Update? {
   // What's published is the story as it stands, and is never led by a retracted article.
-  claim if result is some(update) { update.card == @page.stories.card(update.story) }
+  claim if result is some(update) { update.card == @ledger.page.stories.card(update.story) }
   claim if result is some(update) and update.card is some(card) {
-    not @page.stories.retracted.has(card.lead)
+    not @ledger.page.stories.retracted.has(card.lead)
   }
 
   // While the page has a retracted lead or an old headline, or a live story has to return to it,
   // every update mends one, at any time.
   claim if result is some(update) and update.is_urgent {
-    (old @page).is_urgent(update.story)
+    (old @ledger.page).is_urgent(update.story)
   } else {
-    every story: StoryId { not (old @page).is_urgent(story) }
+    every story: StoryId { not (old @ledger.page).is_urgent(story) }
   }
 
   // A merged story's removal makes the story that it's part of urgent, if that's off the page.
   claim every story: StoryId {
-    if @page.has_to_follow(old @page, result, story) {
-      @page.is_urgent(story)
+    if @ledger.page.has_to_follow(old @ledger.page, result, story) {
+      @ledger.page.is_urgent(story)
     } else {
-      (old @page).is_returning(story) or not @page.is_returning(story)
+      (old @ledger.page).is_returning(story) or not @ledger.page.is_returning(story)
     }
   }
 
   // Any other update waits for its turn, and puts off the next one by the pace.
   claim if result is some(update) and not update.is_urgent {
-    now >= old @page.next_turn and @page.next_turn == now + @page.pace
+    now >= old @ledger.page.next_turn and @ledger.page.next_turn == now + @ledger.page.pace
   } else {
-    @page.next_turn == old @page.next_turn
+    @ledger.page.next_turn == old @ledger.page.next_turn
   }
 
   // Nothing is taken to be on the page unless it has been handed out.
   claim every story: StoryId {
-    @page.shown.get(story)
+    @ledger.page.shown.get(story)
       == if result is some(update) and update.story == story {
         update.card
       } else {
-        (old @page.shown).get(story)
+        (old @ledger.page.shown).get(story)
       }
   }
 
   // Once its turn has come, there's an update unless the page is right.
-  claim if result is none and now >= @page.next_turn { @page.is_right() }
-  claim if result is none { @page.is_up_to_date() == @page.is_right() }
+  claim if result is none and now >= @ledger.page.next_turn { @ledger.page.is_right() }
+  claim if result is none { @ledger.page.is_up_to_date() == @ledger.page.is_right() }
 
   // Each update moves every story in its queue up, so none is overtaken by one that came later.
-  claim @page.has_moved_up_from(old @page, result)
+  claim @ledger.page.has_moved_up_from(old @ledger.page, result)
 
   // The run has caught up for good as soon as nothing is urgent.
   claim @has_caught_up == (old @has_caught_up or not (result is some(update) and update.is_urgent))
@@ -484,12 +498,12 @@ pub fn DeskState.next_update(edit self, now: MonotonicTime) -> Update? {
       and story == update.story
   }
 
-  had_turn = now >= @page.next_turn
-  queued = @page.queued_count()
-  update = @page.next_update(now)
+  had_turn = now >= @ledger.page.next_turn
+  queued = @ledger.page.queued_count()
+  update = @ledger.page.next_update(now)
 
   // Even with no update, a story may have lost its place, which changes the order of later ones.
-  if update is not none or @page.queued_count() != queued {
+  if update is not none or @ledger.page.queued_count() != queued {
     Changes.record(:advanced(had_turn, update?.story))
   }
 
@@ -507,7 +521,7 @@ pub fn DeskState.release_update(edit self, update: Update, now: MonotonicTime) -
   // removal is only held back if the reader has no card to remove.
   claim result
     == if update.card is some(card) {
-      not @page.stories.retracted.has(card.lead)
+      not @ledger.page.stories.retracted.has(card.lead)
     } else {
       (old @released).has(update.story)
     }
@@ -522,16 +536,17 @@ pub fn DeskState.release_update(edit self, update: Update, now: MonotonicTime) -
   }
 
   // However long the save took, the next paced update waits for a whole pace.
-  claim @page.next_turn
+  claim @ledger.page.next_turn
     == if update.is_urgent {
-      old @page.next_turn
+      old @ledger.page.next_turn
     } else {
-      max(old @page.next_turn, now + @page.pace)
+      max(old @ledger.page.next_turn, now + @ledger.page.pace)
     }
 
-  claim identical(@page.shown, old @page.shown) and @page.in_doubt == old @page.in_doubt
+  claim identical(@ledger.page.shown, old @ledger.page.shown)
+    and @ledger.page.in_doubt == old @ledger.page.in_doubt
 
-  if not update.is_urgent { @page.count_pace_from(now) }
+  if not update.is_urgent { @ledger.page.count_pace_from(now) }
   card = update.card else return @released.swap_remove(update.story)
   if @is_retracted(card.lead) { return false }
   @released.add(update.story)
@@ -540,18 +555,21 @@ pub fn DeskState.release_update(edit self, update: Update, now: MonotonicTime) -
 
 pub fn DeskState.waiting_until(self) -> MonotonicTime? {
   claim if result is some(turn) {
-    turn == @page.next_turn
+    turn == @ledger.page.next_turn
   } else {
-    @page.is_right() or @page.shown.any((_, card) => is_outdated(card, @page.stories))
+    @ledger.page.is_right()
+      or @ledger.page.shown.any((_, card) => is_outdated(card, @ledger.page.stories))
   }
 
-  @page.waiting_until()
+  @ledger.page.waiting_until()
 }
 
 // Whether the urgent updates that the run began with are still going out.
 pub fn DeskState.is_catching_up(self) -> Bool { not @has_caught_up }
 
-pub fn DeskState.is_retracted(self, key: ArticleKey) -> Bool { @page.stories.retracted.has(key) }
+pub fn DeskState.is_retracted(self, key: ArticleKey) -> Bool {
+  @ledger.page.stories.retracted.has(key)
+}
 
 pub fn DeskState.is_all_fetched(self) -> Bool {
   claim result == (@has_input_ended and every _, stage in @fetches.stages { stage is :fetched })
@@ -560,16 +578,16 @@ pub fn DeskState.is_all_fetched(self) -> Bool {
 }
 
 pub fn DeskState.is_all_published(self) -> Bool {
-  claim if @is_all_fetched() and @page.is_up_to_date() { result }
+  claim if @is_all_fetched() and @ledger.page.is_up_to_date() { result }
 
   // The worker never stops with an article still to fetch, or with anything wrong on the page.
   claim if result {
     @has_input_ended
-      and @page.is_right()
-      and every key, _ in @fetches.stages { @page.stories.has_article(key) }
+      and @ledger.page.is_right()
+      and every key, _ in @fetches.stages { @ledger.page.stories.has_article(key) }
   }
 
-  @is_all_fetched() and @page.is_up_to_date()
+  @is_all_fetched() and @ledger.page.is_up_to_date()
 }
 
 pub fn DeskState.count_skip(edit self) { @skipped += 1 }

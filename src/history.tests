@@ -50,21 +50,7 @@ type Run { desk: DeskState, now: MonotonicTime, updates: List<Update> = [] }
 
 fn Run.new(take history: History) -> Run {
   now = Clock.monotonic()
-  unfetched = history.unfinished_fetches()
-  originals = history.originals
-  kept = history.kept
-  Run {
-    desk: DeskState(
-      history.into_page(),
-      originals,
-      unfetched,
-      kept,
-      Map.of_pairs([("wam", 1)]),
-      10s,
-      now,
-    ),
-    now,
-  }
+  Run { desk: DeskState(history, Map.of_pairs([("wam", 1)]), 10s, now), now }
 }
 
 fn Run.take_steps(edit self, steps: [Step]) {

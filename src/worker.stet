@@ -29,14 +29,12 @@ pub data Setup {
 // Returns once the feeds have ended and every update has left, with the number of things that had
 // to be skipped. Fails if an update can't be written, or a change can't be saved.
 pub fn run(setup: Setup, take history: History, take journal: Journal?) -> Int {
-  proved require history.page.stories.clusters.threshold == setup.comparison.similarity
+  proved require history.ledger.page.stories.clusters.threshold == setup.comparison.similarity
 
   // The desk gets what earlier runs left, and the operator's own settings.
-  claim before DeskState.new(page, originals, _, kept, limits, pace, _) {
-    identical(page, (old history).page)
-      and identical(originals, (old history).originals)
-      and identical(kept, (old history).kept)
-      and page.stories.clusters.threshold == setup.comparison.similarity
+  claim before DeskState.new(restored, limits, pace, _) {
+    identical(restored, old history)
+      and restored.ledger.page.stories.clusters.threshold == setup.comparison.similarity
       and pace == setup.pace
       and every name: Text { limits.get(name) == setup.outlets.get(name)?.max_fetches }
   }
@@ -53,19 +51,8 @@ pub fn run(setup: Setup, take history: History, take journal: Journal?) -> Int {
 
   limits = Map.of_pairs(setup.outlets.map((name, outlet) => (copy name, outlet.max_fetches)))
   pause_ends = PauseEnds.restored(history.pause_ends, Clock.now(), Clock.monotonic())
-  unfetched = history.unfinished_fetches()
-  originals = copy history.originals  // A borrow would make `into_page` copy every story.
-  kept = copy history.kept
   with Changes = ChangeQueue(keeps_changes: journal is not none),
-      Desk = DeskState(
-        history.into_page(),
-        originals,
-        unfetched,
-        kept,
-        limits,
-        setup.pace,
-        Clock.monotonic(),
-      ),
+      Desk = DeskState(history, limits, setup.pace, Clock.monotonic()),
       Pauses = take pause_ends {
     _ = tasks.all(
       () => if edit journal is some(open) { state_folder.save_changes(edit open) },
