@@ -36,7 +36,7 @@ pub type Clusters {
   claim every _, story in @stories { story <= @newest_story }
   // The index lists each wording under all of its runs, and lists nothing but wordings.
   claim every id, entry in @stories.entry_list() {
-    every run in entry.key.runs { @index.lists(run, entry.key.runs.size, id) }
+    every run in entry.key.runs { @index.is_shelved(run, entry.key.runs.size, id) }
   }
   claim every shelf: Shelf {
     every id in @index.on(shelf) { id < @stories.size }
@@ -175,7 +175,7 @@ pub spec fn Clusters.has_similar(self, wording: Wording, story: StoryId) -> Bool
 // What a search has learned so far. `unlike` has the wordings that turned out not to be similar.
 type Search { found: Set<StoryId> = Set(), unlike: Set<WordingId> = Set(), stretches: Stretches }
 
-spec fn Clusters.is_right(self, search: Search, wording: Wording) -> Bool {
+spec fn Clusters.is_sound(self, search: Search, wording: Wording) -> Bool {
   are_stretches(search.stretches, @index, @stories)
     and (every story in search.found { @has_similar(wording, story) })
     and every id in search.unlike {
@@ -200,8 +200,8 @@ spec fn Clusters.is_covered(
 
 // Returns the oldest story first.
 //
-// With its known runs in order from the commonest, a wording that has the run at `rank`, and no
-// rarer one, shares at most `rank + 1`. Any other is found under a rarer run. So a text that's in
+// With its known runs in order from the commonest, a wording that has the run at `at`, and no
+// rarer one, shares at most `at + 1`. Any other is found under a rarer run. So a text that's in
 // every article, such as a paywall's, only leads to the wordings that it could make similar by
 // itself.
 fn Clusters.similar_stories(edit self, wording: Wording) -> List<StoryId> {
@@ -217,17 +217,17 @@ fn Clusters.similar_stories(edit self, wording: Wording) -> List<StoryId> {
   known.sort_by_int(run => -@index.count(run))
 
   var search = Search { stretches: replace(edit @stretches, Map()) }
-  for rank, run in known {
-    invariant @is_right(search, wording)
-    invariant every done in 0..rank {
+  for at, run in known {
+    invariant @is_sound(search, wording)
+    invariant every done in 0..at {
       every id in 0..@size() {
-        if @index.lists(known[done], @wording(id).runs.size, id) {
+        if @index.is_shelved(known[done], @wording(id).runs.size, id) {
           @is_covered(search, wording, id, done + 1)
         }
       }
     }
 
-    @search_run(edit search, wording, run, rank + 1)
+    @search_run(edit search, wording, run, at + 1)
   }
 
   prove every id in 0..@size() {
@@ -242,10 +242,10 @@ fn Clusters.similar_stories(edit self, wording: Wording) -> List<StoryId> {
 }
 
 fn Clusters.search_run(self, edit search: Search, wording: Wording, run: u64, most_shared: Size) {
-  proved require @is_right(search, wording)
-  claim @is_right(search, wording) and search.found.has_all(old search.found)
+  proved require @is_sound(search, wording)
+  claim @is_sound(search, wording) and search.found.has_all(old search.found)
   claim every id in 0..@size() {
-    if @index.lists(run, @wording(id).runs.size, id) {
+    if @index.is_shelved(run, @wording(id).runs.size, id) {
       @is_covered(search, wording, id, most_shared)
     }
   }
@@ -254,7 +254,7 @@ fn Clusters.search_run(self, edit search: Search, wording: Wording, run: u64, mo
 
   shelves = @index.shelves(run)
   for at, shelf in shelves {
-    invariant @is_right(search, wording) and search.found.has_all(old search.found)
+    invariant @is_sound(search, wording) and search.found.has_all(old search.found)
     invariant every id in 0..@size() {
       every done in shelves[..at] {
         if @index.on(done).has(id) and (done.size is none or done.size == @wording(id).runs.size) {
@@ -278,8 +278,8 @@ fn Clusters.search_shelf(
   shelf: Shelf,
   most_shared: Size,
 ) {
-  proved require @is_right(search, wording)
-  claim @is_right(search, wording) and search.found.has_all(old search.found)
+  proved require @is_sound(search, wording)
+  claim @is_sound(search, wording) and search.found.has_all(old search.found)
   claim every id in @index.on(shelf) { @is_covered(search, wording, id, most_shared) }
 
   ids = @index.on(shelf)
@@ -303,8 +303,8 @@ fn Clusters.compare(
   id: WordingId,
   most_shared: Size,
 ) -> Bool {
-  proved require id < @size() and @is_right(search, wording)
-  claim @is_right(search, wording) and search.found.has_all(old search.found)
+  proved require id < @size() and @is_sound(search, wording)
+  claim @is_sound(search, wording) and search.found.has_all(old search.found)
   claim @is_covered(search, wording, id, most_shared) and result == search.found.has(@story(id))
 
   if search.found.has(@story(id)) { return true }

@@ -29,7 +29,7 @@ pub fn RunIndex.on(self, shelf: Shelf) -> [WordingId] {
 pub fn RunIndex.has(self, run: u64) -> Bool { @first.has(run) }
 
 // Whether the wording, which has `size` runs, is listed under this one.
-pub spec fn RunIndex.lists(self, run: u64, size: Size, id: WordingId) -> Bool {
+pub spec fn RunIndex.is_shelved(self, run: u64, size: Size, id: WordingId) -> Bool {
   @on(Shelf { run, size: none }).has(id) or @on(Shelf { run, size }).has(id)
 }
 
@@ -51,11 +51,11 @@ pub fn RunIndex.shelves(self, run: u64) -> List<Shelf> {
 }
 
 pub fn RunIndex.add(edit self, runs: [u64], id: WordingId) {
-  claim every run in runs { @lists(run, runs.size, id) }
+  claim every run in runs { @is_shelved(run, runs.size, id) }
   claim @has_only_gained(old self, id)
 
   for at, run in runs {
-    invariant every done in runs[..at] { @lists(done, runs.size, id) }
+    invariant every done in runs[..at] { @is_shelved(done, runs.size, id) }
     invariant @has_only_gained(old self, id)
 
     @shelve(run, runs.size, id)
@@ -63,7 +63,7 @@ pub fn RunIndex.add(edit self, runs: [u64], id: WordingId) {
 }
 
 fn RunIndex.shelve(edit self, run: u64, size: Size, id: WordingId) {
-  claim @lists(run, size, id) and @has_only_gained(old self, id)
+  claim @is_shelved(run, size, id) and @has_only_gained(old self, id)
 
   edit first = @first.get_or_insert(run, [])
   if first.size < @few { return first.push(id) }

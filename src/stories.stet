@@ -61,11 +61,11 @@ spec fn are_lined_up(
     member.wording < clusters.size()
       and lineups.has(clusters.story(member.wording))
       and (retracted.has(member.article.key)
-        or is_listed(lineups, clusters.story(member.wording), member.precedence(at)))
+        or is_in_lineup(lineups, clusters.story(member.wording), member.precedence(at)))
   })
     and every story: StoryId {
       every article: Precedence {
-        if is_listed(lineups, story, article) {
+        if is_in_lineup(lineups, story, article) {
           members.get(article.position) is some(member)
             and member.precedence(article.position) == article
             and clusters.story(member.wording) == story
@@ -75,7 +75,7 @@ spec fn are_lined_up(
     }
 }
 
-spec fn is_listed(lineups: Lineups, story: StoryId, article: Precedence) -> Bool {
+spec fn is_in_lineup(lineups: Lineups, story: StoryId, article: Precedence) -> Bool {
   lineups.get(story) is some(lineup) and lineup.has(article)
 }
 
@@ -167,12 +167,12 @@ pub fn Stories.add(edit self, take article: Article, take wording: Wording) -> P
   member = Member { article, wording: placement.wording, word_count }
   @positions[member.article.key] = @members.size
   merge_lineups(edit @lineups, placement)
-  list_article(edit @lineups, placement.story, member, @members.size, @retracted)
+  add_to_lineup(edit @lineups, placement.story, member, @members.size, @retracted)
   @members.push(member)
   placement
 }
 
-fn list_article(
+fn add_to_lineup(
   edit lineups: Lineups,
   story: StoryId,
   member: Member,
@@ -185,8 +185,8 @@ fn list_article(
 
   claim every other: StoryId {
     every article: Precedence {
-      is_listed(lineups, other, article)
-        == (is_listed(old lineups, other, article)
+      is_in_lineup(lineups, other, article)
+        == (is_in_lineup(old lineups, other, article)
           or (other == story
             and article == member.precedence(position)
             and not retracted.has(member.article.key)))
@@ -215,12 +215,12 @@ spec fn has_merged(after: Lineups, before: Lineups, absorbed: [StoryId], into: S
   every story: StoryId {
     (after.has(story) or absorbed.has(story) or not before.has(story))
       and every article: Precedence {
-        is_listed(after, story, article)
+        is_in_lineup(after, story, article)
           == if story == into {
-            is_listed(before, story, article)
-              or any other in absorbed { is_listed(before, other, article) }
+            is_in_lineup(before, story, article)
+              or any other in absorbed { is_in_lineup(before, other, article) }
           } else {
-            is_listed(before, story, article) and not absorbed.has(story)
+            is_in_lineup(before, story, article) and not absorbed.has(story)
           }
       }
   }
@@ -256,7 +256,7 @@ fn line_up(members: [Member], clusters: Clusters, retracted: Set<ArticleKey>) ->
   for at, member in members {
     invariant are_lined_up(lineups, members[..at], clusters, retracted)
 
-    list_article(edit lineups, clusters.story(member.wording), member, at, retracted)
+    add_to_lineup(edit lineups, clusters.story(member.wording), member, at, retracted)
   }
 
   lineups

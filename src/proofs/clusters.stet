@@ -11,13 +11,13 @@ proof fn the_rarest_shared_run_is_searched(
   id: WordingId,
   known: [u64],
 ) {
-  require every run in other.runs { index.lists(run, other.runs.size, id) }
+  require every run in other.runs { index.is_shelved(run, other.runs.size, id) }
   require is_permutation(known, wording.runs.filter(run => index.has(run)))
   require are_similar(wording, other, threshold)
 
-  claim any rank in 0..known.size {
-    index.lists(known[rank], other.runs.size, id)
-      and shared_runs(wording.runs, other.runs) <= rank + 1
+  claim any at in 0..known.size {
+    index.is_shelved(known[at], other.runs.size, id)
+      and shared_runs(wording.runs, other.runs) <= at + 1
   }
 
   spec shared = shared_runs(wording.runs, other.runs)
@@ -29,7 +29,7 @@ proof fn the_rarest_shared_run_is_searched(
 }
 
 proof fn shared_runs_are_known(index: RunIndex, runs: [u64], other_runs: [u64], id: WordingId) {
-  require every run in other_runs { index.lists(run, other_runs.size, id) }
+  require every run in other_runs { index.is_shelved(run, other_runs.size, id) }
 
   claim runs.filter(run => index.has(run)).count(run => other_runs.has(run))
     == shared_runs(runs, other_runs)

@@ -7,7 +7,7 @@ proof fn a_lineup_is_counted(stories: Stories, story: StoryId, lineup: [Preceden
   require count <= stories.members.size
   require lineup.all_distinct(article => article)
   require every article: Precedence {
-    lineup.has(article) == is_listed(stories.lineups, story, article)
+    lineup.has(article) == is_in_lineup(stories.lineups, story, article)
   }
 
   claim lineup.count(article => article.position < count)
