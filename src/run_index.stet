@@ -1,9 +1,8 @@
-// Which wordings have each run.
-import ./clusters { WordingId }
+// Which wordings have each run. The top of search.stet explains its shelves and crowds.
+import ./wording { WordingId }
 
-// Some of the wordings that have `run`, in the order that they were added. The first few are on the
-// shelf with no size. A common run has more, which are shelved by how many runs they have, so that
-// a search can pass over all those that are too long or too short at once.
+// Names one of a run's shelves. The first has no size, and the crowd's go by how many runs their
+// wordings have. Each keeps its wordings in the order that they were added.
 pub data Shelf { run: u64, size: Size? }
 
 type Crowd { count: Size = 0, by_size: Map<Size, List<WordingId>> = Map() }
@@ -28,7 +27,7 @@ pub fn RunIndex.on(self, shelf: Shelf) -> [WordingId] {
 
 pub fn RunIndex.has(self, run: u64) -> Bool { @first.has(run) }
 
-// Whether the wording, which has `size` runs, is listed under this one.
+// Whether the wording, which has `size` runs, is shelved under this one.
 pub spec fn RunIndex.is_shelved(self, run: u64, size: Size, id: WordingId) -> Bool {
   @on(Shelf { run, size: none }).has(id) or @on(Shelf { run, size }).has(id)
 }

@@ -1,9 +1,9 @@
 // The articles that have been fetched, what has been said about them since, and each story's lead.
 part proofs/stories
 
-import ./clusters { Clusters, Placement, StoryId, WordingId }
+import ./clusters { Clusters, Placement, StoryId }
 import ./lineup { Lineup, Precedence }
-import ./wording { Wording }
+import ./wording { Wording, WordingId }
 import ./similarity { Percent }
 
 // An id is its outlet's own, so two outlets may use the same one.
@@ -44,8 +44,8 @@ pub type Stories {
   claim every id in 0..@clusters.size() {
     any member in @members { member.wording == id }
   }
-  // The indexes list each article under its own key, and in its own story's lineup unless it's
-  // retracted. They list nothing else.
+  // The indexes have each article under its own key, and in its own story's lineup unless it's
+  // retracted. They have nothing else.
   claim every at, member in @members { @positions.get(member.article.key) == at }
   claim every key, at in @positions { at < @members.size and @members[at].article.key == key }
   claim are_lined_up(@lineups, @members, @clusters, @retracted)

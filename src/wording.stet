@@ -3,6 +3,9 @@ import ./fingerprints { Fingerprint, hash_texts }
 
 pub type RunLength = Int where it >= 1
 
+// Each different wording is numbered in the order that it came, from 0.
+pub type WordingId = Size
+
 // `runs` has the hash of each different run, in ascending order.
 pub type Wording { pub readonly runs: List<u64>, pub readonly word_count: Size }
   where not runs.is_empty()
