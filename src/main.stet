@@ -37,6 +37,7 @@ claim never uses desk.Desk.offer_body except [worker.place_article]
 claim never uses desk.Desk.place except [worker.place_article]
 claim never uses desk.Desk.next_fetch except [worker.wait_for_fetch]
 claim never uses desk.Desk.finish_fetch except [worker.fetch_article]
+claim never uses worker.use_kept_notices except [worker.fetch_article]
 claim never uses desk.Desk.fall_back except [worker.use_kept_notices]
 
 claim never uses desk.Desk.finish_fetch_as except [

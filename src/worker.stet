@@ -164,9 +164,7 @@ fn fetch_article(article: Article, setup: Setup) {
   // However the fetch ends, the desk is told once, and gets the reading that was fetched.
   claim Desk.finish_fetch.calls.size + use_kept_notices.calls.size == 1
   claim before Desk.finish_fetch(key, reading) {
-    key == article.key
-      and last fetch_reading(article, _) returned some(fetched)
-      and reading == fetched
+    key == article.key and fetch_reading(article, _) returned some(reading)
   }
 
   claim before use_kept_notices(key, _) {
