@@ -4,39 +4,25 @@
 Each report comes from two outlets, and every third loses its better copy. After a kill the feed
 sends the whole day again. To measure a larger day, pass the number of reports.
 """
-import json, os, random, resource, subprocess, sys, time
+import os
+from harness import VOCABULARY, Worker, carry, day_size, notice, rng, write_feed, write_outlets
 
-REPORTS = int(sys.argv[1]) if len(sys.argv) > 1 else 600
+REPORTS = day_size(600)
 KILLS = 6
-SITE = f"http://127.0.0.1:{os.environ['PORT']}"
-SPELLING = os.path.join(os.path.dirname(os.path.abspath(__file__)), "..", "example", "arabic.json")
-OPTIONS = ["--outlets", "outlets.json", "--spelling", SPELLING, "--pace", "0s", "--state", "state"]
-COMMAND = [os.environ["PROGRAM"], *OPTIONS]
-
-rng = random.Random(1)
-VOCABULARY = ["".join(rng.choices("ابتجحدرسصعفقكلمنهوي", k=5)) for _ in range(20_000)]
-
-with open("outlets.json", "w") as file:
-    json.dump({"wam": {"url": SITE, "rank": 1}, "gulf": {"url": SITE, "rank": 2}}, file)
-
-with open("feed", "w", encoding="utf-8") as feed:
-
-    def send(kind, outlet, report, **fields):
-        notice = {"type": kind, "outlet": outlet, "id": str(report), **fields}
-        print(json.dumps(notice, ensure_ascii=False), file=feed)
-
-    for report in range(1, REPORTS + 1):
-        words = rng.choices(VOCABULARY, k=400)
-        send("article", "wam", report, url=SITE, headline="خبر", body=" ".join(words))
-        send("article", "gulf", report, url=SITE, headline="خبر", body=" ".join(words[9:]))
-        if report % 3 == 0:
-            send("retraction", "wam", report)
 
 page = {}
 
 
-def show(line):
-    update = json.loads(line)
+def day():
+    for report in range(1, REPORTS + 1):
+        words = rng.choices(VOCABULARY, k=400)
+        yield carry("wam", report, " ".join(words))
+        yield carry("gulf", report, " ".join(words[9:]))
+        if report % 3 == 0:
+            yield notice("retraction", "wam", report)
+
+
+def show(update):
     story, outlet = update["story"], update["outlet"]
     assert str(story) == update["id"], update
 
@@ -46,38 +32,38 @@ def show(line):
 
 
 def run(*arguments):
-    """Returns the number of updates, and the seconds that the run took."""
-    began = time.monotonic()
-    lines = subprocess.check_output([*COMMAND, *arguments], stdin=subprocess.DEVNULL).splitlines()
-    seconds = time.monotonic() - began
-    for line in lines:
-        show(line)
-    return len(lines), seconds
+    """Returns the number of updates, and the finished worker."""
+    with Worker("--state", "state", *arguments) as worker:
+        worker.process.stdin.close()
+        updates = list(worker.updates())
+        worker.finish()
+    for update in updates:
+        show(update)
+    return len(updates), worker
 
 
+write_outlets({"wam": {"rank": 1}, "gulf": {"rank": 2}})
+write_feed("feed", day())
 for kill in range(1, KILLS + 1):
-    with subprocess.Popen([*COMMAND, "feed"], stdout=subprocess.PIPE) as worker:
-        try:
-            for line in worker.stdout:
-                show(line)
-                if len(page) >= REPORTS * kill / (KILLS + 1):
-                    worker.kill()
-        finally:
-            worker.kill()
+    with Worker("--state", "state", "feed") as worker:
+        for update in worker.updates():
+            show(update)
+            if len(page) >= REPORTS * kill / (KILLS + 1):
+                worker.kill()
 
 run("feed")
 expected = {n: ("wam", 2) if n % 3 else ("gulf", 1) for n in range(1, REPORTS + 1)}
 assert page == expected
 
-count, restart_time = run()
+count, restart = run()
 assert count == 0
 
 page.clear()
-count, resend_time = run("--resend")
+count, resend = run("--resend")
 assert count == REPORTS and list(page.items()) == list(expected.items())
 
 print(
     f"{2 * REPORTS} articles take {os.path.getsize('state/journal') / 1e6:.0f} MB on disk."
-    f" A restart took {restart_time:.1f} s, or {resend_time:.1f} s with --resend,"
-    f" and {resource.getrusage(resource.RUSAGE_CHILDREN).ru_maxrss >> 10} MB of memory."
+    f" A restart took {restart.seconds:.1f} s and {restart.megabytes} MB of memory,"
+    f" or {resend.seconds:.1f} s and {resend.megabytes} MB with --resend."
 )
