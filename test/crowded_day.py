@@ -5,26 +5,26 @@ Each article is sent after the last one's update, and then a restart has to act 
 compares the CPU time of a short day and a long one, so the machine's speed makes no difference. To
 measure other days, pass their two sizes.
 """
-import contextlib, json, os, resource, shutil, subprocess, sys, threading
+import shutil, sys
+from harness import Worker, carry, notice, write_outlets
 
 SIZES = [int(size) for size in sys.argv[1:]] or [1_500, 12_000]
 LEAST_SECONDS = 0.03  # A time that's any shorter is mostly noise.
-SITE = f"http://127.0.0.1:{os.environ['PORT']}"
-SPELLING = os.path.join(os.path.dirname(os.path.abspath(__file__)), "..", "example", "arabic.json")
-OPTIONS = ["--outlets", "outlets.json", "--spelling", SPELLING, "--pace", "0s", "--state", "state"]
 PAY = "هذا المحتوى متاح للمشتركين فقط اشترك الآن لقراءة المقال كاملا أو سجل الدخول إلى حسابك"
 
 
-class Worker:
-    def __init__(self, process, page):
-        self.process, self.page = process, page
+class TrickledWorker(Worker):
+    """Gets one notice at a time, and keeps each story's count of articles in `page`."""
 
-    def send(self, kind, number, **fields):
+    def __init__(self, page):
+        super().__init__("--state", "state")
+        self.page = page
+
+    def exchange(self, line):
         """Sends a notice, and returns its last update. Any merged stories are removed first."""
-        notice = {"type": kind, "outlet": "wam", "id": str(number), **fields}
-        print(json.dumps(notice), file=self.process.stdin, flush=True)
+        self.send([line])
         while True:
-            update = json.loads(self.process.stdout.readline())
+            update = self.next_update()
             if update["type"] == "story":
                 self.page[update["story"]] = update["articles"]
                 return update
@@ -33,45 +33,31 @@ class Worker:
                 return update
 
     def carry(self, number, body):
-        return self.send("article", number, url=SITE, headline=f"خبر {number}", body=body)
+        return self.exchange(carry("wam", number, body, f"خبر {number}"))
 
+    def correct(self, number, headline):
+        return self.exchange(notice("correction", "wam", number, headline=headline))
 
-@contextlib.contextmanager
-def running(page, listed, rank):
-    with open("outlets.json", "w") as file:
-        json.dump({"wam": {"url": SITE, "rank": rank, "stock_bodies": listed}}, file)
-
-    pipes = {"stdin": subprocess.PIPE, "stdout": subprocess.PIPE, "encoding": "utf-8"}
-    with subprocess.Popen([os.environ["PROGRAM"], *OPTIONS], **pipes) as process:
-        watchdog = threading.Timer(240, process.kill)
-        watchdog.start()
-        try:
-            yield Worker(process, page)
-            process.stdin.close()
-            assert process.stdout.read() == "" and process.wait() == 0
-        finally:
-            watchdog.cancel()
-            process.kill()
-
-
-def cpu_time():
-    usage = resource.getrusage(resource.RUSAGE_CHILDREN)
-    return usage.ru_utime + usage.ru_stime
+    def retract(self, number):
+        return self.exchange(notice("retraction", "wam", number))
 
 
 def measure(day, listed, size):
     """Returns the CPU time of the day, and of a restart that has a new rank."""
     shutil.rmtree("state", ignore_errors=True)
-    page, began = {}, cpu_time()
-    with running(page, listed, rank=1) as worker:
-        lead = day(worker, size)
+    page = {}
+    write_outlets({"wam": {"rank": 1, "stock_bodies": listed}})
+    with TrickledWorker(page) as first:
+        lead = day(first, size)
+        first.finish()
 
-    restarted = cpu_time()
-    with running(page, listed, rank=2) as worker:
-        update = worker.send("retraction", lead)
+    write_outlets({"wam": {"rank": 2, "stock_bodies": listed}})
+    with TrickledWorker(page) as restart:
+        update = restart.retract(lead)
         assert update["urgent"] and update.get("id") != str(lead)
+        restart.finish()
 
-    return restarted - began, cpu_time() - restarted
+    return first.cpu_seconds, restart.cpu_seconds
 
 
 # Each day checks its stories, and returns an article that leads one.
@@ -89,8 +75,8 @@ def one_story_losing_its_leads(worker, size):
     one_story(worker, size // 3)
     last = size // 3 - 1
     for n in range(last):
-        assert worker.send("correction", n, headline="تصحيح")["headline"] == "تصحيح"
-        assert worker.send("retraction", n)["id"] == str(n + 1)
+        assert worker.correct(n, "تصحيح")["headline"] == "تصحيح"
+        assert worker.retract(n)["id"] == str(n + 1)
     assert worker.page == {1: 1}
     return last
 
@@ -99,7 +85,7 @@ def one_story_losing_each_copy(worker, size):
     worker.carry(0, PAY)
     for n in range(1, size // 2):
         assert worker.carry(n, PAY)["articles"] == 2
-        assert worker.send("retraction", n)["articles"] == 1
+        assert worker.retract(n)["articles"] == 1
     return 0
 
 
