@@ -30,45 +30,35 @@
     one story, or are all first paragraphs above one text.
 
 ## Other rules
-- A headline that stands in for a short or listed body gives the article's completeness too. It's
-  the announced headline, whatever corrections come.
-- A listed text is normalized as a body is, and loses a byte-order mark at its start. A
-  `stock_bodies` of `null` isn't a list, so it's refused.
-- An article whose normalized headline and body equal those of one in a story is compared as that
-  one was, by its headline or by its body, and so merges no stories. Its completeness still goes by
-  this run's lists. Spaces and punctuation have to be equal too, except in a body that was saved
-  before there were lists, of which only the runs and the number of words are known, or nothing if
-  it was short.
+- A headline that stands in for a short or listed body is the announced one, whatever corrections
+  come.
+- An exact copy merges no stories, and its count of words still goes by this run's lists. Its spaces
+  and punctuation have to be equal too, except in a body that was saved before there were lists, of
+  which only the runs and the number of words are known, or nothing if it was short.
 - Where a headline with no words has to be equal to another, spaces, punctuation and invisible
   characters count, in the body too. So ⚠ with U+FE0F doesn't join ⚠ without it.
-- Only the table normalizes, so Latin case matters. A byte-order mark at the start of a body is
-  dropped, whatever the table says.
+- Only the table normalizes, so Latin case matters. A byte-order mark at the start of a body,
+  fetched or carried, or of a listed text is dropped, whatever the table says.
 - A saved article keeps the runs and the completeness that it was given, even if an invisible
   character counted as a word then. Its copies take those runs, as rule 1 needs.
 - A table is refused if it lists a character twice, or uses a listed one in a standard spelling.
-- An article that's similar to several stories merges them into the oldest. Stories never split,
-  even if the article that linked them is retracted.
-- An article that's already retracted when its body arrives joins, starts and merges nothing. One
-  that's retracted later still draws similar articles to its story.
-- Completeness is the number of words after normalizing. In a tie, the article fetched first leads.
+- An article that's retracted after it has joined a story still links the stories that it merged,
+  and still draws similar articles there.
 - A story waits in the queue once, however often it changes, and leaves as it stands at its turn. A
   change in its count of articles is an update too. Urgent updates use no turn.
 - The story that follows a merged one's removal goes behind the urgent updates that were already
   due, as rule 4 needs. If it's merged in turn before it leaves, the older story follows instead.
 - The pace counts from when an update has been made and saved, and not from when it's read.
 - An update that's already being written when a retraction is read can't be called back. The urgent
-  one follows it. One whose lead is retracted while it's still being saved is left out, and so is
-  the removal that follows, if the page never had the story.
+  one follows it.
 - An article is known by its outlet and id. Announcing it again is ignored, even with another
   headline, unless its fetch has failed or goes on to fail. That's what a correction is for.
 - A kept notice's url and size are only checked when it takes effect. A kept url goes to the back of
   its outlet's line. The notices behind it stay kept, except those that only repeat that url. A kept
   body is read at once, before its failed fetch gives up its slot.
-- A notice's `body` counts as fetched, so a byte-order mark is dropped from it too, and it can't be
-  announced again. A repeat or a retracted article is ignored before its url is looked at. If two
-  feeds announce one article at once, a notice with a `body` counts from when it takes its place.
-- A `body` of over 16 MiB is skipped. That's counted in UTF-8, after JSON's escapes are read, with
-  any byte-order mark.
+- A repeat or a retracted article is ignored before its url is looked at. If two feeds announce one
+  article at once, a notice with a `body` counts from when it takes its place.
+- A `body`'s 16 MiB are counted in UTF-8, after JSON's escapes are read, with any byte-order mark.
 - A correction changes only the headline, and the last one read wins. For a new body, retract the
   article and announce it under a new id. Nothing undoes a retraction.
 - An article that's retracted before its first try isn't fetched, even if it was only waiting for a
@@ -86,14 +76,12 @@
   skipped, and not repaired.
 - An outlet's `url` has to be ASCII, so an Arabic path is percent-encoded there, in the same case as
   in its feed. A feed that has the Arabic letters themselves matches upper case.
-- A signal ends the worker at once, without the updates that were waiting. To a restart, that's the
-  same as a kill, and so is an exit with 3 or 4.
+- A signal ends the worker at once, without the updates that were waiting.
 - An outlet's saved articles are those in a story, and those still to be fetched that aren't
   retracted. An outlet with none may be left out, and its retractions, corrections and pause are
   kept in case it's listed again.
 - A story that's already waiting keeps its place when new ranks change its lead.
-- A restart sends all its urgent updates before it reads a notice or begins a fetch. A `--resend`
-  that's cut short is finished by the next run, which may repeat several of its lines.
+- A `--resend` that's cut short is finished by the next run, which may repeat several of its lines.
 - A pause's end is saved by the date. If the clock is set back, a restart waits at most 120 seconds.
 - A folder that can't be made, locked, read or given its journal means exit code 2. Any later
   failure to save means 4, even before the first notice.
