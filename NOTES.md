@@ -14,7 +14,8 @@
 6. No update is lost, even to a restart. When the worker finishes, the page shows every story as it
    stands, and nothing else.
 7. A merge never leaves a published, live story off the page while paced updates go out.
-8. A story is led by its best-ranked source, and among equals by the most complete article.
+8. A story is led by its best-ranked source, and among equals by the most complete article, which
+   has the most words after normalizing.
 9. A short body, or a text that any outlet lists, is never by itself what puts a new article in
    another article's story. Rule 1 comes first where the headlines are equal too, even if they're
    empty.
@@ -39,7 +40,7 @@
   characters count, in the body too. So ⚠ with U+FE0F doesn't join ⚠ without it.
 - Only the table normalizes, so Latin case matters. A byte-order mark at the start of a body,
   fetched or carried, or of a listed text is dropped, whatever the table says.
-- A saved article keeps the runs and the completeness that it was given, even if an invisible
+- A saved article keeps the runs and the count of words that it was given, even if an invisible
   character counted as a word then. Its copies take those runs, as rule 1 needs.
 - A table is refused if it lists a character twice, or uses a listed one in a standard spelling.
 - An article that's retracted after it has joined a story still links the stories that it merged,
